@@ -1,0 +1,66 @@
+// These tests run the real server on a simulated network, disk and clock.
+import json
+import server/access_test { Customer }
+import server/request_search
+import server/scenarios { Reply, TestClient, anonymous, as_user }
+
+fn with_server(scenario: fn()) { scenarios.run(main, scenario) }
+
+fn sign_up(name: Str) -> TestClient {
+  as_user(name).with_login(anonymous().post("/join", "name={name}&password={name}+password", :form))
+}
+
+fn log_in(name: Str) -> TestClient {
+  as_user(name)
+    .with_login(anonymous().post("/login", "name={name}&password={name}+password", :form))
+}
+
+fn register(owner: TestClient, slots: Int = 8) -> Reply {
+  body = json.object()
+    .put("name", "{owner.name}'s oven")
+    .put("phone", "{owner.name}-phone")
+    .put("functions", ["bake", "grill", "light", "timer", "clean", "service"])
+    .put("slots", slots)
+  owner.post("/appliances", body.finish())
+}
+
+test "a member registers an appliance" with scenarios {
+  with_server(() => {
+    reply = register(sign_up("ann"))
+    expect reply.status() == 201 and reply.text_at("name") == "ann's oven"
+    expect register(anonymous()).status() == 401
+  })
+}
+
+test "an appliance that makes no sense is refused" with scenarios {
+  with_server(() => {
+    ann = sign_up("ann")
+    for fields in [
+      `"phone":"p","functions":[]`,
+      `"phone":"p","functions":["bake","bake"]`,
+      `"phone":"p","functions":["manage"]`,
+      `"phone":"p","functions":["*"]`,
+      `"phone":"","functions":["bake"]`,
+      `"phone":"p","functions":["bake"],"slots":0`,
+      `"phone":"p","functions":["bake"],"phones_per_entry":9`,
+    ] {
+      expect ann.post("/appliances", "\{\"name\":\"Oven\",{fields}}").status() == 400
+    }
+  })
+}
+
+// The next two tests find each route by themselves, and copy the requests that are made here.
+fn set_up_customer(name: Str) -> Customer {
+  (owner, spare) = (sign_up(name), log_in(name))
+  _ = register(owner)
+  Customer { people: [owner], leavers: [(spare, spare.new_request("POST", "/logout", ""))] }
+}
+
+test "each route keeps households apart" with scenarios {
+  set_time_limit(5m)
+  access_test.run(with_server, set_up_customer)
+}
+
+test "no sequence of requests breaks a rule" (seed: request_search.Seed) with scenarios {
+  request_search.run(with_server, seed, set_up_customer)
+}

@@ -1,0 +1,21 @@
+// Values that the tests of several modules share.
+import ./appliance { Appliance, Model }
+import ./grant { Grant }
+import ./table { Capacity }
+
+pub fn capacity(slots: Int, phones_per_entry: Int, functions_per_entry: Int) -> Capacity {
+  Capacity { slots, phones_per_entry, functions_per_entry }
+}
+
+// The member's id is also the grant's id and the phone's.
+pub fn owner(member_id: Str) -> Grant {
+  grant.for_owner(member_id, member_id, member_id, member_id)
+}
+
+// An appliance that Ann owns.
+pub fn oven(
+  size: Capacity = Capacity { slots: 8, phones_per_entry: 4, functions_per_entry: 3 },
+) -> Appliance {
+  functions: grant.Functions = ["bake", "grill", "light", "timer", "clean", "service"]
+  Appliance(Model { name: "Oven", functions, capacity: size }, owner("ann"))
+}
