@@ -1,5 +1,5 @@
 // What owners ask for: that one phone may use some functions.
-import ./table { Function, Phone, manage }
+import ./table { Entry, Function, Phone, manage }
 
 pub type Label = Text where 1 <= it.size <= 100
 
@@ -23,3 +23,26 @@ pub fn for_owner(id: Str, member_id: Str, take holder: Label, take phone: Phone)
 }
 
 pub fn Grant.is_owner(self) -> Bool { @role is :owner(_) }
+
+pub fn Grant.gives(self, phone: Phone, function: Function) -> Bool {
+  @phone == phone and @functions.has(function)
+}
+
+pub fn Grant.is_served_by(self, entries: [Entry]) -> Bool {
+  @functions.all(function => table.allows(entries, @phone, function))
+}
+
+pub fn gives(grants: [Grant], phone: Phone, function: Function) -> Bool {
+  grants.any(grant => grant.gives(phone, function))
+}
+
+// Whether the entry allows only what these grants give.
+pub fn justify(grants: [Grant], entry: Entry) -> Bool {
+  entry.phones.all(phone => entry.functions.all(function => gives(grants, phone, function)))
+}
+
+// Whether the entry puts one of these grants' owners in control.
+pub fn has_owner_in(grants: [Grant], entry: Entry) -> Bool {
+  entry.functions.has(manage)
+    and grants.any(grant => grant.is_owner() and entry.phones.has(grant.phone))
+}

@@ -1,7 +1,7 @@
 // Values that the tests of several modules share.
 import ./appliance { Appliance, Model }
 import ./grant { Grant }
-import ./table { Capacity }
+import ./table { Capacity, Entry, Function, Phone }
 
 pub fn capacity(slots: Int, phones_per_entry: Int, functions_per_entry: Int) -> Capacity {
   Capacity { slots, phones_per_entry, functions_per_entry }
@@ -19,3 +19,14 @@ pub fn oven(
   functions: grant.Functions = ["bake", "grill", "light", "timer", "clean", "service"]
   Appliance(Model { name: "Oven", functions, capacity: size }, owner("ann"))
 }
+
+// `functions` are separated by spaces.
+pub fn guest(id: Str, phone: Str, functions: Str) -> Grant {
+  Grant { id, holder: "Guest", role: :guest, phone, functions: names(functions) }
+}
+
+pub fn entry(phones: Str, functions: Str) -> Entry {
+  Entry { phones: phones.words().map(word => Phone(word)), functions: names(functions) }
+}
+
+fn names(functions: Str) -> List<Function> { functions.words().map(word => Function(word)) }

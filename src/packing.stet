@@ -1,0 +1,134 @@
+// Decides which grants get a place, and the entries that serve them. cover.stet proposes the
+// entries, and `is_sound` has the last word.
+import ./cover { Block }
+import ./grant { Grant }
+import ./table { Capacity, Entry, Function, Phone }
+
+// The table that an appliance should end up with, in any order, and the ids of the grants that it
+// serves. Any other grant is waiting.
+pub data Plan { entries: List<Entry> = [], placed: List<Text> = [] }
+
+// Other writers wait for a plan, and this many steps take a few milliseconds.
+const max_steps = 2_000
+
+// `grants` are oldest first. They include an owner's, and have at most 64 functions between them.
+pub fn plan(grants: [Grant], capacity: Capacity, previous: Plan) -> Plan {
+  claim result.entries.size <= capacity.slots
+  claim every entry in result.entries { entry.fits(capacity) }
+
+  // Sharing an entry never gives a phone a function that it wasn't granted.
+  claim every entry in result.entries {
+    every phone in entry.phones {
+      every function in entry.functions {
+        any grant in grants { grant.phone == phone and grant.functions.has(function) }
+      }
+    }
+  }
+
+  // A grant that isn't waiting gets all of its functions.
+  claim every grant in grants {
+    if result.placed.has(grant.id) {
+      every function in grant.functions {
+        any entry in result.entries {
+          entry.phones.has(grant.phone) and entry.functions.has(function)
+        }
+      }
+    }
+  }
+
+  claim any entry in result.entries { grant.has_owner_in(grants, entry) }
+
+  proposed = propose(grants, capacity, previous)
+  if not proposed.is_sound(grants, capacity) { panic("the search proposed an unsound plan") }
+  proposed
+}
+
+pub fn Plan.is_sound(self, grants: [Grant], capacity: Capacity) -> Bool {
+  @entries.size <= capacity.slots
+    and @entries.all(entry => entry.fits(capacity) and grant.justify(grants, entry))
+    and grants.all(each => not @placed.has(each.id) or each.is_served_by(@entries))
+    and @entries.any(entry => grant.has_owner_in(grants, entry))
+}
+
+fn propose(grants: [Grant], capacity: Capacity, previous: Plan) -> Plan {
+  has_claim = grants.count(grant => grant.is_owner() or previous.placed.has(grant.id))
+  queue = grants.sorted_by(grant => (not grant.is_owner(), not previous.placed.has(grant.id)))
+  var packer = Packer(queue, capacity, previous.entries)
+  if packer.try_all(queue.size) { return packer.plan() }
+
+  // A new owner, or a withdrawal that splits a shared entry, can leave too little room for those
+  // who had a place. The newest of them then go back to the front of the queue.
+  var kept = min(has_claim, queue.size - 1)
+  while not packer.try_all(kept) { kept -= 1 }
+  for next in kept..queue.size { packer.try_adding(next) }
+  packer.plan()
+}
+
+// Holds the grants as cover.stet's numbers, and the last blocks that were found.
+type Packer {
+  grants: [Grant],
+  capacity: Capacity,
+  phones: Set<Phone>,
+  functions: Set<Function>,
+  wishes: List<Wish>,      // One for each grant.
+  placed: List<Int> = [],  // Positions in `grants`.
+  blocks: List<Block>,
+  searches: Int = 0,
+}
+
+data Wish { phone: Int, functions: u64 }
+
+fn Packer.new(grants: [Grant], capacity: Capacity, start: [Entry]) -> Packer {
+  var phones = Set<Phone>(), functions = Set<Function>()
+  for grant in grants {
+    phones.add(grant.phone)
+    functions.extend(grant.functions)
+  }
+
+  wishes = grants.map(grant => Wish {
+    phone: phones.position(grant.phone) else panic("every phone was added"),
+    functions: as_bits(grant.functions, functions),
+  })
+
+  blocks = start.map(entry => Block {
+    phones: entry.phones.filter_map(phone => phones.position(phone)),
+    functions: as_bits(entry.functions, functions),
+  })
+
+  Packer { grants, capacity, phones, functions, wishes, blocks }
+}
+
+// Leaves out a function that no grant gives any more.
+fn as_bits(functions: [Function], granted: Set<Function>) -> u64 {
+  var bits: u64 = 0
+  for function in functions {
+    if granted.position(function) is some(at) { bits |= cover.bit(at) }
+  }
+
+  bits
+}
+
+fn Packer.try_all(edit self, count: Int) -> Bool { @try_placing(List.filled_by(count, i => i)) }
+
+fn Packer.try_adding(edit self, next: Int) { _ = @try_placing(@placed + [next]) }
+
+// Each search gets fewer steps than the last, so that a long queue doesn't take much longer.
+fn Packer.try_placing(edit self, take chosen: List<Int>) -> Bool {
+  var wanted = List.filled(@phones.size, u64(0))
+  for at in chosen { wanted[@wishes[at].phone] |= @wishes[at].functions }
+
+  @searches += 1
+  @blocks = cover.find(wanted, @capacity, @blocks, max_steps / @searches) else return false
+  @placed = chosen
+  true
+}
+
+// An entry's lists are sorted, so that entries which allow the same are equal.
+fn Packer.plan(self) -> Plan {
+  entries = @blocks.map(block => Entry {
+    phones: block.phones.map(at => copy @phones.key_at(at)).sorted(),
+    functions: cover.bits(block.functions).map(at => copy @functions.key_at(at)).sorted(),
+  })
+
+  Plan { entries, placed: @placed.map(at => copy @grants[at].id) }
+}

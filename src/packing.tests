@@ -1,0 +1,115 @@
+import ./samples { capacity, entry, guest, owner }
+
+// Plans again after each grant, as the service does.
+fn plan_in_turn(grants: [Grant], size: Capacity) -> Plan {
+  var latest = Plan {}
+  for count in 1..=grants.size { latest = plan(grants[..count], size, latest) }
+  latest
+}
+
+fn waiting(made: Plan, grants: [Grant]) -> List<Text> {
+  grants.filter(each => not made.placed.has(each.id)).map(each => copy each.id)
+}
+
+test "phones with the same functions share an entry, and others don't" {
+  grants = [
+    owner("ann"),
+    guest("a", "bo", "bake light"),
+    guest("b", "cy", "light bake"),
+    guest("c", "di", "light"),
+  ]
+
+  expect plan_in_turn(grants, capacity(8, 4, 3)).entries
+    == [entry("ann", "manage"), entry("bo cy", "bake light"), entry("di", "light")]
+}
+
+test "entries are regrouped to make room" {
+  grants = [
+    owner("ann"),
+    guest("a", "bo", "bake light"),
+    guest("b", "cy", "light"),
+    guest("c", "di", "bake"),
+  ]
+
+  entries = plan_in_turn(grants, capacity(3, 4, 3)).entries
+  expect entries.has(entry("bo cy", "light")) and entries.has(entry("bo di", "bake"))
+}
+
+test "a grant that doesn't fit waits whole, and a later one that fits goes past it" {
+  grants = [
+    owner("ann"),
+    guest("a", "bo", "bake"),
+    guest("b", "cy", "bake clean"),
+    guest("c", "di", "bake"),
+  ]
+
+  made = plan_in_turn(grants, capacity(2, 4, 3))
+  expect waiting(made, grants) == ["b"]
+  expect made.entries == [entry("ann", "manage"), entry("bo di", "bake")]
+}
+
+test "a grant keeps its place against an older one that's waiting" {
+  grants = [owner("ann"), guest("older", "bo", "bake"), guest("newer", "cy", "clean")]
+  previous = plan([grants[0], grants[2]], capacity(2, 4, 3), Plan {})
+  expect waiting(plan(grants, capacity(2, 4, 3), previous), grants) == ["older"]
+}
+
+test "a new owner displaces the newest grant" {
+  grants = [owner("ann"), guest("a", "bo", "bake"), guest("b", "cy", "clean"), owner("di")]
+  expect waiting(plan_in_turn(grants, capacity(3, 1, 3)), grants) == ["b"]
+}
+
+test "a withdrawal that splits an entry can make the newest grant wait" {
+  size = capacity(2, 4, 3)
+  grants = [
+    owner("ann"),
+    guest("a", "bo", "bake"),
+    guest("b", "cy", "bake light"),
+    guest("c", "bo", "light"),
+  ]
+
+  previous = plan_in_turn(grants, size)
+  expect waiting(previous, grants).is_empty()
+  expect waiting(plan(grants[..3], size, previous), grants[..3]) == ["b"]
+}
+
+test "the check rejects each kind of unsound plan" {
+  size = capacity(3, 2, 2)
+  grants = [owner("ann"), guest("a", "bo", "bake grill light"), guest("b", "cy", "bake")]
+  control = entry("ann", "manage")
+  expect Plan { entries: [control, entry("bo cy", "bake")], placed: ["b"] }.is_sound(grants, size)
+  for unsound in [
+    Plan { entries: [control, entry("bo cy", "bake light")] },
+    Plan { entries: [control, entry("bo", "bake grill light")] },
+    Plan { entries: [control, entry("", "bake")] },
+    Plan { entries: [control, control, control, control] },
+    Plan { entries: [control, entry("bo", "bake light")], placed: ["a"] },
+    Plan { entries: [entry("bo cy", "bake")] },
+  ] {
+    expect not unsound.is_sound(grants, size)
+  }
+}
+
+type Few = Int where 1 <= it <= 4
+type Choice = Int where 1 <= it <= 31
+
+test "another guest never displaces anyone, and is placed if there are slots to spare" (
+  wishes: [(Few, Choice); 10],
+  slots: Few,
+  phones: Few,
+  functions: Few,
+) {
+  size = capacity(slots + 1, phones, functions)
+  var grants: List<Grant> = [owner("ann")], previous = plan(grants, size, Plan {})
+  for id, (phone, choice) in wishes {
+    names = cover.bits(u64(choice)).map(at => "f{at}")
+    grants.push(guest("{id}", "p{phone}", names.join(" ")))
+    next = plan(grants, size, previous)
+    expect previous.placed.all(each => next.placed.has(each))
+    if previous.entries.size + names.size.ceil_div(functions) <= size.slots {
+      expect next.placed.has("{id}")
+    }
+
+    previous = next
+  }
+}
