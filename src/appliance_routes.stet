@@ -8,8 +8,13 @@ import ./appliance { Appliance, Model }
 import ./grant { Functions, Label }
 import ./state { database }
 import ./table { Capacity, EntrySize, Phone, SlotCount, manage }
+import ./views
 
-pub fn add_routes(edit router: http.Router<Text>) { router.write("POST /appliances", register) }
+pub fn add_routes(edit router: http.Router<Text>) {
+  router.write("POST /appliances", register)
+  router.read("GET /appliances", list)
+  router.read("GET /appliances/:id", show)
+}
 
 data Registration is Json {
   name: Label,
@@ -27,11 +32,6 @@ fn Registration.model(self) -> Model {
     "leave out manage, which is built in",
     "reserved_function",
   )
-  error.check(
-    Set.of(@functions).size == @functions.size,
-    "a function is listed twice",
-    "repeated_function",
-  )
   capacity = Capacity {
     slots: @slots,
     phones_per_entry: @phones_per_entry,
@@ -41,14 +41,27 @@ fn Registration.model(self) -> Model {
   Model { name: @name, functions: @functions, capacity }
 }
 
-data Summary is Json { id: Text, name: Text }
-
 fn register(caller: SignedIn<Text>, request: Request, new: Registration) -> Response {
   model = new.model()
   database.write(request, caller, (state, tx) => {
     id = tx.new_id()
-    owner = grant.for_owner(tx.new_id(), tx.user_id, new.holder, new.phone)
-    access.register(edit state, id, Appliance(model, owner))
-    Created(Summary { id, name: model.name }).respond()
+    appliance = Appliance(model, grant.for_owner(tx.new_id(), tx.user_id, new.holder, new.phone))
+    access.register(edit state, id, appliance)
+    Created(views.of_appliance(id, appliance)).respond()
   })
+}
+
+data Summary is Json { id: Text, name: Text }
+data Summaries is Json { appliances: List<Summary> }
+
+fn list(caller: SignedIn<Text>, request: Request) -> Summaries {
+  database.read(request, state => {
+    ids = state.appliances.all_with_key(it => it.owner, caller.id).keys()
+    appliances = ids.map(id => Summary { id, name: access.owned(state, caller.id, id).model.name })
+    Summaries { appliances }
+  })
+}
+
+fn show(caller: SignedIn<Text>, request: Request, id: Str) -> views.ApplianceView {
+  database.read(request, state => views.of_appliance(id, access.owned(state, caller.id, id)))
 }

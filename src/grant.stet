@@ -7,7 +7,12 @@ pub type Label = Text where 1 <= it.size <= 100
 pub type Role = owner(Text) | family | guest | technician
 
 // With `manage`, an appliance has at most 64 functions.
-pub type Functions = List<Function> where 1 <= it.size <= 63
+pub type Functions = List<Function>
+  where 1 <= it.size <= 63 and has_no_repeats(it), "must list 1 to 63 different functions"
+
+fn has_no_repeats(functions: [Function]) -> Bool {
+  every i in 0..functions.size { not functions[..i].has(functions[i]) }
+}
 
 pub data Grant {
   id: Text,

@@ -11,16 +11,19 @@ import server/http
 import server/members
 import server/private_rows
 import server/saved_state
+import ./access
 import ./accounts
 import ./appliance_routes
+import ./grant_routes
 import ./state { database }
 
 // Nothing else looks inside an appliance's row.
-claim never uses private_rows.read_as except [state.State.rules]
+claim never uses private_rows.read_as except [access.owned, state.State.rules]
 
 fn add_routes(edit router: http.Router<Text>) {
   accounts.add_routes(edit router)
   appliance_routes.add_routes(edit router)
+  grant_routes.add_routes(edit router)
   router.health("/healthz", () => true)
 }
 

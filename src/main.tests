@@ -24,6 +24,20 @@ fn register(owner: TestClient, slots: Int = 8) -> Reply {
   owner.post("/appliances", body.finish())
 }
 
+// Registers an appliance, and returns its path.
+fn oven_of(owner: TestClient, slots: Int = 8) -> Text {
+  "/appliances/{register(owner, slots).text_at("id")}"
+}
+
+fn add_grant(owner: TestClient, oven: Str, phone: Str, functions: Str) -> Reply {
+  body = json.object()
+    .put("holder", "{owner.name}'s guest")
+    .put("role", "guest")
+    .put("phone", phone)
+    .put("functions", functions.words().list())
+  owner.post("{oven}/grants", body.finish())
+}
+
 test "a member registers an appliance" with scenarios {
   with_server(() => {
     reply = register(sign_up("ann"))
@@ -49,10 +63,41 @@ test "an appliance that makes no sense is refused" with scenarios {
   })
 }
 
+test "grants share entries, and one that doesn't fit is shown as waiting" with scenarios {
+  with_server(() => {
+    ann = sign_up("ann")
+    oven = oven_of(ann, 2)
+    expect add_grant(ann, oven, "bo", "bake").text_at("status") == "installing"
+    expect add_grant(ann, oven, "cy", "bake").text_at("status") == "installing"
+    expect add_grant(ann, oven, "di", "clean").text_at("status") == "waiting"
+
+    shown = ann.get(oven)
+    expect shown.json_at("plan.1") == `{"phones":["bo","cy"],"functions":["bake"]}`
+    expect shown.text_at("grants.0.role") == "owner"
+      and shown.text_at("grants.3.status") == "waiting"
+    expect ann.get("/appliances").int_at("appliances.size") == 1
+  })
+}
+
+test "only an owner grants, and only the appliance's own functions" with scenarios {
+  with_server(() => {
+    (ann, bo) = (sign_up("ann"), sign_up("bo"))
+    oven = oven_of(ann)
+    expect add_grant(bo, oven, "bo", "bake").status() == 404 and bo.get(oven).status() == 404
+    for functions in ["manage", "bake toast", "bake bake", ""] {
+      expect add_grant(ann, oven, "bo", functions).status() == 400
+    }
+
+    expect ann.get(oven).int_at("grants.size") == 1
+  })
+}
+
 // The next two tests find each route by themselves, and copy the requests that are made here.
 fn set_up_customer(name: Str) -> Customer {
   (owner, spare) = (sign_up(name), log_in(name))
-  _ = register(owner)
+  oven = oven_of(owner, 2)
+  _ = add_grant(owner, oven, "{name}-guest", "bake light")
+  _ = add_grant(owner, oven, "{name}-friend", "clean")
   Customer { people: [owner], leavers: [(spare, spare.new_request("POST", "/logout", ""))] }
 }
 

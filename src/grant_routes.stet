@@ -1,0 +1,32 @@
+// The routes by which owners say who may do what.
+import json { Json }
+import server/http { Created, Reply, Request, Response, SignedIn }
+import server/verbs { Verbs }
+import ./access
+import ./grant { Functions, Grant, Label, Role }
+import ./state { database }
+import ./table { Phone }
+import ./views
+
+pub fn add_routes(edit router: http.Router<Text>) {
+  router.write("POST /appliances/:id/grants", add_grant)
+}
+
+type Kind = family | guest | technician
+
+table role_of(kind: Kind) -> Role {
+  :family     => :family
+  :guest      => :guest
+  :technician => :technician
+}
+
+data NewGrant is Json { holder: Label, role: Kind, phone: Phone, functions: Functions }
+
+fn add_grant(caller: SignedIn<Text>, request: Request, id: Str, new: NewGrant) -> Response {
+  database.write(request, caller, (state, tx) => {
+    NewGrant { holder, role, phone, functions } = new
+    added = Grant { id: tx.new_id(), holder, role: role_of(role), phone, functions }
+    changed = access.change_owned(edit state, tx, id, appliance => appliance.add_grant(added))
+    Created(views.of_live_grant(changed, added)).respond()
+  })
+}

@@ -1,0 +1,70 @@
+// What owners are shown. These types are separate from the stored ones, so that a new stored field
+// isn't sent by accident.
+import json { Json }
+import ./appliance { Appliance, Status }
+import ./grant { Grant }
+import ./table { Entry, Function, Phone }
+
+pub data EntryView is Json { phones: List<Phone>, functions: List<Function> }
+
+pub fn of_entry(entry: Entry) -> EntryView {
+  EntryView { phones: entry.phones, functions: entry.functions }
+}
+
+pub data GrantView is Json {
+  id: Text,
+  holder: Text,
+  role: Text,
+  member: Text?,
+  phone: Text,
+  functions: List<Function>,
+  status: Status,
+}
+
+fn of_grant(grant: Grant, status: Status) -> GrantView {
+  (role, member): (Text, Text?) = match grant.role {
+    :owner(id) => ("owner", id)
+    :family => ("family", none)
+    :guest => ("guest", none)
+    :technician => ("technician", none)
+  }
+
+  GrantView {
+    id: grant.id,
+    holder: grant.holder,
+    role,
+    member,
+    phone: grant.phone,
+    functions: grant.functions,
+    status,
+  }
+}
+
+pub fn of_live_grant(appliance: Appliance, grant: Grant) -> GrantView {
+  of_grant(grant, appliance.status_of(grant))
+}
+
+pub data ApplianceView is Json {
+  id: Text,
+  name: Text,
+  functions: List<Function>,
+  slots: Int,
+  phones_per_entry: Int,
+  functions_per_entry: Int,
+  grants: List<GrantView>,
+  plan: List<EntryView>,
+}
+
+pub fn of_appliance(id: Str, appliance: Appliance) -> ApplianceView {
+  model = appliance.model
+  ApplianceView {
+    id,
+    name: model.name,
+    functions: model.functions,
+    slots: model.capacity.slots,
+    phones_per_entry: model.capacity.phones_per_entry,
+    functions_per_entry: model.capacity.functions_per_entry,
+    grants: appliance.live.map(grant => of_live_grant(appliance, grant)),
+    plan: appliance.plan.entries.map(of_entry),
+  }
+}
