@@ -1,0 +1,126 @@
+// What the service knows of an appliance's real table, given that any message may be lost, late or
+// repeated.
+//
+// Edits are numbered, and the appliance applies one only if its number is above the last that it
+// applied. An edit that isn't acknowledged may have been applied or not. So if that edit goes out
+// of date, it isn't dropped, but is overwritten by a later edit of the same slot. Once the
+// appliance acknowledges that one, its table is the same either way.
+import server/store
+import ./grant { Grant }
+import ./ordering { Edit }
+import ./table { Entry, Function, Phone, SlotCount }
+
+pub data Pending {
+  number: Int,
+  change: Edit,
+  overwrites: List<(Phone, Function)> = [],  // What the edits that this one replaced would allow.
+}
+
+pub type Link {
+  pub readonly slots: List<Entry>,  // The table as of the edit numbered `confirmed`.
+  pub readonly confirmed: Int = 0,
+  pub readonly pending: Pending? = none,
+}
+  claim if @pending is some(sent) { sent.change.slot < @slots.size and sent.number > @confirmed }
+
+pub Link is store.Row
+pub Link is Equal
+
+// Pairing leaves an appliance with its owner's entry in the first slot, and the others empty.
+pub fn Link.new(slot_count: SlotCount, take owner: Entry) -> Link {
+  var slots = List.filled(slot_count, Entry {})
+  slots[0] = owner
+  Link { slots }
+}
+
+// Whether the appliance allows this now, or could come to by an edit that it has been handed.
+pub fn Link.may_allow(self, phone: Phone, function: Function) -> Bool {
+  table.allows(@slots, phone, function)
+    or (@pending is some(sent) and sent.may_allow(phone, function))
+}
+
+pub fn Pending.may_allow(self, phone: Phone, function: Function) -> Bool {
+  @change.entry.allows(phone, function) or @overwrites.has((phone, function))
+}
+
+// Whether the appliance allows this, whichever of its unacknowledged edits it has applied.
+pub fn Link.surely_allows(self, phone: Phone, function: Function) -> Bool {
+  any slot in 0..@slots.size {
+    @slots[slot].allows(phone, function) and not @may_take_away(slot, phone, function)
+  }
+}
+
+fn Link.may_take_away(self, slot: Size, phone: Phone, function: Function) -> Bool {
+  sent = @pending else return false
+  has_replaced_others = sent.number - 1 > @confirmed
+  sent.change.slot == slot
+    and (has_replaced_others or not sent.change.entry.allows(phone, function))
+}
+
+// Whether an appliance that's in step could have this as its last edit.
+pub fn Link.expects(self, applied: Int) -> Bool {
+  @confirmed <= applied <= (@pending?.number else @confirmed)
+}
+
+// Takes the appliance's word that the last edit it applied has this number.
+pub fn Link.acknowledge(edit self, applied: Int) {
+  claim if old @pending is some(sent) and sent.number == applied {
+    @confirmed == applied
+      and @pending is none
+      and @slots.size == (old @slots).size
+      and every slot in 0..@slots.size {
+        @slots[slot]
+          == if slot == sent.change.slot { sent.change.entry } else { (old @slots)[slot] }
+      }
+  } else {
+    self == old self
+  }
+
+  sent = @pending else return
+  if sent.number != applied { return }
+  @slots[sent.change.slot] = sent.change.entry
+  @confirmed = applied
+  @pending = none
+}
+
+// Leaves in `pending` the edit that the appliance should be handed now, if it needs one.
+pub fn Link.prepare_edit(edit self, plan: [Entry], grants: [Grant]) {
+  proved require plan.all(entry => grant.justify(grants, entry))
+  claim @slots == old @slots and @confirmed == old @confirmed
+  claim if @pending is some(sent) {
+    grant.justify(grants, sent.change.entry) and sent.change.keeps_control(@slots, grants)
+  }
+
+  // An edit that was handed out is never forgotten, and its number is never used for another.
+  claim if old @pending is some(earlier) {
+    @pending is some(sent)
+      and sent.change.slot == earlier.change.slot
+      and (sent == earlier or sent.number > earlier.number)
+      and every phone: Phone, function: Function {
+        if earlier.may_allow(phone, function) { sent.may_allow(phone, function) }
+      }
+  }
+
+  earlier = @pending else {
+    change = ordering.next_edit(@slots, plan, grants) else return
+    @pending = Pending { number: @confirmed + 1, change }
+    return
+  }
+
+  if grant.justify(grants, earlier.change.entry) and earlier.change.keeps_control(@slots, grants) {
+    return
+  }
+
+  change = ordering.edit_of(earlier.change.slot, @slots, plan, grants)
+  @pending = Pending { number: earlier.number + 1, change, overwrites: earlier.all_allowed() }
+}
+
+fn Pending.all_allowed(self) -> List<(Phone, Function)> {
+  claim every phone: Phone, function: Function {
+    result.has((phone, function)) == @may_allow(phone, function)
+  }
+
+  entry = @change.entry
+  own = entry.phones.flat_map(phone => entry.functions.map(function => (phone, function)))
+  @overwrites.filter(((phone, function)) => not entry.allows(phone, function)) + own
+}
