@@ -1,5 +1,7 @@
 // Who may do what. Handlers reach an appliance's row only through these functions.
 import error
+import server/api_keys
+import server/http { SignedIn }
 import server/private_rows { Private }
 import server/saved_state { Tx }
 import ./appliance { Appliance }
@@ -29,5 +31,24 @@ pub fn change_owned(
   var appliance = owned(state, tx.user_id, id)
   change(edit appliance)
   state.appliances.put(id, Private(id, appliance))
+  appliance
+}
+
+// The same for the appliance whose key the caller signed in with.
+pub fn change_own_row(
+  edit state: State,
+  tx: Tx,
+  caller: SignedIn<Text>,
+  change: fn(edit Appliance) fails error.Error,
+) -> Appliance {
+  id = api_keys.team_of(tx.members, caller) else fail error.new(401, code: "key_revoked")
+  stored = error.found(state.appliances.get(id))
+  var appliance =
+    copy (stored.read(private_rows.read_as(id)) else panic("a row is private to its id"))
+  change(edit appliance)
+
+  // Most calls find nothing to do, and those needn't write to the disk.
+  changed = Private(id, appliance)
+  if changed != stored { state.appliances.put(id, changed) }
   appliance
 }

@@ -1,6 +1,8 @@
 // The routes by which owners register their appliances and look at them.
 import error
 import json { Json }
+import server/api_keys
+import server/auth
 import server/http { Created, Reply, Request, Response, SignedIn }
 import server/verbs { Verbs }
 import ./access
@@ -41,13 +43,17 @@ fn Registration.model(self) -> Model {
   Model { name: @name, functions: @functions, capacity }
 }
 
+// The reply has the appliance's key, and that's the only time it's shown.
 fn register(caller: SignedIn<Text>, request: Request, new: Registration) -> Response {
   model = new.model()
+  token = auth.new_token()
   database.write(request, caller, (state, tx) => {
     id = tx.new_id()
-    appliance = Appliance(model, grant.for_owner(tx.new_id(), tx.user_id, new.holder, new.phone))
+    key = api_keys.add(edit tx, caller, "appliance", token, rights: :team(id))
+    owner = grant.for_owner(tx.new_id(), tx.user_id, new.holder, new.phone)
+    appliance = Appliance(model, key.id, owner)
     access.register(edit state, id, appliance)
-    Created(views.of_appliance(id, appliance)).respond()
+    Created(views.of_appliance(id, appliance)).respond().with_token("key", token)
   })
 }
 

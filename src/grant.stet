@@ -48,6 +48,10 @@ pub fn justify(grants: [Grant], entry: Entry) -> Bool {
 
 // Whether the entry puts one of these grants' owners in control.
 pub fn has_owner_in(grants: [Grant], entry: Entry) -> Bool {
+  claim result == any grant in grants {
+    grant.role is :owner(_) and entry.allows(grant.phone, manage)
+  }
+
   entry.functions.has(manage)
     and grants.any(grant => grant.is_owner() and entry.phones.has(grant.phone))
 }

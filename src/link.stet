@@ -91,6 +91,10 @@ pub fn Link.prepare_edit(edit self, plan: [Entry], grants: [Grant]) {
     grant.justify(grants, sent.change.entry) and sent.change.keeps_control(@slots, grants)
   }
 
+  claim if @pending is some(sent) {
+    @pending == old @pending or sent.change.entry.is_blank() or plan.has(sent.change.entry)
+  }
+
   // An edit that was handed out is never forgotten, and its number is never used for another.
   claim if old @pending is some(earlier) {
     @pending is some(sent)

@@ -16,14 +16,20 @@ import ./accounts
 import ./appliance_routes
 import ./grant_routes
 import ./state { database }
+import ./sync_route
 
 // Nothing else looks inside an appliance's row.
-claim never uses private_rows.read_as except [access.owned, state.State.rules]
+claim never uses private_rows.read_as except [
+  access.owned,
+  access.change_own_row,
+  state.State.rules,
+]
 
 fn add_routes(edit router: http.Router<Text>) {
   accounts.add_routes(edit router)
   appliance_routes.add_routes(edit router)
   grant_routes.add_routes(edit router)
+  sync_route.add_routes(edit router)
   router.health("/healthz", () => true)
 }
 

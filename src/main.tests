@@ -24,18 +24,24 @@ fn register(owner: TestClient, slots: Int = 8) -> Reply {
   owner.post("/appliances", body.finish())
 }
 
-// Registers an appliance, and returns its path.
-fn oven_of(owner: TestClient, slots: Int = 8) -> Text {
-  "/appliances/{register(owner, slots).text_at("id")}"
+// A registered appliance: its path, and a client that has its key.
+data Oven { path: Text, itself: TestClient }
+
+fn oven_of(owner: TestClient, slots: Int = 8) -> Oven {
+  reply = register(owner, slots)
+  itself = as_user("{owner.name}'s oven").with_login(reply, token_at: "key")
+  Oven { path: "/appliances/{reply.text_at("id")}", itself }
 }
 
-fn add_grant(owner: TestClient, oven: Str, phone: Str, functions: Str) -> Reply {
+fn Oven.sync(self, applied: Int) -> Reply { @itself.post("/sync", "\{\"applied\":{applied}}") }
+
+fn add_grant(owner: TestClient, oven: Oven, phone: Str, functions: Str) -> Reply {
   body = json.object()
     .put("holder", "{owner.name}'s guest")
     .put("role", "guest")
     .put("phone", phone)
     .put("functions", functions.words().list())
-  owner.post("{oven}/grants", body.finish())
+  owner.post("{oven.path}/grants", body.finish())
 }
 
 test "a member registers an appliance" with scenarios {
@@ -71,7 +77,7 @@ test "grants share entries, and one that doesn't fit is shown as waiting" with s
     expect add_grant(ann, oven, "cy", "bake").text_at("status") == "installing"
     expect add_grant(ann, oven, "di", "clean").text_at("status") == "waiting"
 
-    shown = ann.get(oven)
+    shown = ann.get(oven.path)
     expect shown.json_at("plan.1") == `{"phones":["bo","cy"],"functions":["bake"]}`
     expect shown.text_at("grants.0.role") == "owner"
       and shown.text_at("grants.3.status") == "waiting"
@@ -83,12 +89,43 @@ test "only an owner grants, and only the appliance's own functions" with scenari
   with_server(() => {
     (ann, bo) = (sign_up("ann"), sign_up("bo"))
     oven = oven_of(ann)
-    expect add_grant(bo, oven, "bo", "bake").status() == 404 and bo.get(oven).status() == 404
+    expect add_grant(bo, oven, "bo", "bake").status() == 404 and bo.get(oven.path).status() == 404
     for functions in ["manage", "bake toast", "bake bake", ""] {
       expect add_grant(ann, oven, "bo", functions).status() == 400
     }
 
-    expect ann.get(oven).int_at("grants.size") == 1
+    expect ann.get(oven.path).int_at("grants.size") == 1
+  })
+}
+
+test "the appliance gets one edit at a time, and a grant is active once it has them all"
+    with scenarios {
+  with_server(() => {
+    ann = sign_up("ann")
+    oven = oven_of(ann)
+    expect oven.sync(0).json_at("edit") == "null"
+    _ = add_grant(ann, oven, "bo", "bake grill light timer")
+
+    for _ in 0..2 { expect oven.sync(0).int_at("edit.number") == 1 }
+    expect oven.sync(1).int_at("edit.number") == 2
+    expect ann.get(oven.path).text_at("grants.1.status") == "installing"
+    expect oven.sync(2).json_at("edit") == "null"
+
+    shown = ann.get(oven.path)
+    expect shown.text_at("grants.1.status") == "active" and shown.int_at("confirmed_edit") == 2
+    expect shown.json_at("confirmed_table.0") == `{"phones":["ann-phone"],"functions":["manage"]}`
+    expect shown.text_at("confirmed_table.2.phones.0") == "bo"
+      and shown.json_at("confirmed_table.3") == "null"
+    expect oven.sync(1).status() == 409 and oven.sync(3).status() == 409
+  })
+}
+
+test "an owner can't confirm an edit, and an appliance can't grant" with scenarios {
+  with_server(() => {
+    ann = sign_up("ann")
+    oven = oven_of(ann)
+    expect ann.post("/sync", `{"applied":0}`).status() == 401
+    expect add_grant(oven.itself, oven, "bo", "bake").status() == 401
   })
 }
 
@@ -98,7 +135,11 @@ fn set_up_customer(name: Str) -> Customer {
   oven = oven_of(owner, 2)
   _ = add_grant(owner, oven, "{name}-guest", "bake light")
   _ = add_grant(owner, oven, "{name}-friend", "clean")
-  Customer { people: [owner], leavers: [(spare, spare.new_request("POST", "/logout", ""))] }
+  for applied in 0..2 { _ = oven.sync(applied) }
+  Customer {
+    people: [owner, oven.itself],
+    leavers: [(spare, spare.new_request("POST", "/logout", ""))],
+  }
 }
 
 test "each route keeps households apart" with scenarios {

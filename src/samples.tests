@@ -17,7 +17,7 @@ pub fn oven(
   size: Capacity = Capacity { slots: 8, phones_per_entry: 4, functions_per_entry: 3 },
 ) -> Appliance {
   functions: grant.Functions = ["bake", "grill", "light", "timer", "clean", "service"]
-  Appliance(Model { name: "Oven", functions, capacity: size }, owner("ann"))
+  Appliance(Model { name: "Oven", functions, capacity: size }, "oven-key", owner("ann"))
 }
 
 // `functions` are separated by spaces.

@@ -32,12 +32,21 @@ pub State is saved_state.Stored {
   fn rules(before: State, after: State, edit tx: Tx) {
     State { appliances } = after  // A new table won't compile until it's listed here.
 
-    by_owner = appliances.all_changes(before.appliances, (_, was, now) => {
-      stored = was else now else return true
-      contents(stored).is_owned_by(tx.user_id)
+    by_owner = appliances.all_changes(before.appliances, (_, was, now) => match (was, now) {
+      (some(earlier), some(later)) => keeps_to_owners(contents(earlier), contents(later), tx)
+      (some(only), none) | (none, some(only)) => contents(only).is_owned_by(tx.user_id)
+      (none, none) => true
     })
 
-    tx.guard_rule("only an owner registers, changes or deletes an appliance", by_owner)
+    tx.guard_rule("only an owner changes an appliance or its grants", by_owner)
+
+    by_appliance = appliances.all_changes(before.appliances, (_, was, now) => {
+      (some(earlier), some(later)) = (was, now) else return true
+      contents(later).link == contents(earlier).link
+        or tx.user_id == "key:{contents(earlier).key_id}"
+    })
+
+    tx.guard_rule("only the appliance takes an edit or confirms one", by_appliance)
 
     within_quota = appliances.all_changes(before.appliances, (_, _, now) => {
       stored = now else return true
@@ -53,6 +62,13 @@ pub State is saved_state.Stored {
       message: "A member can own at most 100 appliances.",
     )
   }
+}
+
+fn keeps_to_owners(earlier: Appliance, later: Appliance, tx: Tx) -> Bool {
+  earlier.is_owned_by(tx.user_id)
+    or (later.live == earlier.live
+      and later.model == earlier.model
+      and later.key_id == earlier.key_id)
 }
 
 // Only the rules may call this, as a claim in main.stet says.

@@ -1,11 +1,13 @@
 // These tests break each rule in `State.rules` on purpose. The routes never do, so nothing else
 // would notice if a rule were weakened or removed.
-import ./samples { oven }
+import error
+import ./samples { guest, oven }
 
 // Returns whether the rules let `user_id` make this edit, when Ann owns the appliance "oven".
 fn is_allowed(user_id: Str, make_edit: fn(edit State)) -> Bool {
   var before = State {}
   register(edit before, "oven")
+  change_oven(edit before, appliance => appliance.add_grant(guest("a", "bo", "bake")))
   var after = copy before, tx = saved_state.fake_tx(user_id, Moment.epoch())
   make_edit(edit after)
   saved_state.run_rules(before, after, edit tx)
@@ -13,6 +15,29 @@ fn is_allowed(user_id: Str, make_edit: fn(edit State)) -> Bool {
 }
 
 fn register(edit state: State, id: Str) { state.appliances.insert(id, Private(id, oven())) }
+
+fn change_oven(edit state: State, change: fn(edit Appliance) fails error.Error) {
+  var appliance = copy contents(state.appliances.get("oven") else panic("there's an oven"))
+  change(edit appliance) catch e { panic("the change was refused: {e}") }
+  state.appliances.put("oven", Private("oven", appliance))
+}
+
+test "only an owner adds a grant" {
+  for user_id in ["ann", "bo", "key:oven-key", ""] {
+    is_saved = is_allowed(user_id, state => {
+      change_oven(edit state, appliance => appliance.add_grant(guest("b", "cy", "bake")))
+    })
+
+    expect is_saved == (user_id == "ann")
+  }
+}
+
+test "only the appliance takes an edit" {
+  for user_id in ["ann", "key:oven-key", "key:other", ""] {
+    is_saved = is_allowed(user_id, state => change_oven(edit state, appliance => appliance.sync(0)))
+    expect is_saved == (user_id == "key:oven-key")
+  }
+}
 
 test "only an owner registers or deletes an appliance" {
   expect is_allowed("ann", state => register(edit state, "hob"))

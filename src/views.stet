@@ -1,14 +1,27 @@
-// What owners are shown. These types are separate from the stored ones, so that a new stored field
+// What callers are shown. These types are separate from the stored ones, so that a new stored field
 // isn't sent by accident.
 import json { Json }
 import ./appliance { Appliance, Status }
 import ./grant { Grant }
+import ./link { Pending }
 import ./table { Entry, Function, Phone }
 
 pub data EntryView is Json { phones: List<Phone>, functions: List<Function> }
 
 pub fn of_entry(entry: Entry) -> EntryView {
   EntryView { phones: entry.phones, functions: entry.functions }
+}
+
+// An empty slot is null, and never an entry with empty lists.
+fn of_slot(entry: Entry) -> EntryView? {
+  if entry.is_blank() { none } else { of_entry(entry) }
+}
+
+pub data EditView { number: Int, slot: Int, entry: EntryView? }
+pub EditView is Json { writes_null = true }
+
+pub fn of_edit(sent: Pending) -> EditView {
+  EditView { number: sent.number, slot: sent.change.slot, entry: of_slot(sent.change.entry) }
 }
 
 pub data GrantView is Json {
@@ -53,6 +66,9 @@ pub data ApplianceView is Json {
   functions_per_entry: Int,
   grants: List<GrantView>,
   plan: List<EntryView>,
+  confirmed_table: List<EntryView?>,  // By slot.
+  confirmed_edit: Int,
+  unconfirmed_edit: EditView?,
 }
 
 pub fn of_appliance(id: Str, appliance: Appliance) -> ApplianceView {
@@ -66,5 +82,8 @@ pub fn of_appliance(id: Str, appliance: Appliance) -> ApplianceView {
     functions_per_entry: model.capacity.functions_per_entry,
     grants: appliance.live.map(grant => of_live_grant(appliance, grant)),
     plan: appliance.plan.entries.map(of_entry),
+    confirmed_table: appliance.link.slots.map(of_slot),
+    confirmed_edit: appliance.link.confirmed,
+    unconfirmed_edit: appliance.link.pending.map(of_edit),
   }
 }
