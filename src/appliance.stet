@@ -4,17 +4,21 @@ import server/store
 import ./grant { Functions, Grant, Label }
 import ./link { Link }
 import ./packing { Plan }
+import ./removal { Ended, Finished, Reason }
 import ./table { Capacity, Entry, Function, Phone, manage }
 
 pub const max_grants = 200
+const max_finished = 250
 
 pub data Model { name: Label, functions: Functions, capacity: Capacity }
   where not functions.has(manage)
 
 pub type Appliance {
   pub readonly model: Model,
-  pub readonly key_id: Text,       // The key by which the appliance itself signs in.
+  pub readonly key_id: Text,  // The key by which the appliance itself signs in.
   pub readonly live: List<Grant>,  // The grants that are in force, oldest first.
+  pub readonly ending: List<Ended> = [],  // Those that the appliance has yet to confirm are gone.
+  pub readonly finished: List<Finished> = [],  // The latest that it has confirmed.
   pub readonly plan: Plan,
   pub readonly link: Link,
 }
@@ -25,11 +29,34 @@ pub type Appliance {
   }
   claim every grant in @live { grant.is_owner() or not grant.functions.has(manage) }
 
+  // A grant only counts as finished once the appliance's acknowledgments bear that out.
+  claim every method {
+    every done in @finished {
+      (old @finished).has(done)
+        or removal.outcome_of(done.ended.grant, @link, @live) == done.outcome
+    }
+  }
+
+  claim every method {
+    if (old self).has_no_hidden_access() { @has_no_hidden_access() }
+  }
+
+// Whatever the appliance may allow, its owners can see a grant for that isn't finished.
+spec fn Appliance.has_no_hidden_access(self) -> Bool {
+  every phone: Phone, function: Function {
+    if @link.may_allow(phone, function) {
+      grant.gives(@live, phone, function)
+        or @ending.any(ended => ended.grant.gives(phone, function))
+    }
+  }
+}
+
 pub Appliance is store.Row
 pub Appliance is Equal
 
 pub fn Appliance.new(take model: Model, key_id: Str, take owner: Grant) -> Appliance {
-  require owner.is_owner()
+  require owner.is_owner() and owner.functions.has(manage)
+  claim result.has_no_hidden_access()
 
   link = Link(model.capacity.slots, Entry { phones: [owner.phone], functions: [manage] })
   live: List<Grant> = [owner]
@@ -50,12 +77,58 @@ pub fn Appliance.add_grant(edit self, take new: Grant) {
     "unknown_function",
   )
 
-  if @live.count(grant => not grant.is_owner()) >= max_grants {
+  if @unfinished().count(grant => not grant.is_owner()) >= max_grants {
     fail error.conflict("an appliance can have {max_grants} grants at a time", "too_many_grants")
   }
 
   @live.push(new)
   @plan = packing.plan(@live, @model.capacity, @plan)
+  @finish_removals()
+}
+
+fn Appliance.unfinished(self) -> List<Grant> { @live + @ending.map(ended => copy ended.grant) }
+
+// Withdraws all of these grants or none. It passes over any that has already ended.
+pub fn Appliance.withdraw(edit self, ids: [Text], now: Moment) {
+  claim if succeeds { @live == (old @live).filter(grant => not ids.has(grant.id)) }
+  claim if fails { self == old self }
+
+  known =
+    @unfinished().map(grant => copy grant.id) + @finished.map(done => copy done.ended.grant.id)
+  if not ids.all(id => known.has(id)) { fail error.not_found("the appliance has no such grant") }
+
+  if not @live.any(grant => grant.is_owner() and not ids.has(grant.id)) {
+    fail error.conflict("add another owner first", "last_owner")
+  }
+
+  @end_grants(ids, :withdrawn, now)
+}
+
+fn Appliance.end_grants(edit self, ids: [Text], reason: Reason, now: Moment) {
+  claim @live == (old @live).filter(grant => not ids.has(grant.id))
+
+  for at, grant in @live {
+    invariant every ended in old @ending { @ending.has(ended) }
+    invariant every done in @live[..at] {
+      if ids.has(done.id) { @ending.any(ended => ended.grant == done) }
+    }
+
+    if ids.has(grant.id) { @ending.push(Ended { grant, reason, at: now }) }
+  }
+
+  @live = @live.filter(grant => not ids.has(grant.id))
+  @plan = packing.plan(@live, @model.capacity, @plan)
+  @finish_removals()
+}
+
+fn Appliance.finish_removals(edit self) {
+  done = @ending.filter_map(ended => {
+    Finished { ended, outcome: try removal.outcome_of(ended.grant, @link, @live) }
+  })
+
+  if done.is_empty() { return }
+  @ending = @ending.filter(ended => removal.outcome_of(ended.grant, @link, @live) is none)
+  @finished = copy (@finished + done).last_items(max_finished)
 }
 
 // Takes the appliance's report of the last edit that it applied, and leaves the edit to hand it in
@@ -85,12 +158,15 @@ pub fn Appliance.sync(edit self, applied: Int) {
 
   @link.acknowledge(applied)
   @link.prepare_edit(@plan.entries, @live)
+  @finish_removals()
 }
 
-pub type Status = waiting | installing | active
+pub type Status = waiting | installing | active | removing | removed | superseded
 
 // The status of a grant that's in force.
 pub fn Appliance.status_of(self, grant: Grant) -> Status {
+  claim result is :waiting | :installing | :active
+
   if not @plan.placed.has(grant.id) { return :waiting }
   is_installed = grant.functions.all(function => @link.surely_allows(grant.phone, function))
   if is_installed { :active } else { :installing }

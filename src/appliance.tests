@@ -1,8 +1,85 @@
-import ./samples { guest, oven }
+import ./samples { capacity, guest, oven }
 
 test "an appliance takes 200 grants at a time" {
   var appliance = oven()
   for i in 0..200 { appliance.add_grant(guest("{i}", "phone-{i}", "light")) }
   expect appliance.plan.placed.size == 1 + 7 * 4
   expect appliance.add_grant(guest("more", "bo", "light")) fails error.Error { status: 409, .. }
+}
+
+const monday = Moment.from_seconds(1_800_000_000)
+
+// Acknowledges edits until there are no more.
+fn Appliance.update(edit self) {
+  @sync(@link.confirmed)
+  while @link.pending is some(sent) { @sync(copy sent.number) }
+}
+
+fn Appliance.outcome(self, id: Str) -> removal.Outcome? {
+  @finished.first_where(done => done.ended.grant.id == id)?.outcome
+}
+
+test "a withdrawal is finished by the acknowledgment of its last edit, and no sooner" {
+  var appliance = oven()
+  appliance.add_grant(guest("a", "bo", "bake grill light timer"))
+  appliance.update()
+  appliance.withdraw(["a"], monday)
+  for applied in [2, 2, 3] {
+    appliance.sync(applied)
+    expect appliance.outcome("a") is none
+  }
+
+  appliance.sync(4)
+  expect appliance.outcome("a") == :removed and appliance.ending.is_empty()
+}
+
+test "a grant that was never handed out is removed at once, but not one whose edit may have arrived" {
+  var appliance = oven()
+  appliance.add_grant(guest("sent", "bo", "bake"))
+  appliance.sync(0)
+  appliance.add_grant(guest("unsent", "cy", "bake"))
+  appliance.withdraw(["sent", "unsent"], monday)
+  expect appliance.outcome("unsent") == :removed and appliance.outcome("sent") is none
+
+  appliance.sync(0)
+  expect appliance.outcome("sent") is none
+  appliance.sync(2)
+  expect appliance.outcome("sent") == :removed
+}
+
+test "a grant isn't called removed while another keeps one of its functions" {
+  var appliance = oven()
+  appliance.add_grant(guest("a", "bo", "bake light"))
+  appliance.add_grant(guest("b", "bo", "light"))
+  appliance.update()
+  appliance.withdraw(["a"], monday)
+  expect appliance.outcome("a") is none
+  appliance.update()
+  expect appliance.outcome("a") == :superseded
+}
+
+test "a withdrawal lets a waiting grant in" {
+  var appliance = oven(capacity(2, 4, 3))
+  appliance.add_grant(guest("a", "bo", "bake"))
+  appliance.add_grant(guest("b", "cy", "clean"))
+  appliance.withdraw(["a"], monday)
+  expect appliance.plan.placed == ["ann", "b"]
+}
+
+test "a withdrawal that names the last owner or an unknown grant withdraws nothing" {
+  var appliance = oven()
+  appliance.add_grant(guest("a", "bo", "bake"))
+  expect appliance.withdraw(["a", "ann"], monday) fails error.Error { status: 409, .. }
+  expect appliance.withdraw(["a", "b"], monday) fails error.Error { status: 404, .. }
+  expect appliance.live.size == 2
+}
+
+test "the latest 250 finished grants are kept" {
+  var appliance = oven()
+  for i in 0..251 {
+    appliance.add_grant(guest("{i}", "bo", "bake"))
+    appliance.withdraw(["{i}"], monday)
+  }
+
+  expect appliance.outcome("0") is none and appliance.finished.size == 250
 }

@@ -10,6 +10,7 @@ import ./views
 
 pub fn add_routes(edit router: http.Router<Text>) {
   router.write("POST /appliances/:id/grants", add_grant)
+  router.write("POST /appliances/:id/withdrawals", withdraw)
 }
 
 type Kind = family | guest | technician
@@ -28,5 +29,22 @@ fn add_grant(caller: SignedIn<Text>, request: Request, id: Str, new: NewGrant) -
     added = Grant { id: tx.new_id(), holder, role: role_of(role), phone, functions }
     changed = access.change_owned(edit state, tx, id, appliance => appliance.add_grant(added))
     Created(views.of_live_grant(changed, added)).respond()
+  })
+}
+
+type GrantIds = List<Text> where 1 <= it.size <= 250
+data Withdrawal is Json { grants: GrantIds }
+
+// The reply shows the whole appliance, since other grants may have gained or lost their place.
+fn withdraw(caller: SignedIn<Text>, request: Request, id: Str, withdrawal: Withdrawal) -> Response {
+  database.write(request, caller, (state, tx) => {
+    tx.allow_when_full()
+    changed = access.change_owned(
+      edit state,
+      tx,
+      id,
+      appliance => appliance.withdraw(withdrawal.grants, tx.now),
+    )
+    http.json_of(200, views.of_appliance(id, changed))
   })
 }

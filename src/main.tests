@@ -44,6 +44,10 @@ fn add_grant(owner: TestClient, oven: Oven, phone: Str, functions: Str) -> Reply
   owner.post("{oven.path}/grants", body.finish())
 }
 
+fn withdraw(owner: TestClient, oven: Oven, ids: [Text]) -> Reply {
+  owner.post("{oven.path}/withdrawals", json.object().put("grants", ids).finish())
+}
+
 test "a member registers an appliance" with scenarios {
   with_server(() => {
     reply = register(sign_up("ann"))
@@ -129,6 +133,27 @@ test "an owner can't confirm an edit, and an appliance can't grant" with scenari
   })
 }
 
+test "a withdrawal is shown as complete only after the appliance confirms it" with scenarios {
+  with_server(() => {
+    ann = sign_up("ann")
+    oven = oven_of(ann)
+    id = add_grant(ann, oven, "bo", "bake").text_at("id")
+    for applied in 0..=1 { _ = oven.sync(applied) }
+
+    for _ in 0..2 {
+      expect withdraw(ann, oven, [id]).text_at("grants.1.status") == "removing"
+    }
+
+    expect oven.sync(1).json_at("edit") == `{"number":2,"slot":1,"entry":null}`
+    expect ann.get(oven.path).text_at("grants.1.status") == "removing"
+
+    _ = oven.sync(2)
+    shown = ann.get(oven.path)
+    expect shown.text_at("grants.1.status") == "removed"
+    expect shown.text_at("grants.1.ended_because") == "withdrawn"
+  })
+}
+
 // The next two tests find each route by themselves, and copy the requests that are made here.
 fn set_up_customer(name: Str) -> Customer {
   (owner, spare) = (sign_up(name), log_in(name))
@@ -136,6 +161,7 @@ fn set_up_customer(name: Str) -> Customer {
   _ = add_grant(owner, oven, "{name}-guest", "bake light")
   _ = add_grant(owner, oven, "{name}-friend", "clean")
   for applied in 0..2 { _ = oven.sync(applied) }
+  _ = withdraw(owner, oven, [add_grant(owner, oven, "{name}-cook", "bake light").text_at("id")])
   Customer {
     people: [owner, oven.itself],
     leavers: [(spare, spare.new_request("POST", "/logout", ""))],

@@ -4,6 +4,7 @@ import json { Json }
 import ./appliance { Appliance, Status }
 import ./grant { Grant }
 import ./link { Pending }
+import ./removal { Ended, Finished, Reason }
 import ./table { Entry, Function, Phone }
 
 pub data EntryView is Json { phones: List<Phone>, functions: List<Function> }
@@ -32,6 +33,8 @@ pub data GrantView is Json {
   phone: Text,
   functions: List<Function>,
   status: Status,
+  ended_because: Reason? = none,
+  ended_at: Moment? = none,
 }
 
 fn of_grant(grant: Grant, status: Status) -> GrantView {
@@ -57,6 +60,17 @@ pub fn of_live_grant(appliance: Appliance, grant: Grant) -> GrantView {
   of_grant(grant, appliance.status_of(grant))
 }
 
+fn of_ended(ended: Ended, status: Status) -> GrantView {
+  GrantView { ..of_grant(ended.grant, status), ended_because: ended.reason, ended_at: ended.at }
+}
+
+fn of_finished(done: Finished) -> GrantView {
+  of_ended(done.ended, match done.outcome {
+    :removed => :removed
+    :superseded => :superseded
+  })
+}
+
 pub data ApplianceView is Json {
   id: Text,
   name: Text,
@@ -80,7 +94,9 @@ pub fn of_appliance(id: Str, appliance: Appliance) -> ApplianceView {
     slots: model.capacity.slots,
     phones_per_entry: model.capacity.phones_per_entry,
     functions_per_entry: model.capacity.functions_per_entry,
-    grants: appliance.live.map(grant => of_live_grant(appliance, grant)),
+    grants: appliance.live.map(grant => of_live_grant(appliance, grant))
+      + appliance.ending.map(ended => of_ended(ended, :removing))
+      + appliance.finished.map(of_finished),
     plan: appliance.plan.entries.map(of_entry),
     confirmed_table: appliance.link.slots.map(of_slot),
     confirmed_edit: appliance.link.confirmed,

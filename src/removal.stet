@@ -1,0 +1,29 @@
+// Follows a grant from when it ends until the appliance has confirmed that it's gone.
+import ./grant { Grant }
+import ./link { Link }
+
+pub type Reason = withdrawn
+
+pub data Ended { grant: Grant, reason: Reason, at: Moment }
+
+// A grant is `superseded` if its phone keeps some of its functions by another grant.
+pub type Outcome = removed | superseded
+
+pub data Finished { ended: Ended, outcome: Outcome }
+
+// Returns none while the appliance may still allow something that only this grant gave.
+pub fn outcome_of(ended: Grant, link: Link, live: [Grant]) -> Outcome? {
+  claim (result is some(:removed))
+    == every function in ended.functions { not link.may_allow(ended.phone, function) }
+  claim (result is none) == any function in ended.functions {
+    link.may_allow(ended.phone, function) and not grant.gives(live, ended.phone, function)
+  }
+
+  lingering = ended.functions.filter(function => link.may_allow(ended.phone, function))
+  if lingering.is_empty() { return :removed }
+  if lingering.all(function => grant.gives(live, ended.phone, function)) {
+    :superseded
+  } else {
+    none
+  }
+}
