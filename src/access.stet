@@ -11,13 +11,14 @@ pub fn register(edit state: State, id: Str, take appliance: Appliance) {
   state.appliances.insert(id, Private(id, appliance))
 }
 
-// Someone else's appliance gets 404, as if it didn't exist.
-pub fn owned(state: State, member_id: Str, id: Str) -> Appliance {
+// Someone else's appliance gets 404, as if it didn't exist. Its grants expire on time even if the
+// job that saves that is late.
+pub fn owned(state: State, member_id: Str, id: Str, now: Moment) -> Appliance {
   claim if succeeds { result.is_owned_by(member_id) }
 
-  stored = error.found(state.appliances.get(id))
-  appliance = error.found(stored.read(private_rows.read_as(id)))
+  var appliance = load(state, id)
   if not appliance.is_owned_by(member_id) { fail error.not_found() }
+  appliance.expire(now)
   appliance
 }
 
@@ -28,9 +29,9 @@ pub fn change_owned(
   id: Str,
   change: fn(edit Appliance) fails error.Error,
 ) -> Appliance {
-  var appliance = owned(state, tx.user_id, id)
+  var appliance = owned(state, tx.user_id, id, tx.now)
   change(edit appliance)
-  state.appliances.put(id, Private(id, appliance))
+  save(edit state, id, appliance)
   appliance
 }
 
@@ -42,13 +43,27 @@ pub fn change_own_row(
   change: fn(edit Appliance) fails error.Error,
 ) -> Appliance {
   id = api_keys.team_of(tx.members, caller) else fail error.new(401, code: "key_revoked")
-  stored = error.found(state.appliances.get(id))
-  var appliance =
-    copy (stored.read(private_rows.read_as(id)) else panic("a row is private to its id"))
+  var appliance = load(state, id)
   change(edit appliance)
-
-  // Most calls find nothing to do, and those needn't write to the disk.
-  changed = Private(id, appliance)
-  if changed != stored { state.appliances.put(id, changed) }
+  save(edit state, id, appliance)
   appliance
+}
+
+// This is for a job, so it has no caller, and shows nothing.
+pub fn save_expiries(edit state: State, edit tx: Tx, id: Str) {
+  tx.allow_when_full()
+  var appliance = load(state, id)
+  appliance.expire(tx.now)
+  save(edit state, id, appliance)
+}
+
+fn load(state: State, id: Str) -> Appliance {
+  stored = error.found(state.appliances.get(id))
+  stored.read(private_rows.read_as(id)) else panic("a row is private to its id")
+}
+
+// Most of an appliance's calls change nothing, and those needn't write to the disk.
+fn save(edit state: State, id: Str, appliance: Appliance) {
+  changed = Private(id, copy appliance)
+  if state.appliances.get(id) != changed { state.appliances.put(id, changed) }
 }

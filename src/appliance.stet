@@ -27,7 +27,9 @@ pub type Appliance {
   claim if @link.pending is some(sent) {
     sent.change.entry.is_blank() or sent.change.entry.fits(@model.capacity)
   }
-  claim every grant in @live { grant.is_owner() or not grant.functions.has(manage) }
+  claim every grant in @live {
+    if grant.is_owner() { grant.until is none } else { not grant.functions.has(manage) }
+  }
 
   // A grant only counts as finished once the appliance's acknowledgments bear that out.
   claim every method {
@@ -55,7 +57,7 @@ pub Appliance is store.Row
 pub Appliance is Equal
 
 pub fn Appliance.new(take model: Model, key_id: Str, take owner: Grant) -> Appliance {
-  require owner.is_owner() and owner.functions.has(manage)
+  require owner.is_owner() and owner.functions.has(manage) and owner.until is none
   claim result.has_no_hidden_access()
 
   link = Link(model.capacity.slots, Entry { phones: [owner.phone], functions: [manage] })
@@ -101,24 +103,37 @@ pub fn Appliance.withdraw(edit self, ids: [Text], now: Moment) {
     fail error.conflict("add another owner first", "last_owner")
   }
 
-  @end_grants(ids, :withdrawn, now)
+  @end_grants(:withdrawn, now, grant => ids.has(grant.id))
+  @finish_removals()
 }
 
-fn Appliance.end_grants(edit self, ids: [Text], reason: Reason, now: Moment) {
-  claim @live == (old @live).filter(grant => not ids.has(grant.id))
+pub fn Appliance.expire(edit self, now: Moment) {
+  claim @live == (old @live).filter(grant => not grant.has_expired(now))
 
+  @end_grants(:expired, now, grant => grant.has_expired(now))
+  @finish_removals()
+}
+
+pub fn Appliance.next_expiry(self) -> Moment? { @live.filter_map(grant => grant.until).min() }
+
+fn Appliance.end_grants(edit self, reason: Reason, now: Moment, ends: pure fn(Grant) -> Bool) {
+  claim @live == (old @live).filter(grant => not ends(grant))
+  claim @link == old @link and @finished == old @finished
+
+  if not @live.any(ends) { return }
   for at, grant in @live {
     invariant every ended in old @ending { @ending.has(ended) }
     invariant every done in @live[..at] {
-      if ids.has(done.id) { @ending.any(ended => ended.grant == done) }
+      if ends(done) { @ending.any(ended => ended.grant == done) }
     }
 
-    if ids.has(grant.id) { @ending.push(Ended { grant, reason, at: now }) }
+    if ends(grant) {
+      @ending.push(Ended { grant, reason, at: min(grant.until else now, now) })
+    }
   }
 
-  @live = @live.filter(grant => not ids.has(grant.id))
+  @live = @live.filter(grant => not ends(grant))
   @plan = packing.plan(@live, @model.capacity, @plan)
-  @finish_removals()
 }
 
 fn Appliance.finish_removals(edit self) {
@@ -133,14 +148,18 @@ fn Appliance.finish_removals(edit self) {
 
 // Takes the appliance's report of the last edit that it applied, and leaves the edit to hand it in
 // `link.pending`.
-pub fn Appliance.sync(edit self, applied: Int) {
+pub fn Appliance.sync(edit self, applied: Int, now: Moment) {
   claim fails == not (old @link).expects(applied)
 
   // The edit allows only what's granted now.
   claim if succeeds and @link.pending is some(sent) {
     every phone in sent.change.entry.phones {
       every function in sent.change.entry.functions {
-        any grant in @live { grant.phone == phone and grant.functions.has(function) }
+        any grant in @live {
+          grant.phone == phone
+            and grant.functions.has(function)
+            and (grant.until is none or (grant.until is some(end) and now < end))
+        }
       }
     }
   }
@@ -156,6 +175,7 @@ pub fn Appliance.sync(edit self, applied: Int) {
     fail error.conflict("that's not the number of a recent edit", "out_of_step")
   }
 
+  @end_grants(:expired, now, grant => grant.has_expired(now))
   @link.acknowledge(applied)
   @link.prepare_edit(@plan.entries, @live)
   @finish_removals()

@@ -1,4 +1,4 @@
-import ./samples { capacity, guest, oven }
+import ./samples { capacity, entry, guest, oven }
 
 test "an appliance takes 200 grants at a time" {
   var appliance = oven()
@@ -11,8 +11,8 @@ const monday = Moment.from_seconds(1_800_000_000)
 
 // Acknowledges edits until there are no more.
 fn Appliance.update(edit self) {
-  @sync(@link.confirmed)
-  while @link.pending is some(sent) { @sync(copy sent.number) }
+  @sync(@link.confirmed, monday)
+  while @link.pending is some(sent) { @sync(copy sent.number, monday) }
 }
 
 fn Appliance.outcome(self, id: Str) -> removal.Outcome? {
@@ -25,25 +25,25 @@ test "a withdrawal is finished by the acknowledgment of its last edit, and no so
   appliance.update()
   appliance.withdraw(["a"], monday)
   for applied in [2, 2, 3] {
-    appliance.sync(applied)
+    appliance.sync(applied, monday)
     expect appliance.outcome("a") is none
   }
 
-  appliance.sync(4)
+  appliance.sync(4, monday)
   expect appliance.outcome("a") == :removed and appliance.ending.is_empty()
 }
 
 test "a grant that was never handed out is removed at once, but not one whose edit may have arrived" {
   var appliance = oven()
   appliance.add_grant(guest("sent", "bo", "bake"))
-  appliance.sync(0)
+  appliance.sync(0, monday)
   appliance.add_grant(guest("unsent", "cy", "bake"))
   appliance.withdraw(["sent", "unsent"], monday)
   expect appliance.outcome("unsent") == :removed and appliance.outcome("sent") is none
 
-  appliance.sync(0)
+  appliance.sync(0, monday)
   expect appliance.outcome("sent") is none
-  appliance.sync(2)
+  appliance.sync(2, monday)
   expect appliance.outcome("sent") == :removed
 }
 
@@ -82,4 +82,16 @@ test "the latest 250 finished grants are kept" {
   }
 
   expect appliance.outcome("0") is none and appliance.finished.size == 250
+}
+
+test "a grant expires at its time, and its edit is then no longer handed out" {
+  var appliance = oven()
+  appliance.add_grant(Grant { ..guest("a", "bo", "bake"), until: monday + 1h })
+  appliance.sync(0, monday + 1h - 1ms)
+  expect appliance.link.pending?.change.entry == entry("bo", "bake")
+  expect appliance.next_expiry() == monday + 1h
+
+  appliance.sync(0, monday + 1h)
+  expect appliance.link.pending?.change.entry == Entry {} and appliance.next_expiry() is none
+  expect appliance.ending[0].reason == :expired
 }

@@ -61,13 +61,16 @@ data Summary is Json { id: Text, name: Text }
 data Summaries is Json { appliances: List<Summary> }
 
 fn list(caller: SignedIn<Text>, request: Request) -> Summaries {
+  now = Clock.now()
   database.read(request, state => {
     ids = state.appliances.all_with_key(it => it.owner, caller.id).keys()
-    appliances = ids.map(id => Summary { id, name: access.owned(state, caller.id, id).model.name })
+    appliances =
+      ids.map(id => Summary { id, name: access.owned(state, caller.id, id, now).model.name })
     Summaries { appliances }
   })
 }
 
 fn show(caller: SignedIn<Text>, request: Request, id: Str) -> views.ApplianceView {
-  database.read(request, state => views.of_appliance(id, access.owned(state, caller.id, id)))
+  now = Clock.now()
+  database.read(request, state => views.of_appliance(id, access.owned(state, caller.id, id, now)))
 }

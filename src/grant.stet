@@ -29,6 +29,8 @@ pub fn for_owner(id: Str, member_id: Str, take holder: Label, take phone: Phone)
 
 pub fn Grant.is_owner(self) -> Bool { @role is :owner(_) }
 
+pub fn Grant.has_expired(self, now: Moment) -> Bool { @until is some(end) and end <= now }
+
 pub fn Grant.gives(self, phone: Phone, function: Function) -> Bool {
   @phone == phone and @functions.has(function)
 }

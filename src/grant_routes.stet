@@ -1,4 +1,5 @@
 // The routes by which owners say who may do what.
+import error
 import json { Json }
 import server/http { Created, Reply, Request, Response, SignedIn }
 import server/verbs { Verbs }
@@ -21,12 +22,21 @@ table role_of(kind: Kind) -> Role {
   :technician => :technician
 }
 
-data NewGrant is Json { holder: Label, role: Kind, phone: Phone, functions: Functions }
+data NewGrant is Json {
+  holder: Label,
+  role: Kind,
+  phone: Phone,
+  functions: Functions,
+  until: Moment??,  // It has to be sent, so that no grant is endless by oversight.
+}
 
 fn add_grant(caller: SignedIn<Text>, request: Request, id: Str, new: NewGrant) -> Response {
+  sent_until = error.check_field("until", new.until, "is needed, and is null for no end")
+  until = sent_until.map(end => end.round_down(1ms))  // A change's time is in whole milliseconds.
   database.write(request, caller, (state, tx) => {
-    NewGrant { holder, role, phone, functions } = new
-    added = Grant { id: tx.new_id(), holder, role: role_of(role), phone, functions }
+    NewGrant { holder, role, phone, functions, .. } = new
+    added = Grant { id: tx.new_id(), holder, role: role_of(role), phone, functions, until }
+    error.check(not added.has_expired(tx.now), "that time has passed", "past_until")
     changed = access.change_owned(edit state, tx, id, appliance => appliance.add_grant(added))
     Created(views.of_live_grant(changed, added)).respond()
   })

@@ -8,6 +8,7 @@ import system
 import server/auth
 import server/config
 import server/http
+import server/jobs
 import server/members
 import server/private_rows
 import server/saved_state
@@ -22,6 +23,7 @@ import ./sync_route
 claim never uses private_rows.read_as except [
   access.owned,
   access.change_own_row,
+  access.save_expiries,
   state.State.rules,
 ]
 
@@ -31,6 +33,9 @@ fn add_routes(edit router: http.Router<Text>) {
   grant_routes.add_routes(edit router)
   sync_route.add_routes(edit router)
   router.health("/healthz", () => true)
+  router.background(() => {
+    jobs.when_due(database, state => state.appliances.times(it => it.expiry), access.save_expiries)
+  })
 }
 
 fn sign_in(request: http.SignInRequest) -> auth.SignIn<Text> {

@@ -2,7 +2,7 @@
 import json
 import server/access_test { Customer }
 import server/request_search
-import server/scenarios { Reply, TestClient, anonymous, as_user }
+import server/scenarios { Reply, TestClient, anonymous, as_user, day, move_clock, wait }
 
 fn with_server(scenario: fn()) { scenarios.run(main, scenario) }
 
@@ -35,12 +35,19 @@ fn oven_of(owner: TestClient, slots: Int = 8) -> Oven {
 
 fn Oven.sync(self, applied: Int) -> Reply { @itself.post("/sync", "\{\"applied\":{applied}}") }
 
-fn add_grant(owner: TestClient, oven: Oven, phone: Str, functions: Str) -> Reply {
+fn add_grant(
+  owner: TestClient,
+  oven: Oven,
+  phone: Str,
+  functions: Str,
+  until: Moment? = none,
+) -> Reply {
   body = json.object()
     .put("holder", "{owner.name}'s guest")
     .put("role", "guest")
     .put("phone", phone)
     .put("functions", functions.words().list())
+    .put("until", until)
   owner.post("{oven.path}/grants", body.finish())
 }
 
@@ -154,11 +161,50 @@ test "a withdrawal is shown as complete only after the appliance confirms it" wi
   })
 }
 
+// Scenes begin at 09:00 that day.
+const noon = Moment.from_seconds(1_803_902_400)
+
+test "an expired grant is being removed until the appliance confirms, and makes room"
+    with scenarios {
+  with_server(() => {
+    ann = sign_up("ann")
+    oven = oven_of(ann, 2)
+    _ = add_grant(ann, oven, "bo", "service", noon)
+    _ = add_grant(ann, oven, "cy", "bake", noon + day * 2_900_000)
+    _ = oven.sync(0)
+    expect oven.sync(1).text_at("next_expiry") == "2027-03-01T12:00:00.000Z"
+
+    // Setting the clock back doesn't revive it.
+    wait(4h, jumps: 10)
+    move_clock(-4h)
+    shown = ann.get(oven.path)
+    expect shown.text_at("grants.1.phone") == "cy"
+      and shown.text_at("grants.1.status") == "installing"
+    expect shown.text_at("grants.2.status") == "removing"
+    expect shown.text_at("grants.2.ended_because") == "expired"
+    expect shown.text_at("grants.2.ended_at") == "2027-03-01T12:00:00.000Z"
+
+    expect oven.sync(1).text_at("edit.entry.phones.0") == "cy"
+    _ = oven.sync(2)
+    expect ann.get(oven.path).text_at("grants.2.status") == "removed"
+  })
+}
+
+test "a grant has to say when it ends, and that can't have passed" with scenarios {
+  with_server(() => {
+    ann = sign_up("ann")
+    oven = oven_of(ann)
+    expect add_grant(ann, oven, "bo", "bake", noon - day).status() == 400
+    endless = `{"holder":"Bo","role":"guest","phone":"bo","functions":["bake"]}`
+    expect ann.post("{oven.path}/grants", endless).status() == 400
+  })
+}
+
 // The next two tests find each route by themselves, and copy the requests that are made here.
 fn set_up_customer(name: Str) -> Customer {
   (owner, spare) = (sign_up(name), log_in(name))
   oven = oven_of(owner, 2)
-  _ = add_grant(owner, oven, "{name}-guest", "bake light")
+  _ = add_grant(owner, oven, "{name}-guest", "bake light", noon)
   _ = add_grant(owner, oven, "{name}-friend", "clean")
   for applied in 0..2 { _ = oven.sync(applied) }
   _ = withdraw(owner, oven, [add_grant(owner, oven, "{name}-cook", "bake light").text_at("id")])

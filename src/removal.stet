@@ -2,7 +2,7 @@
 import ./grant { Grant }
 import ./link { Link }
 
-pub type Reason = withdrawn
+pub type Reason = withdrawn | expired
 
 pub data Ended { grant: Grant, reason: Reason, at: Moment }
 

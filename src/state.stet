@@ -4,13 +4,15 @@ import server/saved_state { Tx }
 import server/store
 import ./appliance { Appliance }
 
-pub data ApplianceIndexes { owner: store.Index<Text> }
+pub data ApplianceIndexes { owner: store.Index<Text>, expiry: store.Due }
 
 pub ApplianceIndexes is store.Indexes<Text, Private<Appliance>> {
   fn add_keys(edit self, _id: Text, stored: Private<Appliance>) {
     for grant in stored.read_for_index(@owner).live {
       if grant.role is :owner(member_id) { @owner.add(member_id) }
     }
+
+    @expiry.add(stored.read_for_index(@expiry).next_expiry())
   }
 }
 
@@ -64,11 +66,12 @@ pub State is saved_state.Stored {
   }
 }
 
+// Anyone else's change may only drop the grants that have expired.
 fn keeps_to_owners(earlier: Appliance, later: Appliance, tx: Tx) -> Bool {
-  earlier.is_owned_by(tx.user_id)
-    or (later.live == earlier.live
-      and later.model == earlier.model
-      and later.key_id == earlier.key_id)
+  if earlier.is_owned_by(tx.user_id) { return true }
+  later.live == earlier.live.filter(grant => not grant.has_expired(tx.now))
+    and later.model == earlier.model
+    and later.key_id == earlier.key_id
 }
 
 // Only the rules may call this, as a claim in main.stet says.

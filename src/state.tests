@@ -32,9 +32,22 @@ test "only an owner adds a grant" {
   }
 }
 
+test "only an owner ends a grant early" {
+  for user_id in ["ann", "bo", "key:oven-key", ""] {
+    is_saved = is_allowed(user_id, state => {
+      change_oven(edit state, appliance => appliance.withdraw(["a"], Moment.epoch()))
+    })
+
+    expect is_saved == (user_id == "ann")
+  }
+}
+
 test "only the appliance takes an edit" {
   for user_id in ["ann", "key:oven-key", "key:other", ""] {
-    is_saved = is_allowed(user_id, state => change_oven(edit state, appliance => appliance.sync(0)))
+    is_saved = is_allowed(
+      user_id,
+      state => change_oven(edit state, appliance => appliance.sync(0, Moment.epoch())),
+    )
     expect is_saved == (user_id == "key:oven-key")
   }
 }

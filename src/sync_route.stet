@@ -12,7 +12,8 @@ pub fn add_routes(edit router: http.Router<Text>) {
 
 data Report is Json { applied: Int }
 
-data Instruction { next: EditView? }
+// An entry has no end of its own, so the appliance should call again at `next_expiry`.
+data Instruction { next: EditView?, next_expiry: Moment? }
 
 Instruction is Json {
   writes_null = true
@@ -24,8 +25,15 @@ Instruction is Json {
 fn sync(caller: SignedIn<Text>, report: Report) -> Instruction {
   database.change(caller, (state, tx) => {
     tx.allow_when_full()  // The edit may be a withdrawal.
-    changed =
-      access.change_own_row(edit state, tx, caller, appliance => appliance.sync(report.applied))
-    Instruction { next: changed.link.pending.map(views.of_edit) }
+    changed = access.change_own_row(
+      edit state,
+      tx,
+      caller,
+      appliance => appliance.sync(report.applied, tx.now),
+    )
+    Instruction {
+      next: changed.link.pending.map(views.of_edit),
+      next_expiry: changed.next_expiry(),
+    }
   })
 }

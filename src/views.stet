@@ -32,6 +32,7 @@ pub data GrantView is Json {
   member: Text?,
   phone: Text,
   functions: List<Function>,
+  until: Moment?,
   status: Status,
   ended_because: Reason? = none,
   ended_at: Moment? = none,
@@ -52,6 +53,7 @@ fn of_grant(grant: Grant, status: Status) -> GrantView {
     member,
     phone: grant.phone,
     functions: grant.functions,
+    until: grant.until,
     status,
   }
 }
