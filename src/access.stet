@@ -1,11 +1,13 @@
 // Who may do what. Handlers reach an appliance's row only through these functions.
 import error
+import sha256
 import server/api_keys
 import server/http { SignedIn }
 import server/private_rows { Private }
 import server/saved_state { Tx }
 import ./appliance { Appliance }
-import ./state { State }
+import ./grant { Grant }
+import ./state { Invitation, State }
 
 pub fn register(edit state: State, id: Str, take appliance: Appliance) {
   state.appliances.insert(id, Private(id, appliance))
@@ -25,17 +27,56 @@ pub fn owned(state: State, member_id: Str, id: Str, now: Moment) -> Appliance {
 // Saves an owner's change, and returns the appliance as it then is.
 pub fn change_owned(
   edit state: State,
-  tx: Tx,
+  edit tx: Tx,
   id: Str,
   change: fn(edit Appliance) fails error.Error,
 ) -> Appliance {
-  var appliance = owned(state, tx.user_id, id, tx.now)
+  before = owned(state, tx.user_id, id, tx.now)
+  var appliance = copy before
   change(edit appliance)
+
+  // Someone who is no longer an owner mustn't see the appliance by repeating an old request.
+  for grant in before.live {
+    if grant.role is :owner(member_id) and not appliance.is_owned_by(member_id) {
+      tx.withhold_stored_responses(member_id)
+    }
+  }
+
   save(edit state, id, appliance)
   appliance
 }
 
-// The same for the appliance whose key the caller signed in with.
+const invitation_lifetime = 24h
+
+// Replaces any earlier invitation, and returns when this one ends.
+pub fn invite(edit state: State, tx: Tx, id: Str, code: Str) -> Moment {
+  _ = owned(state, tx.user_id, id, tx.now)
+  until = tx.now + invitation_lifetime
+  state.invitations.put(id, Invitation {
+    code_hash: sha256.sha256(code),
+    inviter: tx.user_id,
+    until,
+  })
+
+  until
+}
+
+// Uses up the appliance's invitation, and returns the appliance with its new owner.
+pub fn accept_invitation(edit state: State, tx: Tx, id: Str, code: Str, owner: Grant) -> Appliance {
+  invitation = error.found(state.invitations.get(id))
+  var appliance = load(state, id)
+  if invitation.code_hash != sha256.sha256(code) or not invitation.is_open(appliance, tx.now) {
+    fail error.not_found()
+  }
+
+  state.invitations.remove(id)
+  appliance.expire(tx.now)
+  appliance.add_owner(owner)
+  save(edit state, id, appliance)
+  appliance
+}
+
+// Saves a change by the appliance whose key the caller signed in with.
 pub fn change_own_row(
   edit state: State,
   tx: Tx,

@@ -7,7 +7,10 @@ import ./packing { Plan }
 import ./removal { Ended, Finished, Reason }
 import ./table { Capacity, Entry, Function, Phone, manage }
 
-pub const max_grants = 200
+// Owners have a quota of their own, so that a lost phone can be replaced however many guests there
+// are.
+const max_grants = 200
+const max_owner_grants = 50
 const max_finished = 250
 
 pub data Model { name: Label, functions: Functions, capacity: Capacity }
@@ -83,6 +86,26 @@ pub fn Appliance.add_grant(edit self, take new: Grant) {
     fail error.conflict("an appliance can have {max_grants} grants at a time", "too_many_grants")
   }
 
+  @add(new)
+}
+
+// Puts a member's phone in control. A member can have several phones.
+pub fn Appliance.add_owner(edit self, take new: Grant) {
+  require new.is_owner() and new.functions.has(manage) and new.until is none
+
+  if @unfinished().count(grant => grant.is_owner()) >= max_owner_grants {
+    fail error.conflict(
+      "an appliance can have {max_owner_grants} owners' phones",
+      "too_many_owners",
+    )
+  }
+
+  @add(new)
+}
+
+fn Appliance.add(edit self, take new: Grant) {
+  proved require if new.is_owner() { new.until is none } else { not new.functions.has(manage) }
+
   @live.push(new)
   @plan = packing.plan(@live, @model.capacity, @plan)
   @finish_removals()
@@ -90,13 +113,16 @@ pub fn Appliance.add_grant(edit self, take new: Grant) {
 
 fn Appliance.unfinished(self) -> List<Grant> { @live + @ending.map(ended => copy ended.grant) }
 
+pub fn Appliance.all_grants(self) -> List<Grant> {
+  @unfinished() + @finished.map(done => copy done.ended.grant)
+}
+
 // Withdraws all of these grants or none. It passes over any that has already ended.
 pub fn Appliance.withdraw(edit self, ids: [Text], now: Moment) {
   claim if succeeds { @live == (old @live).filter(grant => not ids.has(grant.id)) }
   claim if fails { self == old self }
 
-  known =
-    @unfinished().map(grant => copy grant.id) + @finished.map(done => copy done.ended.grant.id)
+  known = @all_grants().map(grant => copy grant.id)
   if not ids.all(id => known.has(id)) { fail error.not_found("the appliance has no such grant") }
 
   if not @live.any(grant => grant.is_owner() and not ids.has(grant.id)) {

@@ -1,4 +1,4 @@
-import ./samples { capacity, entry, guest, oven }
+import ./samples { capacity, entry, guest, oven, owner }
 
 test "an appliance takes 200 grants at a time" {
   var appliance = oven()
@@ -94,4 +94,29 @@ test "a grant expires at its time, and its edit is then no longer handed out" {
   appliance.sync(0, monday + 1h)
   expect appliance.link.pending?.change.entry == Entry {} and appliance.next_expiry() is none
   expect appliance.ending[0].reason == :expired
+}
+
+test "a table with one seat passes straight from one owner to the next" {
+  var appliance = oven(capacity(1, 1, 1))
+  appliance.add_owner(owner("bo"))
+  expect appliance.status_of(owner("bo")) == :waiting
+  appliance.withdraw(["ann"], monday)
+  appliance.sync(0, monday)
+  expect appliance.link.pending?.change.entry == entry("bo", "manage")
+}
+
+test "an edit isn't handed out again once the owner whom it relied on has gone" {
+  var appliance = oven()
+  appliance.add_grant(guest("a", "cy", "bake"))
+  appliance.sync(0, monday)
+  appliance.add_owner(owner("bo"))
+  appliance.withdraw(["ann"], monday)
+  appliance.sync(0, monday)
+  expect appliance.link.pending?.change.entry == entry("bo", "manage")
+}
+
+test "an appliance takes 50 owners' phones" {
+  var appliance = oven()
+  for i in 1..50 { appliance.add_owner(owner("owner-{i}")) }
+  expect appliance.add_owner(owner("more")) fails error.Error { status: 409, .. }
 }

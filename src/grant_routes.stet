@@ -37,7 +37,7 @@ fn add_grant(caller: SignedIn<Text>, request: Request, id: Str, new: NewGrant) -
     NewGrant { holder, role, phone, functions, .. } = new
     added = Grant { id: tx.new_id(), holder, role: role_of(role), phone, functions, until }
     error.check(not added.has_expired(tx.now), "that time has passed", "past_until")
-    changed = access.change_owned(edit state, tx, id, appliance => appliance.add_grant(added))
+    changed = access.change_owned(edit state, edit tx, id, appliance => appliance.add_grant(added))
     Created(views.of_live_grant(changed, added)).respond()
   })
 }
@@ -49,11 +49,12 @@ data Withdrawal is Json { grants: GrantIds }
 fn withdraw(caller: SignedIn<Text>, request: Request, id: Str, withdrawal: Withdrawal) -> Response {
   database.write(request, caller, (state, tx) => {
     tx.allow_when_full()
+    now = tx.now
     changed = access.change_owned(
       edit state,
-      tx,
+      edit tx,
       id,
-      appliance => appliance.withdraw(withdrawal.grants, tx.now),
+      appliance => appliance.withdraw(withdrawal.grants, now),
     )
     http.json_of(200, views.of_appliance(id, changed))
   })

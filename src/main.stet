@@ -16,12 +16,14 @@ import ./access
 import ./accounts
 import ./appliance_routes
 import ./grant_routes
+import ./owner_routes
 import ./state { database }
 import ./sync_route
 
 // Nothing else looks inside an appliance's row.
 claim never uses private_rows.read_as except [
   access.owned,
+  access.accept_invitation,
   access.change_own_row,
   access.save_expiries,
   state.State.rules,
@@ -31,6 +33,7 @@ fn add_routes(edit router: http.Router<Text>) {
   accounts.add_routes(edit router)
   appliance_routes.add_routes(edit router)
   grant_routes.add_routes(edit router)
+  owner_routes.add_routes(edit router)
   sync_route.add_routes(edit router)
   router.health("/healthz", () => true)
   router.background(() => {

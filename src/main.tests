@@ -1,18 +1,16 @@
 // These tests run the real server on a simulated network, disk and clock.
 import json
+import tasks
 import server/access_test { Customer }
 import server/request_search
-import server/scenarios { Reply, TestClient, anonymous, as_user, day, move_clock, wait }
+import server/scenarios {
+  Reply, TestClient, anonymous, as_user, count_writes_containing, day, move_clock, wait,
+}
 
 fn with_server(scenario: fn()) { scenarios.run(main, scenario) }
 
 fn sign_up(name: Str) -> TestClient {
   as_user(name).with_login(anonymous().post("/join", "name={name}&password={name}+password", :form))
-}
-
-fn log_in(name: Str) -> TestClient {
-  as_user(name)
-    .with_login(anonymous().post("/login", "name={name}&password={name}+password", :form))
 }
 
 fn register(owner: TestClient, slots: Int = 8) -> Reply {
@@ -49,6 +47,16 @@ fn add_grant(
     .put("functions", functions.words().list())
     .put("until", until)
   owner.post("{oven.path}/grants", body.finish())
+}
+
+fn invite(owner: TestClient, oven: Oven) -> Text {
+  owner.post("{oven.path}/invitation", "").text_at("code")
+}
+
+fn add_owner(member: TestClient, oven: Oven, code: Text?, phone: Str = "phone") -> Reply {
+  body =
+    json.object().put("code", code).put("holder", member.name).put("phone", "{member.name}-{phone}")
+  member.post("{oven.path}/owners", body.finish())
 }
 
 fn withdraw(owner: TestClient, oven: Oven, ids: [Text]) -> Reply {
@@ -200,23 +208,102 @@ test "a grant has to say when it ends, and that can't have passed" with scenario
   })
 }
 
+test "an invitation works once, for a day, and only while its inviter is an owner" with scenarios {
+  with_server(() => {
+    (ann, bo, cy) = (sign_up("ann"), sign_up("bo"), sign_up("cy"))
+    oven = oven_of(ann)
+    (replaced, late) = (invite(ann, oven), invite(ann, oven))
+    expect add_owner(bo, oven, replaced).status() == 404
+      and add_owner(bo, oven, none).status() == 404
+    move_clock(day)
+    expect add_owner(bo, oven, late).status() == 404
+
+    code = invite(ann, oven)
+    bos_id = add_owner(bo, oven, code).text_at("member")
+    expect add_owner(cy, oven, code).status() == 404 and count_writes_containing(code) == 0
+
+    spare = invite(bo, oven)
+    expect add_owner(bo, oven, none, "tablet").status() == 201
+    for _ in 0..2 {
+      expect ann.delete("{oven.path}/owners/{bos_id}").status() == 200
+    }
+
+    expect ann.delete("{oven.path}/owners/nobody").status() == 404
+    expect add_owner(bo, oven, spare).status() == 404
+  })
+}
+
+test "an owner replaces a lost phone" with scenarios {
+  with_server(() => {
+    ann = sign_up("ann")
+    oven = oven_of(ann)
+    expect add_owner(ann, oven, none, "new").status() == 201
+    _ = withdraw(ann, oven, [ann.get(oven.path).text_at("grants.0.id")])
+    expect oven.sync(0).json_at("edit.entry") == `{"phones":["ann-new"],"functions":["manage"]}`
+  })
+}
+
+test "an appliance is handed over, and its first owner then has no say" with scenarios {
+  with_server(() => {
+    (ann, bo) = (sign_up("ann"), sign_up("bo"))
+    oven = oven_of(ann)
+    anns_grant = ann.get(oven.path).text_at("grants.0.id")
+    repeating = ann.with_header("idempotency-key", "k")
+    unwanted = add_grant(ann, oven, "cy", "bake").text_at("id")
+    expect withdraw(repeating, oven, [unwanted]).status() == 200
+    expect withdraw(ann, oven, [anns_grant]).status() == 409
+
+    expect add_owner(bo, oven, invite(ann, oven)).text_at("status") == "installing"
+    expect withdraw(bo, oven, [anns_grant]).text_at("grants.1.status") == "removing"
+    expect ann.get(oven.path).status() == 404
+      and ann.get("/appliances").int_at("appliances.size") == 0
+    expect withdraw(repeating, oven, [unwanted]).status() == 409
+
+    expect oven.sync(0).json_at("edit.entry") == `{"phones":["bo-phone"],"functions":["manage"]}`
+    _ = oven.sync(1)
+    expect bo.get(oven.path).text_at("grants.2.status") == "removed"
+  })
+}
+
+test "when two owners leave at the same time, one has to stay" with scenarios {
+  with_server(() => {
+    (ann, bo) = (sign_up("ann"), sign_up("bo"))
+    oven = oven_of(ann)
+    leavers = [
+      (copy ann, ann.get(oven.path).text_at("grants.0.id")),
+      (copy bo, add_owner(bo, oven, invite(ann, oven)).text_at("id")),
+    ]
+
+    statuses = simulate(only: [], () => {
+      tasks.map_index(2, i => withdraw(leavers[i].0, oven, [leavers[i].1]).status())
+    })
+
+    expect statuses.has(200) and statuses.has(409)
+  })
+}
+
 // The next two tests find each route by themselves, and copy the requests that are made here.
 fn set_up_customer(name: Str) -> Customer {
-  (owner, spare) = (sign_up(name), log_in(name))
+  (owner, spare) = (sign_up(name), sign_up("{name}2"))
   oven = oven_of(owner, 2)
   _ = add_grant(owner, oven, "{name}-guest", "bake light", noon)
   _ = add_grant(owner, oven, "{name}-friend", "clean")
   for applied in 0..2 { _ = oven.sync(applied) }
   _ = withdraw(owner, oven, [add_grant(owner, oven, "{name}-cook", "bake light").text_at("id")])
+  spares_id = add_owner(spare, oven, invite(owner, oven)).text_at("member")
   Customer {
     people: [owner, oven.itself],
-    leavers: [(spare, spare.new_request("POST", "/logout", ""))],
+    leavers: [(spare, owner.new_request("DELETE", "{oven.path}/owners/{spares_id}", ""))],
   }
 }
 
 test "each route keeps households apart" with scenarios {
   set_time_limit(5m)
-  access_test.run(with_server, set_up_customer)
+
+  // An invitation's code is meant to work for whoever has it.
+  access_test.run(with_server, set_up_customer, [
+    :shared_input("POST /appliances/:id/owners", "code"),
+  ])
 }
 
 test "no sequence of requests breaks a rule" (seed: request_search.Seed) with scenarios {

@@ -16,10 +16,18 @@ pub ApplianceIndexes is store.Indexes<Text, Private<Appliance>> {
   }
 }
 
-// Each row is private to the appliance's own id, and access.stet says who may read it.
+// Lets whoever has its code become an owner, once.
+pub data Invitation { code_hash: [u8; 32], inviter: Text, until: Moment }
+
+pub fn Invitation.is_open(self, appliance: Appliance, now: Moment) -> Bool {
+  now < @until and appliance.is_owned_by(@inviter)
+}
+
+// Each appliance's row is private to the appliance's own id, and access.stet says who may read it.
 pub type State {
   pub appliances: store.Table<Text, Private<Appliance>, store.InMemory, ApplianceIndexes> =
     store.Table(),
+  pub invitations: store.Table<Text, Invitation> = store.Table(),  // By appliance.
 }
 
 pub State is store.Tables
@@ -32,10 +40,13 @@ pub State is saved_state.Stored {
   keeps_members = true
 
   fn rules(before: State, after: State, edit tx: Tx) {
-    State { appliances } = after  // A new table won't compile until it's listed here.
+    State { appliances, invitations } = after  // A new table won't compile until it's listed here.
 
-    by_owner = appliances.all_changes(before.appliances, (_, was, now) => match (was, now) {
-      (some(earlier), some(later)) => keeps_to_owners(contents(earlier), contents(later), tx)
+    by_owner = appliances.all_changes(before.appliances, (id, was, now) => match (was, now) {
+      (some(earlier), some(later)) => {
+        used = if invitations.has(id) { none } else { before.invitations.get(id) }
+        keeps_to_owners(contents(earlier), contents(later), used, tx)
+      }
       (some(only), none) | (none, some(only)) => contents(only).is_owned_by(tx.user_id)
       (none, none) => true
     })
@@ -49,6 +60,14 @@ pub State is saved_state.Stored {
     })
 
     tx.guard_rule("only the appliance takes an edit or confirms one", by_appliance)
+
+    invited_by_owner = invitations.all_changes(before.invitations, (id, _, now) => {
+      invitation = now else return true
+      stored = appliances.get(id) else return false
+      invitation.inviter == tx.user_id and contents(stored).is_owned_by(tx.user_id)
+    })
+
+    tx.guard_rule("only an owner invites another", invited_by_owner)
 
     within_quota = appliances.all_changes(before.appliances, (_, _, now) => {
       stored = now else return true
@@ -66,10 +85,13 @@ pub State is saved_state.Stored {
   }
 }
 
-// Anyone else's change may only drop the grants that have expired.
-fn keeps_to_owners(earlier: Appliance, later: Appliance, tx: Tx) -> Bool {
+// Anyone else's change may only drop the grants that have expired, and make them an owner if it has
+// `used` up an invitation.
+fn keeps_to_owners(earlier: Appliance, later: Appliance, used: Invitation?, tx: Tx) -> Bool {
   if earlier.is_owned_by(tx.user_id) { return true }
-  later.live == earlier.live.filter(grant => not grant.has_expired(tx.now))
+  is_invited = used is some(invitation) and invitation.is_open(earlier, tx.now)
+  others = later.live.filter(grant => not (is_invited and grant.role == :owner(tx.user_id)))
+  others == earlier.live.filter(grant => not grant.has_expired(tx.now))
     and later.model == earlier.model
     and later.key_id == earlier.key_id
 }

@@ -1,13 +1,14 @@
 // These tests break each rule in `State.rules` on purpose. The routes never do, so nothing else
 // would notice if a rule were weakened or removed.
 import error
-import ./samples { guest, oven }
+import ./samples { guest, oven, owner }
 
 // Returns whether the rules let `user_id` make this edit, when Ann owns the appliance "oven".
 fn is_allowed(user_id: Str, make_edit: fn(edit State)) -> Bool {
   var before = State {}
   register(edit before, "oven")
   change_oven(edit before, appliance => appliance.add_grant(guest("a", "bo", "bake")))
+  invite(edit before, "ann", Moment.epoch() + 1h)
   var after = copy before, tx = saved_state.fake_tx(user_id, Moment.epoch())
   make_edit(edit after)
   saved_state.run_rules(before, after, edit tx)
@@ -15,6 +16,10 @@ fn is_allowed(user_id: Str, make_edit: fn(edit State)) -> Bool {
 }
 
 fn register(edit state: State, id: Str) { state.appliances.insert(id, Private(id, oven())) }
+
+fn invite(edit state: State, inviter: Str, until: Moment) {
+  state.invitations.put("oven", Invitation { code_hash: [0; 32], inviter, until })
+}
 
 fn change_oven(edit state: State, change: fn(edit Appliance) fails error.Error) {
   var appliance = copy contents(state.appliances.get("oven") else panic("there's an oven"))
@@ -62,4 +67,21 @@ test "only an owner registers or deletes an appliance" {
 test "a member owns at most 100 appliances" {
   expect is_allowed("ann", state => for i in 0..99 { register(edit state, "{i}") })
   expect not is_allowed("ann", state => for i in 0..100 { register(edit state, "{i}") })
+}
+
+test "only an owner invites another, and in their own name" {
+  expect is_allowed("ann", state => invite(edit state, "ann", Moment.epoch()))
+  expect not is_allowed("ann", state => invite(edit state, "bo", Moment.epoch()))
+  expect not is_allowed("bo", state => invite(edit state, "bo", Moment.epoch()))
+}
+
+test "a stranger becomes an owner only by using up an invitation" {
+  for (user_id, uses_it_up) in [("bo", true), ("bo", false), ("cy", true)] {
+    is_saved = is_allowed(user_id, state => {
+      change_oven(edit state, appliance => appliance.add_owner(owner("bo")))
+      if uses_it_up { state.invitations.remove("oven") }
+    })
+
+    expect is_saved == (user_id == "bo" and uses_it_up)
+  }
 }

@@ -1,0 +1,60 @@
+// The routes by which an appliance gains and loses owners.
+import codec
+import error
+import json { Json }
+import server/http { Created, Reply, Request, Response, SignedIn }
+import server/verbs { Verbs }
+import ./access
+import ./grant { Label }
+import ./state { database }
+import ./table { Phone }
+import ./views
+
+pub fn add_routes(edit router: http.Router<Text>) {
+  router.with(http.Options { sensitive: true }, group => {
+    group.write("POST /appliances/:id/invitation", invite)
+    group.write("POST /appliances/:id/owners", add_owner)
+  })
+
+  router.write("DELETE /appliances/:id/owners/:member", remove_owner)
+}
+
+data InvitationView is Json { code: Text, until: Moment }
+
+fn invite(caller: SignedIn<Text>, request: Request, id: Str) -> Response {
+  code = codec.hex(Random.bytes(16))
+  database.write(request, caller, (state, tx) => {
+    until = access.invite(edit state, tx, id, code)
+    Created(InvitationView { code, until }).respond()
+  })
+}
+
+data NewOwner is Json { holder: Label, phone: Phone, code: Text? }
+
+// Puts a phone of the caller's in control. They need an invitation's code unless they're an owner.
+fn add_owner(caller: SignedIn<Text>, request: Request, id: Str, new: NewOwner) -> Response {
+  database.write(request, caller, (state, tx) => {
+    added = grant.for_owner(tx.new_id(), tx.user_id, new.holder, new.phone)
+    changed = match new.code {
+      some(code) => access.accept_invitation(edit state, tx, id, code, added)
+      none => access.change_owned(edit state, edit tx, id, appliance => appliance.add_owner(added))
+    }
+
+    Created(views.of_live_grant(changed, added)).respond()
+  })
+}
+
+// Withdraws all of a member's phones at once, so that they can't stay by adding another meanwhile.
+fn remove_owner(caller: SignedIn<Text>, request: Request, id: Str, member: Str) -> Response {
+  database.write(request, caller, (state, tx) => {
+    tx.allow_when_full()
+    now = tx.now
+    changed = access.change_owned(edit state, edit tx, id, appliance => {
+      theirs = appliance.all_grants().filter(grant => grant.role == :owner(member))
+      if theirs.is_empty() { fail error.not_found("that member isn't an owner") }
+      appliance.withdraw(theirs.map(grant => copy grant.id), now)
+    })
+
+    http.json_of(200, views.of_appliance(id, changed))
+  })
+}
