@@ -282,6 +282,27 @@ test "when two owners leave at the same time, one has to stay" with scenarios {
   })
 }
 
+test "an owner is told which grants are waiting, and what would free a slot" with scenarios {
+  with_server(() => {
+    ann = sign_up("ann")
+    oven = oven_of(ann, 2)
+    guest = add_grant(ann, oven, "bo", "bake", noon).text_at("id")
+    expect ann.get("{oven.path}/waiting").body == `{"waiting":[],"ways":[]}`
+    expect ann.get("{oven.path}/waiting?grant={guest}").status() == 404
+
+    technician = add_grant(ann, oven, "cy", "service").text_at("id")
+    for query in ["", "?grant={technician}"] {
+      told = ann.get("{oven.path}/waiting{query}")
+      expect told.text_at("waiting.0.id") == technician
+        and told.text_at("ways.0.withdraw.0") == guest
+      expect told.text_at("ways.0.lets_in.0") == technician
+      expect told.text_at("ways.0.ends_by") == "2027-03-01T12:00:00.000Z"
+    }
+
+    expect withdraw(ann, oven, [guest]).text_at("grants.1.status") == "installing"
+  })
+}
+
 // The next two tests find each route by themselves, and copy the requests that are made here.
 fn set_up_customer(name: Str) -> Customer {
   (owner, spare) = (sign_up(name), sign_up("{name}2"))

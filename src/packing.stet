@@ -9,7 +9,7 @@ import ./table { Capacity, Entry, Function, Phone }
 pub data Plan { entries: List<Entry> = [], placed: List<Text> = [] }
 
 // Other writers wait for a plan, and this many steps take a few milliseconds.
-const max_steps = 2_000
+const steps_to_plan = 2_000
 
 // `grants` are oldest first. They include an owner's, and have at most 64 functions between them.
 pub fn plan(grants: [Grant], capacity: Capacity, previous: Plan) -> Plan {
@@ -53,7 +53,7 @@ pub fn Plan.is_sound(self, grants: [Grant], capacity: Capacity) -> Bool {
 fn propose(grants: [Grant], capacity: Capacity, previous: Plan) -> Plan {
   has_claim = grants.count(grant => grant.is_owner() or previous.placed.has(grant.id))
   queue = grants.sorted_by(grant => (not grant.is_owner(), not previous.placed.has(grant.id)))
-  var packer = Packer(queue, capacity, previous.entries)
+  var packer = Packer(queue, capacity, previous.entries, steps_to_plan)
   if packer.try_all(queue.size) { return packer.plan() }
 
   // A new owner, or a withdrawal that splits a shared entry, can leave too little room for those
@@ -62,6 +62,13 @@ fn propose(grants: [Grant], capacity: Capacity, previous: Plan) -> Plan {
   while not packer.try_all(kept) { kept -= 1 }
   for next in kept..queue.size { packer.try_adding(next) }
   packer.plan()
+}
+
+// Searches for entries that serve all of these grants. They're unchecked, so they're only for
+// advice.
+pub fn fit(grants: [Grant], capacity: Capacity, start: [Entry], max_steps: Int) -> List<Entry>? {
+  var packer = Packer(grants, capacity, start, max_steps)
+  if packer.try_all(grants.size) { packer.plan().entries } else { none }
 }
 
 // Holds the grants as cover.stet's numbers, and the last blocks that were found.
@@ -73,12 +80,13 @@ type Packer {
   wishes: List<Wish>,      // One for each grant.
   placed: List<Int> = [],  // Positions in `grants`.
   blocks: List<Block>,
+  max_steps: Int,
   searches: Int = 0,
 }
 
 data Wish { phone: Int, functions: u64 }
 
-fn Packer.new(grants: [Grant], capacity: Capacity, start: [Entry]) -> Packer {
+fn Packer.new(grants: [Grant], capacity: Capacity, start: [Entry], max_steps: Int) -> Packer {
   var phones = Set<Phone>(), functions = Set<Function>()
   for grant in grants {
     phones.add(grant.phone)
@@ -95,7 +103,7 @@ fn Packer.new(grants: [Grant], capacity: Capacity, start: [Entry]) -> Packer {
     functions: as_bits(entry.functions, functions),
   })
 
-  Packer { grants, capacity, phones, functions, wishes, blocks }
+  Packer { grants, capacity, phones, functions, wishes, blocks, max_steps }
 }
 
 // Leaves out a function that no grant gives any more.
@@ -118,7 +126,7 @@ fn Packer.try_placing(edit self, take chosen: List<Int>) -> Bool {
   for at in chosen { wanted[@wishes[at].phone] |= @wishes[at].functions }
 
   @searches += 1
-  @blocks = cover.find(wanted, @capacity, @blocks, max_steps / @searches) else return false
+  @blocks = cover.find(wanted, @capacity, @blocks, @max_steps / @searches) else return false
   @placed = chosen
   true
 }

@@ -1,0 +1,104 @@
+// Works out which withdrawals would make room in a full table. It never suggests an owner's grant.
+import ./grant { Grant }
+import ./packing { Plan }
+import ./table { Capacity, Entry }
+
+pub data Way {
+  withdraw: List<Text>,
+  ends_by: Moment?,     // When those grants will all have expired anyway.
+  lets_in: List<Text>,  // The waiting grants that get a place if they're withdrawn together now.
+}
+
+const max_ways = 5
+
+// Advice takes hundreds of searches, so each is short.
+const max_steps = 200
+
+// Returns a few ways to leave one more slot empty, smallest first.
+pub fn to_free_a_slot(grants: [Grant], capacity: Capacity, plan: Plan) -> List<Way> {
+  in_use = fewest_entries(placed(grants, plan), capacity, plan.entries)
+  if in_use.size == 1 { return [] }
+
+  smaller = Capacity { ..capacity, slots: in_use.size - 1 }
+  ways(grants, capacity, plan, kept => packing.fit(kept, smaller, in_use, max_steps) is not none)
+}
+
+// Returns a few ways to make room for a waiting grant, smallest first.
+pub fn to_fit(waiting: Grant, grants: [Grant], capacity: Capacity, plan: Plan) -> List<Way> {
+  ways(grants, capacity, plan, kept => {
+    packing.fit(kept + [waiting], capacity, plan.entries, max_steps) is not none
+  })
+}
+
+fn placed(grants: [Grant], plan: Plan) -> List<Grant> {
+  grants.filter(grant => plan.placed.has(grant.id))
+}
+
+// A plan isn't regrouped while it fits, so it may use more slots than it has to.
+fn fewest_entries(grants: [Grant], capacity: Capacity, start: [Entry]) -> List<Entry> {
+  var entries = copy start
+  while entries.size > 1 {
+    smaller = Capacity { ..capacity, slots: entries.size - 1 }
+    entries = packing.fit(grants, smaller, entries, max_steps) else break
+  }
+
+  entries
+}
+
+// `is_enough` is given the grants that would keep their place.
+fn ways(
+  grants: [Grant],
+  capacity: Capacity,
+  plan: Plan,
+  is_enough: fn([Grant]) -> Bool,
+) -> List<Way> {
+  occupants = placed(grants, plan)
+  var found = List<List<Text>>()
+  for candidate in candidates(occupants, plan) {
+    if found.any(ids => ids.all(id => candidate.has(id))) { continue }
+    if not is_enough(without(occupants, candidate)) { continue }
+
+    // Spare each grant that needn't go, oldest first.
+    var needed = copy candidate
+    for spared in candidate {
+      fewer = needed.filter(id => id != spared)
+      if not fewer.is_empty() and is_enough(without(occupants, fewer)) { needed = fewer }
+    }
+
+    found.push(needed)
+    if found.size == max_ways { break }
+  }
+
+  found.sorted_by(ids => ids.size).map(ids => describe(ids, grants, capacity, plan))
+}
+
+// Each grant alone, soonest to end first. Then those that share each entry, and at last all of
+// them.
+fn candidates(occupants: [Grant], plan: Plan) -> List<List<Text>> {
+  movable = occupants.filter(grant => not grant.is_owner())
+  by_end =
+    movable.reversed().sorted_by(grant => (grant.until is none, grant.until else Moment.epoch()))
+  sharers = plan.entries.map(entry => {
+    movable.filter(grant => grant.functions.any(function => entry.allows(grant.phone, function)))
+  })
+
+  groups =
+    by_end.map(grant => List.filled(1, grant)) + sharers.sorted_by(group => group.size) + [movable]
+  groups.filter(group => not group.is_empty()).map(group => group.map(grant => copy grant.id))
+}
+
+fn without(grants: [Grant], ids: [Text]) -> List<Grant> {
+  grants.filter(grant => not ids.has(grant.id))
+}
+
+// This plans just as a withdrawal would, so `lets_in` is what will really happen.
+fn describe(ids: [Text], grants: [Grant], capacity: Capacity, plan: Plan) -> Way {
+  withdrawn = grants.filter(grant => ids.has(grant.id))
+  ends = withdrawn.filter_map(grant => grant.until)
+  after = packing.plan(without(grants, ids), capacity, plan)
+  Way {
+    withdraw: copy ids,
+    ends_by: if ends.size == withdrawn.size { ends.max() } else { none },
+    lets_in: after.placed.filter(id => not plan.placed.has(id)),
+  }
+}

@@ -1,0 +1,75 @@
+import ./appliance { Appliance }
+import ./samples { capacity, guest, oven }
+
+fn filled(size: Capacity, grants: [Grant]) -> Appliance {
+  var appliance = oven(size)
+  for each in grants { appliance.add_grant(each) }
+  appliance
+}
+
+fn slot_ways(full: Appliance) -> List<Way> {
+  to_free_a_slot(full.live, full.model.capacity, full.plan)
+}
+
+fn grant_ways(full: Appliance, waiting: Grant) -> List<Way> {
+  to_fit(waiting, full.live, full.model.capacity, full.plan)
+}
+
+test "a slot is freed by withdrawing all who share it, and the smallest way comes first" {
+  friday = Moment.from_seconds(1_800_000_000)
+  full = filled(capacity(3, 4, 3), [
+    Grant { ..guest("a", "bo", "bake"), until: friday },
+    guest("b", "cy", "bake"),
+    Grant { ..guest("c", "di", "clean"), until: friday },
+    guest("waiting", "eve", "service"),
+  ])
+
+  expect slot_ways(full) == [
+    Way { withdraw: ["c"], ends_by: friday, lets_in: ["waiting"] },
+    Way { withdraw: ["a", "b"], ends_by: none, lets_in: ["waiting"] },
+  ]
+}
+
+test "a grant that could share an entry needs only a seat in it" {
+  waiting = guest("waiting", "di", "bake")
+  full = filled(capacity(2, 2, 3), [guest("a", "bo", "bake"), guest("b", "cy", "bake"), waiting])
+  expect grant_ways(full, waiting).map(way => way.withdraw.join(" ")) == ["b", "a"]
+}
+
+test "a grant that needs two slots is told how to get both" {
+  waiting = guest("waiting", "eve", "grill light timer service")
+  grants = [guest("a", "bo", "bake"), guest("b", "cy", "clean"), guest("c", "di", "light"), waiting]
+  expect grant_ways(filled(capacity(4, 1, 3), grants), waiting).map(way => way.withdraw.size) == [2]
+}
+
+test "there's no way for a grant that's too large for the table" {
+  waiting = guest("waiting", "cy", "grill light timer service")
+  full = filled(capacity(2, 4, 3), [guest("a", "bo", "bake"), waiting])
+  expect grant_ways(full, waiting).is_empty()
+  expect slot_ways(filled(capacity(1, 4, 3), [waiting])).is_empty()
+}
+
+type Few = Int where 1 <= it <= 4
+type Choice = Int where 1 <= it <= 15
+
+test "following the advice does what it says" (wishes: [(Few, Choice); 8], slots: Few, width: Few) {
+  grants = List.filled_by(wishes.size, i => {
+    names = ["bake", "grill", "light", "timer"]
+    chosen = List.filled_by(4, at => at).filter(at => ((wishes[i].1 >> at) & 1) == 1)
+    guest("{i}", "p{wishes[i].0}", chosen.map(at => names[at]).join(" "))
+  })
+
+  full = filled(capacity(slots + 1, 2, width), grants)
+  waiting = grants.filter(each => not full.plan.placed.has(each.id))
+  for way in slot_ways(full) + waiting.flat_map(each => grant_ways(full, each)) {
+    var after = copy full
+    after.withdraw(way.withdraw, Moment.epoch())
+    expect waiting.all(each => after.plan.placed.has(each.id) == way.lets_in.has(each.id))
+  }
+
+  // The first in line has a way unless it's too large, and nobody else can take the room from it.
+  if waiting.first() is some(first) and first.functions.size <= slots * width {
+    advice = grant_ways(full, first)
+    expect not advice.is_empty() and advice.all(way => way.lets_in.has(first.id))
+  }
+}
