@@ -46,6 +46,13 @@ pub fn change_owned(
   appliance
 }
 
+pub fn delete_owned(edit state: State, edit tx: Tx, id: Str) {
+  _ = owned(state, tx.user_id, id, tx.now)
+  state.appliances.remove(id)
+  state.invitations.remove(id)
+  api_keys.revoke_team_keys(edit tx, id)
+}
+
 const invitation_lifetime = 24h
 
 // Replaces any earlier invitation, and returns when this one ends.

@@ -72,6 +72,13 @@ pub fn Appliance.is_owned_by(self, member_id: Str) -> Bool {
   @live.any(grant => grant.role is :owner(id) and id == member_id)
 }
 
+// Whether the appliance has confirmed that nobody but its owners has any access.
+pub fn Appliance.is_left_to_owners(self) -> Bool {
+  @ending.is_empty() and @live.all(grant => grant.is_owner())
+}
+
+pub fn Appliance.replace_key(edit self, key_id: Str) { @key_id = key_id }
+
 // Adds a grant for someone who isn't being made an owner. If it doesn't fit, it waits.
 pub fn Appliance.add_grant(edit self, take new: Grant) {
   require not new.is_owner()

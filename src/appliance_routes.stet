@@ -1,4 +1,4 @@
-// The routes by which owners register their appliances and look at them.
+// The routes by which owners register their appliances and look after them.
 import error
 import json { Json }
 import server/api_keys
@@ -16,6 +16,8 @@ pub fn add_routes(edit router: http.Router<Text>) {
   router.write("POST /appliances", register)
   router.read("GET /appliances", list)
   router.read("GET /appliances/:id", show)
+  router.write("POST /appliances/:id/key", replace_key)
+  router.write("DELETE /appliances/:id", delete)
 }
 
 data Registration is Json {
@@ -73,4 +75,32 @@ fn list(caller: SignedIn<Text>, request: Request) -> Summaries {
 fn show(caller: SignedIn<Text>, request: Request, id: Str) -> views.ApplianceView {
   now = Clock.now()
   database.read(request, state => views.of_appliance(id, access.owned(state, caller.id, id, now)))
+}
+
+// The old key stops working at once. The table and its edit numbers carry on.
+fn replace_key(caller: SignedIn<Text>, request: Request, id: Str) -> Response {
+  token = auth.new_token()
+  database.write(request, caller, (state, tx) => {
+    _ = access.owned(state, tx.user_id, id, tx.now)
+    api_keys.revoke_team_keys(edit tx, id)
+    key = api_keys.add(edit tx, caller, "appliance", token, rights: :team(id))
+    _ = access.change_owned(edit state, edit tx, id, appliance => appliance.replace_key(key.id))
+    http.empty(201).with_token("key", token)
+  })
+}
+
+data Deletion is http.Query { abandon: Bool = false }
+
+// The appliance keeps whatever its table holds, with nothing left to withdraw it. So this waits
+// until only owners have access, unless it's told to abandon one that will never call again.
+fn delete(caller: SignedIn<Text>, request: Request, id: Str, deletion: Deletion) -> Response {
+  database.write(request, caller, (state, tx) => {
+    appliance = access.owned(state, tx.user_id, id, tx.now)
+    if not deletion.abandon and not appliance.is_left_to_owners() {
+      fail error.conflict("withdraw its grants first, and wait for it to confirm", "access_remains")
+    }
+
+    access.delete_owned(edit state, edit tx, id)
+    http.empty(204)
+  })
 }

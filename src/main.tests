@@ -303,6 +303,38 @@ test "an owner is told which grants are waiting, and what would free a slot" wit
   })
 }
 
+test "a new key ends the old one, and the update carries on" with scenarios {
+  with_server(() => {
+    ann = sign_up("ann")
+    oven = oven_of(ann)
+    _ = add_grant(ann, oven, "bo", "bake")
+    _ = oven.sync(0)
+    itself = as_user("rekeyed").with_login(ann.post("{oven.path}/key", ""), token_at: "key")
+    expect oven.sync(1).status() == 401
+    expect Oven { ..oven, itself }.sync(1).status() == 200
+    expect ann.get(oven.path).text_at("grants.1.status") == "active"
+  })
+}
+
+test "an appliance isn't deleted while a guest may have access, unless it's abandoned"
+    with scenarios {
+  with_server(() => {
+    ann = sign_up("ann")
+    (oven, broken) = (oven_of(ann), oven_of(ann))
+    id = add_grant(ann, oven, "bo", "bake").text_at("id")
+    _ = oven.sync(0)
+    expect ann.delete(oven.path).status() == 409
+    _ = withdraw(ann, oven, [id])
+    expect ann.delete(oven.path).status() == 409
+    for applied in 1..=2 { _ = oven.sync(applied) }
+    expect ann.delete(oven.path).status() == 204 and oven.sync(2).status() == 401
+
+    _ = add_grant(ann, broken, "bo", "bake")
+    expect ann.delete("{broken.path}?abandon=true").status() == 204
+    expect ann.get("/appliances").int_at("appliances.size") == 0
+  })
+}
+
 // The next two tests find each route by themselves, and copy the requests that are made here.
 fn set_up_customer(name: Str) -> Customer {
   (owner, spare) = (sign_up(name), sign_up("{name}2"))
@@ -311,6 +343,7 @@ fn set_up_customer(name: Str) -> Customer {
   _ = add_grant(owner, oven, "{name}-friend", "clean")
   for applied in 0..2 { _ = oven.sync(applied) }
   _ = withdraw(owner, oven, [add_grant(owner, oven, "{name}-cook", "bake light").text_at("id")])
+  for abandon in [false, true] { _ = owner.delete("{oven_of(owner).path}?abandon={abandon}") }
   spares_id = add_owner(spare, oven, invite(owner, oven)).text_at("member")
   Customer {
     people: [owner, oven.itself],

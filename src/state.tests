@@ -47,6 +47,16 @@ test "only an owner ends a grant early" {
   }
 }
 
+test "only an owner replaces the key" {
+  for user_id in ["ann", "bo", "key:oven-key"] {
+    is_saved = is_allowed(
+      user_id,
+      state => change_oven(edit state, appliance => appliance.replace_key("new")),
+    )
+    expect is_saved == (user_id == "ann")
+  }
+}
+
 test "only the appliance takes an edit" {
   for user_id in ["ann", "key:oven-key", "key:other", ""] {
     is_saved = is_allowed(
