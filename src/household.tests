@@ -1,0 +1,186 @@
+// Runs households at random against a model of a real appliance, over a network that loses, delays
+// and repeats messages. The rules are checked on that appliance's own table, from the brief's
+// words.
+import error
+import json
+import random
+import ./appliance { Appliance }
+import ./grant { Grant }
+import ./link { Pending }
+import ./samples { capacity, entry, guest, oven, owner }
+import ./table { Capacity, Entry }
+import ./views { EditView }
+
+// The appliance, as README.md says that it has to behave.
+data Device { slots: List<List<(Text, Text)>>, applied: Int = 0 }
+
+fn Device.allowed(self) -> List<(Text, Text)> { @slots.flat_map(pairs => copy pairs) }
+
+fn Device.receive(edit self, sent: EditView) {
+  if sent.number <= @applied { return }
+  @slots[sent.slot] = pairs_in(sent)
+  @applied = sent.number
+}
+
+fn pairs_in(sent: EditView) -> List<(Text, Text)> {
+  written = sent.entry else return []
+  written.phones.flat_map(phone => written.functions.map(function => ("{phone}", "{function}")))
+}
+
+fn pairs_of(wish: Grant) -> List<(Text, Text)> {
+  wish.functions.map(function => ("{wish.phone}", "{function}"))
+}
+
+// A reply on its way, with the owners' phones at the time that it was sent.
+data Delivery { sent: EditView, owners: List<(Text, Text)> }
+
+type Household {
+  rng: random.Rng,
+  size: Capacity,
+  service: Appliance,
+  device: Device,
+  wishes: List<Grant>,  // What the owners have granted and not withdrawn.
+  now: Moment = Moment.epoch(),
+  reports: List<Int> = [],
+  deliveries: List<Delivery> = [],
+  finished: Set<Text> = Set(),
+}
+
+fn Household.new(seed: u64) -> Household {
+  var rng = random.new(seed)
+  size = capacity(rng.between(1, 5), rng.between(1, 3), rng.between(1, 3))
+  var slots = List.filled(size.slots, List<(Text, Text)>())
+  slots[0] = [("ann", "manage")]
+  Household { rng, size, service: oven(size), device: Device { slots }, wishes: [owner("ann")] }
+}
+
+fn Household.in_force(self) -> List<Grant> {
+  @wishes.filter(wish => (wish.until else @now + 1h) > @now)
+}
+
+fn Household.granted(self) -> List<(Text, Text)> { @in_force().flat_map(pairs_of) }
+
+fn Household.step(edit self, id: Str) {
+  phone = ["ann", "bo", "cy", "di"][@rng.below(4)]
+  match @rng.below(20) {
+    0..=2 => {
+      count = @rng.between(1, 3)
+      functions = @rng.sample(["bake", "grill", "light", "timer"], count).join(" ")
+      until: Moment? = if @rng.chance(0.5) { @now + 1h * @rng.between(1, 3) } else { none }
+      @wishes.push(Grant { ..guest(id, phone, functions), until })
+      @service.add_grant(Grant { ..guest(id, phone, functions), until })
+    }
+    3 => {
+      @wishes.push(Grant { ..owner(phone), id })
+      @service.add_owner(Grant { ..owner(phone), id })
+    }
+    4..=6 => @withdraw_one()
+    7 => {
+      @now += 1h
+      @service.expire(@now)
+    }
+    8..=11 => @reports.push(@device.applied)
+    12..=15 => if pick(edit @reports, edit @rng) is some(applied) { @answer(applied) }
+    else => if pick(edit @deliveries, edit @rng) is some(delivery) { @deliver(delivery) }
+  }
+}
+
+// Takes a message, usually the latest. It may be left behind as well, to arrive again.
+fn pick<T: Copy + Owned>(edit messages: List<T>, edit rng: random.Rng) -> T? {
+  if messages.is_empty() { return none }
+  at = if rng.chance(0.7) { messages.size - 1 } else { rng.below(messages.size) }
+  if rng.chance(0.2) { copy messages[at] } else { messages.remove(at) }
+}
+
+fn Household.withdraw_one(edit self) {
+  chosen = copy @wishes[@rng.below(@wishes.size)].id
+  rest = @wishes.filter(wish => wish.id != chosen)
+  if not rest.any(wish => wish.role is :owner(_)) {
+    expect @service.withdraw([chosen], @now) fails error.Error { status: 409, .. }
+    return
+  }
+
+  @service.withdraw([chosen], @now)
+  @wishes = rest
+}
+
+fn Household.answer(edit self, applied: Int) {
+  @service.sync(applied, @now) catch error.Error { status: 409, .. } {
+    expect applied < @device.applied  // Only a report that's out of date is refused.
+    return
+  }
+
+  sent = views.of_edit(@service.link.pending else return)
+  granted = @granted()
+  expect pairs_in(sent).all(pair => granted.has(pair))
+  if sent.entry is some(written) {
+    expect 1 <= written.phones.size <= @size.phones_per_entry
+    expect 1 <= written.functions.size <= @size.functions_per_entry
+  }
+
+  @deliveries.push(Delivery {
+    sent,
+    owners: granted.filter(((_, function)) => function == "manage"),
+  })
+}
+
+fn Household.deliver(edit self, delivery: Delivery) {
+  is_new = delivery.sent.number > @device.applied
+  @device.receive(delivery.sent)
+  if is_new {
+    expect @device.allowed().any(pair => delivery.owners.has(pair))
+  }
+}
+
+// Compares what the owners are shown with what the appliance really allows.
+fn Household.check(edit self) {
+  shown = views.of_appliance("oven", @service).grants
+  (allowed, granted) = (@device.allowed(), @granted())
+  var explained = List<(Text, Text)>()
+  for view in shown {
+    pairs = view.functions.map(function => (copy view.phone, "{function}"))
+    match view.status {
+      :removed => if @finished.add(view.id) { expect not pairs.any(pair => allowed.has(pair)) }
+      :superseded => if @finished.add(view.id) {
+        expect pairs.all(pair => granted.has(pair) or not allowed.has(pair))
+      }
+      :active => expect pairs.all(pair => allowed.has(pair))
+      :waiting | :installing | :removing => {}
+    }
+
+    if view.status is not :removed | :superseded { explained.extend(pairs) }
+  }
+
+  expect allowed.all(pair => explained.has(pair))
+  live = shown.filter(view => view.status is :waiting | :installing | :active)
+  expect live.map(view => copy view.id) == @in_force().map(wish => copy wish.id)
+}
+
+// Once the network works, one edit for each slot and one that was on its way finish the update.
+fn Household.settle(edit self) {
+  for _ in 0..@size.slots + 2 {
+    @deliveries.clear()
+    @answer(copy @device.applied)
+    if @deliveries.pop() is some(delivery) { @deliver(delivery) }
+    @check()
+  }
+
+  shown = views.of_appliance("oven", @service)
+  expect shown.unconfirmed_edit is none
+  expect not shown.grants.any(view => view.status is :installing | :removing)
+  active =
+    @wishes.filter(wish => shown.grants.any(view => view.id == wish.id and view.status is :active))
+  expect Set.of(@device.allowed()) == Set.of(active.flat_map(pairs_of))
+}
+
+test "the rules hold on the real appliance, whatever happens to the messages" {
+  set_time_limit(120s)
+  for seed in 0..300 {
+    var household = Household(u64(seed))
+    for step in 0..200 {
+      household.step("{step}")
+      household.check()
+      if step % 100 == 99 { household.settle() }
+    }
+  }
+}
