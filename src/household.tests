@@ -2,11 +2,9 @@
 // and repeats messages. The rules are checked on that appliance's own table, from the brief's
 // words.
 import error
-import json
 import random
 import ./appliance { Appliance }
 import ./grant { Grant }
-import ./link { Pending }
 import ./samples { capacity, entry, guest, oven, owner }
 import ./table { Capacity, Entry }
 import ./views { EditView }

@@ -4,8 +4,10 @@ import tasks
 import server/access_test { Customer }
 import server/request_search
 import server/scenarios {
-  Reply, TestClient, anonymous, as_user, count_writes_containing, day, move_clock, wait,
+  Reply, TestClient, anonymous, as_user, count_writes_containing, day, move_clock, power_loss,
+  start, wait,
 }
+import server/two_worlds
 
 fn with_server(scenario: fn()) { scenarios.run(main, scenario) }
 
@@ -332,6 +334,86 @@ test "an appliance isn't deleted while a guest may have access, unless it's aban
     _ = add_grant(ann, broken, "bo", "bake")
     expect ann.delete("{broken.path}?abandon=true").status() == 204
     expect ann.get("/appliances").int_at("appliances.size") == 0
+  })
+}
+
+// Plays an appliance until it has no more edits or a call fails, and returns the edits that it got.
+fn Oven.update(self, edit applied: Int) -> List<Text> {
+  var edits = List<Text>()
+  loop {
+    reply = @sync(applied)
+    if reply.end is not :status(200) or reply.json_at("edit") == "null" { return edits }
+    edits.push(reply.json_at("edit"))
+    applied = reply.int_at("edit.number")
+  }
+}
+
+test "whatever fails during an update, it carries on from where the appliance is" with scenarios {
+  with_server(() => {
+    ann = sign_up("ann")
+    oven = oven_of(ann)
+    id = add_grant(ann, oven, "bo", "bake").text_at("id")
+    var applied = 0, edits = oven.update(edit applied)
+
+    withdrawal = simulate(() => {
+      reply = withdraw(ann, oven, [id])
+      edits += oven.update(edit applied)
+      reply
+    })
+
+    status = ann.get(oven.path).text_at("grants.1.status")
+    if withdrawal.end is :status(200) { expect status == "removing" or status == "removed" }
+    if status == "removed" { expect applied == 2 }
+
+    _ = withdraw(ann, oven, [id])
+    edits += oven.update(edit applied)
+    power_loss()
+    start([])
+    expect ann.get(oven.path).text_at("grants.1.status") == "removed"
+    expect edits == [
+      `{"number":1,"slot":1,"entry":{"phones":["bo"],"functions":["bake"]}}`,
+      `{"number":2,"slot":1,"entry":null}`,
+    ]
+  })
+}
+
+test "a withdrawal that races with its grant's edit is complete only if that wasn't sent"
+    with scenarios {
+  with_server(() => {
+    ann = sign_up("ann")
+    oven = oven_of(ann)
+    id = add_grant(ann, oven, "bo", "bake").text_at("id")
+    replies = simulate(only: [], () => {
+      tasks.map_index(2, i => if i == 0 { withdraw(ann, oven, [id]) } else { oven.sync(0) })
+    })
+
+    was_sent = replies[1].json_at("edit") != "null"
+    expect replies[0].text_at("grants.1.status") == if was_sent { "removing" } else { "removed" }
+  })
+}
+
+test "of three grants at the same time, one gets the last slot and two wait" with scenarios {
+  with_server(() => {
+    ann = sign_up("ann")
+    oven = oven_of(ann, 2)
+    functions = ["bake", "grill", "clean"]
+    statuses = simulate(only: [], () => {
+      tasks.map_index(3, i => add_grant(ann, oven, "phone-{i}", functions[i]).text_at("status"))
+    })
+
+    expect statuses.sorted() == ["installing", "waiting", "waiting"]
+  })
+}
+
+test "nobody else can tell that Ann has made a grant" with scenarios {
+  two_worlds.run(with_server, worlds => {
+    (ann, bo) = (sign_up("ann"), set_up_customer("bo").people[0])
+    oven = oven_of(ann)
+    _ = worlds.secretly(
+      owner: ann,
+      outsiders: [bo, anonymous()],
+      () => add_grant(ann, oven, "cy", "bake"),
+    )
   })
 }
 
