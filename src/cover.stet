@@ -10,19 +10,22 @@ import ./table { Capacity }
 // Gives each of these phones each of these functions.
 pub data Block { phones: List<Int> = [], functions: u64 = 0 }
 
-// Returns at most `capacity.slots` blocks, and keeps those of `start` as far as it can. After
-// `max_steps`, it goes on only while its steps displace nothing. The same arguments always give the
-// same answer.
-pub fn find(wanted: [u64], capacity: Capacity, start: [Block], max_steps: Int) -> List<Block>? {
+// Returns at most `capacity.slots` blocks, and keeps those of `start` as far as it can. Only a step
+// that has to displace something counts toward `max_steps`. The same arguments always give the same
+// answer.
+pub fn find(wanted: [u64], capacity: Capacity, start: [Block], max_steps: Size) -> List<Block>? {
   if is_plainly_too_much(wanted, capacity) { return none }
 
   var search = Search(wanted, capacity, start), steps_left = max_steps
   while search.pick_uncovered() is some(cell) {
-    step = search.best_step(cell)
-    if step.loss > 0 and steps_left <= 0 { return none }
+    step = search.growing_step(cell) else {
+      if steps_left == 0 { return none }
+      steps_left -= 1
+      search.displacing_step(cell)
+    }
+
     search.apply(step)
     search.weights[cell.index()] += 1
-    steps_left -= 1
   }
 
   search.needed_blocks()
@@ -129,17 +132,31 @@ fn Search.pick_uncovered(edit self) -> Cell? {
   panic("the cell was counted")
 }
 
-// A step that displaces nothing comes first, and best of all one that leaves the empty slots empty.
-// Otherwise it avoids the slot that has just changed, so as not to undo that at once.
-fn Search.best_step(edit self, cell: Cell) -> Step {
+// Finds a block that can take the cell and keep all that it has. An empty slot is the last resort.
+fn Search.growing_step(self, cell: Cell) -> Step? {
+  var best: Step? = none
+  for slot, block in @blocks {
+    if block.functions == 0 or not @has_room(block, cell) { continue }
+    step = @step_to_cover(cell, slot)
+    if step.gain > (best?.gain else 0) { best = step }
+  }
+
+  best else @step_to_cover(cell, try @blocks.find_where(block => block.functions == 0))
+}
+
+fn Search.has_room(self, block: Block, cell: Cell) -> Bool {
+  functions = block.functions | bit(cell.function)
+  (@wanted[cell.phone] & functions) == functions
+    and functions.count_ones() <= @capacity.functions_per_entry
+    and (block.phones.size < @capacity.phones_per_entry or block.phones.has(cell.phone))
+    and block.phones.all(phone => (@wanted[phone] & functions) == functions)
+}
+
+// Unless it costs nothing, this avoids the slot that has just changed, so as not to undo that.
+fn Search.displacing_step(edit self, cell: Cell) -> Step {
   first = @rng.below(@blocks.size)
   steps = List.filled_by(@blocks.size, i => @step_to_cover(cell, (first + i) % @blocks.size))
-  best = steps.max_by(step => {
-    is_free = step.loss == 0
-    is_preferred = if is_free { @blocks[step.slot].functions != 0 } else { @last_slot != step.slot }
-    (is_free, is_preferred, step.gain - step.loss)
-  })
-
+  best = steps.max_by(step => (step.loss == 0, @last_slot != step.slot, step.gain - step.loss))
   best else panic("a table has a slot")
 }
 

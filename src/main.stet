@@ -53,6 +53,8 @@ fn main() {
 
   http_config = http.Config {
     max_body: 65_536,
+    // Other writers wait while a table is packed, so nobody gets to queue many.
+    calls_per_tenant: 8,
     logged_params: ["id"],  // The log shows each write's :id, so it mustn't be a secret.
   }
 

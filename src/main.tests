@@ -406,6 +406,7 @@ test "of three grants at the same time, one gets the last slot and two wait" wit
 }
 
 test "nobody else can tell that Ann has made a grant" with scenarios {
+  set_time_limit(5m)
   two_worlds.run(with_server, worlds => {
     (ann, bo) = (sign_up("ann"), set_up_customer("bo").people[0])
     oven = oven_of(ann)

@@ -8,8 +8,11 @@ import ./table { Capacity, Entry, Function, Phone }
 // serves. Any other grant is waiting.
 pub data Plan { entries: List<Entry> = [], placed: List<Text> = [] }
 
-// Other writers wait for a plan, and this many steps take a few milliseconds.
-const steps_to_plan = 2_000
+// Other writers wait for a plan, so a larger table, whose steps take longer, gets fewer of them.
+// That's about 2,000 for eight small entries, and 400 for the largest table.
+pub fn steps_to_plan(capacity: Capacity) -> Size {
+  1_000_000 / (400 + capacity.slots * capacity.phones_per_entry * capacity.functions_per_entry)
+}
 
 // `grants` are oldest first. They include an owner's, and have at most 64 functions between them.
 pub fn plan(grants: [Grant], capacity: Capacity, previous: Plan) -> Plan {
@@ -53,7 +56,7 @@ pub fn Plan.is_sound(self, grants: [Grant], capacity: Capacity) -> Bool {
 fn propose(grants: [Grant], capacity: Capacity, previous: Plan) -> Plan {
   has_claim = grants.count(grant => grant.is_owner() or previous.placed.has(grant.id))
   queue = grants.sorted_by(grant => (not grant.is_owner(), not previous.placed.has(grant.id)))
-  var packer = Packer(queue, capacity, previous.entries, steps_to_plan)
+  var packer = Packer(queue, capacity, previous.entries, steps_to_plan(capacity))
   if packer.try_all(queue.size) { return packer.plan() }
 
   // A new owner, or a withdrawal that splits a shared entry, can leave too little room for those
@@ -66,7 +69,7 @@ fn propose(grants: [Grant], capacity: Capacity, previous: Plan) -> Plan {
 
 // Searches for entries that serve all of these grants. They're unchecked, so they're only for
 // advice.
-pub fn fit(grants: [Grant], capacity: Capacity, start: [Entry], max_steps: Int) -> List<Entry>? {
+pub fn fit(grants: [Grant], capacity: Capacity, start: [Entry], max_steps: Size) -> List<Entry>? {
   var packer = Packer(grants, capacity, start, max_steps)
   if packer.try_all(grants.size) { packer.plan().entries } else { none }
 }
@@ -80,13 +83,13 @@ type Packer {
   wishes: List<Wish>,      // One for each grant.
   placed: List<Int> = [],  // Positions in `grants`.
   blocks: List<Block>,
-  max_steps: Int,
+  max_steps: Size,
   searches: Int = 0,
 }
 
 data Wish { phone: Int, functions: u64 }
 
-fn Packer.new(grants: [Grant], capacity: Capacity, start: [Entry], max_steps: Int) -> Packer {
+fn Packer.new(grants: [Grant], capacity: Capacity, start: [Entry], max_steps: Size) -> Packer {
   var phones = Set<Phone>(), functions = Set<Function>()
   for grant in grants {
     phones.add(grant.phone)

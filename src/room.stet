@@ -12,7 +12,7 @@ pub data Way {
 const max_ways = 5
 
 // Advice takes hundreds of searches, so each is short.
-const max_steps = 200
+fn max_steps(capacity: Capacity) -> Size { packing.steps_to_plan(capacity) / 10 }
 
 // Returns a few ways to leave one more slot empty, smallest first.
 pub fn to_free_a_slot(grants: [Grant], capacity: Capacity, plan: Plan) -> List<Way> {
@@ -20,13 +20,18 @@ pub fn to_free_a_slot(grants: [Grant], capacity: Capacity, plan: Plan) -> List<W
   if in_use.size == 1 { return [] }
 
   smaller = Capacity { ..capacity, slots: in_use.size - 1 }
-  ways(grants, capacity, plan, kept => packing.fit(kept, smaller, in_use, max_steps) is not none)
+  ways(
+    grants,
+    capacity,
+    plan,
+    kept => packing.fit(kept, smaller, in_use, max_steps(capacity)) is not none,
+  )
 }
 
 // Returns a few ways to make room for a waiting grant, smallest first.
 pub fn to_fit(waiting: Grant, grants: [Grant], capacity: Capacity, plan: Plan) -> List<Way> {
   ways(grants, capacity, plan, kept => {
-    packing.fit(kept + [waiting], capacity, plan.entries, max_steps) is not none
+    packing.fit(kept + [waiting], capacity, plan.entries, max_steps(capacity)) is not none
   })
 }
 
@@ -39,7 +44,7 @@ fn fewest_entries(grants: [Grant], capacity: Capacity, start: [Entry]) -> List<E
   var entries = copy start
   while entries.size > 1 {
     smaller = Capacity { ..capacity, slots: entries.size - 1 }
-    entries = packing.fit(grants, smaller, entries, max_steps) else break
+    entries = packing.fit(grants, smaller, entries, max_steps(capacity)) else break
   }
 
   entries
