@@ -183,6 +183,9 @@ fn Appliance.finish_removals(edit self) {
 // `link.pending`.
 pub fn Appliance.sync(edit self, applied: Int, now: Moment) {
   claim fails == not (old @link).expects(applied)
+  claim if succeeds {
+    @live == (old @live).filter(grant => not grant.has_expired(now))
+  }
 
   // The edit allows only what's granted now.
   claim if succeeds and @link.pending is some(sent) {
@@ -204,6 +207,20 @@ pub fn Appliance.sync(edit self, applied: Int, now: Moment) {
     }
   }
 
+  // Nothing counts as taken away until the appliance acknowledges the latest edit.
+  claim if (old @link).pending?.number != applied {
+    @link.slots == (old @link).slots and every phone: Phone, function: Function {
+      if (old @link).may_allow(phone, function) { @link.may_allow(phone, function) }
+    }
+  }
+
+  // Wherever the update stops, the appliance allows only what it did before or what's granted now.
+  claim every phone: Phone, function: Function {
+    if @link.may_allow(phone, function) {
+      (old @link).may_allow(phone, function) or grant.gives(@live, phone, function)
+    }
+  }
+
   if not @link.expects(applied) {
     fail error.conflict("that's not the number of a recent edit", "out_of_step")
   }
@@ -219,6 +236,7 @@ pub type Status = waiting | installing | active | removing | removed | supersede
 // The status of a grant that's in force.
 pub fn Appliance.status_of(self, grant: Grant) -> Status {
   claim result is :waiting | :installing | :active
+  claim result is :waiting or not @live.has(grant) or grant.is_served_by(@plan.entries)
 
   if not @plan.placed.has(grant.id) { return :waiting }
   is_installed = grant.functions.all(function => @link.surely_allows(grant.phone, function))

@@ -17,7 +17,10 @@ pub fn steps_to_plan(capacity: Capacity) -> Size {
 // `grants` are oldest first. They include an owner's, and have at most 64 functions between them.
 pub fn plan(grants: [Grant], capacity: Capacity, previous: Plan) -> Plan {
   claim result.entries.size <= capacity.slots
-  claim every entry in result.entries { entry.fits(capacity) }
+  claim every entry in result.entries {
+    1 <= entry.phones.size <= capacity.phones_per_entry
+      and 1 <= entry.functions.size <= capacity.functions_per_entry
+  }
 
   // Sharing an entry never gives a phone a function that it wasn't granted.
   claim every entry in result.entries {
