@@ -40,6 +40,8 @@ pub fn Grant.is_served_by(self, entries: [Entry]) -> Bool {
 }
 
 pub fn gives(grants: [Grant], phone: Phone, function: Function) -> Bool {
+  claim result == any grant in grants { grant.phone == phone and grant.functions.has(function) }
+
   grants.any(grant => grant.gives(phone, function))
 }
 

@@ -35,6 +35,13 @@ pub fn Link.new(slot_count: SlotCount, take owner: Entry) -> Link {
 
 // Whether the appliance allows this now, or could come to by an edit that it has been handed.
 pub fn Link.may_allow(self, phone: Phone, function: Function) -> Bool {
+  claim result
+    == ((any entry in @slots { entry.phones.has(phone) and entry.functions.has(function) })
+      or (@pending is some(sent)
+        and sent.change.entry.phones.has(phone)
+        and sent.change.entry.functions.has(function))
+      or (@pending is some(sent) and sent.overwrites.has((phone, function))))
+
   table.allows(@slots, phone, function)
     or (@pending is some(sent) and sent.may_allow(phone, function))
 }
