@@ -15,3 +15,19 @@ The brief leaves these open. Each says what the service does for now.
 5. When I'm told that a withdrawal is complete, the appliance has confirmed it.
 6. No grant is dropped in silence: it has a place in the table, or I'm told that it's waiting.
 7. Only an appliance's owners see or change its grants, and only the appliance confirms an edit.
+
+## Other rules
+- A grant is placed whole or not at all. A later grant that fits goes past an earlier one that doesn't, and one that's too large for the table waits until it's withdrawn.
+- A withdrawal is never refused for lack of room. Ending one of a phone's several grants can split a shared entry, and the newest grants may then go back to waiting. A new owner's phone can displace them too.
+- An edit that takes access away goes before one that adds it, unless it would interrupt more of what's meant to stay, or leave no owner in control.
+- An edit that was handed out before a withdrawal may still reach the appliance after it. The grant stays `removing` until the edit that overwrites it is acknowledged.
+- A grant that never reached an edit is `removed` as soon as it's withdrawn, since the confirmed table already lacks it.
+- A grant begins when it's made, and ends at `until` exactly, which has to be in the future. To change one, add its replacement and then withdraw it.
+- All owners are equal, and any may remove another. The last owner's phone can't be withdrawn.
+- An invitation works once, for 24 hours, and only while its inviter is an owner. A new one replaces it.
+- Removing an owner leaves the grants that they made, including any to their own phone, and the appliance's key. If they've seen the key, replace it, since whoever has it can confirm edits.
+- An appliance that was reset, or is out of step with a server restored from a backup, has to be abandoned and registered again.
+- The service takes an owner's word that a phone is paired. A phone's id has up to 64 letters, digits and `-_.:`, a function's name has up to 32, and case matters.
+- An appliance has up to 32 slots, 8 phones and 8 functions in an entry, and 63 functions besides `manage`. Those are fixed when it's registered.
+- An appliance has up to 200 grants and 50 owners' phones at a time, counting those that are `removing`. It also shows the latest 250 finished grants.
+- A member owns up to 100 appliances, and has up to 8 requests open at once. An account can't be deleted.
