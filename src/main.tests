@@ -305,6 +305,28 @@ test "an owner is told which grants are waiting, and what would free a slot" wit
   })
 }
 
+test "following the advice for a grant that's second in line gets it a place" with scenarios {
+  with_server(() => {
+    ann = sign_up("ann")
+    oven = oven_of(ann, 2)
+    bo = add_grant(ann, oven, "bo", "bake").text_at("id")
+    di = add_grant(ann, oven, "di", "light").text_at("id")
+    cy = add_grant(ann, oven, "cy", "service").text_at("id")
+    var applied = 0
+    _ = oven.update(edit applied)
+
+    before = ann.get(oven.path).body
+    expect ann.get("{oven.path}/waiting?grant={cy}").json_at("ways")
+      == "[\{\"withdraw\":[\"{bo}\",\"{di}\"],\"lets_in\":[\"{cy}\"]}]"
+    expect ann.get(oven.path).body == before
+
+    shown = withdraw(ann, oven, [bo, di])
+    expect shown.text_at("grants.1.id") == cy and shown.text_at("grants.1.status") == "installing"
+    _ = oven.update(edit applied)
+    expect ann.get(oven.path).text_at("grants.1.status") == "active"
+  })
+}
+
 test "a new key ends the old one, and the update carries on" with scenarios {
   with_server(() => {
     ann = sign_up("ann")

@@ -1,8 +1,11 @@
-import ./appliance { Appliance }
-import ./samples { capacity, guest, oven }
+import time
+import ./appliance { Appliance, Model }
+import ./samples { capacity, guest, owner }
 
+// An appliance of Ann's, which has just the functions that these grants ask for.
 fn filled(size: Capacity, grants: [Grant]) -> Appliance {
-  var appliance = oven(size)
+  functions = Set.of(grants.flat_map(each => copy each.functions)).keys()
+  var appliance = Appliance(Model { name: "Oven", functions, capacity: size }, "key", owner("ann"))
   for each in grants { appliance.add_grant(each) }
   appliance
 }
@@ -47,6 +50,64 @@ test "there's no way for a grant that's too large for the table" {
   full = filled(capacity(2, 4, 3), [guest("a", "bo", "bake"), waiting])
   expect grant_ways(full, waiting).is_empty()
   expect slot_ways(filled(capacity(1, 4, 3), [waiting])).is_empty()
+}
+
+// The grant's id is also its phone's.
+fn wish(name: Str, functions: Str, until: Moment? = none) -> Grant {
+  Grant { ..guest(name, name, functions), until }
+}
+
+fn in_words(advice: [Way]) -> List<Text> {
+  advice.map(way => "{way.withdraw.join(" ")} -> {way.lets_in.join(" ")}")
+}
+
+test "a way withdraws a waiting grant that would take the room first" {
+  (di, cy) = (wish("di", "light"), wish("cy", "service"))
+  full = filled(capacity(2, 4, 3), [wish("bo", "bake"), di, cy])
+  expect in_words(grant_ways(full, cy)) == ["bo di -> cy"]
+  expect in_words(grant_ways(full, di)) == ["bo -> di"]
+  expect in_words(slot_ways(full)) == ["bo -> di"]
+}
+
+test "a way ends by itself only when its waiting grants have ended too" {
+  dis_end = each(time.parse("2099-01-02T12:00:00Z"), none)
+  cy = wish("cy", "service")
+  full = filled(capacity(2, 4, 3), [
+    wish("bo", "bake", time.parse("2099-01-01T12:00:00Z")),
+    wish("di", "light", dis_end),
+    cy,
+  ])
+
+  expect grant_ways(full, cy) == [Way { withdraw: ["bo", "di"], ends_by: dis_end, lets_in: ["cy"] }]
+}
+
+test "with two grants placed and one ahead, any two of them make a way" {
+  cy = wish("cy", "service")
+  full =
+    filled(capacity(3, 4, 3), [wish("bo", "bake"), wish("eve", "clean"), wish("di", "light"), cy])
+  advice = in_words(grant_ways(full, cy))
+  expect not advice.is_empty() and Set.of(advice).size == advice.size
+  expect advice.all(way => way is "bo eve -> di cy" | "bo di -> cy" | "eve di -> cy")
+}
+
+test "a waiting grant that can share the room is spared" {
+  cy = wish("cy", "service")
+  full = filled(capacity(2, 4, 3), [wish("bo", "bake"), wish("di", "service"), cy])
+  expect in_words(grant_ways(full, cy)) == ["bo -> di cy"]
+}
+
+test "a waiting grant that's too large for the room is spared" {
+  (di, cy) = (wish("di", "bake light service clean"), wish("cy", "service"))
+  full = filled(capacity(2, 4, 3), [wish("bo", "bake"), di, cy])
+  expect in_words(grant_ways(full, cy)) == ["bo -> cy"]
+  expect grant_ways(full, di).is_empty()
+}
+
+test "the ninth guest on eight slots needs two withdrawals" {
+  grants = List.filled_by(9, i => wish("guest-{i + 1}", "f{i + 1}"))
+  advice = grant_ways(filled(capacity(8, 4, 3), grants), grants[8])
+  expect not advice.is_empty()
+  expect advice.all(way => way.withdraw.size == 2 and way.lets_in.has("guest-9"))
 }
 
 type Few = Int where 1 <= it <= 4
