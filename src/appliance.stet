@@ -129,6 +129,11 @@ pub fn Appliance.withdraw(edit self, ids: [Text], now: Moment) {
   claim if succeeds { @live == (old @live).filter(grant => not ids.has(grant.id)) }
   claim if fails { self == old self }
 
+  // room.stet's advice relies on this to say what a withdrawal would do.
+  claim if succeeds and (old @live).any(grant => ids.has(grant.id)) {
+    @plan == packing.plan(@live, @model.capacity, old @plan)
+  }
+
   known = @all_grants().map(grant => copy grant.id)
   if not ids.all(id => known.has(id)) { fail error.not_found("the appliance has no such grant") }
 
@@ -152,6 +157,7 @@ pub fn Appliance.next_expiry(self) -> Moment? { @live.filter_map(grant => grant.
 fn Appliance.end_grants(edit self, reason: Reason, now: Moment, ends: pure fn(Grant) -> Bool) {
   claim @live == (old @live).filter(grant => not ends(grant))
   claim @link == old @link and @finished == old @finished
+  claim if (old @live).any(ends) { @plan == packing.plan(@live, @model.capacity, old @plan) }
 
   if not @live.any(ends) { return }
   for at, grant in @live {

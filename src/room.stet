@@ -30,6 +30,27 @@ pub fn to_free_a_slot(grants: [Grant], capacity: Capacity, plan: Plan) -> List<W
 
 // Returns a few ways to make room for a waiting grant, smallest first.
 pub fn to_fit(waiting: Grant, grants: [Grant], capacity: Capacity, plan: Plan) -> List<Way> {
+  require grants.has(waiting) and not plan.placed.has(waiting.id)
+
+  // Following a way gets the grant a place, and lets in just those that the way says.
+  claim every way in result {
+    after = packing.plan(grants.filter(grant => not way.withdraw.has(grant.id)), capacity, plan)
+    after.placed.has(waiting.id)
+      and way.lets_in == after.placed.filter(id => not plan.placed.has(id))
+  }
+
+  claim every way in result {
+    not way.withdraw.is_empty() and every id in way.withdraw {
+      id != waiting.id and any grant in grants { grant.id == id and not grant.is_owner() }
+    }
+  }
+
+  // There's a way unless the grant would wait even with all the others withdrawn.
+  claim if result.is_empty() {
+    left = grants.filter(grant => grant.is_owner() or grant.id == waiting.id)
+    left.size == grants.size or not packing.plan(left, capacity, plan).placed.has(waiting.id)
+  }
+
   ways(grants, capacity, plan, kept => {
     packing.fit(kept + [waiting], capacity, plan.entries, max_steps(capacity)) is not none
   })

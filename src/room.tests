@@ -1,6 +1,7 @@
+import random
 import time
 import ./appliance { Appliance, Model }
-import ./samples { capacity, guest, owner }
+import ./samples { capacity, guest, oven, owner }
 
 // An appliance of Ann's, which has just the functions that these grants ask for.
 fn filled(size: Capacity, grants: [Grant]) -> Appliance {
@@ -132,5 +133,78 @@ test "following the advice does what it says" (wishes: [(Few, Choice); 8], slots
   if waiting.first() is some(first) and first.functions.size <= slots * width {
     advice = grant_ways(full, first)
     expect not advice.is_empty() and advice.all(way => way.lets_in.has(first.id))
+  }
+}
+
+// The waiting grants that get a place when these are really withdrawn.
+fn let_in_by(full: Appliance, ids: [Text]) -> List<Text> {
+  var after = copy full
+  after.withdraw(ids, Moment.epoch())
+  admitted = after.live.filter(
+    each => full.status_of(each) is :waiting and after.status_of(each) is not :waiting
+  )
+  admitted.map(each => copy each.id).sorted()
+}
+
+// Judges the advice for a grant only by what real withdrawals do.
+fn expect_good_advice(full: Appliance, asked: Grant) {
+  advice = grant_ways(full, asked)
+  others = full.live.filter(each => not each.is_owner() and each.id != asked.id)
+  if advice.is_empty() {
+    expect not let_in_by(full, others.map(each => copy each.id)).has(asked.id)
+  }
+
+  expect advice.size <= 5 and advice.map(way => way.withdraw.size).is_sorted()
+  expect Set.of(advice.map(way => way.withdraw.sorted())).size == advice.size
+  for way in advice {
+    named = others.filter(each => way.withdraw.has(each.id))
+    expect named.size == way.withdraw.size
+    expect way.lets_in.has(asked.id) and way.lets_in.sorted() == let_in_by(full, way.withdraw)
+    expect (way.ends_by is none) == named.any(each => each.until is none)
+    if way.ends_by is some(end) {
+      expect named.all(each => each.has_expired(end)) and named.any(each => each.until == end)
+    }
+
+    for spared in way.withdraw {
+      expect not let_in_by(full, way.withdraw.filter(id => id != spared)).has(asked.id)
+    }
+  }
+}
+
+// A phone may have several grants, or be an owner's. Some grants end, and some were withdrawn.
+fn drawn_household(edit rng: random.Rng, size: Capacity, count: Int) -> Appliance {
+  var names: List<Text> = ["bake", "grill", "light", "timer", "clean", "service"]
+  var full = oven(size)
+  for i in 0..count {
+    rng.shuffle(edit names)
+    phone = if rng.below(10) == 0 { "ann" } else { "p{rng.below(count)}" }
+    until: Moment? = if rng.below(3) == 0 { none } else { Moment.from_seconds(1 + rng.below(5)) }
+    full.add_grant(Grant { ..guest("{i}", phone, names[..1 + rng.below(4)].join(" ")), until })
+    if rng.below(12) == 0 { full.add_owner(owner("owner-{i}")) }
+    if rng.below(8) == 0 { full.withdraw(["{rng.below(i + 1)}"], Moment.epoch()) }
+  }
+
+  full
+}
+
+test "on a small table, every waiting grant gets advice that works and spares whom it can" {
+  set_time_limit(120s)
+  var rng = random.new(1)
+  for _ in 0..60 {
+    size = capacity(1 + rng.below(4), 1 + rng.below(4), 1 + rng.below(3))
+    full = drawn_household(edit rng, size, 7)
+    for asked in full.live {
+      if full.status_of(asked) is :waiting { expect_good_advice(full, asked) }
+    }
+  }
+}
+
+test "on eight slots, the newest waiting grant gets advice that works and spares whom it can" {
+  set_time_limit(120s)
+  var rng = random.new(1)
+  for _ in 0..8 {
+    full = drawn_household(edit rng, capacity(8, 4, 3), 30)
+    newest = full.live.last_where(each => full.status_of(each) is :waiting)
+    expect_good_advice(full, newest else panic("the table isn't full"))
   }
 }
