@@ -47,14 +47,14 @@ Send the token from `/join` or `/login` as a bearer token. An error is `{"error"
 | `GET /appliances/:id` | | Shows its `grants`, its `plan`, its `confirmed_table` and any `unconfirmed_edit` |
 | `POST /appliances/:id/grants` | `holder`, `role` (`family`, `guest` or `technician`), `phone`, `functions`, `until` (a time, or null for no end) | Adds a grant |
 | `POST /appliances/:id/withdrawals` | `grants`, a list of ids | Withdraws all of them or none. An owner's phone is withdrawn this way too |
-| `GET /appliances/:id/waiting` | | Lists the `waiting` grants, and up to five `ways` to free a slot. With `?grant=ID`, they're ways to make room for that grant |
+| `GET /appliances/:id/waiting` | | Lists the `waiting` grants, and up to five `ways` to free a slot. With `?grant=ID`, each way gets that grant a place |
 | `POST /appliances/:id/invitation` | | Returns a `code` by which another member can become an owner |
 | `POST /appliances/:id/owners` | `holder`, `phone`, and a `code` unless you're already an owner | Puts a phone of yours in control |
 | `DELETE /appliances/:id/owners/:member` | | Withdraws all of that owner's phones from control |
 | `POST /appliances/:id/key` | | Replaces the appliance's `key` |
 | `DELETE /appliances/:id` | | Forgets it, once only its owners have access. `?abandon=true` doesn't wait for that |
 
-Each way has the grants to `withdraw`, the waiting grants that doing so `lets_in`, and `ends_by` if they'll all expire anyway.
+Each way has the grants to `withdraw`, the waiting grants that doing so `lets_in`, and `ends_by` if they'll all expire anyway. The smallest comes first. A way for one grant may also withdraw waiting grants that would take the room before it, but never an owner's grant or the one that you asked about.
 
 | A grant's `status` | Means |
 |-|-|

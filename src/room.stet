@@ -20,12 +20,11 @@ pub fn to_free_a_slot(grants: [Grant], capacity: Capacity, plan: Plan) -> List<W
   if in_use.size == 1 { return [] }
 
   smaller = Capacity { ..capacity, slots: in_use.size - 1 }
-  ways(
-    grants,
-    capacity,
-    plan,
-    kept => packing.fit(kept, smaller, in_use, max_steps(capacity)) is not none,
-  )
+  evictions = enough_to_withdraw(grants, plan, kept => {
+    packing.fit(kept, smaller, in_use, max_steps(capacity)) is not none
+  })
+
+  evictions.map(ids => describe(ids, grants, capacity, plan))
 }
 
 // Returns a few ways to make room for a waiting grant, smallest first.
@@ -51,10 +50,54 @@ pub fn to_fit(waiting: Grant, grants: [Grant], capacity: Capacity, plan: Plan) -
     left.size == grants.size or not packing.plan(left, capacity, plan).placed.has(waiting.id)
   }
 
-  ways(grants, capacity, plan, kept => {
+  others =
+    grants.filter(grant => not grant.is_owner() and grant.id != waiting.id).map(it => copy it.id)
+  evictions = enough_to_withdraw(grants, plan, kept => {
     packing.fit(kept + [waiting], capacity, plan.entries, max_steps(capacity)) is not none
   })
+
+  // Room isn't enough, since the grants that have waited longer are offered it first.
+  var found = List<Way>()
+  for evicted in evictions {
+    ids = others.filter(id => evicted.has(id) or not plan.placed.has(id))
+    way = way_within(ids, waiting, grants, capacity, plan) else continue
+    if found.any(other => other.is_part_of(way)) { continue }
+    found.retain(other => not way.is_part_of(other))
+    found.push(way)
+  }
+
+  // The short searches above can miss a fit that the planner finds.
+  if found.is_empty() and way_within(others, waiting, grants, capacity, plan) is some(way) {
+    found.push(way)
+  }
+
+  found.sorted_by(way => way.withdraw.size)
 }
+
+// Returns none unless withdrawing all of `ids` lets the waiting grant in. Then it spares each that
+// needn't go, oldest first. Sparing one can make another needless, so it goes round until none is.
+fn way_within(
+  ids: [Text],
+  waiting: Grant,
+  grants: [Grant],
+  capacity: Capacity,
+  plan: Plan,
+) -> Way? {
+  var way = describe(ids, grants, capacity, plan)
+  if ids.is_empty() or not way.lets_in.has(waiting.id) { return none }
+  loop {
+    named = copy way.withdraw
+    for spared in named {
+      if way.withdraw.size == 1 { return way }
+      fewer = describe(way.withdraw.filter(id => id != spared), grants, capacity, plan)
+      if fewer.lets_in.has(waiting.id) { way = fewer }
+    }
+
+    if way.withdraw.size == named.size { return way }
+  }
+}
+
+fn Way.is_part_of(self, other: Way) -> Bool { @withdraw.all(id => other.withdraw.has(id)) }
 
 fn placed(grants: [Grant], plan: Plan) -> List<Grant> {
   grants.filter(grant => plan.placed.has(grant.id))
@@ -71,13 +114,13 @@ fn fewest_entries(grants: [Grant], capacity: Capacity, start: [Entry]) -> List<E
   entries
 }
 
-// `is_enough` is given the grants that would keep their place.
-fn ways(
+// Returns a few sets of grants that have a place, smallest first. `is_enough` is given the grants
+// that would keep theirs.
+fn enough_to_withdraw(
   grants: [Grant],
-  capacity: Capacity,
   plan: Plan,
   is_enough: fn([Grant]) -> Bool,
-) -> List<Way> {
+) -> List<List<Text>> {
   occupants = placed(grants, plan)
   var found = List<List<Text>>()
   for candidate in candidates(occupants, plan) {
@@ -95,7 +138,7 @@ fn ways(
     if found.size == max_ways { break }
   }
 
-  found.sorted_by(ids => ids.size).map(ids => describe(ids, grants, capacity, plan))
+  found.sorted_by(ids => ids.size)
 }
 
 // Each grant alone, soonest to end first. Then those that share each entry, and at last all of
