@@ -57,17 +57,39 @@ pub fn Plan.is_sound(self, grants: [Grant], capacity: Capacity) -> Bool {
 }
 
 fn propose(grants: [Grant], capacity: Capacity, previous: Plan) -> Plan {
-  has_claim = grants.count(grant => grant.is_owner() or previous.placed.has(grant.id))
-  queue = grants.sorted_by(grant => (not grant.is_owner(), not previous.placed.has(grant.id)))
+  (settled, waiting) = in_turn(grants, previous)
+  queue = settled + waiting
   var packer = Packer(queue, capacity, previous.entries, steps_to_plan(capacity))
-  if packer.try_all(queue.size) { return packer.plan() }
-
-  // A new owner, or a withdrawal that splits a shared entry, can leave too little room for those
-  // who had a place. The newest of them then go back to the front of the queue.
-  var kept = min(has_claim, queue.size - 1)
-  while not packer.try_all(kept) { kept -= 1 }
-  for next in kept..queue.size { packer.try_adding(next) }
+  if not packer.try_all(queue.size) { packer.place_in_turn(min(settled.size, queue.size - 1)) }
   packer.plan()
+}
+
+// Returns the owners' grants and those that had a place, and then the rest.
+fn in_turn(grants: [Grant], previous: Plan) -> (List<Grant>, List<Grant>) {
+  has_claim = grants.count(grant => grant.is_owner() or previous.placed.has(grant.id))
+  var queue = grants.sorted_by(grant => (not grant.is_owner(), not previous.placed.has(grant.id)))
+  rest = queue.split_off(has_claim)
+  (queue, rest)
+}
+
+// Returns the ids of the waiting grants that would keep `asked` out, by going before it. This goes
+// down the queue once, with the very searches that `propose` would make if they were withdrawn.
+pub fn rivals(asked: Grant, grants: [Grant], capacity: Capacity, previous: Plan) -> List<Text> {
+  (settled, waiting) = in_turn(grants, previous)
+  var packer = Packer(settled, capacity, previous.entries, steps_to_plan(capacity))
+  packer.searches += 1  // For the one that tries everyone at once.
+  packer.place_in_turn(settled.size)
+
+  var found = List<Text>()
+  for ahead in waiting {
+    if ahead.id == asked.id { break }
+    var if_spared = copy packer
+    _ = if_spared.offer_place(ahead)
+    var trial = copy if_spared
+    if trial.offer_place(asked) { packer = if_spared } else { found.push(ahead.id) }
+  }
+
+  found
 }
 
 // Searches for entries that serve all of these grants. They're unchecked, so they're only for
@@ -79,37 +101,37 @@ pub fn fit(grants: [Grant], capacity: Capacity, start: [Entry], max_steps: Size)
 
 // Holds the grants as cover.stet's numbers, and the last blocks that were found.
 type Packer {
-  grants: [Grant],
   capacity: Capacity,
-  phones: Set<Phone>,
-  functions: Set<Function>,
-  wishes: List<Wish>,      // One for each grant.
-  placed: List<Int> = [],  // Positions in `grants`.
-  blocks: List<Block>,
+  phones: Set<Phone> = Set(),
+  functions: Set<Function> = Set(),
+  wishes: List<Wish> = [],  // One for each grant.
+  placed: List<Int> = [],   // Positions in `wishes`.
+  blocks: List<Block> = [],
   max_steps: Size,
   searches: Int = 0,
 }
 
-data Wish { phone: Int, functions: u64 }
+data Wish { id: Text, phone: Int, functions: u64 }
 
 fn Packer.new(grants: [Grant], capacity: Capacity, start: [Entry], max_steps: Size) -> Packer {
-  var phones = Set<Phone>(), functions = Set<Function>()
-  for grant in grants {
-    phones.add(grant.phone)
-    functions.extend(grant.functions)
-  }
-
-  wishes = grants.map(grant => Wish {
-    phone: phones.position(grant.phone) else panic("every phone was added"),
-    functions: as_bits(grant.functions, functions),
+  var packer = Packer { capacity, max_steps }
+  for grant in grants { packer.enqueue(grant) }
+  packer.blocks = start.map(entry => Block {
+    phones: entry.phones.filter_map(phone => packer.phones.position(phone)),
+    functions: as_bits(entry.functions, packer.functions),
   })
 
-  blocks = start.map(entry => Block {
-    phones: entry.phones.filter_map(phone => phones.position(phone)),
-    functions: as_bits(entry.functions, functions),
-  })
+  packer
+}
 
-  Packer { grants, capacity, phones, functions, wishes, blocks, max_steps }
+fn Packer.enqueue(edit self, grant: Grant) {
+  @phones.add(grant.phone)
+  @functions.extend(grant.functions)
+  @wishes.push(Wish {
+    id: grant.id,
+    phone: @phones.position(grant.phone) else panic("the phone was added"),
+    functions: as_bits(grant.functions, @functions),
+  })
 }
 
 // Leaves out a function that no grant gives any more.
@@ -124,7 +146,20 @@ fn as_bits(functions: [Function], granted: Set<Function>) -> u64 {
 
 fn Packer.try_all(edit self, count: Int) -> Bool { @try_placing(List.filled_by(count, i => i)) }
 
-fn Packer.try_adding(edit self, next: Int) { _ = @try_placing(@placed + [next]) }
+fn Packer.try_adding(edit self, next: Int) -> Bool { @try_placing(@placed + [next]) }
+
+// A new owner, or a withdrawal that splits a shared entry, can leave too little room for those who
+// had a place. The newest of them then go back to the front of the queue.
+fn Packer.place_in_turn(edit self, has_claim: Int) {
+  var kept = has_claim
+  while not @try_all(kept) { kept -= 1 }
+  for next in kept..@wishes.size { _ = @try_adding(next) }
+}
+
+fn Packer.offer_place(edit self, grant: Grant) -> Bool {
+  @enqueue(grant)
+  @try_adding(@wishes.size - 1)
+}
 
 // Each search gets fewer steps than the last, so that a long queue doesn't take much longer.
 fn Packer.try_placing(edit self, take chosen: List<Int>) -> Bool {
@@ -144,5 +179,5 @@ fn Packer.plan(self) -> Plan {
     functions: cover.bits(block.functions).map(at => copy @functions.key_at(at)).sorted(),
   })
 
-  Plan { entries, placed: @placed.map(at => copy @grants[at].id) }
+  Plan { entries, placed: @placed.map(at => copy @wishes[at].id) }
 }

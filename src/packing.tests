@@ -1,3 +1,4 @@
+import random
 import ./samples { capacity, entry, guest, owner }
 
 // Plans again after each grant, as the service does.
@@ -111,5 +112,46 @@ test "another guest never displaces anyone, and is placed if there are slots to 
     }
 
     previous = next
+  }
+}
+
+test "a grant's rivals are the earlier ones that would fit, but not along with it" {
+  size = capacity(2, 4, 3)
+  asked = guest("asked", "cy", "service")
+  grants = [
+    owner("ann"),
+    guest("rival", "di", "light"),
+    guest("sharer", "eve", "service"),
+    guest("too-large", "fay", "bake light service clean"),
+    asked,
+    guest("later", "gus", "bake"),
+  ]
+
+  expect rivals(asked, grants, size, plan(grants[..1], size, Plan {})) == ["rival"]
+}
+
+// Whether a search succeeds on a tight table depends on those that came before it.
+test "rivals are the same as when a whole plan is made for each grant in the queue" {
+  set_time_limit(120s)
+  size = capacity(8, 4, 3)
+  var rng = random.new(1), names = List.filled_by(8, at => "f{at}")
+
+  // With this at the end of the queue, a plan can't place everyone at once.
+  too_large = guest("too-large", "bo", List.filled_by(25, at => "f{at}").join(" "))
+  for _ in 0..40 {
+    var grants: List<Grant> = [owner("ann")]
+    for i in 0..30 {
+      rng.shuffle(edit names)
+      grants.push(guest("{i}", "p{rng.below(30)}", names[..4].join(" ")))
+    }
+
+    (asked, previous) = (grants[30], plan(grants[..4], size, Plan {}))
+    var spared = copy grants[..4], expected = List<Text>()
+    for ahead in grants[4..30] {
+      is_rival = not plan(spared + [ahead, asked, too_large], size, previous).placed.has(asked.id)
+      if is_rival { expected.push(ahead.id) } else { spared.push(ahead) }
+    }
+
+    expect rivals(asked, grants, size, previous) == expected
   }
 }

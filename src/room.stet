@@ -59,7 +59,8 @@ pub fn to_fit(waiting: Grant, grants: [Grant], capacity: Capacity, plan: Plan) -
   // Room isn't enough, since the grants that have waited longer are offered it first.
   var found = List<Way>()
   for evicted in evictions {
-    ids = others.filter(id => evicted.has(id) or not plan.placed.has(id))
+    rivals = packing.rivals(waiting, without(grants, evicted), capacity, plan)
+    ids = others.filter(id => evicted.has(id) or rivals.has(id))
     way = way_within(ids, waiting, grants, capacity, plan) else continue
     if found.any(other => other.is_part_of(way)) { continue }
     found.retain(other => not way.is_part_of(other))
