@@ -14,6 +14,13 @@ pub fn steps_to_plan(capacity: Capacity) -> Size {
   1_000_000 / (400 + capacity.slots * capacity.phones_per_entry * capacity.functions_per_entry)
 }
 
+// Roughly how long a plan can take, if that many grants wait. A step weighs every slot, and each
+// search gets fewer steps than the last. In the slowest cases measured, a million was about 8 ms.
+pub fn work_to_plan(capacity: Capacity, waiting: Size) -> Int {
+  step = capacity.slots * (16 + capacity.phones_per_entry * capacity.functions_per_entry)
+  step * steps_to_plan(capacity) * (1 + waiting.bit_width())
+}
+
 // `grants` are oldest first. They include an owner's, and have at most 64 functions between them.
 pub fn plan(grants: [Grant], capacity: Capacity, previous: Plan) -> Plan {
   claim result.entries.size <= capacity.slots

@@ -11,6 +11,9 @@ pub data Way {
 
 const max_ways = 5
 
+// About a second, in the units of `packing.work_to_plan`.
+const work_to_advise = 150_000_000
+
 // Advice takes hundreds of searches, so each is short.
 fn max_steps(capacity: Capacity) -> Size { packing.steps_to_plan(capacity) / 10 }
 
@@ -27,8 +30,15 @@ pub fn to_free_a_slot(grants: [Grant], capacity: Capacity, plan: Plan) -> List<W
   evictions.map(ids => describe(ids, grants, capacity, plan))
 }
 
-// Returns a few ways to make room for a waiting grant, smallest first.
-pub fn to_fit(waiting: Grant, grants: [Grant], capacity: Capacity, plan: Plan) -> List<Way> {
+// Returns a few ways to get a waiting grant a place, smallest first. After `max_work`, it makes do
+// with those that it has finished, or else with the first as it stands.
+pub fn to_fit(
+  waiting: Grant,
+  grants: [Grant],
+  capacity: Capacity,
+  plan: Plan,
+  max_work: Int = work_to_advise,
+) -> List<Way> {
   require grants.has(waiting) and not plan.placed.has(waiting.id)
 
   // Following a way gets the grant a place, and lets in just those that the way says.
@@ -50,25 +60,30 @@ pub fn to_fit(waiting: Grant, grants: [Grant], capacity: Capacity, plan: Plan) -
     left.size == grants.size or not packing.plan(left, capacity, plan).placed.has(waiting.id)
   }
 
-  others =
-    grants.filter(grant => not grant.is_owner() and grant.id != waiting.id).map(it => copy it.id)
+  others = grants
+    .filter(grant => not grant.is_owner() and grant.id != waiting.id)
+    .map(grant => copy grant.id)
   evictions = enough_to_withdraw(grants, plan, kept => {
     packing.fit(kept + [waiting], capacity, plan.entries, max_steps(capacity)) is not none
   })
 
   // Room isn't enough, since the grants that have waited longer are offered it first.
-  var found = List<Way>()
+  var found = List<Way>(), work_left = max_work
   for evicted in evictions {
+    if work_left < 0 and not found.is_empty() { break }
     rivals = packing.rivals(waiting, without(grants, evicted), capacity, plan)
+    work_left -= rivals.size * packing.work_to_plan(capacity, 0) / 3
     ids = others.filter(id => evicted.has(id) or rivals.has(id))
-    way = way_within(ids, waiting, grants, capacity, plan) else continue
+    way = way_within(ids, waiting, grants, capacity, plan, edit work_left) else continue
+    if work_left < 0 and not found.is_empty() { break }
     if found.any(other => other.is_part_of(way)) { continue }
     found.retain(other => not way.is_part_of(other))
     found.push(way)
   }
 
   // The short searches above can miss a fit that the planner finds.
-  if found.is_empty() and way_within(others, waiting, grants, capacity, plan) is some(way) {
+  if found.is_empty()
+      and way_within(others, waiting, grants, capacity, plan, edit work_left) is some(way) {
     found.push(way)
   }
 
@@ -83,19 +98,28 @@ fn way_within(
   grants: [Grant],
   capacity: Capacity,
   plan: Plan,
+  edit work_left: Int,
 ) -> Way? {
   var way = describe(ids, grants, capacity, plan)
+  work_left -= way.work(grants, capacity, plan)
   if ids.is_empty() or not way.lets_in.has(waiting.id) { return none }
   loop {
     named = copy way.withdraw
     for spared in named {
-      if way.withdraw.size == 1 { return way }
+      if way.withdraw.size == 1 or work_left < 0 { return way }
       fewer = describe(way.withdraw.filter(id => id != spared), grants, capacity, plan)
+      work_left -= fewer.work(grants, capacity, plan)
       if fewer.lets_in.has(waiting.id) { way = fewer }
     }
 
     if way.withdraw.size == named.size { return way }
   }
+}
+
+// What it took to describe this way.
+fn Way.work(self, grants: [Grant], capacity: Capacity, plan: Plan) -> Int {
+  queue = grants.count(grant => not plan.placed.has(grant.id) and not @withdraw.has(grant.id))
+  packing.work_to_plan(capacity, queue)
 }
 
 fn Way.is_part_of(self, other: Way) -> Bool { @withdraw.all(id => other.withdraw.has(id)) }

@@ -111,6 +111,23 @@ test "the ninth guest on eight slots needs two withdrawals" {
   expect advice.all(way => way.withdraw.size == 2 and way.lets_in.has("guest-9"))
 }
 
+test "with no time to spare, there's still one way, and it passes over harmless grants" {
+  cy = wish("cy", "service")
+  full = filled(capacity(3, 4, 3), [
+    wish("bo", "bake"),
+    wish("eve", "clean"),
+    wish("di", "light"),
+    wish("fay", "f1 f2 f3 f4 f5 f6 f7"),
+    wish("gus", "service"),
+    cy,
+    wish("hal", "light"),
+  ])
+
+  expect in_words(grant_ways(full, cy)) == ["eve di -> gus cy", "bo di -> gus cy"]
+  expect in_words(to_fit(cy, full.live, full.model.capacity, full.plan, max_work: 0))
+    == ["eve di -> gus cy"]
+}
+
 type Few = Int where 1 <= it <= 4
 type Choice = Int where 1 <= it <= 15
 

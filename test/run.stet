@@ -81,6 +81,16 @@ fn main() {
   way = ann.get_json<Shortage>("/appliances/{id}/waiting?grant={first}").ways[0]
   if not way.lets_in.has(first) { panic("the advice doesn't help") }
 
+  // The last in line needs a seat, and any of the 175 before it would take that first. This takes
+  // about a second, and the limit allows for a slow machine.
+  (last, asked_at) = (shortage.waiting[175].id, Clock.monotonic())
+  longest = ann.get_json<Shortage>("/appliances/{id}/waiting?grant={last}").ways[0]
+  took = Clock.monotonic() - asked_at
+  if took > 5s { panic("the advice took {took}") }
+  if longest.lets_in != [last] or longest.withdraw.size != 1 + 175 {
+    panic("the advice withdraws {longest.withdraw.size} grants, and lets in {longest.lets_in}")
+  }
+
   guests = ann.get_json<Appliance>("/appliances/{id}").grants[50..].map(grant => copy grant.id)
   _ = ann.post_json<Appliance>(
     "/appliances/{id}/withdrawals",
