@@ -22,7 +22,7 @@ The brief leaves these open. Each says what the service does for now.
 - A grant is placed whole or not at all. A later grant that fits goes past an earlier one that doesn't, and one that's too large for the table waits until it's withdrawn.
 - A withdrawal is never refused for lack of room. Ending one of a phone's several grants can split a shared entry, and the newest grants may then go back to waiting. A new owner's phone can displace them too.
 - A waiting grant has at least one way, unless it would still wait with all the others withdrawn, apart from the owners'.
-- A way for a grant spares whom it can: with any one of its grants left out, that grant would still wait. The search stops after about a second's work, and then gives the ways that it has finished, or else the first as it stands.
+- A way for a grant spares whom it can: with any one of its grants left out, or all of one phone's, that grant would still wait. The search stops after about a second's work, and then gives the ways that it has finished, or else the first as it stands.
 - An edit that takes access away goes before one that adds it, unless it would interrupt more of what's meant to stay, or leave no owner in control.
 - An edit that was handed out before a withdrawal may still reach the appliance after it. The grant stays `removing` until the edit that overwrites it is acknowledged.
 - A grant that never reached an edit is `removed` as soon as it's withdrawn, since the confirmed table already lacks it.

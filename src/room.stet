@@ -105,15 +105,23 @@ fn way_within(
   if ids.is_empty() or not way.lets_in.has(waiting.id) { return none }
   loop {
     named = copy way.withdraw
-    for spared in named {
-      if way.withdraw.size == 1 or work_left < 0 { return way }
-      fewer = describe(way.withdraw.filter(id => id != spared), grants, capacity, plan)
+    for spared in alone_and_by_phone(grants.filter(grant => named.has(grant.id))) {
+      rest = way.withdraw.filter(id => not spared.any(grant => grant.id == id))
+      if rest.is_empty() { continue }
+      if work_left < 0 { return way }
+      fewer = describe(rest, grants, capacity, plan)
       work_left -= fewer.work(grants, capacity, plan)
       if fewer.lets_in.has(waiting.id) { way = fewer }
     }
 
     if way.withdraw.size == named.size { return way }
   }
+}
+
+// A phone may be able to share an entry only if it keeps all of its grants.
+fn alone_and_by_phone(grants: [Grant]) -> List<List<Grant>> {
+  by_phone = grants.group_by(grant => copy grant.phone).values()
+  grants.map(grant => List.filled(1, grant)) + by_phone.filter(group => group.size > 1)
 }
 
 // What it took to describe this way.

@@ -104,6 +104,18 @@ test "a waiting grant that's too large for the room is spared" {
   expect grant_ways(full, di).is_empty()
 }
 
+test "a phone that can share an entry only with both of its grants keeps them both" {
+  cy = wish("cy", "bake light")
+  full = filled(capacity(2, 4, 3), [
+    wish("bo", "bake"),
+    guest("di-1", "di", "bake"),
+    guest("di-2", "di", "light"),
+    cy,
+  ])
+
+  expect in_words(grant_ways(full, cy)) == ["bo -> di-2 cy"]
+}
+
 test "the ninth guest on eight slots needs two withdrawals" {
   grants = List.filled_by(9, i => wish("guest-{i + 1}", "f{i + 1}"))
   advice = grant_ways(filled(capacity(8, 4, 3), grants), grants[8])
@@ -182,8 +194,10 @@ fn expect_good_advice(full: Appliance, asked: Grant) {
       expect named.all(each => each.has_expired(end)) and named.any(each => each.until == end)
     }
 
-    for spared in way.withdraw {
-      expect not let_in_by(full, way.withdraw.filter(id => id != spared)).has(asked.id)
+    for spared in named {
+      expect not let_in_by(full, way.withdraw.filter(id => id != spared.id)).has(asked.id)
+      other_phones = named.filter(each => each.phone != spared.phone).map(each => copy each.id)
+      expect not let_in_by(full, other_phones).has(asked.id)
     }
   }
 }
