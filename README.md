@@ -78,18 +78,23 @@ All of this assumes an appliance that behaves as above, and trusts the server li
 
 **Checked on every call.** A search proposes each plan, and a check refuses it unless it fits the table, gives no phone a function that it wasn't granted, serves the whole of every grant that isn't waiting, and has an owner in control. It's proved that the check ensures those things, and that no plan skips it.
 
+Likewise, a search proposes each way for a waiting grant, and it's only given if the plan that would follow places that grant. It's proved that no way skips that check, that a withdrawal makes the very same plan, and that `lets_in` is exactly the waiting grants that it places, with or without `?grant=`.
+
 **Proved,** about the service's record of an appliance:
 - Each edit fits a slot, and allows only what's granted and unexpired when it's handed out.
 - After each edit, the table has a phone in control whose holder was an owner when that edit was handed out.
 - A call by the appliance adds nothing to what it may allow, beyond what's granted then. It takes nothing away from that unless it acknowledges the latest edit.
 - A grant becomes `removed` only if neither the confirmed table nor any unacknowledged edit allows any of it. Whatever those do allow belongs to a grant that's still in force or `removing`.
 - Only an owner's grant has `manage`, and there's always an owner, whose grant doesn't expire.
+- A way for a grant never names that grant or an owner's. There's at least one way if withdrawing all the others, apart from the owners', would place it.
 
 **Checked on every change to the store:** only an owner adds or withdraws grants or invites another owner, an invitee adds only themselves, and only the appliance's key takes or confirms an edit.
 
 **Only tested:**
 - That the record matches the real table when messages are lost, late or repeated, that an update always finishes, and that replies show the record truly. Random households are run against a model appliance.
 - That the search finds a fit. It finds every one for four phones and three functions in 2-by-2 entries, and each of 500 that were planted in eight slots. But it can miss one, and a grant then waits.
-- Who waits, the advice on making room, and that edits interrupt little.
+- Who waits, that a way without `?grant=` frees a slot, and that edits interrupt little.
+- That the route gives the advice for the right grant, that there are five ways at most, smallest first, and their `ends_by`.
+- That a way for a grant spares whom it can. With a long queue the search can run out of time, and its one way may then name more grants than it has to. That happened in about 2 of 100 questions on drawn appliances with 200 grants.
 - That households can't see each other's appliances, and that an update survives crashes, power cuts, a bad disk and races.
-- The largest appliance that the limits allow, on the built server.
+- The largest appliance that the limits allow, on the built server, where advice for the last in line takes about a second.

@@ -19,6 +19,8 @@ fn max_steps(capacity: Capacity) -> Size { packing.steps_to_plan(capacity) / 10 
 
 // Returns a few ways to leave one more slot empty, smallest first.
 pub fn to_free_a_slot(grants: [Grant], capacity: Capacity, plan: Plan) -> List<Way> {
+  claim every way in result { way.is_true_of(grants, capacity, plan) }
+
   in_use = fewest_entries(placed(grants, plan), capacity, plan.entries)
   if in_use.size == 1 { return [] }
 
@@ -43,9 +45,7 @@ pub fn to_fit(
 
   // Following a way gets the grant a place, and lets in just those that the way says.
   claim every way in result {
-    after = packing.plan(grants.filter(grant => not way.withdraw.has(grant.id)), capacity, plan)
-    after.placed.has(waiting.id)
-      and way.lets_in == after.placed.filter(id => not plan.placed.has(id))
+    way.is_true_of(grants, capacity, plan) and way.lets_in.has(waiting.id)
   }
 
   claim every way in result {
@@ -56,8 +56,10 @@ pub fn to_fit(
 
   // There's a way unless the grant would wait even with all the others withdrawn.
   claim if result.is_empty() {
-    left = grants.filter(grant => grant.is_owner() or grant.id == waiting.id)
-    left.size == grants.size or not packing.plan(left, capacity, plan).placed.has(waiting.id)
+    ids = grants
+      .filter(grant => not grant.is_owner() and grant.id != waiting.id)
+      .map(grant => copy grant.id)
+    ids.is_empty() or not packing.plan(without(grants, ids), capacity, plan).placed.has(waiting.id)
   }
 
   others = grants
@@ -70,6 +72,14 @@ pub fn to_fit(
   // Room isn't enough, since the grants that have waited longer are offered it first.
   var found = List<Way>(), work_left = max_work
   for evicted in evictions {
+    invariant every way in found {
+      way.is_true_of(grants, capacity, plan) and way.lets_in.has(waiting.id)
+    }
+
+    invariant every way in found {
+      not way.withdraw.is_empty() and way.withdraw.all(id => others.has(id))
+    }
+
     if work_left < 0 and not found.is_empty() { break }
     rivals = packing.rivals(waiting, without(grants, evicted), capacity, plan)
     work_left -= rivals.size * packing.work_to_plan(capacity, 0) / 3
@@ -100,12 +110,30 @@ fn way_within(
   plan: Plan,
   edit work_left: Int,
 ) -> Way? {
+  claim if result is none and not ids.is_empty() and not plan.placed.has(waiting.id) {
+    not packing.plan(without(grants, ids), capacity, plan).placed.has(waiting.id)
+  }
+
+  claim if result is some(way) {
+    way.is_true_of(grants, capacity, plan) and way.lets_in.has(waiting.id)
+  }
+
+  claim if result is some(way) {
+    not way.withdraw.is_empty() and way.withdraw.all(id => ids.has(id))
+  }
+
   var way = describe(ids, grants, capacity, plan)
   work_left -= way.work(grants, capacity, plan)
   if ids.is_empty() or not way.lets_in.has(waiting.id) { return none }
   loop {
+    invariant way.is_true_of(grants, capacity, plan) and way.lets_in.has(waiting.id)
+    invariant not way.withdraw.is_empty() and way.withdraw.all(id => ids.has(id))
+
     named = copy way.withdraw
     for spared in alone_and_by_phone(grants.filter(grant => named.has(grant.id))) {
+      invariant way.is_true_of(grants, capacity, plan) and way.lets_in.has(waiting.id)
+      invariant not way.withdraw.is_empty() and way.withdraw.all(id => ids.has(id))
+
       rest = way.withdraw.filter(id => not spared.any(grant => grant.id == id))
       if rest.is_empty() { continue }
       if work_left < 0 { return way }
@@ -122,6 +150,12 @@ fn way_within(
 fn alone_and_by_phone(grants: [Grant]) -> List<List<Grant>> {
   by_phone = grants.group_by(grant => copy grant.phone).values()
   grants.map(grant => List.filled(1, grant)) + by_phone.filter(group => group.size > 1)
+}
+
+// Whether `lets_in` is just the waiting grants that get a place when this way is followed.
+spec fn Way.is_true_of(self, grants: [Grant], capacity: Capacity, plan: Plan) -> Bool {
+  after = packing.plan(grants.filter(grant => not @withdraw.has(grant.id)), capacity, plan)
+  @lets_in == after.placed.filter(id => not plan.placed.has(id))
 }
 
 // What it took to describe this way.
@@ -190,11 +224,15 @@ fn candidates(occupants: [Grant], plan: Plan) -> List<List<Text>> {
 }
 
 fn without(grants: [Grant], ids: [Text]) -> List<Grant> {
+  claim result == grants.filter(grant => not ids.has(grant.id))
+
   grants.filter(grant => not ids.has(grant.id))
 }
 
 // This plans just as a withdrawal would, so `lets_in` is what will really happen.
 fn describe(ids: [Text], grants: [Grant], capacity: Capacity, plan: Plan) -> Way {
+  claim result.withdraw == ids and result.is_true_of(grants, capacity, plan)
+
   withdrawn = grants.filter(grant => ids.has(grant.id))
   ends = withdrawn.filter_map(grant => grant.until)
   after = packing.plan(without(grants, ids), capacity, plan)
