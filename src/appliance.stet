@@ -172,6 +172,15 @@ fn Appliance.end_grants(edit self, reason: Reason, now: Moment, ends: pure fn(Gr
   }
 
   @live = @live.filter(grant => not ends(grant))
+
+  // No grant is lost on the way from one list to the other.
+  prove every phone: Phone, function: Function {
+    if grant.gives(old @live, phone, function) {
+      grant.gives(@live, phone, function)
+        or @ending.any(ended => ended.grant.gives(phone, function))
+    }
+  }
+
   @plan = packing.plan(@live, @model.capacity, @plan)
 }
 
