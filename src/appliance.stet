@@ -162,6 +162,8 @@ fn Appliance.end_grants(edit self, reason: Reason, now: Moment, ends: pure fn(Gr
   if not @live.any(ends) { return }
   for at, grant in @live {
     invariant every ended in old @ending { @ending.has(ended) }
+
+    // Each grant that ends is recorded before it leaves `live`.
     invariant every done in @live[..at] {
       if ends(done) { @ending.any(ended => ended.grant == done) }
     }

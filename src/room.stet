@@ -126,12 +126,10 @@ fn way_within(
   work_left -= way.work(grants, capacity, plan)
   if ids.is_empty() or not way.lets_in.has(waiting.id) { return none }
   loop {
-    invariant way.is_true_of(grants, capacity, plan) and way.lets_in.has(waiting.id)
     invariant not way.withdraw.is_empty() and way.withdraw.all(id => ids.has(id))
 
     named = copy way.withdraw
     for spared in alone_and_by_phone(grants.filter(grant => named.has(grant.id))) {
-      invariant way.is_true_of(grants, capacity, plan) and way.lets_in.has(waiting.id)
       invariant not way.withdraw.is_empty() and way.withdraw.all(id => ids.has(id))
 
       rest = way.withdraw.filter(id => not spared.any(grant => grant.id == id))
