@@ -1,11 +1,9 @@
 # Notes
 
 ## Open questions
-The brief leaves these open. Each says what the service does for now.
-- **What is "in control"?** An owner's phone has `manage`, a function that every appliance has and only owners get. It includes no other function, so an owner who wants to cook grants that to their own phone.
-- **Can an entry expire by itself?** The brief gives entries only phones and functions, so no. An appliance that's offline keeps allowing an expired or withdrawn grant, and the service shows that grant as `removing` until the appliance confirms.
-- **May an update interrupt someone who keeps their access?** The brief only forbids allowing too much. When a full table has to be regrouped, a phone may lose a function between two edits. Each edit is chosen to cut off as little as it can.
-- **Who waits when not everything fits?** Owners come first, then grants that already have a place, then the rest, oldest first. A role gives no priority.
+Each says what the service does for now.
+- **Which gives way, sparing whom it can or answering in a couple of seconds?** The time is kept. With a long queue, the search stops after about a second's work, and gives the ways that it has finished. If it has finished none, it gives the first as it stands, which works but may name more grants than it has to.
+- **Should a way say whom it would send back to waiting?** Withdrawing one of a phone's several grants can split a shared entry, and displace a grant that the way doesn't name. Such a way is still given, and doesn't say so.
 
 ## Rules that must always hold
 1. Nobody gets a function that I didn't grant them, however the entries are shared.
@@ -19,10 +17,14 @@ The brief leaves these open. Each says what the service does for now.
 9. A way's `lets_in` is exactly the waiting grants that then get a place.
 
 ## Other rules
+- An owner is in control when their phone has `manage`, a function that every appliance has and only owners get. It includes no other function, so an owner who wants to cook grants that to their own phone.
+- An entry can't expire by itself. An appliance that's offline keeps allowing an expired or withdrawn grant, and the service shows that grant as `removing` until the appliance confirms.
+- An update may interrupt someone who keeps their access. When a full table has to be regrouped, a phone may lose a function between two edits. Each edit is chosen to cut off as little as it can.
+- When not everything fits, owners come first, then grants that already have a place, then the rest, oldest first. A role gives no priority.
 - A grant is placed whole or not at all. A later grant that fits goes past an earlier one that doesn't, and one that's too large for the table waits until it's withdrawn.
 - A withdrawal is never refused for lack of room. Ending one of a phone's several grants can split a shared entry, and the newest grants may then go back to waiting. A new owner's phone can displace them too.
 - A waiting grant has at least one way, unless it would still wait with all the others withdrawn, apart from the owners'.
-- A way for a grant spares whom it can: with any one of its grants left out, or all of one phone's, that grant would still wait. The search stops after about a second's work, and then gives the ways that it has finished, or else the first as it stands.
+- A way for a grant spares whom it can: with any one of its grants left out, or all of one phone's, that grant would still wait.
 - An edit that takes access away goes before one that adds it, unless it would interrupt more of what's meant to stay, or leave no owner in control.
 - An edit that was handed out before a withdrawal may still reach the appliance after it. The grant stays `removing` until the edit that overwrites it is acknowledged.
 - A grant that never reached an edit is `removed` as soon as it's withdrawn, since the confirmed table already lacks it.
