@@ -95,6 +95,6 @@ Likewise, a search proposes each way for a waiting grant, and it's only given if
 - That the search finds a fit. It finds every one for four phones and three functions in 2-by-2 entries, and each of 500 that were planted in eight slots. But it can miss one, and a grant then waits.
 - Who waits, that a way without `?grant=` frees a slot, and that edits interrupt little.
 - That the route gives the advice for the right grant, that there are five ways at most, smallest first, and their `ends_by`.
-- That a way for a grant spares whom it can. With a long queue the search can run out of time, and its one way may then name more grants than it has to. That happened in about 2 of 100 questions on drawn appliances with 200 grants.
+- That a way for a grant spares whom it can. With a long queue the search can run out of time, and its one way may then name more grants than it has to. Spot checks found that in about 2 of 100 questions on drawn appliances with 200 grants.
 - That households can't see each other's appliances, and that an update survives crashes, power cuts, a bad disk and races.
 - The largest appliance that the limits allow, on the built server, where advice for the last in line takes about a second.
