@@ -27,7 +27,7 @@ Each says what the service does for now.
 - A way for a grant spares whom it can: with any one of its grants left out, or all of one phone's, that grant would still wait.
 - An edit that takes access away goes before one that adds it, unless it would interrupt more of what's meant to stay, or leave no owner in control.
 - An edit that was handed out before a withdrawal may still reach the appliance after it. The grant stays `removing` until the edit that overwrites it is acknowledged.
-- A grant that never reached an edit is `removed` as soon as it's withdrawn, since the confirmed table already lacks it.
+- A grant that never reached an edit is `removed` as soon as it's withdrawn, since the confirmed table already lacks it. One that expires is `removing` until its expiry has been saved.
 - A grant begins when it's made, and ends at `until` exactly, which has to be in the future. To change one, add its replacement and then withdraw it.
 - All owners are equal, and any may remove another. The last owner's phone can't be withdrawn.
 - An invitation works once, for 24 hours, and only while its inviter is an owner. A new one replaces it.

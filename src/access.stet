@@ -13,14 +13,23 @@ pub fn register(edit state: State, id: Str, take appliance: Appliance) {
   state.appliances.insert(id, Private(id, appliance))
 }
 
-// Someone else's appliance gets 404, as if it didn't exist. Its grants expire on time even if the
-// job that saves that is late.
-pub fn owned(state: State, member_id: Str, id: Str, now: Moment) -> Appliance {
+// Returns the appliance for a read. Someone else's gets 404, as if it didn't exist. Its grants
+// expire on time even if the job that saves that is late.
+pub fn viewed(state: State, member_id: Str, id: Str, now: Moment) -> Appliance {
   claim if succeeds { result.is_owned_by(member_id) }
 
   var appliance = load(state, id)
   if not appliance.is_owned_by(member_id) { fail error.not_found() }
-  appliance.expire(now)
+  appliance.end_expired(now)
+  appliance
+}
+
+// The same for a change, where an expired grant may also be finished.
+pub fn owned(state: State, tx: Tx, id: Str) -> Appliance {
+  claim if succeeds { result.is_owned_by(tx.user_id) }
+
+  var appliance = viewed(state, tx.user_id, id, tx.now)
+  appliance.expire(tx.now)
   appliance
 }
 
@@ -31,7 +40,7 @@ pub fn change_owned(
   id: Str,
   change: fn(edit Appliance) fails error.Error,
 ) -> Appliance {
-  before = owned(state, tx.user_id, id, tx.now)
+  before = owned(state, tx, id)
   var appliance = copy before
   change(edit appliance)
 
@@ -47,7 +56,7 @@ pub fn change_owned(
 }
 
 pub fn delete_owned(edit state: State, edit tx: Tx, id: Str) {
-  _ = owned(state, tx.user_id, id, tx.now)
+  _ = owned(state, tx, id)
   state.appliances.remove(id)
   state.invitations.remove(id)
   api_keys.revoke_team_keys(edit tx, id)
@@ -57,7 +66,7 @@ const invitation_lifetime = 24h
 
 // Replaces any earlier invitation, and returns when this one ends.
 pub fn invite(edit state: State, tx: Tx, id: Str, code: Str) -> Moment {
-  _ = owned(state, tx.user_id, id, tx.now)
+  _ = owned(state, tx, id)
   until = tx.now + invitation_lifetime
   state.invitations.put(id, Invitation {
     code_hash: sha256.sha256(code),

@@ -148,8 +148,17 @@ pub fn Appliance.withdraw(edit self, ids: [Text], now: Moment) {
 pub fn Appliance.expire(edit self, now: Moment) {
   claim @live == (old @live).filter(grant => not grant.has_expired(now))
 
-  @end_grants(:expired, now, grant => grant.has_expired(now))
+  @end_expired(now)
   @finish_removals()
+}
+
+// Like `expire`, for a copy that won't be saved. It leaves those grants `removing`, since the saved
+// record can still hand them out, in a call that's under way or after the clock is set back.
+pub fn Appliance.end_expired(edit self, now: Moment) {
+  claim @live == (old @live).filter(grant => not grant.has_expired(now))
+  claim @link == old @link and @finished == old @finished
+
+  @end_grants(:expired, now, grant => grant.has_expired(now))
 }
 
 pub fn Appliance.next_expiry(self) -> Moment? { @live.filter_map(grant => grant.until).min() }
@@ -242,7 +251,7 @@ pub fn Appliance.sync(edit self, applied: Int, now: Moment) {
     fail error.conflict("that's not the number of a recent edit", "out_of_step")
   }
 
-  @end_grants(:expired, now, grant => grant.has_expired(now))
+  @end_expired(now)
   @link.acknowledge(applied)
   @link.prepare_edit(@plan.entries, @live)
   @finish_removals()

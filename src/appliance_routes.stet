@@ -67,21 +67,21 @@ fn list(caller: SignedIn<Text>, request: Request) -> Summaries {
   database.read(request, state => {
     ids = state.appliances.all_with_key(it => it.owner, caller.id).keys()
     appliances =
-      ids.map(id => Summary { id, name: access.owned(state, caller.id, id, now).model.name })
+      ids.map(id => Summary { id, name: access.viewed(state, caller.id, id, now).model.name })
     Summaries { appliances }
   })
 }
 
 fn show(caller: SignedIn<Text>, request: Request, id: Str) -> views.ApplianceView {
   now = Clock.now()
-  database.read(request, state => views.of_appliance(id, access.owned(state, caller.id, id, now)))
+  database.read(request, state => views.of_appliance(id, access.viewed(state, caller.id, id, now)))
 }
 
 // The old key stops working at once. The table and its edit numbers carry on.
 fn replace_key(caller: SignedIn<Text>, request: Request, id: Str) -> Response {
   token = auth.new_token()
   database.write(request, caller, (state, tx) => {
-    _ = access.owned(state, tx.user_id, id, tx.now)
+    _ = access.owned(state, tx, id)
     api_keys.revoke_team_keys(edit tx, id)
     key = api_keys.add(edit tx, caller, "appliance", token, rights: :team(id))
     _ = access.change_owned(edit state, edit tx, id, appliance => appliance.replace_key(key.id))
@@ -95,7 +95,7 @@ data Deletion is http.Query { abandon: Bool = false }
 // until only owners have access, unless it's told to abandon one that will never call again.
 fn delete(caller: SignedIn<Text>, request: Request, id: Str, deletion: Deletion) -> Response {
   database.write(request, caller, (state, tx) => {
-    appliance = access.owned(state, tx.user_id, id, tx.now)
+    appliance = access.owned(state, tx, id)
     if not deletion.abandon and not appliance.is_left_to_owners() {
       fail error.conflict("withdraw its grants first, and wait for it to confirm", "access_remains")
     }

@@ -70,7 +70,7 @@ data Shortage is Json { waiting: List<views.GrantView>, ways: List<WayView> }
 fn show_waiting(caller: SignedIn<Text>, request: Request, id: Str, question: Question) -> Shortage {
   now = Clock.now()
   database.read(request, state => {
-    appliance = access.owned(state, caller.id, id, now)
+    appliance = access.viewed(state, caller.id, id, now)
     (live, capacity, plan) = (appliance.live, appliance.model.capacity, appliance.plan)
     waiting = live.filter(grant => appliance.status_of(grant) is :waiting)
     ways = if question.grant is some(grant_id) {

@@ -22,7 +22,7 @@ import ./sync_route
 
 // Nothing else looks inside an appliance's row.
 claim never uses private_rows.read_as except [
-  access.owned,
+  access.viewed,
   access.accept_invitation,
   access.change_own_row,
   access.save_expiries,

@@ -4,8 +4,8 @@ import tasks
 import server/access_test { Customer }
 import server/request_search
 import server/scenarios {
-  Reply, TestClient, anonymous, as_user, count_writes_containing, day, move_clock, power_loss,
-  start, wait,
+  Reply, TestClient, anonymous, as_user, becomes_true, checkpoint, count_writes_containing, day,
+  move_clock, power_loss, set_disk_fault, start, wait,
 }
 import server/two_worlds
 
@@ -467,4 +467,49 @@ test "each route keeps households apart" with scenarios {
 
 test "no sequence of requests breaks a rule" (seed: request_search.Seed) with scenarios {
   request_search.run(with_server, seed, set_up_customer)
+}
+
+test "a grant that expires while its edit is being saved isn't shown as removed" with scenarios {
+  with_server(() => {
+    ann = sign_up("ann")
+    oven = oven_of(ann)
+    _ = add_grant(ann, oven, "bo", "bake", Moment.from_ms(checkpoint().at) + 1s)
+    set_disk_fault(:slow(3s))
+    (told, shown) = tasks.all(
+      () => oven.sync(0),
+      () => {
+        wait(2s)
+        ann.get(oven.path)
+      },
+    )
+
+    expect told.text_at("edit.entry.phones.0") == "bo"
+    expect shown.text_at("grants.1.status") == "removing"
+  })
+}
+
+test "a grant isn't shown as removed while setting the clock back could still hand it out"
+    with scenarios {
+  with_server(() => {
+    ann = sign_up("ann")
+    oven = oven_of(ann)
+    _ = add_grant(ann, oven, "bo", "bake", noon)
+    move_clock(4h)
+    shown = ann.get(oven.path).text_at("grants.1.status")
+    move_clock(-4h)
+    expect shown == "removing" and oven.sync(0).text_at("edit.entry.phones.0") == "bo"
+  })
+}
+
+test "an expired grant that was never handed out is removed for good once that's saved"
+    with scenarios {
+  with_server(() => {
+    ann = sign_up("ann")
+    oven = oven_of(ann)
+    _ = add_grant(ann, oven, "bo", "bake", noon)
+    move_clock(4h)
+    expect becomes_true(5s, () => ann.get(oven.path).text_at("grants.1.status") == "removed")
+    move_clock(-4h)
+    expect oven.sync(0).json_at("edit") == "null"
+  })
 }
