@@ -233,6 +233,12 @@ pub fn Appliance.sync(edit self, applied: Int, now: Moment) {
     }
   }
 
+  // The appliance is only told that there's no edit once its confirmed table is the plan.
+  claim if succeeds and @link.pending is none {
+    @plan.entries.all(entry => @link.slots.has(entry))
+      and @link.slots.all(entry => entry.is_blank() or @plan.entries.has(entry))
+  }
+
   // Nothing counts as taken away until the appliance acknowledges the latest edit.
   claim if (old @link).pending?.number != applied {
     @link.slots == (old @link).slots and every phone: Phone, function: Function {
@@ -263,6 +269,17 @@ pub type Status = waiting | installing | active | removing | removed | supersede
 pub fn Appliance.status_of(self, grant: Grant) -> Status {
   claim result is :waiting | :installing | :active
   claim result is :waiting or not @live.has(grant) or grant.is_served_by(@plan.entries)
+  claim (result is :waiting) == not @plan.placed.has(grant.id)
+  claim (result is :active)
+    == (@plan.placed.has(grant.id)
+      and every function in grant.functions { @link.surely_allows(grant.phone, function) })
+
+  // Once an update has finished, no grant is left installing.
+  claim if @link.pending is none
+      and @live.has(grant)
+      and @plan.entries.all(entry => @link.slots.has(entry)) {
+    result is not :installing
+  }
 
   if not @plan.placed.has(grant.id) { return :waiting }
   is_installed = grant.functions.all(function => @link.surely_allows(grant.phone, function))

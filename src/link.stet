@@ -52,6 +52,17 @@ pub fn Pending.may_allow(self, phone: Phone, function: Function) -> Bool {
 
 // Whether the appliance allows this, whichever of its unacknowledged edits it has applied.
 pub fn Link.surely_allows(self, phone: Phone, function: Function) -> Bool {
+  // A confirmed slot allows it, and at most one edit of that slot is out, which allows it too.
+  claim result == any slot in 0..@slots.size {
+    @slots[slot].phones.has(phone)
+      and @slots[slot].functions.has(function)
+      and if @pending is some(sent) and sent.change.slot == slot {
+        sent.number == @confirmed + 1
+          and sent.change.entry.phones.has(phone)
+          and sent.change.entry.functions.has(function)
+      }
+  }
+
   any slot in 0..@slots.size {
     @slots[slot].allows(phone, function) and not @may_take_away(slot, phone, function)
   }
@@ -66,6 +77,9 @@ fn Link.may_take_away(self, slot: Size, phone: Phone, function: Function) -> Boo
 
 // Whether an appliance that's in step could have this as its last edit.
 pub fn Link.expects(self, applied: Int) -> Bool {
+  claim result
+    == (applied == @confirmed or (@pending is some(sent) and @confirmed < applied <= sent.number))
+
   @confirmed <= applied <= (@pending?.number else @confirmed)
 }
 
@@ -100,6 +114,11 @@ pub fn Link.prepare_edit(edit self, plan: [Entry], grants: [Grant]) {
 
   claim if @pending is some(sent) {
     @pending == old @pending or sent.change.entry.is_blank() or plan.has(sent.change.entry)
+  }
+
+  claim if @pending is none {
+    plan.all(entry => @slots.has(entry))
+      and @slots.all(entry => entry.is_blank() or plan.has(entry))
   }
 
   // An edit that was handed out is never forgotten, and its number is never used for another.

@@ -44,6 +44,21 @@ test "what an unacknowledged edit takes away is no longer sure" {
   expect link.surely_allows("ann", "manage")
 }
 
+test "what an edit puts back isn't sure while the edit that took it away may have arrived" {
+  var link = granting()
+  link.acknowledge(1)
+  plan = [entry("ann", "manage"), entry("cy", "bake")]
+  link.prepare_edit(plan, [owner("ann"), guest("b", "cy", "bake")])
+  link.prepare_edit(
+    [entry("ann", "manage"), entry("bo", "bake")],
+    [owner("ann"), guest("c", "bo", "bake")],
+  )
+
+  expect link.pending?.change.entry == entry("bo", "bake") and not link.surely_allows("bo", "bake")
+  link.acknowledge(3)
+  expect link.surely_allows("bo", "bake")
+}
+
 test "only the numbers from the last confirmed edit to the latest are expected" {
   var link = granting()
   link.acknowledge(1)
