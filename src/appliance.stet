@@ -42,6 +42,16 @@ pub type Appliance {
     }
   }
 
+  // Only a withdrawal or an expiry ends a grant.
+  claim every method except [withdraw, expire, end_expired, end_grants, sync] {
+    every grant in old @live { @live.has(grant) }
+  }
+
+  // Only the appliance's own call moves the record of its table.
+  claim every method except [sync] { @link == old @link }
+
+  claim every method { @model == old @model }
+
   claim every method {
     if (old self).has_no_hidden_access() { @has_no_hidden_access() }
   }
@@ -69,11 +79,21 @@ pub fn Appliance.new(take model: Model, key_id: Str, take owner: Grant) -> Appli
 }
 
 pub fn Appliance.is_owned_by(self, member_id: Str) -> Bool {
+  claim result == any grant in @live { grant.role is :owner(id) and id == member_id }
+
   @live.any(grant => grant.role is :owner(id) and id == member_id)
 }
 
 // Whether the appliance has confirmed that nobody but its owners has any access.
 pub fn Appliance.is_left_to_owners(self) -> Bool {
+  claim if result and @has_no_hidden_access() {
+    every phone: Phone, function: Function {
+      if @link.may_allow(phone, function) {
+        any owner in @live { owner.role is :owner(_) and owner.gives(phone, function) }
+      }
+    }
+  }
+
   @ending.is_empty() and @live.all(grant => grant.is_owner())
 }
 
@@ -82,6 +102,14 @@ pub fn Appliance.replace_key(edit self, key_id: Str) { @key_id = key_id }
 // Adds a grant for someone who isn't being made an owner. If it doesn't fit, it waits.
 pub fn Appliance.add_grant(edit self, take new: Grant) {
   require not new.is_owner()
+  claim if succeeds { @live == old @live + [new] } else { self == old self }
+
+  // It's never refused for lack of room in the table.
+  claim succeeds
+    == (new.functions.all(function => @model.functions.has(function))
+      and (old @live).count(grant => not grant.is_owner())
+          + (old @ending).count(ended => not ended.grant.is_owner())
+        < 200)
 
   error.check(
     new.functions.all(function => @model.functions.has(function)),
@@ -99,6 +127,11 @@ pub fn Appliance.add_grant(edit self, take new: Grant) {
 // Puts a member's phone in control. A member can have several phones.
 pub fn Appliance.add_owner(edit self, take new: Grant) {
   require new.is_owner() and new.functions.has(manage) and new.until is none
+  claim if succeeds { @live == old @live + [new] } else { self == old self }
+  claim succeeds
+    == ((old @live).count(grant => grant.is_owner())
+        + (old @ending).count(ended => ended.grant.is_owner())
+      < 50)
 
   if @unfinished().count(grant => grant.is_owner()) >= max_owner_grants {
     fail error.conflict(
@@ -124,10 +157,21 @@ pub fn Appliance.all_grants(self) -> List<Grant> {
   @unfinished() + @finished.map(done => copy done.ended.grant)
 }
 
+spec fn Appliance.knows(self, id: Text) -> Bool {
+  @live.any(grant => grant.id == id)
+    or @ending.any(ended => ended.grant.id == id)
+    or @finished.any(done => done.ended.grant.id == id)
+}
+
 // Withdraws all of these grants or none. It passes over any that has already ended.
 pub fn Appliance.withdraw(edit self, ids: [Text], now: Moment) {
   claim if succeeds { @live == (old @live).filter(grant => not ids.has(grant.id)) }
   claim if fails { self == old self }
+
+  // It's only refused for an unknown grant or the last owner, and never for lack of room.
+  claim succeeds
+    == (ids.all(id => (old self).knows(id))
+      and (old @live).any(grant => grant.is_owner() and not ids.has(grant.id)))
 
   // room.stet's advice relies on this to say what a withdrawal would do.
   claim if succeeds and (old @live).any(grant => ids.has(grant.id)) {
@@ -161,7 +205,15 @@ pub fn Appliance.end_expired(edit self, now: Moment) {
   @end_grants(:expired, now, grant => grant.has_expired(now))
 }
 
-pub fn Appliance.next_expiry(self) -> Moment? { @live.filter_map(grant => grant.until).min() }
+pub fn Appliance.next_expiry(self) -> Moment? {
+  claim every grant in @live {
+    if grant.until is some(end) { result is some(next) and next <= end }
+  }
+
+  claim result is none or @live.any(grant => grant.until == result)
+
+  @live.filter_map(grant => grant.until).min()
+}
 
 fn Appliance.end_grants(edit self, reason: Reason, now: Moment, ends: pure fn(Grant) -> Bool) {
   claim @live == (old @live).filter(grant => not ends(grant))

@@ -27,11 +27,21 @@ pub fn for_owner(id: Str, member_id: Str, take holder: Label, take phone: Phone)
   Grant { id, holder, role: :owner(member_id), phone, functions: [manage] }
 }
 
-pub fn Grant.is_owner(self) -> Bool { @role is :owner(_) }
+pub fn Grant.is_owner(self) -> Bool {
+  claim result != (@role is :family | :guest | :technician)
 
-pub fn Grant.has_expired(self, now: Moment) -> Bool { @until is some(end) and end <= now }
+  @role is :owner(_)
+}
+
+pub fn Grant.has_expired(self, now: Moment) -> Bool {
+  claim result != (@until is none or (@until is some(end) and now < end))
+
+  @until is some(end) and end <= now
+}
 
 pub fn Grant.gives(self, phone: Phone, function: Function) -> Bool {
+  claim result == (phone == @phone and any given in @functions { given == function })
+
   @phone == phone and @functions.has(function)
 }
 
