@@ -57,7 +57,7 @@ pub type Appliance {
   }
 
 // Whatever the appliance may allow, its owners can see a grant for that isn't finished.
-spec fn Appliance.has_no_hidden_access(self) -> Bool {
+pub spec fn Appliance.has_no_hidden_access(self) -> Bool {
   every phone: Phone, function: Function {
     if @link.may_allow(phone, function) {
       grant.gives(@live, phone, function)

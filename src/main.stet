@@ -17,6 +17,9 @@ import ./accounts
 import ./appliance_routes
 import ./grant_routes
 import ./owner_routes
+
+// allow(unread): so that a release proves it.
+import ./real_table
 import ./state { database }
 import ./sync_route
 
