@@ -1,5 +1,6 @@
 // What callers are shown. These types are separate from the stored ones, so that a new stored field
-// isn't sent by accident.
+// isn't sent by accident. Other modules can't build or edit them, so the claims here cover them
+// all.
 import json { Json }
 import ./appliance { Appliance, Status }
 import ./grant { Grant }
@@ -7,7 +8,19 @@ import ./link { Pending }
 import ./removal { Ended, Finished, Reason }
 import ./table { Entry, Function, Phone }
 
-pub data EntryView is Json { phones: List<Phone>, functions: List<Function> }
+pub type EntryView { pub readonly phones: List<Phone>, pub readonly functions: List<Function> }
+pub EntryView is Json
+
+spec fn EntryView.shows(self, entry: Entry) -> Bool {
+  @phones == entry.phones and @functions == entry.functions
+}
+
+spec fn shows_slot(view: EntryView?, entry: Entry) -> Bool {
+  match view {
+    some(shown) => shown.shows(entry) and not entry.is_blank()
+    none => entry.phones.is_empty() and entry.functions.is_empty()
+  }
+}
 
 pub fn of_entry(entry: Entry) -> EntryView {
   EntryView { phones: entry.phones, functions: entry.functions }
@@ -18,24 +31,52 @@ fn of_slot(entry: Entry) -> EntryView? {
   if entry.is_blank() { none } else { of_entry(entry) }
 }
 
-pub data EditView { number: Int, slot: Int, entry: EntryView? }
+pub type EditView {
+  pub readonly number: Int,
+  pub readonly slot: Int,
+  pub readonly entry: EntryView?,
+}
+
 pub EditView is Json { writes_null = true }
 
+// Whether the view is the pending edit, or is none because there isn't one.
+pub spec fn shows_pending(view: EditView?, pending: Pending?) -> Bool {
+  sent = pending else return view is none
+  view is some(shown)
+    and shown.number == sent.number
+    and shown.slot == sent.change.slot
+    and shows_slot(shown.entry, sent.change.entry)
+}
+
 pub fn of_edit(sent: Pending) -> EditView {
+  claim shows_pending(result, sent)
+
   EditView { number: sent.number, slot: sent.change.slot, entry: of_slot(sent.change.entry) }
 }
 
-pub data GrantView is Json {
-  id: Text,
-  holder: Text,
-  role: Text,
-  member: Text?,
-  phone: Text,
-  functions: List<Function>,
-  until: Moment?,
-  status: Status,
-  ended_because: Reason? = none,
-  ended_at: Moment? = none,
+pub type GrantView {
+  pub readonly id: Text,
+  pub readonly holder: Text,
+  pub readonly role: Text,
+  pub readonly member: Text?,
+  pub readonly phone: Text,
+  pub readonly functions: List<Function>,
+  pub readonly until: Moment?,
+  pub readonly status: Status,
+  pub readonly ended_because: Reason? = none,
+  pub readonly ended_at: Moment? = none,
+}
+
+pub GrantView is Json
+
+pub spec fn GrantView.shows(self, grant: Grant, status: Status) -> Bool {
+  @status == status
+    and @id == grant.id
+    and @holder == grant.holder
+    and @phone == grant.phone
+    and @functions == grant.functions
+    and @until == grant.until
+    and (@role == "owner") == grant.is_owner()
 }
 
 fn of_grant(grant: Grant, status: Status) -> GrantView {
@@ -59,6 +100,8 @@ fn of_grant(grant: Grant, status: Status) -> GrantView {
 }
 
 pub fn of_live_grant(appliance: Appliance, grant: Grant) -> GrantView {
+  claim result.shows(grant, appliance.status_of(grant))
+
   of_grant(grant, appliance.status_of(grant))
 }
 
@@ -73,21 +116,44 @@ fn of_finished(done: Finished) -> GrantView {
   })
 }
 
-pub data ApplianceView is Json {
-  id: Text,
-  name: Text,
-  functions: List<Function>,
-  slots: Int,
-  phones_per_entry: Int,
-  functions_per_entry: Int,
-  grants: List<GrantView>,
-  plan: List<EntryView>,
-  confirmed_table: List<EntryView?>,  // By slot.
-  confirmed_edit: Int,
-  unconfirmed_edit: EditView?,
+pub type ApplianceView {
+  pub readonly id: Text,
+  pub readonly name: Text,
+  pub readonly functions: List<Function>,
+  pub readonly slots: Int,
+  pub readonly phones_per_entry: Int,
+  pub readonly functions_per_entry: Int,
+  pub readonly grants: List<GrantView>,
+  pub readonly plan: List<EntryView>,
+  pub readonly confirmed_table: List<EntryView?>,  // By slot.
+  pub readonly confirmed_edit: Int,
+  pub readonly unconfirmed_edit: EditView?,
+}
+
+pub ApplianceView is Json
+
+// Every grant of the record is listed once, with its status there, and so is every slot.
+pub spec fn ApplianceView.shows(self, appliance: Appliance) -> Bool {
+  (live, ending, finished) = (appliance.live, appliance.ending, appliance.finished)
+  (entries, link) = (appliance.plan.entries, appliance.link)
+  @grants.size == live.size + ending.size + finished.size
+    and (every at, wish in live { @grants[at].shows(wish, appliance.status_of(wish)) })
+    and (every at, ended in ending { @grants[live.size + at].shows(ended.grant, :removing) })
+    and (every at, done in finished {
+      status: Status = if done.outcome is :removed { :removed } else { :superseded }
+      @grants[live.size + ending.size + at].shows(done.ended.grant, status)
+    })
+    and @plan.size == entries.size
+    and (every at, entry in entries { @plan[at].shows(entry) })
+    and @confirmed_table.size == link.slots.size
+    and (every slot, entry in link.slots { shows_slot(@confirmed_table[slot], entry) })
+    and @confirmed_edit == link.confirmed
+    and shows_pending(@unconfirmed_edit, link.pending)
 }
 
 pub fn of_appliance(id: Str, appliance: Appliance) -> ApplianceView {
+  claim result.id == id and result.shows(appliance)
+
   model = appliance.model
   ApplianceView {
     id,
