@@ -9,7 +9,15 @@ import ./appliance { Appliance }
 import ./grant { Grant }
 import ./state { Invitation, State }
 
+// The appliance that's stored under this id.
+pub spec fn record(state: State, id: Str) -> Appliance? {
+  stored = try state.appliances.row(id)
+  stored.read(private_rows.read_as(id))
+}
+
 pub fn register(edit state: State, id: Str, take appliance: Appliance) {
+  claim if succeeds { record(state, id) == old appliance }
+
   state.appliances.insert(id, Private(id, appliance))
 }
 
@@ -17,6 +25,13 @@ pub fn register(edit state: State, id: Str, take appliance: Appliance) {
 // expire on time even if the job that saves that is late.
 pub fn viewed(state: State, member_id: Str, id: Str, now: Moment) -> Appliance {
   claim if succeeds { result.is_owned_by(member_id) }
+  claim succeeds == (record(state, id) is some(saved) and saved.is_owned_by(member_id))
+  claim if succeeds {
+    record(state, id) is some(saved)
+      and result.live == saved.live.filter(grant => not grant.has_expired(now))
+      and result.link == saved.link
+      and result.finished == saved.finished
+  }
 
   var appliance = load(state, id)
   if not appliance.is_owned_by(member_id) { fail error.not_found() }
@@ -40,6 +55,8 @@ pub fn change_owned(
   id: Str,
   change: fn(edit Appliance) fails error.Error,
 ) -> Appliance {
+  claim if succeeds { record(state, id) == result }
+
   before = owned(state, tx, id)
   var appliance = copy before
   change(edit appliance)
@@ -79,6 +96,8 @@ pub fn invite(edit state: State, tx: Tx, id: Str, code: Str) -> Moment {
 
 // Uses up the appliance's invitation, and returns the appliance with its new owner.
 pub fn accept_invitation(edit state: State, tx: Tx, id: Str, code: Str, owner: Grant) -> Appliance {
+  claim if succeeds { record(state, id) == result }
+
   invitation = error.found(state.invitations.get(id))
   var appliance = load(state, id)
   if invitation.code_hash != sha256.sha256(code) or not invitation.is_open(appliance, tx.now) {
@@ -92,16 +111,25 @@ pub fn accept_invitation(edit state: State, tx: Tx, id: Str, code: Str, owner: G
   appliance
 }
 
-// Saves a change by the appliance whose key the caller signed in with.
-pub fn change_own_row(
-  edit state: State,
-  tx: Tx,
-  caller: SignedIn<Text>,
-  change: fn(edit Appliance) fails error.Error,
-) -> Appliance {
+// Takes a report by the appliance whose key the caller signed in with, and returns its new record.
+pub fn sync(edit state: State, tx: Tx, caller: SignedIn<Text>, applied: Int) -> Appliance {
+  claim before Appliance.sync(loaded, _, _) {
+    last api_keys.team_of(_, _) returned some(id) and record(old state, id) == loaded
+  }
+
+  claim if succeeds {
+    any Appliance.sync(synced, reported, now) returned _ {
+      synced == result and reported == applied and now == tx.now
+    }
+  }
+
+  claim if succeeds {
+    last api_keys.team_of(_, _) returned some(id) and record(state, id) == result
+  }
+
   id = api_keys.team_of(tx.members, caller) else fail error.new(401, code: "key_revoked")
   var appliance = load(state, id)
-  change(edit appliance)
+  appliance.sync(applied, tx.now)
   save(edit state, id, appliance)
   appliance
 }
@@ -115,12 +143,16 @@ pub fn save_expiries(edit state: State, edit tx: Tx, id: Str) {
 }
 
 fn load(state: State, id: Str) -> Appliance {
+  claim if succeeds { record(state, id) == result } else { record(state, id) is none }
+
   stored = error.found(state.appliances.get(id))
   stored.read(private_rows.read_as(id)) else panic("a row is private to its id")
 }
 
 // Most of an appliance's calls change nothing, and those needn't write to the disk.
 fn save(edit state: State, id: Str, appliance: Appliance) {
+  claim record(state, id) == appliance
+
   changed = Private(id, copy appliance)
   if state.appliances.get(id) != changed { state.appliances.put(id, changed) }
 }

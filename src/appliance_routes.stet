@@ -63,6 +63,8 @@ data Summary is Json { id: Text, name: Text }
 data Summaries is Json { appliances: List<Summary> }
 
 fn list(caller: SignedIn<Text>, request: Request) -> Summaries {
+  claim before access.viewed(_, member_id, _, _) { member_id == caller.id }
+
   now = Clock.now()
   database.read(request, state => {
     ids = state.appliances.all_with_key(it => it.owner, caller.id).keys()
@@ -73,6 +75,11 @@ fn list(caller: SignedIn<Text>, request: Request) -> Summaries {
 }
 
 fn show(caller: SignedIn<Text>, request: Request, id: Str) -> views.ApplianceView {
+  claim before access.viewed(_, member_id, asked, _) { member_id == caller.id and asked == id }
+  claim if succeeds {
+    any access.viewed returned seen { result.shows(seen) }
+  }
+
   now = Clock.now()
   database.read(request, state => views.of_appliance(id, access.viewed(state, caller.id, id, now)))
 }

@@ -9,6 +9,7 @@ import ./room { Way }
 import ./state { database }
 import ./table { Phone }
 import ./views
+import ./appliance { Appliance }
 
 pub fn add_routes(edit router: http.Router<Text>) {
   router.write("POST /appliances/:id/grants", add_grant)
@@ -33,6 +34,18 @@ data NewGrant is Json {
 }
 
 fn add_grant(caller: SignedIn<Text>, request: Request, id: Str, new: NewGrant) -> Response {
+  // What's recorded is what the owner asked for, and it never lasts longer.
+  claim before Appliance.add_grant(_, added) {
+    added.phone == new.phone and added.functions == new.functions and match new.until {
+      some(some(asked)) => added.until is some(end) and asked - 1ms < end <= asked
+      else => added.until is none
+    }
+  }
+
+  claim before views.of_live_grant(shown, added) {
+    access.change_owned(id: id) returned shown and Appliance.add_grant(new: added) returned _
+  }
+
   sent_until = error.check_field("until", new.until, "is needed, and is null for no end")
   until = sent_until.map(end => end.round_down(1ms))  // A change's time is in whole milliseconds.
   database.write(request, caller, (state, tx) => {
@@ -49,6 +62,11 @@ data Withdrawal is Json { grants: GrantIds }
 
 // The reply shows the whole appliance, since other grants may have gained or lost their place.
 fn withdraw(caller: SignedIn<Text>, request: Request, id: Str, withdrawal: Withdrawal) -> Response {
+  claim before views.of_appliance(_, shown) {
+    access.change_owned(id: id) returned shown
+      and Appliance.withdraw(ids: withdrawal.grants) returned _
+  }
+
   database.write(request, caller, (state, tx) => {
     tx.allow_when_full()
     now = tx.now

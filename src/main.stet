@@ -22,15 +22,30 @@ import ./owner_routes
 import ./real_table
 import ./state { database }
 import ./sync_route
+import ./views
 
 // Nothing else looks inside an appliance's row.
 claim never uses private_rows.read_as except [
   access.viewed,
   access.accept_invitation,
-  access.change_own_row,
+  access.sync,
   access.save_expiries,
   state.State.rules,
 ]
+
+// Whatever a route shows of an appliance, that request has read as an owner, or is saving.
+claim before views.of_appliance(id, shown) inside http.run_route {
+  access.viewed(id: id) returned shown
+    or access.change_owned(id: id) returned shown
+    or access.register(id: id, appliance: shown) called
+}
+
+claim before views.of_live_grant(shown, _) inside http.run_route {
+  access.viewed returned shown
+    or access.change_owned returned shown
+    or access.accept_invitation returned shown
+    or access.register(appliance: shown) called
+}
 
 fn add_routes(edit router: http.Router<Text>) {
   accounts.add_routes(edit router)

@@ -23,14 +23,17 @@ Instruction is Json {
 // An edit is saved before it's sent. This ignores idempotency keys, since a report is safe to
 // repeat, and a stored reply could hand out an edit that has gone out of date.
 fn sync(caller: SignedIn<Text>, report: Report) -> Instruction {
+  claim if succeeds {
+    any access.sync(_, _, _, applied) returned saved {
+      applied == report.applied
+        and views.shows_pending(result.next, saved.link.pending)
+        and result.next_expiry == saved.next_expiry()
+    }
+  }
+
   database.change(caller, (state, tx) => {
     tx.allow_when_full()  // The edit may be a withdrawal.
-    changed = access.change_own_row(
-      edit state,
-      tx,
-      caller,
-      appliance => appliance.sync(report.applied, tx.now),
-    )
+    changed = access.sync(edit state, tx, caller, report.applied)
     Instruction {
       next: changed.link.pending.map(views.of_edit),
       next_expiry: changed.next_expiry(),
