@@ -28,13 +28,12 @@ pub fn viewed(state: State, member_id: Str, id: Str, now: Moment) -> Appliance {
   claim succeeds == (record(state, id) is some(saved) and saved.is_owned_by(member_id))
   claim if succeeds {
     record(state, id) is some(saved)
-      and result.live == saved.live.filter(grant => not grant.has_expired(now))
+      and result.is_left_of(saved, now)
       and result.link == saved.link
       and result.finished == saved.finished
   }
 
-  var appliance = load(state, id)
-  if not appliance.is_owned_by(member_id) { fail error.not_found() }
+  var appliance = load_owned(state, member_id, id)
   appliance.end_expired(now)
   appliance
 }
@@ -42,8 +41,12 @@ pub fn viewed(state: State, member_id: Str, id: Str, now: Moment) -> Appliance {
 // The same for a change, where an expired grant may also be finished.
 pub fn owned(state: State, tx: Tx, id: Str) -> Appliance {
   claim if succeeds { result.is_owned_by(tx.user_id) }
+  claim succeeds == (record(state, id) is some(saved) and saved.is_owned_by(tx.user_id))
+  claim if succeeds {
+    record(state, id) is some(saved) and result.is_left_of(saved, tx.now)
+  }
 
-  var appliance = viewed(state, tx.user_id, id, tx.now)
+  var appliance = load_owned(state, tx.user_id, id)
   appliance.expire(tx.now)
   appliance
 }
@@ -136,10 +139,21 @@ pub fn sync(edit state: State, tx: Tx, caller: SignedIn<Text>, applied: Int) -> 
 
 // This is for a job, so it has no caller, and shows nothing.
 pub fn save_expiries(edit state: State, edit tx: Tx, id: Str) {
+  claim tx.now == old tx.now and tx.user_id == old tx.user_id
+  claim if record(old state, id) is some(saved) {
+    succeeds and record(state, id) is some(left) and left.is_left_of(saved, tx.now)
+  }
+
   tx.allow_when_full()
   var appliance = load(state, id)
   appliance.expire(tx.now)
   save(edit state, id, appliance)
+}
+
+fn load_owned(state: State, member_id: Str, id: Str) -> Appliance {
+  appliance = load(state, id)
+  if not appliance.is_owned_by(member_id) { fail error.not_found() }
+  appliance
 }
 
 fn load(state: State, id: Str) -> Appliance {

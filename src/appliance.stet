@@ -189,8 +189,20 @@ pub fn Appliance.withdraw(edit self, ids: [Text], now: Moment) {
   @finish_removals()
 }
 
+// Whether these are the grants and the plan that `earlier` has once what's expired is dropped.
+pub spec fn Appliance.is_left_of(self, earlier: Appliance, now: Moment) -> Bool {
+  @live == earlier.live.filter(grant => not grant.has_expired(now))
+    and @model == earlier.model
+    and @plan
+      == if earlier.live.any(grant => grant.has_expired(now)) {
+        packing.plan(@live, @model.capacity, earlier.plan)
+      } else {
+        earlier.plan
+      }
+}
+
 pub fn Appliance.expire(edit self, now: Moment) {
-  claim @live == (old @live).filter(grant => not grant.has_expired(now))
+  claim @is_left_of(old self, now)
 
   @end_expired(now)
   @finish_removals()
@@ -199,7 +211,7 @@ pub fn Appliance.expire(edit self, now: Moment) {
 // Like `expire`, for a copy that won't be saved. It leaves those grants `removing`, since the saved
 // record can still hand them out, in a call that's under way or after the clock is set back.
 pub fn Appliance.end_expired(edit self, now: Moment) {
-  claim @live == (old @live).filter(grant => not grant.has_expired(now))
+  claim @is_left_of(old self, now)
   claim @link == old @link and @finished == old @finished
 
   @end_grants(:expired, now, grant => grant.has_expired(now))
@@ -218,7 +230,12 @@ pub fn Appliance.next_expiry(self) -> Moment? {
 fn Appliance.end_grants(edit self, reason: Reason, now: Moment, ends: pure fn(Grant) -> Bool) {
   claim @live == (old @live).filter(grant => not ends(grant))
   claim @link == old @link and @finished == old @finished
-  claim if (old @live).any(ends) { @plan == packing.plan(@live, @model.capacity, old @plan) }
+  claim @plan
+    == if (old @live).any(ends) {
+      packing.plan(@live, @model.capacity, old @plan)
+    } else {
+      old @plan
+    }
 
   if not @live.any(ends) { return }
   for at, grant in @live {

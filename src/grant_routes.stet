@@ -4,8 +4,8 @@ import json { Json }
 import server/http { Created, Reply, Request, Response, SignedIn }
 import server/verbs { Verbs }
 import ./access
+import ./advice { Shortage }
 import ./grant { Functions, Grant, Label, Role }
-import ./room { Way }
 import ./state { database }
 import ./table { Phone }
 import ./views
@@ -81,36 +81,18 @@ fn withdraw(caller: SignedIn<Text>, request: Request, id: Str, withdrawal: Withd
 }
 
 data Question is http.Query { grant: Text? }
-data WayView is Json { withdraw: List<Text>, ends_by: Moment?, lets_in: List<Text> }
-data Shortage is Json { waiting: List<views.GrantView>, ways: List<WayView> }
 
-// The ways are to free a slot, or else to make room for the waiting grant that's asked about.
 fn show_waiting(caller: SignedIn<Text>, request: Request, id: Str, question: Question) -> Shortage {
-  now = Clock.now()
-  database.read(request, state => {
-    appliance = access.viewed(state, caller.id, id, now)
-    (live, capacity, plan) = (appliance.live, appliance.model.capacity, appliance.plan)
-    waiting = live.filter(grant => appliance.status_of(grant) is :waiting)
-    ways = if question.grant is some(grant_id) {
-      room.to_fit(
-        error.found(waiting.first_where(grant => grant.id == grant_id)),
-        live,
-        capacity,
-        plan,
-      )
-    } else if waiting.is_empty() {
-      List<Way>()
-    } else {
-      room.to_free_a_slot(live, capacity, plan)
+  claim before access.viewed(_, member_id, asked, _) { member_id == caller.id and asked == id }
+  claim if succeeds {
+    any advice.of_appliance(seen, asked_id) returned told {
+      told == result and asked_id == question.grant and access.viewed returned seen
     }
+  }
 
-    Shortage {
-      waiting: waiting.map(grant => views.of_live_grant(appliance, grant)),
-      ways: ways.map(way => WayView {
-        withdraw: way.withdraw,
-        ends_by: way.ends_by,
-        lets_in: way.lets_in,
-      }),
-    }
-  })
+  now = Clock.now()
+  database.read(
+    request,
+    state => advice.of_appliance(access.viewed(state, caller.id, id, now), question.grant),
+  )
 }

@@ -27,6 +27,7 @@ import ./views
 // Nothing else looks inside an appliance's row.
 claim never uses private_rows.read_as except [
   access.viewed,
+  access.owned,
   access.accept_invitation,
   access.sync,
   access.save_expiries,

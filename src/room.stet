@@ -19,7 +19,9 @@ fn max_steps(capacity: Capacity) -> Size { packing.steps_to_plan(capacity) / 10 
 
 // Returns a few ways to leave one more slot empty, smallest first.
 pub fn to_free_a_slot(grants: [Grant], capacity: Capacity, plan: Plan) -> List<Way> {
-  claim every way in result { way.is_true_of(grants, capacity, plan) }
+  claim every way in result {
+    way.is_true_of(grants, capacity, plan) and may_name(way.withdraw, grants)
+  }
 
   in_use = fewest_entries(placed(grants, plan), capacity, plan.entries)
   if in_use.size == 1 { return [] }
@@ -156,6 +158,13 @@ spec fn Way.is_true_of(self, grants: [Grant], capacity: Capacity, plan: Plan) ->
   @lets_in == after.placed.filter(id => not plan.placed.has(id))
 }
 
+// Whether these are some of the grants' ids, and none is an owner's.
+spec fn may_name(ids: [Text], grants: [Grant]) -> Bool {
+  not ids.is_empty() and every id in ids {
+    any grant in grants { grant.id == id and not grant.is_owner() }
+  }
+}
+
 // What it took to describe this way.
 fn Way.work(self, grants: [Grant], capacity: Capacity, plan: Plan) -> Int {
   queue = grants.count(grant => not plan.placed.has(grant.id) and not @withdraw.has(grant.id))
@@ -186,6 +195,8 @@ fn enough_to_withdraw(
   plan: Plan,
   is_enough: fn([Grant]) -> Bool,
 ) -> List<List<Text>> {
+  claim every ids in result { may_name(ids, grants) }
+
   occupants = placed(grants, plan)
   var found = List<List<Text>>()
   for candidate in candidates(occupants, plan) {
@@ -209,6 +220,8 @@ fn enough_to_withdraw(
 // Each grant alone, soonest to end first. Then those that share each entry, and at last all of
 // them.
 fn candidates(occupants: [Grant], plan: Plan) -> List<List<Text>> {
+  claim every ids in result { may_name(ids, occupants) }
+
   movable = occupants.filter(grant => not grant.is_owner())
   by_end =
     movable.reversed().sorted_by(grant => (grant.until is none, grant.until else Moment.epoch()))
@@ -216,8 +229,18 @@ fn candidates(occupants: [Grant], plan: Plan) -> List<List<Text>> {
     movable.filter(grant => grant.functions.any(function => entry.allows(grant.phone, function)))
   })
 
+  prove every grant in movable { occupants.has(grant) and not grant.is_owner() }
+  prove every grant in by_end { movable.has(grant) }
+  prove every group in sharers {
+    every grant in group { movable.has(grant) }
+  }
+
   groups =
     by_end.map(grant => List.filled(1, grant)) + sharers.sorted_by(group => group.size) + [movable]
+  prove every group in groups {
+    every grant in group { occupants.has(grant) and not grant.is_owner() }
+  }
+
   groups.filter(group => not group.is_empty()).map(group => group.map(grant => copy grant.id))
 }
 

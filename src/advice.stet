@@ -1,0 +1,147 @@
+// What owners are told about the grants that are waiting, and the proof that following it works.
+import error
+import json { Json }
+import server/saved_state { Tx }
+import ./access
+import ./appliance { Appliance }
+import ./room { Way }
+import ./state { State }
+import ./views { GrantView }
+import ./packing
+
+pub data WayView is Json { withdraw: List<Text>, ends_by: Moment?, lets_in: List<Text> }
+pub data Shortage is Json { waiting: List<GrantView>, ways: List<WayView> }
+
+// The ways are to free a slot, or else to make room for the waiting grant that's asked about.
+pub fn of_appliance(appliance: Appliance, asked_id: Text?) -> Shortage {
+  claim succeeds
+    == if asked_id is some(id) {
+      appliance.live.any(grant => grant.id == id and appliance.status_of(grant) is :waiting)
+    }
+
+  // It lists every waiting grant, and no other.
+  claim if succeeds {
+    queue = appliance.live.filter(grant => appliance.status_of(grant) is :waiting)
+    result.waiting.size == queue.size
+      and every at, grant in queue { result.waiting[at].shows(grant, :waiting) }
+  }
+
+  claim if succeeds {
+    every way in result.ways {
+      way.is_true_of(appliance) and if asked_id is some(id) { way.lets_in.has(id) }
+    }
+  }
+
+  (live, capacity, plan) = (appliance.live, appliance.model.capacity, appliance.plan)
+  waiting = live.filter(grant => appliance.status_of(grant) is :waiting)
+  ways = if asked_id is some(id) {
+    room.to_fit(error.found(waiting.first_where(grant => grant.id == id)), live, capacity, plan)
+  } else if waiting.is_empty() {
+    List<Way>()
+  } else {
+    room.to_free_a_slot(live, capacity, plan)
+  }
+
+  Shortage {
+    waiting: waiting.map(grant => views.of_live_grant(appliance, grant)),
+    ways: ways.map(way => WayView {
+      withdraw: way.withdraw,
+      ends_by: way.ends_by,
+      lets_in: way.lets_in,
+    }),
+  }
+}
+
+spec fn WayView.is_true_of(self, appliance: Appliance) -> Bool {
+  (live, plan) = (appliance.live, appliance.plan)
+  after =
+    packing.plan(live.filter(grant => not @withdraw.has(grant.id)), appliance.model.capacity, plan)
+  @lets_in == after.placed.filter(id => not plan.placed.has(id))
+    and not @withdraw.is_empty()
+    and every id in @withdraw {
+      any grant in live { grant.id == id and not grant.is_owner() }
+    }
+}
+
+// The rest proves rules 8 and 9, in two halves. Nothing calls it.
+
+// A withdrawal starts from the very grants and plan that the advice was for, unless another grant
+// expires in between. Some may have expired since the record was saved, and the job may save that.
+pub fn a_change_starts_from_what_was_read(
+  edit state: State,
+  edit tx: Tx,
+  id: Str,
+  read_at: Moment,
+  job_runs: Bool,
+) -> ProofOnly<Bool> fails nothing {
+  claim result
+
+  seen = access.viewed(state, tx.user_id, id, read_at) catch _ { return proof_only(true) }
+  spec saved = access.record(state, id) else seen
+  spec is_unchanged = every grant in saved.live {
+    grant.has_expired(read_at) == grant.has_expired(tx.now)
+  }
+
+  prove if is_unchanged { seen.is_left_of(saved, tx.now) }
+
+  if job_runs {
+    access.save_expiries(edit state, edit tx, id) catch _ { return proof_only(false) }
+  }
+
+  spec stored = access.record(state, id) else seen
+  prove stored.is_owned_by(tx.user_id)
+  current = access.owned(state, tx, id) catch _ { return proof_only(false) }
+  prove current.is_left_of(saved, tx.now) by {
+    if job_runs { expiring_again(saved, stored, current, tx.now) }
+  }
+
+  proof_only(if is_unchanged { are_alike(current, seen) })
+}
+
+spec fn are_alike(a: Appliance, b: Appliance) -> Bool {
+  a.live == b.live and a.plan == b.plan and a.model == b.model
+}
+
+proof fn expiring_again(saved: Appliance, once: Appliance, twice: Appliance, now: Moment) {
+  require once.is_left_of(saved, now) and twice.is_left_of(once, now)
+  claim twice.is_left_of(saved, now)
+
+  prove not once.live.any(grant => grant.has_expired(now))
+  prove twice.live == once.live
+}
+
+// Withdrawing what a way names is accepted, and lets in just the grants that the way says.
+pub fn following_a_way_does_what_it_says(
+  seen: Appliance,
+  edit current: Appliance,
+  asked_id: Text?,
+  which: Int,
+  now: Moment,
+) -> ProofOnly<Bool> fails nothing {
+  proved require are_alike(current, seen)
+  proved require every a in seen.live {
+    every b in seen.live { a.id != b.id or a == b }
+  }
+
+  claim result
+
+  told = of_appliance(seen, asked_id) catch _ { return proof_only(true) }
+  way = told.ways.get(which) else return proof_only(true)
+  prove way.is_true_of(seen)
+  prove way.withdraw.all(named => current.live.any(grant => grant.id == named))
+  prove current.live.any(grant => grant.id == way.withdraw[0])
+  prove current.live.any(grant => way.withdraw.has(grant.id))
+  prove every grant in current.live {
+    if grant.is_owner() { not way.withdraw.has(grant.id) }
+  }
+
+  current.withdraw(way.withdraw, now) catch _ { return proof_only(false) }
+
+  prove way.lets_in == current.plan.placed.filter(placed => not seen.plan.placed.has(placed))
+  proof_only(
+    every grant in seen.live {
+      is_let_in = seen.status_of(grant) is :waiting and current.status_of(grant) is not :waiting
+      way.lets_in.has(grant.id) == is_let_in and (asked_id != grant.id or is_let_in)
+    }
+  )
+}
