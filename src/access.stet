@@ -59,6 +59,12 @@ pub fn change_owned(
   change: fn(edit Appliance) fails error.Error,
 ) -> Appliance {
   claim if succeeds { record(state, id) == result }
+  claim if succeeds {
+    record(old state, id) is some(saved) and saved.is_owned_by(old tx.user_id)
+  }
+
+  claim state.appliances.differs_only_at(old state.appliances, id)
+  claim identical(state.invitations, old state.invitations) and tx.user_id == old tx.user_id
 
   before = owned(state, tx, id)
   var appliance = copy before
@@ -99,7 +105,32 @@ pub fn invite(edit state: State, tx: Tx, id: Str, code: Str) -> Moment {
 
 // Uses up the appliance's invitation, and returns the appliance with its new owner.
 pub fn accept_invitation(edit state: State, tx: Tx, id: Str, code: Str, owner: Grant) -> Appliance {
-  claim if succeeds { record(state, id) == result }
+  proved require owner.role == :owner(tx.user_id)
+  claim if succeeds {
+    record(state, id) == result and state.invitations.row(id) is none
+  }
+
+  claim state.appliances.differs_only_at(old state.appliances, id)
+  claim state.invitations.differs_only_at(old state.invitations, id)
+
+  // It takes the right code, in time, and from someone who is still an owner.
+  claim if succeeds {
+    (old state).invitations.row(id) is some(used)
+      and record(old state, id) is some(saved)
+      and used.code_hash == sha256.sha256(code)
+      and tx.now < used.until
+      and saved.is_owned_by(used.inviter)
+  }
+
+  // The invitee adds only themselves.
+  claim if succeeds {
+    record(old state, id) is some(saved)
+      and result.model == saved.model
+      and result.key_id == saved.key_id
+      and (saved.is_owned_by(tx.user_id)
+        or result.live.filter(grant => grant.role != :owner(tx.user_id))
+          == saved.live.filter(grant => not grant.has_expired(tx.now)))
+  }
 
   invitation = error.found(state.invitations.get(id))
   var appliance = load(state, id)

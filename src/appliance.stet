@@ -51,6 +51,7 @@ pub type Appliance {
   claim every method except [sync] { @link == old @link }
 
   claim every method { @model == old @model }
+  claim every method except [replace_key] { @key_id == old @key_id }
 
   claim every method {
     if (old self).has_no_hidden_access() { @has_no_hidden_access() }

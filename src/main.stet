@@ -23,6 +23,7 @@ import ./real_table
 import ./state { database }
 import ./sync_route
 import ./views
+import ./appliance
 
 // Nothing else looks inside an appliance's row.
 claim never uses private_rows.read_as except [
@@ -33,6 +34,9 @@ claim never uses private_rows.read_as except [
   access.save_expiries,
   state.State.rules,
 ]
+
+// Nothing else takes an edit or confirms one.
+claim never uses appliance.Appliance.sync except [access.sync]
 
 // Whatever a route shows of an appliance, that request has read as an owner, or is saving.
 claim before views.of_appliance(id, shown) inside http.run_route {

@@ -51,7 +51,8 @@ pub State is saved_state.Stored {
       (none, none) => true
     })
 
-    tx.guard_rule("only an owner changes an appliance or its grants", by_owner)
+    kept_by_owner = tx.keeps_rule("only an owner changes an appliance or its grants", by_owner)
+    proved require kept_by_owner
 
     by_appliance = appliances.all_changes(before.appliances, (_, was, now) => {
       (some(earlier), some(later)) = (was, now) else return true
@@ -67,7 +68,8 @@ pub State is saved_state.Stored {
       invitation.inviter == tx.user_id and contents(stored).is_owned_by(tx.user_id)
     })
 
-    tx.guard_rule("only an owner invites another", invited_by_owner)
+    kept_invited_by_owner = tx.keeps_rule("only an owner invites another", invited_by_owner)
+    proved require kept_invited_by_owner
 
     within_quota = appliances.all_changes(before.appliances, (_, _, now) => {
       stored = now else return true
