@@ -14,16 +14,17 @@ import server/private_rows
 import server/saved_state
 import ./access
 import ./accounts
+import ./appliance
 import ./appliance_routes
 import ./grant_routes
 import ./owner_routes
-
-// allow(unread): so that a release proves it.
-import ./real_table
+import ./privacy
 import ./state { database }
 import ./sync_route
 import ./views
-import ./appliance
+
+// allow(unread): so that a release proves it.
+import ./real_table
 
 // Nothing else looks inside an appliance's row.
 claim never uses private_rows.read_as except [

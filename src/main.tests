@@ -340,6 +340,19 @@ test "a new key ends the old one, and the update carries on" with scenarios {
   })
 }
 
+test "an appliance's key never reaches the disk or the log" with scenarios {
+  with_server(() => {
+    (ann, since) = (sign_up("ann").with_header("idempotency-key", "first"), checkpoint())
+    registered = register(ann)
+    replaced = ann.with_header("idempotency-key", "second")
+      .post("/appliances/{registered.text_at("id")}/key", "")
+    expect count_writes_containing(registered.text_at("name")) > 0
+    for key in [registered.text_at("key"), replaced.text_at("key")] {
+      expect count_writes_containing(key) == 0 and since.places_reached(key).is_empty()
+    }
+  })
+}
+
 test "an appliance isn't deleted while a guest may have access, unless it's abandoned"
     with scenarios {
   with_server(() => {
