@@ -35,6 +35,7 @@ data Delivery { sent: EditView, owners: List<(Text, Text)> }
 type Household {
   rng: random.Rng,
   size: Capacity,
+  phones: List<Text>,
   service: Appliance,
   device: Device,
   wishes: List<Grant>,  // What the owners have granted and not withdrawn.
@@ -42,15 +43,28 @@ type Household {
   reports: List<Int> = [],
   deliveries: List<Delivery> = [],
   finished: Set<Text> = Set(),
+  seen: Set<Sight> = Set(),
 }
 
-fn Household.new(seed: u64) -> Household {
-  var rng = random.new(seed)
-  size = capacity(rng.between(1, 5), rng.between(1, 3), rng.between(1, 3))
+// What a run has to come across, or else it's too quiet to show much.
+type Sight = full_table | full_entry | queue | skipped_edit | late_edit | stale_report
+
+// The first four phones are those of the people who may become owners.
+fn Household.new(take rng: random.Rng, size: Capacity, phone_count: Int) -> Household {
   var slots = List.filled(size.slots, List<(Text, Text)>())
   slots[0] = [("ann", "manage")]
-  Household { rng, size, service: oven(size), device: Device { slots }, wishes: [owner("ann")] }
+  phones = members + List.filled_by(phone_count - members.size, i => "guest-{i}")
+  Household {
+    rng,
+    size,
+    phones,
+    service: oven(size),
+    device: Device { slots },
+    wishes: [owner("ann")],
+  }
 }
+
+const members: List<Text> = ["ann", "bo", "cy", "di"]
 
 fn Household.in_force(self) -> List<Grant> {
   @wishes.filter(wish => (wish.until else @now + 1h) > @now)
@@ -58,19 +72,26 @@ fn Household.in_force(self) -> List<Grant> {
 
 fn Household.granted(self) -> List<(Text, Text)> { @in_force().flat_map(pairs_of) }
 
+fn Household.add_grant(edit self, id: Str) {
+  phone = copy @phones[@rng.below(@phones.size)]
+  names = ["bake", "grill", "light", "timer", "clean", "service"]
+
+  // A larger household has more functions, and some grants that need two entries.
+  (choices, most) = if @phones.size > members.size { (6, 4) } else { (4, 3) }
+  count = @rng.between(1, most)
+  functions = @rng.sample(names[..choices], count).join(" ")
+  until: Moment? = if @rng.chance(0.5) { @now + 1h * @rng.between(1, 3) } else { none }
+  @wishes.push(Grant { ..guest(id, phone, functions), until })
+  @service.add_grant(Grant { ..guest(id, phone, functions), until })
+}
+
 fn Household.step(edit self, id: Str) {
-  phone = ["ann", "bo", "cy", "di"][@rng.below(4)]
   match @rng.below(20) {
-    0..=2 => {
-      count = @rng.between(1, 3)
-      functions = @rng.sample(["bake", "grill", "light", "timer"], count).join(" ")
-      until: Moment? = if @rng.chance(0.5) { @now + 1h * @rng.between(1, 3) } else { none }
-      @wishes.push(Grant { ..guest(id, phone, functions), until })
-      @service.add_grant(Grant { ..guest(id, phone, functions), until })
-    }
+    0..=2 => @add_grant(id)
     3 => {
-      @wishes.push(Grant { ..owner(phone), id })
-      @service.add_owner(Grant { ..owner(phone), id })
+      added = Grant { ..owner(members[@rng.below(members.size)]), id }
+      @wishes.push(added)
+      @service.add_owner(added)
     }
     4..=6 => @withdraw_one()
     7 => {
@@ -105,6 +126,7 @@ fn Household.withdraw_one(edit self) {
 fn Household.answer(edit self, applied: Int) {
   @service.sync(applied, @now) catch error.Error { status: 409, .. } {
     expect applied < @device.applied  // Only a report that's out of date is refused.
+    @seen.add(:stale_report)
     return
   }
 
@@ -114,6 +136,9 @@ fn Household.answer(edit self, applied: Int) {
   if sent.entry is some(written) {
     expect 1 <= written.phones.size <= @size.phones_per_entry
     expect 1 <= written.functions.size <= @size.functions_per_entry
+    if pairs_in(sent).size == @size.phones_per_entry * @size.functions_per_entry {
+      @seen.add(:full_entry)
+    }
   }
 
   @deliveries.push(Delivery {
@@ -124,7 +149,10 @@ fn Household.answer(edit self, applied: Int) {
 
 fn Household.deliver(edit self, delivery: Delivery) {
   is_new = delivery.sent.number > @device.applied
+  if delivery.sent.number > @device.applied + 1 { @seen.add(:skipped_edit) }
+  if delivery.sent.number < @device.applied { @seen.add(:late_edit) }
   @device.receive(delivery.sent)
+  if @device.slots.all(pairs => not pairs.is_empty()) { @seen.add(:full_table) }
   if is_new {
     expect @device.allowed().any(pair => delivery.owners.has(pair))
   }
@@ -143,7 +171,8 @@ fn Household.check(edit self) {
         expect pairs.all(pair => granted.has(pair) or not allowed.has(pair))
       }
       :active => expect pairs.all(pair => allowed.has(pair))
-      :waiting | :installing | :removing => {}
+      :waiting => _ = @seen.add(:queue)
+      :installing | :removing => {}
     }
 
     if view.status is not :removed | :superseded { explained.extend(pairs) }
@@ -171,14 +200,47 @@ fn Household.settle(edit self) {
   expect Set.of(@device.allowed()) == Set.of(active.flat_map(pairs_of))
 }
 
+// Each round begins with that many new grants, so that a large table stays crowded.
+fn Household.run(edit self, rounds: Int, steps: Int, arrivals: Int) {
+  for round in 0..rounds {
+    for arrival in 0..arrivals { @add_grant("{round}-arrival-{arrival}") }
+    for step in 0..steps {
+      @step("{round}-{step}")
+      @check()
+    }
+
+    @settle()
+  }
+}
+
 test "the rules hold on the real appliance, whatever happens to the messages" {
   set_time_limit(120s)
+  var seen = Set<Sight>()
   for seed in 0..300 {
-    var household = Household(u64(seed))
-    for step in 0..200 {
-      household.step("{step}")
-      household.check()
-      if step % 100 == 99 { household.settle() }
-    }
+    var rng = random.new(u64(seed))
+    size = capacity(rng.between(1, 5), rng.between(1, 3), rng.between(1, 3))
+    var household = Household(rng, size, phone_count: 4)
+    household.run(rounds: 2, steps: 100, arrivals: 0)
+    seen.add_all(household.seen)
   }
+
+  expect seen == Set.of(Sight.all)
+}
+
+test "the rules hold on a crowded table of the default size" {
+  set_time_limit(120s)
+  var seen = Set<Sight>()
+  for seed in 0..8 {
+    var household = Household(random.new(u64(seed)), capacity(8, 4, 3), phone_count: 24)
+    household.run(rounds: 3, steps: 80, arrivals: 14)
+    seen.add_all(household.seen)
+  }
+
+  expect seen == Set.of(Sight.all)
+}
+
+test "the rules hold on a table of any size" (seed: u64, size: Capacity) {
+  set_time_limit(120s)
+  var household = Household(random.new(seed), size, phone_count: 12)
+  household.run(rounds: 1, steps: 60, arrivals: 6)
 }
