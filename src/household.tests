@@ -1,13 +1,63 @@
 // Runs households at random against a model of a real appliance, over a network that loses, delays
 // and repeats messages. The rules are checked on that appliance's own table, from the brief's
-// words.
-import error
+// words. household_routes.tests runs the same households through the real server.
 import random
 import ./appliance { Appliance }
 import ./grant { Grant }
 import ./samples { capacity, entry, guest, oven, owner }
 import ./table { Capacity, Entry }
-import ./views { EditView }
+import ./views { ApplianceView, EditView }
+
+// The service, for one appliance that Ann has registered. `by` is the name of one of its owners.
+pub trait Service {
+  add(edit self, by: Str, wish: Grant) -> Text    // Returns the id that the grant was given.
+  withdraw(edit self, by: Str, id: Text) -> Bool  // Returns false if it's refused with 409.
+  pass_an_hour(edit self)
+  sync(edit self, applied: Int) -> Answer
+  show(self, by: Str) -> ApplianceView
+}
+
+pub type Answer = accepted(EditView?) | out_of_step
+
+// Calls the service's record directly, which is quick enough for hundreds of households.
+data Record { appliance: Appliance, now: Moment = Moment.epoch() }
+
+Record is Service {
+  fn add(edit self, _by: Str, wish: Grant) -> Text {
+    {
+      if wish.is_owner() { @appliance.add_owner(wish) } else { @appliance.add_grant(wish) }
+    } catch e {
+      panic("the grant was refused: {e}")
+    }
+
+    wish.id
+  }
+
+  fn withdraw(edit self, _by: Str, id: Text) -> Bool {
+    @appliance.withdraw([id], @now) catch e {
+      expect e.status == 409
+      return false
+    }
+
+    true
+  }
+
+  fn pass_an_hour(edit self) {
+    @now += 1h
+    @appliance.expire(@now)
+  }
+
+  fn sync(edit self, applied: Int) -> Answer {
+    @appliance.sync(applied, @now) catch e {
+      expect e.status == 409
+      return :out_of_step
+    }
+
+    :accepted(@appliance.link.pending.map(views.of_edit))
+  }
+
+  fn show(self, _by: Str) -> ApplianceView { views.of_appliance("oven", @appliance) }
+}
 
 // The appliance, as README.md says that it has to behave.
 data Device { slots: List<List<(Text, Text)>>, applied: Int = 0 }
@@ -32,45 +82,56 @@ fn pairs_of(wish: Grant) -> List<(Text, Text)> {
 // A reply on its way, with the owners' phones at the time that it was sent.
 data Delivery { sent: EditView, owners: List<(Text, Text)> }
 
-type Household {
+pub type Household<S: Service> {
   rng: random.Rng,
   size: Capacity,
   phones: List<Text>,
-  service: Appliance,
+  service: S,
   device: Device,
   wishes: List<Grant>,  // What the owners have granted and not withdrawn.
-  now: Moment = Moment.epoch(),
+  now: Moment,
   reports: List<Int> = [],
   deliveries: List<Delivery> = [],
   finished: Set<Text> = Set(),
-  seen: Set<Sight> = Set(),
+  pub seen: Set<Sight> = Set(),
 }
 
 // What a run has to come across, or else it's too quiet to show much.
-type Sight = full_table | full_entry | queue | skipped_edit | late_edit | stale_report
+pub type Sight = full_table | full_entry | queue | skipped_edit | late_edit | stale_report
 
 // The first four phones are those of the people who may become owners.
-fn Household.new(take rng: random.Rng, size: Capacity, phone_count: Int) -> Household {
+pub fn Household.new<S: Service>(
+  take service: S,
+  take rng: random.Rng,
+  size: Capacity,
+  phone_count: Int,
+  now: Moment = Moment.epoch(),
+) -> Household<S> {
+  first = Grant { ..owner("ann"), id: service.show("ann").grants[0].id }
   var slots = List.filled(size.slots, List<(Text, Text)>())
   slots[0] = [("ann", "manage")]
   phones = members + List.filled_by(phone_count - members.size, i => "guest-{i}")
-  Household {
-    rng,
-    size,
-    phones,
-    service: oven(size),
-    device: Device { slots },
-    wishes: [owner("ann")],
-  }
+  Household { rng, size, phones, service, device: Device { slots }, wishes: [first], now }
 }
 
-const members: List<Text> = ["ann", "bo", "cy", "di"]
+pub const members: List<Text> = ["ann", "bo", "cy", "di"]
 
 fn Household.in_force(self) -> List<Grant> {
   @wishes.filter(wish => (wish.until else @now + 1h) > @now)
 }
 
 fn Household.granted(self) -> List<(Text, Text)> { @in_force().flat_map(pairs_of) }
+
+// The longest-standing owner makes each request.
+fn Household.caller(self) -> Text {
+  first = @wishes.first_where(wish => wish.role is :owner(_)) else panic("there's an owner")
+  first.phone
+}
+
+fn Household.add(edit self, wish: Grant) {
+  id = @service.add(@caller(), wish)
+  @wishes.push(Grant { ..wish, id })
+}
 
 fn Household.add_grant(edit self, id: Str) {
   phone = copy @phones[@rng.below(@phones.size)]
@@ -81,22 +142,17 @@ fn Household.add_grant(edit self, id: Str) {
   count = @rng.between(1, most)
   functions = @rng.sample(names[..choices], count).join(" ")
   until: Moment? = if @rng.chance(0.5) { @now + 1h * @rng.between(1, 3) } else { none }
-  @wishes.push(Grant { ..guest(id, phone, functions), until })
-  @service.add_grant(Grant { ..guest(id, phone, functions), until })
+  @add(Grant { ..guest(id, phone, functions), until })
 }
 
 fn Household.step(edit self, id: Str) {
   match @rng.below(20) {
     0..=2 => @add_grant(id)
-    3 => {
-      added = Grant { ..owner(members[@rng.below(members.size)]), id }
-      @wishes.push(added)
-      @service.add_owner(added)
-    }
+    3 => @add(Grant { ..owner(members[@rng.below(members.size)]), id })
     4..=6 => @withdraw_one()
     7 => {
       @now += 1h
-      @service.expire(@now)
+      @service.pass_an_hour()
     }
     8..=11 => @reports.push(@device.applied)
     12..=15 => if pick(edit @reports, edit @rng) is some(applied) { @answer(applied) }
@@ -114,23 +170,20 @@ fn pick<T: Copy + Owned>(edit messages: List<T>, edit rng: random.Rng) -> T? {
 fn Household.withdraw_one(edit self) {
   chosen = copy @wishes[@rng.below(@wishes.size)].id
   rest = @wishes.filter(wish => wish.id != chosen)
-  if not rest.any(wish => wish.role is :owner(_)) {
-    expect @service.withdraw([chosen], @now) fails error.Error { status: 409, .. }
-    return
-  }
-
-  @service.withdraw([chosen], @now)
-  @wishes = rest
+  leaves_an_owner = rest.any(wish => wish.role is :owner(_))
+  expect @service.withdraw(@caller(), chosen) == leaves_an_owner
+  if leaves_an_owner { @wishes = rest }
 }
 
 fn Household.answer(edit self, applied: Int) {
-  @service.sync(applied, @now) catch error.Error { status: 409, .. } {
+  :accepted(next) = @service.sync(applied) else {
     expect applied < @device.applied  // Only a report that's out of date is refused.
     @seen.add(:stale_report)
     return
   }
 
-  sent = views.of_edit(@service.link.pending else return)
+  expect next == @service.show(@caller()).unconfirmed_edit
+  sent = next else return
   granted = @granted()
   expect pairs_in(sent).all(pair => granted.has(pair))
   if sent.entry is some(written) {
@@ -160,7 +213,7 @@ fn Household.deliver(edit self, delivery: Delivery) {
 
 // Compares what the owners are shown with what the appliance really allows.
 fn Household.check(edit self) {
-  shown = views.of_appliance("oven", @service).grants
+  shown = @service.show(@caller()).grants
   (allowed, granted) = (@device.allowed(), @granted())
   var explained = List<(Text, Text)>()
   for view in shown {
@@ -180,7 +233,9 @@ fn Household.check(edit self) {
 
   expect allowed.all(pair => explained.has(pair))
   live = shown.filter(view => view.status is :waiting | :installing | :active)
-  expect live.map(view => copy view.id) == @in_force().map(wish => copy wish.id)
+  expect live.map(view => (copy view.id, copy view.phone, copy view.functions, view.until))
+    == @in_force()
+      .map(wish => (copy wish.id, "{wish.phone}", wish.functions.map(f => copy f), wish.until))
 }
 
 // Once the network works, one edit for each slot and one that was on its way finish the update.
@@ -192,7 +247,7 @@ fn Household.settle(edit self) {
     @check()
   }
 
-  shown = views.of_appliance("oven", @service)
+  shown = @service.show(@caller())
   expect shown.unconfirmed_edit is none
   expect not shown.grants.any(view => view.status is :installing | :removing)
   active =
@@ -201,7 +256,7 @@ fn Household.settle(edit self) {
 }
 
 // Each round begins with that many new grants, so that a large table stays crowded.
-fn Household.run(edit self, rounds: Int, steps: Int, arrivals: Int) {
+pub fn Household.run(edit self, rounds: Int, steps: Int, arrivals: Int) {
   for round in 0..rounds {
     for arrival in 0..arrivals { @add_grant("{round}-arrival-{arrival}") }
     for step in 0..steps {
@@ -219,7 +274,7 @@ test "the rules hold on the real appliance, whatever happens to the messages" {
   for seed in 0..300 {
     var rng = random.new(u64(seed))
     size = capacity(rng.between(1, 5), rng.between(1, 3), rng.between(1, 3))
-    var household = Household(rng, size, phone_count: 4)
+    var household = Household(Record { appliance: oven(size) }, rng, size, phone_count: 4)
     household.run(rounds: 2, steps: 100, arrivals: 0)
     seen.add_all(household.seen)
   }
@@ -231,7 +286,12 @@ test "the rules hold on a crowded table of the default size" {
   set_time_limit(120s)
   var seen = Set<Sight>()
   for seed in 0..8 {
-    var household = Household(random.new(u64(seed)), capacity(8, 4, 3), phone_count: 24)
+    var household = Household(
+      Record { appliance: oven() },
+      random.new(u64(seed)),
+      capacity(8, 4, 3),
+      phone_count: 24,
+    )
     household.run(rounds: 3, steps: 80, arrivals: 14)
     seen.add_all(household.seen)
   }
@@ -241,6 +301,7 @@ test "the rules hold on a crowded table of the default size" {
 
 test "the rules hold on a table of any size" (seed: u64, size: Capacity) {
   set_time_limit(120s)
-  var household = Household(random.new(seed), size, phone_count: 12)
+  var household =
+    Household(Record { appliance: oven(size) }, random.new(seed), size, phone_count: 12)
   household.run(rounds: 1, steps: 60, arrivals: 6)
 }
