@@ -64,17 +64,25 @@ pub fn Plan.is_sound(self, grants: [Grant], capacity: Capacity) -> Bool {
 }
 
 fn propose(grants: [Grant], capacity: Capacity, previous: Plan) -> Plan {
-  (settled, waiting) = in_turn(grants, previous)
+  (settled, waiting) = in_turn(grants, capacity, previous)
   queue = settled + waiting
   var packer = Packer(queue, capacity, previous.entries, steps_to_plan(capacity))
   if not packer.try_all(queue.size) { packer.place_in_turn(min(settled.size, queue.size - 1)) }
   packer.plan()
 }
 
-// Returns the owners' grants and those that had a place, and then the rest.
-fn in_turn(grants: [Grant], previous: Plan) -> (List<Grant>, List<Grant>) {
-  has_claim = grants.count(grant => grant.is_owner() or previous.placed.has(grant.id))
+// Returns the owners' grants and those that had a place, and then the rest. If there are more
+// owners' phones than the table has seats, the extra ones go last, or others would give way to them
+// in vain.
+fn in_turn(grants: [Grant], capacity: Capacity, previous: Plan) -> (List<Grant>, List<Grant>) {
   var queue = grants.sorted_by(grant => (not grant.is_owner(), not previous.placed.has(grant.id)))
+  owners = Set.of(queue.filter(grant => grant.is_owner()).map(grant => copy grant.phone)).keys()
+  seated = owners.first_items(capacity.slots * capacity.phones_per_entry)
+  queue.sort_by(grant => grant.is_owner() and not seated.has(grant.phone))
+  has_claim = queue.count(grant => {
+    if grant.is_owner() { seated.has(grant.phone) } else { previous.placed.has(grant.id) }
+  })
+
   rest = queue.split_off(has_claim)
   (queue, rest)
 }
@@ -82,7 +90,7 @@ fn in_turn(grants: [Grant], previous: Plan) -> (List<Grant>, List<Grant>) {
 // Returns the ids of the waiting grants that would keep `asked` out, by going before it. This goes
 // down the queue once, with the very searches that `propose` would make if they were withdrawn.
 pub fn rivals(asked: Grant, grants: [Grant], capacity: Capacity, previous: Plan) -> List<Text> {
-  (settled, waiting) = in_turn(grants, previous)
+  (settled, waiting) = in_turn(grants, capacity, previous)
   var packer = Packer(settled, capacity, previous.entries, steps_to_plan(capacity))
   packer.searches += 1  // For the one that tries everyone at once.
   packer.place_in_turn(settled.size)

@@ -60,6 +60,20 @@ test "a new owner displaces the newest grant" {
   expect waiting(plan_in_turn(grants, capacity(3, 1, 3)), grants) == ["b"]
 }
 
+test "a new owner who can't get a seat displaces nobody" {
+  size = capacity(1, 2, 3)
+  grants = [
+    owner("ann"),
+    owner("bo"),
+    guest("a", "ann", "bake"),
+    guest("b", "bo", "bake"),
+    owner("cy"),
+    guest("c", "di", "light"),
+  ]
+  expect waiting(plan_in_turn(grants[..4], size), grants[..4]).is_empty()
+  expect waiting(plan_in_turn(grants, size), grants) == ["cy", "c"]
+}
+
 test "a withdrawal that splits an entry can make the newest grant wait" {
   size = capacity(2, 4, 3)
   grants = [
