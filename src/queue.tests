@@ -1,0 +1,146 @@
+// Tests who has a place and who waits, as grants come, go and expire and owners change. It judges
+// by NOTES.md, and decides what fits by trying every table, so it shares nothing with the planner.
+import random
+import ./appliance { Appliance }
+import ./grant { Grant }
+import ./samples { capacity, guest, oven, owner }
+import ./table { Capacity }
+
+const phones: List<Text> = ["ann", "bo", "cy", "di"]
+const functions: List<Text> = ["manage", "bake", "grill", "light"]
+
+// What the grants give, as a grid of bits with four for each phone.
+fn grid_of(grants: [Grant]) -> Int {
+  var grid = 0
+  for wish in grants {
+    row = phones.find(wish.phone) else panic("it's one of the phones")
+    for column, function in functions {
+      if wish.functions.has(function) { grid |= 1 << (4 * row + column) }
+    }
+  }
+
+  grid
+}
+
+// Every entry that a slot could hold, as such a grid.
+fn entries_for(size: Capacity) -> List<Int> {
+  var entries = List<Int>()
+  for rows in 1..16 {
+    for columns in 1..16 {
+      if rows.count_ones() > size.phones_per_entry { continue }
+      if columns.count_ones() > size.functions_per_entry { continue }
+      entries.push(List.filled_by(4, row => ((rows >> row) & 1) * (columns << (4 * row))).sum())
+    }
+  }
+
+  entries
+}
+
+fn can_cover(left: Int, entries: [Int], slots: Int) -> Bool {
+  if left == 0 { return true }
+  first = 1 << left.trailing_zeros()
+  slots > 0
+    and entries.any(entry => (entry & first) != 0 and can_cover(left & ~entry, entries, slots - 1))
+}
+
+fn fit(grants: [Grant], size: Capacity) -> Bool {
+  grid = grid_of(grants)
+  can_cover(grid, entries_for(size).filter(entry => (entry & grid) == entry), size.slots)
+}
+
+fn placed(appliance: Appliance) -> List<Grant> {
+  appliance.live.filter(wish => appliance.status_of(wish) is not :waiting)
+}
+
+type Event = new_guest | new_owner | withdrawal | expiry
+type Effect = let_in | displaced
+
+// Returns what the change did to the grants that were there before it and still are.
+fn expect_fair(before: Appliance, after: Appliance) -> List<Effect> {
+  size = after.model.capacity
+  (had, has) = (placed(before), placed(after))
+  if after.live == before.live {
+    expect has == had  // A waiting grant is only tried again when a grant is added or ends.
+    return []
+  }
+
+  if fit(after.live, size) { expect has == after.live }
+
+  // Owners come first, then grants that had a place, then the rest, oldest first. None waits that
+  // would fit along with those ahead of it that got a place.
+  queue = after.live.sorted_by(wish => (wish.role is not :owner(_), not had.has(wish)))
+  for at, wish in queue {
+    if not has.has(wish) {
+      expect not fit(queue[..at].filter(ahead => has.has(ahead)) + [wish], size)
+    }
+  }
+
+  // Only a new owner, or the end of one of a phone's several grants, can cost anyone their place.
+  staying = had.filter(wish => after.live.has(wish))
+  displaced = staying.filter(wish => not has.has(wish))
+  if not displaced.is_empty() {
+    splits =
+      had.any(gone => not staying.has(gone) and staying.any(wish => wish.phone == gone.phone))
+    admits_owner = has.any(wish => wish.role is :owner(_) and not had.has(wish))
+    expect splits or admits_owner
+    expect not fit(after.live.filter(wish => had.has(wish) or wish.role is :owner(_)), size)
+  }
+
+  var effects = List<Effect>()
+  if not displaced.is_empty() { effects.push(:displaced) }
+  if has.any(wish => before.live.has(wish) and not had.has(wish)) { effects.push(:let_in) }
+  effects
+}
+
+fn happen(edit appliance: Appliance, edit rng: random.Rng, id: Str, edit now: Moment) -> Event {
+  phone = phones[rng.below(4)]
+  match rng.below(10) {
+    0..=4 => {
+      count = rng.between(1, 2)
+      wish = guest(id, phone, rng.sample(functions[1..], count).join(" "))
+      until: Moment? = if rng.chance(0.5) { now + 1h * rng.between(1, 3) } else { none }
+      appliance.add_grant(Grant { ..wish, until })
+      :new_guest
+    }
+    5 => {
+      appliance.add_owner(Grant { ..owner(phone), id })
+      :new_owner
+    }
+    6..=8 => {
+      chosen = rng.sample(appliance.live, min(appliance.live.size, rng.between(1, 2)))
+      if appliance.live.any(wish => wish.is_owner() and not chosen.has(wish)) {
+        appliance.withdraw(chosen.map(wish => copy wish.id), now)
+      }
+
+      :withdrawal
+    }
+    else => {
+      now += 1h
+      appliance.expire(now)
+      :expiry
+    }
+  }
+}
+
+fn play(seed: u64) -> List<(Event, Effect)> {
+  var rng = random.new(seed), now = Moment.epoch(), seen = List<(Event, Effect)>()
+  var appliance = oven(capacity(rng.between(1, 4), rng.between(1, 3), rng.between(1, 3)))
+  for step in 0..30 {
+    before = copy appliance
+    event = happen(edit appliance, edit rng, "{step}", edit now)
+    seen += expect_fair(before, appliance).map(effect => (event, effect))
+  }
+
+  seen
+}
+
+test "places go by the queue, after any new grant, new owner, withdrawal or expiry" {
+  set_time_limit(120s)
+  var seen = Set<(Event, Effect)>()
+  for seed in 0..500 { seen.extend(play(u64(seed))) }
+  for event in [Event.new_owner, :withdrawal, :expiry] {
+    expect seen.has((event, :displaced)) and seen.has((event, :let_in))
+  }
+}
+
+test "places go by the queue in any household" (seed: u64) { _ = play(seed) }
