@@ -1,13 +1,15 @@
 // These tests run the real server on a simulated network, disk and clock.
 import json
+import random
 import tasks
 import server/access_test { Customer }
 import server/request_search
 import server/scenarios {
   Reply, TestClient, anonymous, as_user, becomes_true, checkpoint, count_writes_containing, day,
-  move_clock, power_loss, set_disk_fault, start, wait,
+  move_clock, power_loss, set_disk_fault, start, stored_rows, wait,
 }
 import server/two_worlds
+import ./advice { Shortage }
 
 fn with_server(scenario: fn()) { scenarios.run(main, scenario) }
 
@@ -324,6 +326,90 @@ test "following the advice for a grant that's second in line gets it a place" wi
     expect shown.text_at("grants.1.id") == cy and shown.text_at("grants.1.status") == "installing"
     _ = oven.update(edit applied)
     expect ann.get(oven.path).text_at("grants.1.status") == "active"
+  })
+}
+
+// What may save an expiry between the advice and the withdrawal. None of them changes a grant.
+type Meanwhile = nothing_at_all | job | sync | restart
+
+// Lets noon pass, and asks for advice before the job has saved that.
+fn ask_after_noon(
+  owner: TestClient,
+  oven: Oven,
+  query: fn() -> Text,
+  meanwhile: Meanwhile,
+) -> Shortage {
+  saved = stored_rows("appliances")
+  move_clock(4h)
+  reply = owner.get("{oven.path}/waiting{query()}")
+  expect stored_rows("appliances") == saved
+  match meanwhile {
+    :nothing_at_all => {}
+    :job => expect becomes_true(5s, () => stored_rows("appliances") != saved)
+    :sync => expect oven.sync(0).status() == 200
+    :restart => {
+      power_loss()
+      start([])
+    }
+  }
+
+  json.decode<Shortage>(reply.body)
+}
+
+fn waiting_ids(shown: Reply) -> List<Text> {
+  grants = json.decode<views.ApplianceView>(shown.body).grants
+  grants.filter(view => view.status is :waiting).map(view => copy view.id)
+}
+
+test "advice allows for a grant that has expired since the last saved change" with scenarios {
+  meanwhile = each(Meanwhile.all)
+  with_server(() => {
+    ann = sign_up("ann")
+    oven = oven_of(ann, 2)
+    _ = add_grant(ann, oven, "bo", "bake", noon)
+    di = add_grant(ann, oven, "di", "light").text_at("id")
+    cy = add_grant(ann, oven, "cy", "service").text_at("id")
+
+    // Di has Bo's slot by now, so Bo's grant isn't named and she isn't waiting.
+    told = ask_after_noon(ann, oven, () => "?grant={cy}", meanwhile)
+    expect told.waiting.map(view => copy view.id) == [cy]
+    expect told.ways.map(way => (copy way.withdraw, copy way.lets_in)) == [([di], [cy])]
+    expect ann.get("{oven.path}/waiting?grant={di}").status() == 404
+
+    shown = withdraw(ann, oven, [di])
+    expect shown.text_at("grants.1.id") == cy and shown.text_at("grants.1.status") == "installing"
+  })
+}
+
+test "in drawn households, advice does what it says after grants have expired" with scenarios {
+  set_time_limit(120s)
+  (meanwhile, slots, is_for_one) = (each(Meanwhile.all), each(3, 4, 8), each(true, false))
+  var rng = random.new(u64(100 * slots + 10 * Int(meanwhile)) + if is_for_one { 1 } else { 0 })
+  with_server(() => {
+    ann = sign_up("ann")
+    oven = oven_of(ann, slots)
+    for i in 0..slots * 6 {
+      count = rng.between(1, 4)
+      functions = rng.sample(["bake", "grill", "light", "timer", "clean", "service"], count)
+      until: Moment? = if i % 4 == 0 { noon - 1m * rng.below(3) } else { none }
+      _ = add_grant(ann, oven, "p{rng.below(slots * 6)}", functions.join(" "), until)
+    }
+
+    var asked: Text? = none
+    told = ask_after_noon(ann, oven, () => {
+      if not is_for_one { return "" }
+      queue = waiting_ids(ann.get(oven.path))
+      asked = queue[rng.below(queue.size)]
+      "?grant={asked else ""}"
+    }, meanwhile)
+
+    way = told.ways[rng.below(told.ways.size)]
+    before = waiting_ids(ann.get(oven.path))
+    expect told.waiting.map(view => copy view.id) == before
+    after = waiting_ids(withdraw(ann, oven, way.withdraw))
+    expect way.lets_in.sorted()
+      == before.filter(id => not after.has(id) and not way.withdraw.has(id))
+    if asked is some(id) { expect way.lets_in.has(id) }
   })
 }
 
