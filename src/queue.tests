@@ -5,6 +5,7 @@ import ./appliance { Appliance }
 import ./grant { Grant }
 import ./samples { capacity, guest, oven, owner }
 import ./table { Capacity }
+import ./room
 
 const phones: List<Text> = ["ann", "bo", "cy", "di"]
 const functions: List<Text> = ["manage", "bake", "grill", "light"]
@@ -144,3 +145,27 @@ test "places go by the queue, after any new grant, new owner, withdrawal or expi
 }
 
 test "places go by the queue in any household" (seed: u64) { _ = play(seed) }
+
+test "following a way to free a slot leaves those who have a place needing fewer slots" {
+  var rng = random.new(1), way_count = 0
+  for _ in 0..200 {
+    var now = Moment.epoch()
+    var appliance = oven(capacity(rng.between(2, 4), rng.between(1, 3), rng.between(1, 3)))
+    for step in 0..15 { _ = happen(edit appliance, edit rng, "{step}", edit now) }
+
+    (size, had) = (appliance.model.capacity, placed(appliance))
+    for way in room.to_free_a_slot(appliance.live, size, appliance.plan) {
+      needed = fewest_slots(had, size)
+      expect fewest_slots(had.filter(wish => not way.withdraw.has(wish.id)), size) < needed
+      way_count += 1
+    }
+  }
+
+  expect way_count >= 100
+}
+
+fn fewest_slots(grants: [Grant], size: Capacity) -> Int {
+  var slots = 1
+  while not fit(grants, Capacity { ..size, slots }) { slots += 1 }
+  slots
+}
