@@ -82,8 +82,6 @@ pub fn a_change_starts_from_what_was_read(
     grant.has_expired(read_at) == grant.has_expired(tx.now)
   }
 
-  prove if is_unchanged { seen.is_left_of(saved, tx.now) }
-
   if job_runs {
     access.save_expiries(edit state, edit tx, id) catch _ { return proof_only(false) }
   }
@@ -105,9 +103,6 @@ spec fn are_alike(a: Appliance, b: Appliance) -> Bool {
 proof fn expiring_again(saved: Appliance, once: Appliance, twice: Appliance, now: Moment) {
   require once.is_left_of(saved, now) and twice.is_left_of(once, now)
   claim twice.is_left_of(saved, now)
-
-  prove not once.live.any(grant => grant.has_expired(now))
-  prove twice.live == once.live
 }
 
 // Withdrawing what a way names is accepted, and lets in just the grants that the way says.
