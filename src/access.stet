@@ -147,6 +147,7 @@ pub fn accept_invitation(edit state: State, tx: Tx, id: Str, code: Str, owner: G
 
 // Takes a report by the appliance whose key the caller signed in with, and returns its new record.
 pub fn sync(edit state: State, tx: Tx, caller: SignedIn<Text>, applied: Int) -> Appliance {
+  claim before api_keys.team_of(_, signed_in) { identical(signed_in, caller) }
   claim before Appliance.sync(loaded, _, _) {
     last api_keys.team_of(_, _) returned some(id) and record(old state, id) == loaded
   }

@@ -28,8 +28,19 @@ pub fn of_appliance(appliance: Appliance, asked_id: Text?) -> Shortage {
 
   claim if succeeds {
     every way in result.ways {
-      way.is_true_of(appliance) and if asked_id is some(id) { way.lets_in.has(id) }
+      way.is_true_of(appliance)
+        and if asked_id is some(id) { way.lets_in.has(id) and not way.withdraw.has(id) }
     }
+  }
+
+  // There's a way unless the grant would wait even with all the others withdrawn.
+  claim if succeeds and asked_id is some(id) and result.ways.is_empty() {
+    others = appliance.live
+      .filter(grant => not grant.is_owner() and grant.id != id)
+      .map(grant => copy grant.id)
+    left = appliance.live.filter(grant => not others.has(grant.id))
+    others.is_empty()
+      or not packing.plan(left, appliance.model.capacity, appliance.plan).placed.has(id)
   }
 
   (live, capacity, plan) = (appliance.live, appliance.model.capacity, appliance.plan)

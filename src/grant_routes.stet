@@ -43,7 +43,9 @@ fn add_grant(caller: SignedIn<Text>, request: Request, id: Str, new: NewGrant) -
   }
 
   claim before views.of_live_grant(shown, added) {
-    access.change_owned(id: id) returned shown and Appliance.add_grant(new: added) returned _
+    access.change_owned(id: id) returned shown
+      and Appliance.add_grant(new: added) returned _
+      and shown.live.has(added)
   }
 
   sent_until = error.check_field("until", new.until, "is needed, and is null for no end")
@@ -65,6 +67,7 @@ fn withdraw(caller: SignedIn<Text>, request: Request, id: Str, withdrawal: Withd
   claim before views.of_appliance(_, shown) {
     access.change_owned(id: id) returned shown
       and Appliance.withdraw(ids: withdrawal.grants) returned _
+      and not shown.live.any(grant => withdrawal.grants.has(grant.id))
   }
 
   database.write(request, caller, (state, tx) => {
