@@ -4,6 +4,7 @@
 Each says what the service does for now.
 - **Which gives way, sparing whom it can or answering in a couple of seconds?** The time is kept. With a long queue, the search stops after about a second's work, and gives the ways that it has finished. If it has finished none, it gives the first as it stands, which works but may name more grants than it has to.
 - **Should a way say whom it would send back to waiting?** Withdrawing one of a phone's several grants can split a shared entry, and displace a grant that the way doesn't name. Such a way is still given, and doesn't say so.
+- **Should a read wait for an expiry that's being saved?** It doesn't. If a second grant expires during that one write to the disk, a read drops both at once, while the store drops them in turn, and the two plans can differ. Who is shown as waiting can then change a moment later, and a way from that read may not do what it says. That counts as something else having changed, in rule 8.
 
 ## Rules that must always hold
 1. Nobody gets a function that I didn't grant them, however the entries are shared.

@@ -74,27 +74,44 @@ Each way has the grants to `withdraw`, the waiting grants that doing so `lets_in
 A report of an edit that's older than the confirmed one, or was never handed out, gets 409 `out_of_step`, and changes nothing.
 
 ## What's proved, and what isn't
-All of this assumes an appliance that behaves as above, and trusts the server library and its store.
+All of this assumes an appliance that behaves as above, and trusts the server library and its store. The numbers are those of the rules in NOTES.md. A proof covers the calls that return, and a call that panics saves nothing.
 
-**Checked on every call.** A search proposes each plan, and a check refuses it unless it fits the table, gives no phone a function that it wasn't granted, serves the whole of every grant that isn't waiting, and has an owner in control. It's proved that the check ensures those things, and that no plan skips it.
+**Proved about the appliance's real table,** after any sequence of changes and of lost, late or repeated messages (src/real_table.stet):
+- Whatever it allows belongs to a grant that's in force or `removing` (1).
+- Each edit is for a slot that exists, and fits it (2).
+- It has a phone in control whose holder was an owner when the last edit that it applied was handed out (3).
+- Each edit allows only what's granted and unexpired when it's handed out (4).
+- When a grant becomes `removed`, the table allows none of it, and nor does any edit that could still be applied. For `superseded`, another grant gives what's left (5).
+- It allows all of an `active` grant.
+- A report of its latest edit is never refused as out of step. When it's told that there's no edit, it allows exactly what the plan does.
 
-Likewise, a search proposes each way for a waiting grant, and it's only given if the plan that would follow places that grant. It's proved that no way skips that check, that a withdrawal makes the very same plan, and that `lets_in` is exactly the waiting grants that it places, with or without `?grant=`.
-
-**Proved,** about the service's record of an appliance:
-- Each edit fits a slot, and allows only what's granted and unexpired when it's handed out.
-- After each edit, the table has a phone in control whose holder was an owner when that edit was handed out.
-- A call by the appliance adds nothing to what it may allow, beyond what's granted then. It takes nothing away from that unless it acknowledges the latest edit.
-- A grant becomes `removed` only if neither the confirmed table nor any unacknowledged edit allows any of it. Whatever those do allow belongs to a grant that's still in force or `removing`.
+**Proved about the service's record:**
+- A grant is `waiting` exactly when the plan has no place for it. Otherwise it's `active` exactly when each of its functions is in a confirmed slot that has no edit out, or just one, which keeps that function. None is `installing` once the update has finished.
+- A grant of the appliance's own functions is recorded unless the appliance has 200, and stays in force until it's withdrawn or expires (6). A withdrawal is only refused for an unknown grant or the last owner.
 - Only an owner's grant has `manage`, and there's always an owner, whose grant doesn't expire.
-- A way for a grant never names that grant or an owner's. There's at least one way if withdrawing all the others, apart from the owners', would place it.
+- Only `/sync` hands out an edit or confirms one. Nothing counts as taken away until the latest edit is acknowledged.
 
-**Checked on every change to the store:** only an owner adds or withdraws grants or invites another owner, an invitee adds only themselves, and only the appliance's key takes or confirms an edit.
+**Proved about the replies.** These proofs stop at the values that a handler makes. Turning them into JSON is only tested, and so is that an owner's write sends the view that it made, and that a read uses the current time.
+- The view of an appliance lists every grant of its record, with that grant's phone, functions, end and status, and has the record's plan, confirmed table and unconfirmed edit. A route only makes a view of a record that the request has read as an owner, or is saving. A read finishes no removal, so `removed` is always saved first.
+- The edit in a reply to `/sync` is the pending one of the record that's saved, for the appliance whose key was used and the number that it reported.
+- A new grant is recorded with the phone and functions that were asked for, and the end to the millisecond. When a withdrawal is answered, none of its grants is in force.
+- `/waiting` lists just the waiting grants (6), and its ways are for the grant that was asked about.
+- Withdrawing what a way names is accepted, and places just the waiting grants in its `lets_in`, which has the grant that was asked about (8 and 9). That holds even if grants have expired since the last saved change, and whether or not the job saves that in between. It supposes that grants' ids differ, that no other grant expires in between, and that no other change is saved. NOTES.md has an open question about one that's already under way.
+- A way never names an owner's grant, or the one that was asked about. There's at least one way for a grant if withdrawing all the others, apart from the owners', would place it.
+
+**Proved about who may do what** (7):
+- In every route and job, only an owner adds or withdraws grants, replaces the key, deletes the appliance or invites another owner. An invitee adds only themselves, and needs the right code, in time, from someone who is still an owner. The store also checks at each change that it's by an owner or an invitee.
+- What a member gets by naming an appliance, or how they're refused, doesn't depend on any appliance that they don't own, unless they have its invitation's code (src/privacy.stet). That leaves out timing, and the list of one's appliances.
+
+**Checked on every call.** A search proposes each plan, and a check refuses it unless it fits the table, gives no phone a function that it wasn't granted, serves the whole of every grant that isn't waiting, and has an owner in control. It's proved that the check ensures those things, and that no plan skips it. Likewise, a search proposes each way for a waiting grant, and it's only given if the plan that would follow places that grant. The proofs above rest on those two checks, and don't say that a search succeeds.
+
+**Checked on every change to the store:** that an edit is taken or confirmed by the appliance's current key, and that a member owns at most 100 appliances.
 
 **Only tested:**
-- That the record matches the real table when messages are lost, late or repeated, that an update always finishes, and that replies show the record truly. Random households are run against a model appliance.
+- That an update finishes, and that rules 1 to 6 hold from request to reply. Random households are run against a model appliance on a bad network, on the record for tables of any size, and through the routes, with power cuts, for small tables and the default one.
 - That the search finds a fit. It finds every one for four phones and three functions in 2-by-2 entries, and each of 500 that were planted in eight slots. But it can miss one, and a grant then waits.
-- Who waits, that a way without `?grant=` frees a slot, and that edits interrupt little.
-- That the route gives the advice for the right grant, that there are five ways at most, smallest first, and their `ends_by`.
+- Who waits after a new grant, a new owner, a withdrawal or an expiry, and that a way without `?grant=` frees a slot. Those are judged by trying every table, for four phones and up to four slots.
+- That edits interrupt little, that there are five ways at most, smallest first, and their `ends_by`.
 - That a way for a grant spares whom it can. With a long queue the search can run out of time, and its one way may then name more grants than it has to. Spot checks found that in about 2 of 100 questions on drawn appliances with 200 grants.
-- That households can't see each other's appliances, and that an update survives crashes, power cuts, a bad disk and races.
+- That households can't see each other's appliances through any route, that a key isn't stored or logged, and that an update survives crashes, power cuts, a bad disk and races.
 - The largest appliance that the limits allow, on the built server, where advice for the last in line takes about a second.
