@@ -240,6 +240,7 @@ fn Appliance.end_grants(edit self, reason: Reason, now: Moment, ends: pure fn(Gr
 
   if not @live.any(ends) { return }
   for at, grant in @live {
+    // Those that were already ending stay.
     invariant every ended in old @ending { @ending.has(ended) }
 
     // Each grant that ends is recorded before it leaves `live`.
