@@ -329,6 +329,21 @@ test "following the advice for a grant that's second in line gets it a place" wi
   })
 }
 
+test "a waiting grant gets its place as soon as a later one lets it share an entry" with scenarios {
+  with_server(() => {
+    ann = sign_up("ann")
+    oven = oven_of(ann, 2)
+    _ = add_grant(ann, oven, "cy", "bake")
+    di = add_grant(ann, oven, "di", "service").text_at("id")
+    expect add_grant(ann, oven, "bo", "bake light").text_at("status") == "waiting"
+    expect add_grant(ann, oven, "cy", "light").text_at("status") == "installing"
+
+    shown = ann.get(oven.path)
+    expect waiting_ids(shown) == [di]
+    expect shown.json_at("plan.1") == `{"phones":["bo","cy"],"functions":["bake","light"]}`
+  })
+}
+
 // What may save an expiry between the advice and the withdrawal. None of them changes a grant.
 type Meanwhile = nothing_at_all | job | sync | restart
 
