@@ -6,7 +6,7 @@ import ./appliance { Appliance }
 import ./grant { Grant }
 import ./samples { capacity, entry, guest, oven, owner }
 import ./table { Capacity, Entry }
-import ./views { ApplianceView, EditView }
+import ./views { ApplianceView, EditView, GrantView }
 
 // The service, for one appliance that Ann has registered. `by` is the name of one of its owners.
 pub trait Service {
@@ -213,7 +213,8 @@ fn Household.deliver(edit self, delivery: Delivery) {
 
 // Compares what the owners are shown with what the appliance really allows.
 fn Household.check(edit self) {
-  shown = @service.show(@caller()).grants
+  whole = @service.show(@caller())
+  shown = whole.grants
   (allowed, granted) = (@device.allowed(), @granted())
   var explained = List<(Text, Text)>()
   for view in shown {
@@ -224,7 +225,10 @@ fn Household.check(edit self) {
         expect pairs.all(pair => granted.has(pair) or not allowed.has(pair))
       }
       :active => expect pairs.all(pair => allowed.has(pair))
-      :waiting => _ = @seen.add(:queue)
+      :waiting => {
+        @seen.add(:queue)
+        expect not has_seats_for(view, whole)
+      }
       :installing | :removing => {}
     }
 
@@ -236,6 +240,17 @@ fn Household.check(edit self) {
   expect live.map(view => (copy view.id, copy view.phone, copy view.functions, view.until))
     == @in_force()
       .map(wish => (copy wish.id, "{wish.phone}", wish.functions.map(f => copy f), wish.until))
+}
+
+// Whether the plan would serve this grant if its phone just took the free seats that it may.
+fn has_seats_for(wish: GrantView, shown: ApplianceView) -> Bool {
+  held = shown.plan.filter(planned => planned.phones.has(wish.phone))
+  wanted = held.flat_map(planned => copy planned.functions) + wish.functions
+  open = shown.plan.filter(planned => {
+    planned.phones.size < shown.phones_per_entry and planned.functions.all(f => wanted.has(f))
+  })
+
+  wish.functions.all(function => (held + open).any(planned => planned.functions.has(function)))
 }
 
 // Once the network works, one edit for each slot and one that was on its way finish the update.

@@ -67,6 +67,9 @@ fn expect_fair(before: Appliance, after: Appliance) -> List<Effect> {
 
   if fit(after.live, size) { expect has == after.live }
 
+  // None waits that could have a place without anyone giving way.
+  expect after.live.all(wish => has.has(wish) or not fit(has + [wish], size))
+
   // Owners come first, then grants that had a place, then the rest, oldest first. None waits that
   // would fit along with those ahead of it that got a place.
   queue = after.live.sorted_by(wish => (wish.role is not :owner(_), not had.has(wish)))
