@@ -63,11 +63,16 @@ pub fn Plan.is_sound(self, grants: [Grant], capacity: Capacity) -> Bool {
     and @entries.any(entry => grant.has_owner_in(grants, entry))
 }
 
-fn propose(grants: [Grant], capacity: Capacity, previous: Plan) -> Plan {
+// The usual `max_retries` is enough to go round the longest queue once more, or a short one often.
+fn propose(grants: [Grant], capacity: Capacity, previous: Plan, max_retries: Size = 250) -> Plan {
   (settled, waiting) = in_turn(grants, capacity, previous)
   queue = settled + waiting
   var packer = Packer(queue, capacity, previous.entries, steps_to_plan(capacity))
-  if not packer.try_all(queue.size) { packer.place_in_turn(min(settled.size, queue.size - 1)) }
+  if not packer.try_all(queue.size) {
+    packer.place_in_turn(min(settled.size, queue.size - 1))
+    packer.retry_passed_over(max_retries)
+  }
+
   packer.plan()
 }
 
@@ -87,8 +92,9 @@ fn in_turn(grants: [Grant], capacity: Capacity, previous: Plan) -> (List<Grant>,
   (queue, rest)
 }
 
-// Returns the ids of the waiting grants that would keep `asked` out, by going before it. This goes
-// down the queue once, with the very searches that `propose` would make if they were withdrawn.
+// Returns the ids of the waiting grants that would keep `asked` out on its first turn, by going
+// before it. This goes down the queue once, with the very searches that `propose` would make if
+// they were withdrawn. It doesn't count on a retry, since later grants go before that.
 pub fn rivals(asked: Grant, grants: [Grant], capacity: Capacity, previous: Plan) -> List<Text> {
   (settled, waiting) = in_turn(grants, capacity, previous)
   var packer = Packer(settled, capacity, previous.entries, steps_to_plan(capacity))
@@ -169,6 +175,20 @@ fn Packer.place_in_turn(edit self, has_claim: Int) {
   var kept = has_claim
   while not @try_all(kept) { kept -= 1 }
   for next in kept..@wishes.size { _ = @try_adding(next) }
+}
+
+// A grant that gets a place can let an earlier one share an entry. So this goes round the queue
+// until each that's waiting has been tried since the last one got a place.
+fn Packer.retry_passed_over(edit self, max_retries: Size) {
+  var next = 0, retries = 0
+  while @placed.last() != next and retries < max_retries {
+    if not @placed.has(next) {
+      retries += 1
+      _ = @try_adding(next)
+    }
+
+    next = (next + 1) % @wishes.size
+  }
 }
 
 fn Packer.offer_place(edit self, grant: Grant) -> Bool {

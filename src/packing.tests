@@ -162,8 +162,8 @@ test "rivals are the same as when a whole plan is made for each grant in the que
     (asked, previous) = (grants[30], plan(grants[..4], size, Plan {}))
     var spared = copy grants[..4], expected = List<Text>()
     for ahead in grants[4..30] {
-      is_rival = not plan(spared + [ahead, asked, too_large], size, previous).placed.has(asked.id)
-      if is_rival { expected.push(ahead.id) } else { spared.push(ahead) }
+      first_turns = propose(spared + [ahead, asked, too_large], size, previous, max_retries: 0)
+      if first_turns.placed.has(asked.id) { spared.push(ahead) } else { expected.push(ahead.id) }
     }
 
     expect rivals(asked, grants, size, previous) == expected

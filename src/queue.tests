@@ -71,11 +71,16 @@ fn expect_fair(before: Appliance, after: Appliance) -> List<Effect> {
   expect after.live.all(wish => has.has(wish) or not fit(has + [wish], size))
 
   // Owners come first, then grants that had a place, then the rest, oldest first. None waits that
-  // would fit along with those ahead of it that got a place.
+  // would fit along with those ahead of it that got a place, unless a later grant let those in.
   queue = after.live.sorted_by(wish => (wish.role is not :owner(_), not had.has(wish)))
-  for at, wish in queue {
-    if not has.has(wish) {
-      expect not fit(queue[..at].filter(ahead => has.has(ahead)) + [wish], size)
+  var kept =
+    queue.filter(wish => if wish.role is :owner(_) { has.has(wish) } else { had.has(wish) })
+  while not fit(kept, size) { _ = kept.pop() }
+  var ahead = List<Grant>()
+  for wish in queue {
+    if kept.has(wish) or fit(ahead + [wish], size) {
+      expect has.has(wish)
+      ahead.push(wish)
     }
   }
 
