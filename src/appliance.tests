@@ -1,3 +1,4 @@
+import tasks
 import ./samples { capacity, entry, guest, oven, owner }
 
 test "an appliance takes 200 grants at a time" {
@@ -119,4 +120,40 @@ test "an appliance takes 50 owners' phones" {
   var appliance = oven()
   for i in 1..50 { appliance.add_owner(owner("owner-{i}")) }
   expect appliance.add_owner(owner("more")) fails error.Error { status: 409, .. }
+}
+
+// The largest appliance, once it has been handed an edit for each part of 199 grants in turn, and
+// has acknowledged none. They've all been withdrawn since.
+fn far_behind() -> Appliance {
+  functions: Functions = List.filled_by(63, i => Function("f{i}"))
+  model = Model { name: "Oven", functions, capacity: capacity(32, 8, 8) }
+  var appliance = Appliance(model, "oven-key", owner("ann"))
+  appliance.add_owner(owner("bo"))
+  appliance.update()
+
+  gone = List.filled_by(199, i => guest("{i}", "phone-{i}", functions.join(" ")))
+  for group in gone.chunks(8) {
+    for part in functions.chunks(8) {
+      shared = Entry { phones: group.map(each => copy each.phone), functions: copy part }
+      grants = group.map(each => Grant { ..each, functions: shared.functions })
+      appliance.link.prepare_edit(appliance.plan.entries + [shared], appliance.live + grants)
+    }
+  }
+
+  appliance.ending = gone.map(each => Ended { grant: each, reason: :withdrawn, at: monday })
+  appliance
+}
+
+// Fails the test if the change takes more than a request may, which a test measures in steps.
+fn changed_in_time(before: Appliance, change: fn(edit Appliance) fails error.Error) -> Appliance {
+  tasks.isolated(limits: tasks.Limits { cpu: :total(250ms) }, () => {
+    var appliance = copy before
+    change(edit appliance)
+    appliance
+  })
+}
+
+test "an owner can be removed from an appliance that has left many edits unacknowledged" {
+  after = changed_in_time(far_behind(), appliance => appliance.withdraw(["bo"], monday))
+  expect not after.is_owned_by("bo") and after.ending.size == 200
 }
