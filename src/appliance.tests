@@ -1,5 +1,6 @@
 import tasks
 import ./samples { capacity, entry, guest, oven, owner }
+import ./views
 
 test "an appliance takes 200 grants at a time" {
   var appliance = oven()
@@ -156,4 +157,20 @@ fn changed_in_time(before: Appliance, change: fn(edit Appliance) fails error.Err
 test "an owner can be removed from an appliance that has left many edits unacknowledged" {
   after = changed_in_time(far_behind(), appliance => appliance.withdraw(["bo"], monday))
   expect not after.is_owned_by("bo") and after.ending.size == 200
+}
+
+type Step = new_guest | new_owner | withdrawal | expiry | repeated_report | acknowledgment | view
+
+test "nothing takes long on the largest appliance, however far behind it is" {
+  step = each(Step.all)
+  before = far_behind()
+  expect changed_in_time(before, appliance => match step {
+    :new_guest => appliance.add_grant(guest("new", "phone-0", appliance.model.functions.join(" ")))
+    :new_owner => appliance.add_owner(owner("cy"))
+    :withdrawal => appliance.withdraw(["0"], monday)
+    :expiry => appliance.expire(monday)
+    :repeated_report => appliance.sync(copy appliance.link.confirmed, monday)
+    :acknowledgment => appliance.sync(appliance.link.pending?.number else 0, monday)
+    :view => _ = views.of_appliance("oven", appliance)
+  }) succeeds
 }
