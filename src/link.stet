@@ -46,6 +46,25 @@ pub fn Link.may_allow(self, phone: Phone, function: Function) -> Bool {
     or (@pending is some(sent) and sent.may_allow(phone, function))
 }
 
+// Those of a grant's functions that the appliance may allow its phone. `overwrites` can hold all of
+// every unfinished grant, so this goes through it once, and not once for each function.
+pub fn Link.may_allow_of(self, grant: Grant) -> List<Function> {
+  claim every function: Function {
+    result.has(function) == (grant.functions.has(function) and @may_allow(grant.phone, function))
+  }
+
+  var allowed =
+    @slots.filter(entry => entry.phones.has(grant.phone)).flat_map(entry => copy entry.functions)
+  if @pending is some(sent) {
+    if sent.change.entry.phones.has(grant.phone) { allowed += sent.change.entry.functions }
+    allowed += sent.overwrites
+      .filter(((phone, _)) => phone == grant.phone)
+      .map(((_, function)) => copy function)
+  }
+
+  grant.functions.filter(function => allowed.has(function))
+}
+
 pub fn Pending.may_allow(self, phone: Phone, function: Function) -> Bool {
   @change.entry.allows(phone, function) or @overwrites.has((phone, function))
 }

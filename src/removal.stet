@@ -19,7 +19,7 @@ pub fn outcome_of(ended: Grant, link: Link, live: [Grant]) -> Outcome? {
     link.may_allow(ended.phone, function) and not grant.gives(live, ended.phone, function)
   }
 
-  lingering = ended.functions.filter(function => link.may_allow(ended.phone, function))
+  lingering = link.may_allow_of(ended)
   if lingering.is_empty() { return :removed }
   if lingering.all(function => grant.gives(live, ended.phone, function)) {
     :superseded
