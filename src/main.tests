@@ -212,6 +212,27 @@ test "a grant has to say when it ends, and that can't have passed" with scenario
   })
 }
 
+test "a grant can't end later than RFC 3339 can say in UTC" with scenarios {
+  with_server(() => {
+    ann = sign_up("ann")
+    oven = oven_of(ann)
+    body = json.object()
+      .put("holder", "Bo")
+      .put("role", "family")
+      .put("phone", "bo")
+      .put("functions", ["bake"])
+      .put("until", "END")
+      .finish()
+    for end in ["9999-12-31T23:59:59-08:00", "9999-12-31T23:59:60Z", "+012000-01-01T00:00:00Z"] {
+      expect ann.post("{oven.path}/grants", body.replace("END", end)).status() == 400
+    }
+
+    last = body.replace("END", "9999-12-31T23:59:59.9999999Z")
+    expect ann.post("{oven.path}/grants", last).status() == 201
+    expect oven.sync(0).text_at("next_expiry") == "9999-12-31T23:59:59.999Z"
+  })
+}
+
 test "an invitation works once, for a day, and only while its inviter is an owner" with scenarios {
   with_server(() => {
     (ann, bo, cy) = (sign_up("ann"), sign_up("bo"), sign_up("cy"))
