@@ -33,6 +33,8 @@ data NewGrant is Json {
   until: Moment??,  // It has to be sent, so that no grant is endless by oversight.
 }
 
+const year_10000 = Moment.from_seconds(253_402_300_800)
+
 fn add_grant(caller: SignedIn<Text>, request: Request, id: Str, new: NewGrant) -> Response {
   // What's recorded is what the owner asked for, and it never lasts longer.
   claim before Appliance.add_grant(_, added) {
@@ -40,6 +42,11 @@ fn add_grant(caller: SignedIn<Text>, request: Request, id: Str, new: NewGrant) -
       some(some(asked)) => added.until is some(end) and asked - 1ms < end <= asked
       else => added.until is none
     }
+  }
+
+  // Replies have its end, and RFC 3339 has only four digits for a year.
+  claim before Appliance.add_grant(_, added) {
+    if added.until is some(end) { end < year_10000 }
   }
 
   claim before views.of_live_grant(shown, added) {
