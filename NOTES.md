@@ -29,7 +29,7 @@ Each says what the service does for now.
 - An edit that takes access away goes before one that adds it, unless it would interrupt more of what's meant to stay, or leave no owner in control.
 - An edit that was handed out before a withdrawal may still reach the appliance after it. The grant stays `removing` until the edit that overwrites it is acknowledged.
 - A grant that never reached an edit is `removed` as soon as it's withdrawn, since the confirmed table already lacks it. One that expires is `removing` until its expiry has been saved.
-- A grant begins when it's made, and ends at `until` exactly, which has to be in the future. To change one, add its replacement and then withdraw it.
+- A grant begins when it's made, and ends at `until` exactly, which has to be in the future, and before the year 10000 in UTC. To change one, add its replacement and then withdraw it.
 - All owners are equal, and any may remove another. The last owner's phone can't be withdrawn.
 - An invitation works once, for 24 hours, and only while its inviter is an owner. A new one replaces it.
 - Removing an owner leaves the grants that they made, including any to their own phone, and the appliance's key. If they've seen the key, replace it, since whoever has it can confirm edits.

@@ -61,6 +61,10 @@ fn add_grant(caller: SignedIn<Text>, request: Request, id: Str, new: NewGrant) -
     NewGrant { holder, role, phone, functions, .. } = new
     added = Grant { id: tx.new_id(), holder, role: role_of(role), phone, functions, until }
     error.check(not added.has_expired(tx.now), "that time has passed", "past_until")
+    if added.until is some(end) and end >= year_10000 {
+      fail error.bad_request("that's after the year 9999, so send null for no end", "far_until")
+    }
+
     changed = access.change_owned(edit state, edit tx, id, appliance => appliance.add_grant(added))
     Created(views.of_live_grant(changed, added)).respond()
   })
