@@ -2,6 +2,10 @@
 
 ## Open questions
 Each says what the service does for now.
+- **Should removing an owner end the appliance's key?** It doesn't, and whoever registered the appliance has seen that key. With it, a removed owner can read every later edit and confirm it, so their own phone is shown as `removed` while it's still in control (rules 5 and 7). Ending the key would stop that, but the appliance would get no edits, that removal included, until someone gave it the new one.
+- **Should owners be told that an appliance is out of step?** Only the appliance is, by a 409. After a restore from a backup, a grant that the appliance really allows can be withdrawn and shown as `removed` at once (rule 5). After a reset, grants stay `active`. The service could record a report that it can't account for, show that, and finish no removals from then on. A reset looks just like a late report, so the appliance would have to say which it is.
+- **How much may one member store, and who may join?** Anyone may join, and a member's 100 appliances can take about 200 MB of memory. Once it's full, other households' new grants and new owners' phones get 507, so a sole owner can't replace a lost phone. Other withdrawals and `/sync` still work.
+- **Should a phone's waiting grants be tried together?** Each is tried alone, unless all of the queue fits. So if `bake` and `light` are granted separately, and the only free seat is in an entry with both, they both wait while anyone else does. One grant of both would get the seat.
 - **Which gives way, sparing whom it can or answering in a couple of seconds?** The time is kept. With a long queue, the search stops after about a second's work, and gives the ways that it has finished. If it has finished none, it gives the first as it stands, which works but may name more grants than it has to.
 - **Should a way say whom it would send back to waiting?** Withdrawing one of a phone's several grants can split a shared entry, and displace a grant that the way doesn't name. Such a way is still given, and doesn't say so.
 - **Should a read wait for an expiry that's being saved?** It doesn't. If a second grant expires during that one write to the disk, a read drops both at once, while the store drops them in turn, and the two plans can differ. Who is shown as waiting can then change a moment later, and a way from that read may not do what it says. That counts as something else having changed, in rule 8.
@@ -32,7 +36,7 @@ Each says what the service does for now.
 - A grant begins when it's made, and ends at `until` exactly, which has to be in the future, and before the year 10000 in UTC. To change one, add its replacement and then withdraw it.
 - All owners are equal, and any may remove another. The last owner's phone can't be withdrawn.
 - An invitation works once, for 24 hours, and only while its inviter is an owner. A new one replaces it.
-- Removing an owner leaves the grants that they made, including any to their own phone, and the appliance's key. If they've seen the key, replace it, since whoever has it can confirm edits.
+- Removing an owner leaves the grants that they made, including any to their own phone, and the appliance's key. If they've seen the key, replace it before removing them, since whoever has it can confirm edits.
 - An appliance that was reset, or is out of step with a server restored from a backup, has to be abandoned and registered again.
 - The service takes an owner's word that a phone is paired. A phone's id has up to 64 letters, digits and `-_.:`, a function's name has up to 32, and case matters.
 - An appliance has up to 32 slots, 8 phones and 8 functions in an entry, and 63 functions besides `manage`. Those are fixed when it's registered.

@@ -74,7 +74,7 @@ Each way has the grants to `withdraw`, the waiting grants that doing so `lets_in
 A report of an edit that's older than the confirmed one, or was never handed out, gets 409 `out_of_step`, and changes nothing.
 
 ## What's proved, and what isn't
-All of this assumes an appliance that behaves as above, and trusts the server library and its store. The numbers are those of the rules in NOTES.md. A proof covers the calls that return, and a call that panics saves nothing.
+All of this assumes that the appliance behaves as above, that nobody else uses its key, and that the data is never restored from a backup. NOTES.md has open questions about those, and the numbers here are those of its rules. The proofs trust the server library and its store. They cover the calls that return, and a call that panics, takes too long or finds the disk full saves nothing.
 
 **Proved about the appliance's real table,** after any sequence of changes and of lost, late or repeated messages (src/real_table.stet):
 - Whatever it allows belongs to a grant that's in force or `removing` (1).
@@ -94,7 +94,7 @@ All of this assumes an appliance that behaves as above, and trusts the server li
 **Proved about the replies.** These proofs stop at the values that a handler makes. Turning them into JSON is only tested, and so is that an owner's write sends the view that it made, and that a read uses the current time.
 - The view of an appliance lists every grant of its record, with that grant's phone, functions, end and status, and has the record's plan, confirmed table and unconfirmed edit. A route only makes a view of a record that the request has read as an owner, or is saving. A read finishes no removal, so `removed` is always saved first.
 - The edit in a reply to `/sync` is the pending one of the record that's saved, for the appliance whose key was used and the number that it reported.
-- A new grant is recorded with the phone and functions that were asked for, and the end to the millisecond. When a withdrawal is answered, none of its grants is in force.
+- `/grants` records the phone and functions that were asked for, and the end to the millisecond, which is never after the year 9999. When `/withdrawals` succeeds, none of those grants is in force.
 - `/waiting` lists just the waiting grants (6), and its ways are for the grant that was asked about.
 - Withdrawing what a way names is accepted, and places just the waiting grants in its `lets_in`, which has the grant that was asked about (8 and 9). That holds even if grants have expired since the last saved change, and whether or not the job saves that in between. It supposes that grants' ids differ, that no other grant expires in between, and that no other change is saved. NOTES.md has an open question about one that's already under way.
 - A way never names an owner's grant, or the one that was asked about. There's at least one way for a grant if withdrawing all the others, apart from the owners', would place it.
@@ -109,9 +109,10 @@ All of this assumes an appliance that behaves as above, and trusts the server li
 
 **Only tested:**
 - That an update finishes, and that rules 1 to 6 hold from request to reply. Random households are run against a model appliance on a bad network, on the record for tables of any size, and through the routes, with power cuts, for small tables and the default one.
+- That a registration records the table's sizes as they were sent, that an owner's grant is for the phone that was sent, that removing an owner withdraws all of their phones, and that deleting an appliance waits for its withdrawals.
 - That the search finds a fit. It finds every one for four phones and three functions in 2-by-2 entries, and each of 500 that were planted in eight slots. But it can miss one, and a grant then waits.
-- Who waits after a new grant, a new owner, a withdrawal or an expiry, and that a way without `?grant=` frees a slot. Those are judged by trying every table, for four phones and up to four slots.
+- Who waits after a new grant, a new owner, a withdrawal or an expiry, and that a way without `?grant=` frees a slot. Those are judged by trying every table, for four phones and up to four slots. On larger tables, it's tested that no grant waits which only needs a free seat.
 - That edits interrupt little, that there are five ways at most, smallest first, and their `ends_by`.
 - That a way for a grant spares whom it can. With a long queue the search can run out of time, and its one way may then name more grants than it has to. Spot checks found that in about 2 of 100 questions on drawn appliances with 200 grants.
 - That households can't see each other's appliances through any route, that a key isn't stored or logged, and that an update survives crashes, power cuts, a bad disk and races.
-- The largest appliance that the limits allow, on the built server, where advice for the last in line takes about a second.
+- The largest appliance that the limits allow, on the built server, where advice for the last in line takes about a second. Its changes are also tested for time with the edits of 199 grants unacknowledged.
