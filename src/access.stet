@@ -176,6 +176,16 @@ pub fn save_expiries(edit state: State, edit tx: Tx, id: Str) {
     succeeds and record(state, id) is some(left) and left.is_left_of(saved, tx.now)
   }
 
+  // It changes nothing else that only an owner may.
+  claim if succeeds {
+    record(old state, id) is some(saved)
+      and record(state, id) is some(left)
+      and left.key_id == saved.key_id
+  }
+
+  claim state.appliances.differs_only_at(old state.appliances, id)
+  claim identical(state.invitations, old state.invitations)
+
   tx.allow_when_full()
   var appliance = load(state, id)
   appliance.expire(tx.now)
