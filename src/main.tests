@@ -462,6 +462,106 @@ test "a new key ends the old one, and the update carries on" with scenarios {
   })
 }
 
+// Replaces the key, and returns the oven once it has been given the new one.
+fn with_new_key(owner: TestClient, oven: Oven) -> Oven {
+  reply = owner.post("{oven.path}/key", "")
+  Oven { ..oven, itself: as_user("rekeyed").with_login(reply, token_at: "key") }
+}
+
+// The grant that's listed first for this phone.
+fn grant_for(owner: TestClient, oven: Oven, phone: Str) -> views.GrantView {
+  grants = json.decode<views.ApplianceView>(owner.get(oven.path).body).grants
+  grants.first_where(view => view.phone == phone) else panic("{phone} has no grant")
+}
+
+fn remove_owner(owner: TestClient, oven: Oven, phone: Str) -> Reply {
+  member = grant_for(owner, oven, phone).member else panic("{phone} isn't an owner's")
+  owner.delete("{oven.path}/owners/{member}")
+}
+
+// Ann registers an oven, Bea becomes its second owner, and it confirms that as edit 1.
+fn shared_oven() -> (TestClient, TestClient, Oven) {
+  (ann, bea) = (sign_up("ann"), sign_up("bea"))
+  oven = oven_of(ann)
+  expect add_owner(bea, oven, invite(ann, oven)).status() == 201
+  for applied in 0..=1 { expect oven.sync(applied).status() == 200 }
+  (ann, bea, oven)
+}
+
+test "an owner who was shown the key can't confirm their own removal" with scenarios {
+  with_server(() => {
+    (_, bea, oven) = shared_oven()
+    expect bea.get(oven.path).json_at("needs_key") == "false"
+    expect remove_owner(bea, oven, "ann-phone").json_at("needs_key") == "true"
+    for _ in 0..2 {
+      expect oven.sync(1).status() == 401 and oven.sync(2).status() == 401
+      expect bea.get(oven.path).json_at("needs_key") == "true"
+      expect grant_for(bea, oven, "ann-phone").status == :removing
+      power_loss()
+      start([])
+    }
+
+    rekeyed = with_new_key(bea, oven)
+    expect bea.get(oven.path).json_at("needs_key") == "false"
+    expect rekeyed.sync(1).json_at("edit")
+      == `{"number":2,"slot":0,"entry":{"phones":["bea-phone"],"functions":["manage"]}}`
+    expect rekeyed.sync(2).json_at("edit") == "null"
+    expect grant_for(bea, oven, "ann-phone").status == :removed
+  })
+}
+
+test "the key ends with the last phone of the owner who was shown it, and for good" with scenarios {
+  with_server(() => {
+    (ann, bea, oven) = shared_oven()
+    second = add_owner(ann, oven, none, "2").text_at("id")
+    expect withdraw(ann, oven, [grant_for(ann, oven, "ann-phone").id]).status() == 200
+    expect oven.sync(1).status() == 200
+
+    left = withdraw(ann, oven, [second])
+    expect oven.sync(1).status() == 401
+    expect left.body == bea.get(oven.path).body and not left.contains(`"key"`)
+    expect left.json_at("needs_key") == "true"
+
+    expect add_owner(ann, oven, invite(bea, oven)).status() == 201
+    expect oven.sync(1).status() == 401 and ann.get(oven.path).json_at("needs_key") == "true"
+  })
+}
+
+test "the key outlasts an owner who wasn't shown it" with scenarios {
+  is_replaced = each(true, false)
+  with_server(() => {
+    (ann, bea, oven) = shared_oven()
+    current = if is_replaced { with_new_key(bea, oven) } else { copy oven }
+    (stays, leaves) = if is_replaced { (bea, "ann-phone") } else { (ann, "bea-phone") }
+    expect remove_owner(stays, oven, leaves).json_at("needs_key") == "false"
+    expect current.sync(1).status() == 200
+  })
+}
+
+test "an owner who replaces the key while they're being removed is left without one"
+    with scenarios {
+  with_server(() => {
+    (ann, bea, oven) = shared_oven()
+    member = grant_for(ann, oven, "bea-phone").member else panic("Bea is an owner")
+    (replaced, removed) = simulate(only: [], () => {
+      tasks.all(
+        () => bea.post("{oven.path}/key", ""),
+        () => ann.delete("{oven.path}/owners/{member}"),
+      )
+    })
+
+    expect removed.status() == 200
+    if replaced.status() == 201 {
+      itself = as_user("bea's key").with_login(replaced, token_at: "key")
+      expect Oven { ..oven, itself }.sync(1).status() == 401 and oven.sync(1).status() == 401
+    } else {
+      expect replaced.status() == 404 and oven.sync(1).status() == 200
+    }
+
+    expect removed.json_at("needs_key") == "{replaced.status() == 201}"
+  })
+}
+
 test "an appliance's key never reaches the disk or the log" with scenarios {
   with_server(() => {
     (ann, since) = (sign_up("ann").with_header("idempotency-key", "first"), checkpoint())
