@@ -10,9 +10,16 @@ import ./household { Answer, Household, Service, Sight, members }
 import ./main
 import ./samples { capacity }
 import ./table { Capacity }
-import ./views { ApplianceView, EditView }
+import ./views { ApplianceView, EditView, GrantView }
 
-data Routes { clients: List<TestClient>, path: Text, oven: TestClient, rng: random.Rng }
+data Routes {
+  clients: List<TestClient>,
+  path: Text,
+  oven: TestClient,
+  key_holder: Text = "ann",  // Who was shown the oven's key.
+  old_keys: List<TestClient> = [],
+  rng: random.Rng,
+}
 
 fn join() -> List<TestClient> {
   members.map(name => {
@@ -50,6 +57,34 @@ fn Routes.maybe_lose_power(edit self) {
   }
 }
 
+fn Routes.replace_key(edit self, by: Str) {
+  rekeyed = as_user("oven").with_login(@client(by).post("{@path}/key", ""), token_at: "key")
+  @old_keys.push(replace(edit @oven, rekeyed))
+  @key_holder = by
+}
+
+// This sends no report, so it changes nothing.
+fn works(key: TestClient) -> Bool {
+  status = key.post("/sync", "").status()
+  expect status == 400 or status == 401
+  status == 400
+}
+
+// Only the latest key works, and only while whoever was shown it is an owner. One of the owners
+// then replaces it if they have to, and sometimes if they don't.
+fn Routes.check_keys(edit self, owners: [GrantView]) {
+  has_holder = owners.any(view => view.phone == @key_holder)
+  expect works(@oven) == has_holder and not @old_keys.any(works)
+
+  by = owners[@rng.below(owners.size)].phone
+  expect @client(by).get(@path).json_at("needs_key") == "{not has_holder}"
+  if not has_holder or @rng.chance(0.2) { @replace_key(by) }
+}
+
+fn owners_in(shown: ApplianceView) -> List<GrantView> {
+  shown.grants.filter(view => view.role == "owner" and view.ended_at is none)
+}
+
 Routes is Service {
   fn add(edit self, by: Str, wish: Grant) -> Text {
     body = json.object().put("holder", wish.holder).put("phone", wish.phone)
@@ -68,13 +103,23 @@ Routes is Service {
   }
 
   fn withdraw(edit self, by: Str, id: Text) -> Bool {
-    reply = @client(by).post("{@path}/withdrawals", json.object().put("grants", [id]).finish())
+    // A member's only phone can be withdrawn by either route.
+    before = owners_in(@show(by))
+    member = before.first_where(view => view.id == id)?.member
+    reply = if member is some(leaver)
+        and before.count(view => view.member == leaver) == 1
+        and @rng.chance(0.5) {
+      @client(by).delete("{@path}/owners/{leaver}")
+    } else {
+      @client(by).post("{@path}/withdrawals", json.object().put("grants", [id]).finish())
+    }
+
     if reply.status() == 409 { return false }
 
     // The reply is what the owners who are left now see, and nobody else sees anything.
     expect reply.status() == 200
     @maybe_lose_power()
-    owners = decoded(reply).grants.filter(view => view.role == "owner" and view.ended_at is none)
+    owners = owners_in(decoded(reply))
     for client in @clients {
       seen = client.get(@path)
       if owners.any(view => view.phone == client.name) {
@@ -84,6 +129,7 @@ Routes is Service {
       }
     }
 
+    @check_keys(owners)
     true
   }
 

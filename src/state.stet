@@ -1,4 +1,5 @@
 // The stored data, and the rules that every change to it has to pass.
+import server/api_keys
 import server/private_rows { Private }
 import server/saved_state { Tx }
 import server/store
@@ -62,6 +63,16 @@ pub State is saved_state.Stored {
 
     tx.guard_rule("only the appliance takes an edit or confirms one", by_appliance)
 
+    key_is_private = appliances.all_changes(before.appliances, (id, was, now) => {
+      api_keys.list(tx.members, :team(id)).all(key => {
+        later = now else return false
+        key.id == contents(later).key_id
+          and is_known_only_to_owners(key, contents(was else later), contents(later))
+      })
+    })
+
+    tx.guard_rule("only an appliance's owners have been shown a key that works", key_is_private)
+
     invited_by_owner = invitations.all_changes(before.invitations, (id, _, now) => {
       invitation = now else return true
       stored = appliances.get(id) else return false
@@ -96,6 +107,12 @@ fn keeps_to_owners(earlier: Appliance, later: Appliance, used: Invitation?, tx: 
   others == earlier.live.filter(grant => not grant.has_expired(tx.now))
     and later.model == earlier.model
     and later.key_id == earlier.key_id
+}
+
+// A key is shown once, to its creator. If they aren't known, it may have been any of the owners.
+fn is_known_only_to_owners(key: api_keys.Key, earlier: Appliance, later: Appliance) -> Bool {
+  if key.creator is some(member_id) { return later.is_owned_by(member_id) }
+  earlier.live.all(grant => if grant.role is :owner(id) { later.is_owned_by(id) } else { true })
 }
 
 // Only the rules may call this, as a claim in main.stet says.
