@@ -2,7 +2,6 @@
 
 ## Open questions
 Each says what the service does for now.
-- **Should removing an owner end the appliance's key?** It doesn't, and whoever registered the appliance has seen that key. With it, a removed owner can read every later edit and confirm it, so their own phone is shown as `removed` while it's still in control (rules 5 and 7). Ending the key would stop that, but the appliance would get no edits, that removal included, until someone gave it the new one.
 - **Should owners be told that an appliance is out of step?** Only the appliance is, by a 409. After a restore from a backup, a grant that the appliance really allows can be withdrawn and shown as `removed` at once (rule 5). After a reset, grants stay `active`. The service could record a report that it can't account for, show that, and finish no removals from then on. A reset looks just like a late report, so the appliance would have to say which it is.
 - **How much may one member store, and who may join?** Anyone may join, and a member's 100 appliances can take about 200 MB of memory. Once it's full, other households' new grants and new owners' phones get 507, so a sole owner can't replace a lost phone. Other withdrawals and `/sync` still work.
 - **Should a phone's waiting grants be tried together?** Each is tried alone, unless all of the queue fits. So if `bake` and `light` are granted separately, and the only free seat is in an entry with both, they both wait while anyone else does. One grant of both would get the seat.
@@ -20,6 +19,7 @@ Each says what the service does for now.
 7. Only an appliance's owners see or change its grants, and only the appliance confirms an edit.
 8. If I withdraw just what a way for a grant names, and nothing else has changed, that grant is no longer waiting.
 9. A way's `lets_in` is exactly the waiting grants that then get a place.
+10. No key that a member was shown works once they've stopped being an owner.
 
 ## Other rules
 - An owner is in control when their phone has `manage`, a function that every appliance has and only owners get. It includes no other function, so an owner who wants to cook grants that to their own phone.
@@ -36,7 +36,8 @@ Each says what the service does for now.
 - A grant begins when it's made, and ends at `until` exactly, which has to be in the future, and before the year 10000 in UTC. To change one, add its replacement and then withdraw it.
 - All owners are equal, and any may remove another. The last owner's phone can't be withdrawn.
 - An invitation works once, for 24 hours, and only while its inviter is an owner. A new one replaces it.
-- Removing an owner leaves the grants that they made, including any to their own phone, and the appliance's key. If they've seen the key, replace it before removing them, since whoever has it can confirm edits.
+- Removing an owner leaves the grants that they made, including any to their own phone.
+- The service knows who was shown each key, even one from an earlier release. If it ever didn't, any owner's leaving would end that key.
 - An appliance that was reset, or is out of step with a server restored from a backup, has to be abandoned and registered again.
 - The service takes an owner's word that a phone is paired. A phone's id has up to 64 letters, digits and `-_.:`, a function's name has up to 32, and case matters.
 - An appliance has up to 32 slots, 8 phones and 8 functions in an entry, and 63 functions besides `manage`. Those are fixed when it's registered.

@@ -44,14 +44,14 @@ Send the token from `/join` or `/login` as a bearer token. An error is `{"error"
 | `POST /join`, `/login` | `name`, `password` | Returns a `token`, which `POST /logout` ends |
 | `POST /appliances` | `name`, `phone`, `functions`, and optionally `holder`, `slots` (8), `phones_per_entry` (4) and `functions_per_entry` (3) | Registers an appliance with your phone in control, and shows its `key`, once |
 | `GET /appliances` | | Lists yours |
-| `GET /appliances/:id` | | Shows its `grants`, its `plan`, its `confirmed_table` and any `unconfirmed_edit` |
+| `GET /appliances/:id` | | Shows its `grants`, its `plan`, its `confirmed_table`, any `unconfirmed_edit`, and whether it `needs_key` |
 | `POST /appliances/:id/grants` | `holder`, `role` (`family`, `guest` or `technician`), `phone`, `functions`, `until` (a time, or null for no end) | Adds a grant |
 | `POST /appliances/:id/withdrawals` | `grants`, a list of ids | Withdraws all of them or none. An owner's phone is withdrawn this way too |
 | `GET /appliances/:id/waiting` | | Lists the `waiting` grants, and up to five `ways` to free a slot. With `?grant=ID`, each way gets that grant a place |
 | `POST /appliances/:id/invitation` | | Returns a `code` by which another member can become an owner |
 | `POST /appliances/:id/owners` | `holder`, `phone`, and a `code` unless you're already an owner | Puts a phone of yours in control |
 | `DELETE /appliances/:id/owners/:member` | | Withdraws all of that owner's phones from control |
-| `POST /appliances/:id/key` | | Replaces the appliance's `key` |
+| `POST /appliances/:id/key` | | Replaces the appliance's `key`, and shows the new one, once |
 | `DELETE /appliances/:id` | | Forgets it, once only its owners have access. `?abandon=true` doesn't wait for that |
 
 Each way has the grants to `withdraw`, the waiting grants that doing so `lets_in`, and `ends_by` if they'll all expire anyway. The smallest comes first. A way for one grant may also withdraw waiting grants that would take the room before it, but never an owner's grant or the one that you asked about.
@@ -64,6 +64,8 @@ Each way has the grants to `withdraw`, the waiting grants that doing so `lets_in
 | `removing` | It was withdrawn or has expired, but the appliance may still allow some of it |
 | `removed` | The appliance's confirmed table allows none of it, and nor does any edit that's on its way |
 | `superseded` | The same, apart from functions that another grant gives that phone |
+
+**An owner who holds the key is trusted with it,** since they could confirm edits in the appliance's place. When the member who was shown the current key stops being an owner, the key ends in that same change, and gets 401 even if they come back. `needs_key` is then true until an owner replaces the key. **The appliance gets no edits until it's given the new key,** so it keeps allowing what it did, the removed owner's phone included. Its edit numbers then carry on. Removing another owner, or only some of that member's phones, leaves the key working.
 
 ## For appliances
 1. When it's paired, take the `key` and the `confirmed_table` of the registration, which holds just the owner's entry. That counts as edit 0.
@@ -105,7 +107,7 @@ All of this assumes that the appliance behaves as above, that nobody else uses i
 
 **Checked on every call.** A search proposes each plan, and a check refuses it unless it fits the table, gives no phone a function that it wasn't granted, serves the whole of every grant that isn't waiting, and has an owner in control. It's proved that the check ensures those things, and that no plan skips it. Likewise, a search proposes each way for a waiting grant, and it's only given if the plan that would follow places that grant. The proofs above rest on those two checks, and don't say that a search succeeds.
 
-**Checked on every change to the store:** that an edit is taken or confirmed by the appliance's current key, and that a member owns at most 100 appliances.
+**Checked on every change to the store:** that an edit is taken or confirmed by the appliance's current key, that the member who was shown a working key is still an owner (10), and that a member owns at most 100 appliances.
 
 **Only tested:**
 - That an update finishes, and that rules 1 to 6 hold from request to reply. Random households are run against a model appliance on a bad network, on the record for tables of any size, and through the routes, with power cuts, for small tables and the default one.

@@ -3,6 +3,7 @@ import error
 import sha256
 import server/api_keys
 import server/http { SignedIn }
+import server/members { Members }
 import server/private_rows { Private }
 import server/saved_state { Tx }
 import ./appliance { Appliance }
@@ -77,8 +78,18 @@ pub fn change_owned(
     }
   }
 
+  if has_exposed_key(tx.members, id, appliance) {
+    api_keys.revoke_team_keys(edit tx, id)
+    appliance.end_key()
+  }
+
   save(edit state, id, appliance)
   appliance
+}
+
+// A key is shown once, to its creator.
+fn has_exposed_key(all: Members, id: Str, appliance: Appliance) -> Bool {
+  api_keys.list(all, :team(id)).any(key => appliance.is_key_exposed(key.creator))
 }
 
 pub fn delete_owned(edit state: State, edit tx: Tx, id: Str) {

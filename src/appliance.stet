@@ -18,7 +18,7 @@ pub data Model { name: Label, functions: Functions, capacity: Capacity }
 
 pub type Appliance {
   pub readonly model: Model,
-  pub readonly key_id: Text,  // The key by which the appliance itself signs in.
+  pub readonly key_id: Text?,  // The key by which the appliance signs in, unless that has ended.
   pub readonly live: List<Grant>,  // The grants that are in force, oldest first.
   pub readonly ending: List<Ended> = [],  // Those that the appliance has yet to confirm are gone.
   pub readonly finished: List<Finished> = [],  // The latest that it has confirmed.
@@ -51,7 +51,7 @@ pub type Appliance {
   claim every method except [sync] { @link == old @link }
 
   claim every method { @model == old @model }
-  claim every method except [replace_key] { @key_id == old @key_id }
+  claim every method except [replace_key, end_key] { @key_id == old @key_id }
 
   claim every method {
     if (old self).has_no_hidden_access() { @has_no_hidden_access() }
@@ -99,6 +99,15 @@ pub fn Appliance.is_left_to_owners(self) -> Bool {
 }
 
 pub fn Appliance.replace_key(edit self, key_id: Str) { @key_id = key_id }
+
+pub fn Appliance.end_key(edit self) { @key_id = none }
+
+// Whether a member who was shown a key is no longer an owner. If it isn't known who was shown it,
+// any owner may have been.
+pub fn Appliance.is_key_exposed(self, shown_to: Text?) -> Bool {
+  if shown_to is some(member_id) { return not @is_owned_by(member_id) }
+  @all_grants().any(grant => grant.role is :owner(member_id) and not @is_owned_by(member_id))
+}
 
 // Adds a grant for someone who isn't being made an owner. If it doesn't fit, it waits.
 pub fn Appliance.add_grant(edit self, take new: Grant) {

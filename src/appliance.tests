@@ -117,6 +117,20 @@ test "an edit isn't handed out again once the owner whom it relied on has gone" 
   expect appliance.link.pending?.change.entry == entry("bo", "manage")
 }
 
+test "if it isn't known who was shown the key, any owner's leaving exposes it" {
+  (leaver, stayer) = each(("ann", "bo"), ("bo", "ann"))
+  var appliance = oven()
+  appliance.add_owner(owner("bo"))
+  appliance.add_owner(Grant { ..owner(leaver), id: "spare", phone: "spare" })
+  appliance.add_grant(guest("a", "cy", "bake"))
+  appliance.withdraw(["spare", "a"], monday)
+  expect not appliance.is_key_exposed(none) and not appliance.is_key_exposed(leaver)
+
+  appliance.withdraw([leaver], monday)
+  expect appliance.is_key_exposed(none) and appliance.is_key_exposed(leaver)
+  expect not appliance.is_key_exposed(stayer)
+}
+
 test "an appliance takes 50 owners' phones" {
   var appliance = oven()
   for i in 1..50 { appliance.add_owner(owner("owner-{i}")) }

@@ -284,8 +284,9 @@ test "an appliance is handed over, and its first owner then has no say" with sce
       and ann.get("/appliances").int_at("appliances.size") == 0
     expect withdraw(repeating, oven, [unwanted]).status() == 409
 
-    expect oven.sync(0).json_at("edit.entry") == `{"phones":["bo-phone"],"functions":["manage"]}`
-    _ = oven.sync(1)
+    rekeyed = with_new_key(bo, oven)
+    expect rekeyed.sync(0).json_at("edit.entry") == `{"phones":["bo-phone"],"functions":["manage"]}`
+    _ = rekeyed.sync(1)
     expect bo.get(oven.path).text_at("grants.2.status") == "removed"
   })
 }
@@ -455,9 +456,9 @@ test "a new key ends the old one, and the update carries on" with scenarios {
     oven = oven_of(ann)
     _ = add_grant(ann, oven, "bo", "bake")
     _ = oven.sync(0)
-    itself = as_user("rekeyed").with_login(ann.post("{oven.path}/key", ""), token_at: "key")
+    rekeyed = with_new_key(ann, oven)
     expect oven.sync(1).status() == 401
-    expect Oven { ..oven, itself }.sync(1).status() == 200
+    expect rekeyed.sync(1).status() == 200
     expect ann.get(oven.path).text_at("grants.1.status") == "active"
   })
 }

@@ -165,6 +165,7 @@ pub type Change =
   | expire
   | end_expired
   | replace_key(Text)
+  | end_key
 
 // Anything else that happens to the record.
 pub fn World.change(edit self, change: Change, now: Moment) {
@@ -177,6 +178,7 @@ pub fn World.change(edit self, change: Change, now: Moment) {
     :expire => service.expire(now)
     :end_expired => service.end_expired(now)
     :replace_key(key_id) => service.replace_key(key_id)
+    :end_key => service.end_key()
   }
 
   @service = service

@@ -58,7 +58,7 @@ pub State is saved_state.Stored {
     by_appliance = appliances.all_changes(before.appliances, (_, was, now) => {
       (some(earlier), some(later)) = (was, now) else return true
       contents(later).link == contents(earlier).link
-        or tx.user_id == "key:{contents(earlier).key_id}"
+        or (contents(earlier).key_id is some(key_id) and tx.user_id == "key:{key_id}")
     })
 
     tx.guard_rule("only the appliance takes an edit or confirms one", by_appliance)

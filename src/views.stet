@@ -128,6 +128,7 @@ pub type ApplianceView {
   pub readonly confirmed_table: List<EntryView?>,  // By slot.
   pub readonly confirmed_edit: Int,
   pub readonly unconfirmed_edit: EditView?,
+  pub readonly needs_key: Bool,
 }
 
 pub ApplianceView is Json
@@ -149,6 +150,7 @@ pub spec fn ApplianceView.shows(self, appliance: Appliance) -> Bool {
     and (every slot, entry in link.slots { shows_slot(@confirmed_table[slot], entry) })
     and @confirmed_edit == link.confirmed
     and shows_pending(@unconfirmed_edit, link.pending)
+    and @needs_key == (appliance.key_id is none)
 }
 
 pub fn of_appliance(id: Str, appliance: Appliance) -> ApplianceView {
@@ -169,5 +171,6 @@ pub fn of_appliance(id: Str, appliance: Appliance) -> ApplianceView {
     confirmed_table: appliance.link.slots.map(of_slot),
     confirmed_edit: appliance.link.confirmed,
     unconfirmed_edit: appliance.link.pending.map(of_edit),
+    needs_key: appliance.key_id is none,
   }
 }
