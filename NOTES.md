@@ -38,6 +38,7 @@ Each says what the service does for now.
 - An invitation works once, for 24 hours, and only while its inviter is an owner. A new one replaces it.
 - Removing an owner leaves the grants that they made, including any to their own phone.
 - The service knows who was shown each key, even one from an earlier release. If it ever didn't, any owner's leaving would end that key.
+- A key whose member left under an earlier release ends when the server starts. If they had already come back by then, it works until they next leave, since nothing recorded the gap.
 - An appliance that was reset, or is out of step with a server restored from a backup, has to be abandoned and registered again.
 - The service takes an owner's word that a phone is paired. A phone's id has up to 64 letters, digits and `-_.:`, a function's name has up to 32, and case matters.
 - An appliance has up to 32 slots, 8 phones and 8 functions in an entry, and 63 functions besides `manage`. Those are fixed when it's registered.

@@ -78,13 +78,15 @@ pub fn change_owned(
     }
   }
 
-  if has_exposed_key(tx.members, id, appliance) {
-    api_keys.revoke_team_keys(edit tx, id)
-    appliance.end_key()
-  }
-
+  end_key_if_exposed(edit tx, id, edit appliance)
   save(edit state, id, appliance)
   appliance
+}
+
+fn end_key_if_exposed(edit tx: Tx, id: Str, edit appliance: Appliance) {
+  if not has_exposed_key(tx.members, id, appliance) { return }
+  api_keys.revoke_team_keys(edit tx, id)
+  appliance.end_key()
 }
 
 // A key is shown once, to its creator.
@@ -200,6 +202,20 @@ pub fn save_expiries(edit state: State, edit tx: Tx, id: Str) {
   tx.allow_when_full()
   var appliance = load(state, id)
   appliance.expire(tx.now)
+  save(edit state, id, appliance)
+}
+
+// The appliances whose keys outlasted the owners who were shown them, under an earlier release.
+pub fn with_exposed_keys(state: State, all: Members) -> List<Text> {
+  state.appliances.all().keys().filter(id => has_exposed_key(all, id, load(state, id)))
+}
+
+// This is for the server's start, so it has no caller, and shows nothing.
+pub fn end_exposed_key(edit state: State, edit tx: Tx, id: Str) {
+  tx.allow_when_full()
+  var appliance = load(state, id)
+  appliance.expire(tx.now)
+  end_key_if_exposed(edit tx, id, edit appliance)
   save(edit state, id, appliance)
 }
 

@@ -11,6 +11,7 @@ import server/http
 import server/jobs
 import server/members
 import server/private_rows
+import server/rules
 import server/saved_state
 import ./access
 import ./accounts
@@ -33,11 +34,16 @@ claim never uses private_rows.read_as except [
   access.accept_invitation,
   access.sync,
   access.save_expiries,
+  access.with_exposed_keys,
+  access.end_exposed_key,
   state.State.rules,
 ]
 
 // Nothing else takes an edit or confirms one.
 claim never uses appliance.Appliance.sync except [access.sync]
+
+// Nothing else ends a key without replacing it or deleting its appliance.
+claim never uses appliance.Appliance.end_key except [access.end_key_if_exposed]
 
 // Whatever a route shows of an appliance, that request has read as an owner, or is saving.
 claim before views.of_appliance(id, shown) inside http.run_route {
@@ -69,6 +75,15 @@ fn sign_in(request: http.SignInRequest) -> auth.SignIn<Text> {
   members.identify_caller(request, database.members())
 }
 
+fn end_exposed_keys() {
+  for id in access.with_exposed_keys(database.state(), database.members()) {
+    database.change(
+      rules.no_caller(),
+      (state, tx) => access.end_exposed_key(edit state, edit tx, id),
+    )
+  }
+}
+
 // HOSTS lists the names that the server answers to, and DATA is the folder for its data.
 fn main() {
   system.private_file_modes()  // so that this machine's other users can't read what it saves
@@ -85,6 +100,7 @@ fn main() {
   // Check the settings first, since opening the data may upgrade it, and that can't be undone.
   http_config.validate(host)
   with saved_state.Store = database.open() {
+    end_exposed_keys()
     cores.each(config.core_count(port), _ => {
       http.serve(
         host,

@@ -48,12 +48,20 @@ test "only an owner ends a grant early" {
 }
 
 test "only an owner replaces the key" {
-  for user_id in ["ann", "bo", "key:oven-key"] {
+  for user_id in ["ann", "bo", "key:oven-key", ""] {
     is_saved = is_allowed(
       user_id,
       state => change_oven(edit state, appliance => appliance.replace_key("new")),
     )
     expect is_saved == (user_id == "ann")
+  }
+}
+
+test "only an owner or the server itself ends the key" {
+  for user_id in ["ann", "bo", "key:oven-key", ""] {
+    is_saved =
+      is_allowed(user_id, state => change_oven(edit state, appliance => appliance.end_key()))
+    expect is_saved == (user_id is "ann" | "")
   }
 }
 

@@ -1,50 +1,22 @@
-// Tries the built server on real sockets and files. It runs in an empty folder, with the program's
-// path in PROGRAM, a free port in PORT, and its address in URL.
+// Tries the built server on real sockets and files.
 import exec
 import json { Json }
-import settings
 import web
+import ./built { start, update }
 
-data Login is Json { name: Text, password: Text }
-data Joined is Json { token: Text }
 data Registered is Json { id: Text, key: Text }
 data Grant is Json { id: Text, status: Text }
 data Appliance is Json { grants: List<Grant> }
-data Report is Json { applied: Int }
-data Edit is Json { number: Int }
-data Instruction { next: Edit? }
-Instruction is Json { next as "edit" }
 data Way is Json { withdraw: List<Text>, lets_in: List<Text> }
 data Shortage is Json { waiting: List<Grant>, ways: List<Way> }
-
-// Starts the server, and waits until it says that it's ready.
-fn start() -> exec.Child {
-  program = settings.program("PROGRAM") else panic("PROGRAM isn't set")
-  options = exec.Start { output: :pipe, error: :inherit, overrides: exec.any_environment() }
-  :started(server) = exec.start(program, options) else panic("the server didn't start")
-  if Exec.stream(server, :output)?.next() is none { panic("the server didn't start") }
-  server
-}
-
-// Acknowledges edits until there are no more, and returns the last one's number.
-fn update(oven: web.Client, from: Int) -> Int {
-  var applied = from
-  while oven.post_json<Instruction>("/sync", json.encode(Report { applied })).next is some(next) {
-    applied = next.number
-  }
-
-  applied
-}
 
 fn longest_phone(number: Int) -> Text { number.zero_pad(64) }
 
 // Takes the largest appliance, with all the owners and grants that it may have, through a shortage,
 // a withdrawal and a crash.
 fn main() {
-  url = settings.url("URL") else panic("URL isn't set")
-  var ann = web.Client { site: web.site(url) }, server = start()
-  login = Login { name: "ann", password: "a long password" }
-  ann.auth = web.bearer_from_secret(ann.post_json<Joined>("/join", json.encode(login)).token, url)
+  var server = start()
+  ann = built.member("/join", "ann")
 
   functions = List.filled_by(63, i => i.zero_pad(32))
   registration = json.object()
@@ -56,7 +28,7 @@ fn main() {
     .put("functions_per_entry", 8)
   registered = ann.post_json<Registered>("/appliances", registration.finish())
   id = registered.id
-  oven = web.Client { site: web.site(url), auth: web.bearer_from_secret(copy registered.key, url) }
+  oven = built.client(registered.key)
 
   for i in 1..50 {
     owner = json.object().put("holder", "Ann").put("phone", longest_phone(i))
@@ -105,7 +77,7 @@ fn main() {
     panic("the update didn't finish by edit {applied}")
   }
 
-  if exec.stop(server, :term, 10s) is not :exited(0) { panic("the server didn't stop cleanly") }
+  built.stop(server)
 }
 
 fn count(owner: web.Client, id: Str, status: Str) -> Int {

@@ -1,0 +1,49 @@
+// What the scripts share. Each runs in an empty folder, with the built program's path in PROGRAM, a
+// free port in PORT, and its address in URL.
+import exec
+import json { Json }
+import settings
+import web
+
+data Login is Json { name: Text, password: Text }
+data Joined is Json { token: Text }
+data Report is Json { applied: Int }
+data Edit is Json { number: Int }
+data Instruction { next: Edit? }
+Instruction is Json { next as "edit" }
+
+// Starts the server, and waits until it says that it's ready.
+pub fn start() -> exec.Child {
+  program = settings.program("PROGRAM") else panic("PROGRAM isn't set")
+  options = exec.Start { output: :pipe, error: :inherit, overrides: exec.any_environment() }
+  :started(server) = exec.start(program, options) else panic("the server didn't start")
+  if Exec.stream(server, :output)?.next() is none { panic("the server didn't start") }
+  server
+}
+
+pub fn stop(take server: exec.Child) {
+  if exec.stop(server, :term, 10s) is not :exited(0) { panic("the server didn't stop cleanly") }
+}
+
+// A client that sends a member's token or an appliance's key.
+pub fn client(token: Text?) -> web.Client {
+  url = settings.url("URL") else panic("URL isn't set")
+  sent = token else return web.Client { site: web.site(url) }
+  web.Client { site: web.site(url), auth: web.bearer_from_secret(sent, url) }
+}
+
+// `route` is /join or /login.
+pub fn member(route: Url, name: Str) -> web.Client {
+  login = Login { name, password: "a long password" }
+  client(client(none).post_json<Joined>(route, json.encode(login)).token)
+}
+
+// Acknowledges edits until there are no more, and returns the last one's number.
+pub fn update(oven: web.Client, from: Int) -> Int {
+  var applied = from
+  while oven.post_json<Instruction>("/sync", json.encode(Report { applied })).next is some(next) {
+    applied = next.number
+  }
+
+  applied
+}

@@ -1,0 +1,1 @@
+6è–t`ÍþåŠ@Õfõšq²3ŠŽ‹?Ìê^&­ÊoÌl
