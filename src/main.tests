@@ -6,7 +6,8 @@ import server/access_test { Customer }
 import server/request_search
 import server/scenarios {
   Reply, TestClient, anonymous, as_user, becomes_true, checkpoint, count_writes_containing, day,
-  move_clock, power_loss, set_disk_fault, start, stored_rows, wait,
+  move_clock, power_loss, read_file_bytes, send_sigterm, set_disk_fault, start, stored_rows, wait,
+  write_file,
 }
 import server/two_worlds
 import ./advice { Shortage }
@@ -497,6 +498,7 @@ test "an owner who was shown the key can't confirm their own removal" with scena
     for _ in 0..2 {
       expect oven.sync(1).status() == 401 and oven.sync(2).status() == 401
       expect bea.get(oven.path).json_at("needs_key") == "true"
+      expect bea.get(oven.path).json_at("out_of_step") == "false"
       expect grant_for(bea, oven, "ann-phone").status == :removing
       power_loss()
       start([])
@@ -592,6 +594,86 @@ test "an appliance isn't deleted while a guest may have access, unless it's aban
     _ = add_grant(ann, broken, "bo", "bake")
     expect ann.delete("{broken.path}?abandon=true").status() == 204
     expect ann.get("/appliances").int_at("appliances.size") == 0
+  })
+}
+
+// Backs up the server's data, takes some steps, and then restores the backup.
+fn undone_by_a_restore(steps: fn()) {
+  send_sigterm()
+  paths = ["data/state.0", "data/state.1", "data/state.end", "data/state.repeats"]
+  backup = paths.map(path => read_file_bytes(path) else panic("there's no {path}"))
+  start([])
+  steps()
+  send_sigterm()
+  for at, path in paths { write_file(path, backup[at]) }
+  start([])
+}
+
+test "after a restore from a backup, the owner is told, and a withdrawal isn't shown as complete"
+    with scenarios {
+  with_server(() => {
+    ann = sign_up("ann")
+    oven = oven_of(ann)
+    id = add_grant(ann, oven, "bo", "bake").text_at("id")
+    undone_by_a_restore(() => for applied in 0..=1 { expect oven.sync(applied).status() == 200 })
+
+    refused = oven.sync(1)
+    expect refused.status() == 409 and refused.text_at("error") == "out_of_step"
+    power_loss()
+    start([])
+    expect withdraw(ann, oven, [id]).text_at("grants.1.status") == "removing"
+    expect ann.get(oven.path).json_at("out_of_step") == "true"
+
+    kept = ann.delete(oven.path)
+    expect kept.status() == 409 and kept.text_at("error") == "access_remains"
+    expect ann.delete("{oven.path}?abandon=true").status() == 204
+  })
+}
+
+test "a late report holds up removals until the next one that's accepted" with scenarios {
+  with_server(() => {
+    ann = sign_up("ann")
+    oven = oven_of(ann)
+    _ = add_grant(ann, oven, "bo", "bake")
+    for applied in 0..=1 { _ = oven.sync(applied) }
+    before = ann.get(oven.path).body
+    expect oven.sync(0).status() == 409 and grant_for(ann, oven, "bo").status == :active
+    refused = ann.get(oven.path).body
+
+    _ = withdraw(ann, oven, [add_grant(ann, oven, "cy", "light").text_at("id")])
+    expect grant_for(ann, oven, "cy").status == :removing
+    expect refused != before
+      and refused == before.replace(`"out_of_step":false`, `"out_of_step":true`)
+
+    expect oven.sync(1).json_at("edit") == "null"
+    expect ann.get(oven.path).json_at("out_of_step") == "false"
+    expect grant_for(ann, oven, "cy").status == :removed
+  })
+}
+
+test "an expiry isn't complete while the appliance is out of step, even with a new key"
+    with scenarios {
+  with_server(() => {
+    ann = sign_up("ann")
+    oven = oven_of(ann)
+    _ = add_grant(ann, oven, "bo", "bake", noon)
+    expect oven.sync(7).status() == 409
+    rekeyed = with_new_key(ann, oven)
+    saved = stored_rows("appliances")
+    move_clock(4h)
+    expect becomes_true(5s, () => stored_rows("appliances") != saved)
+    expect grant_for(ann, oven, "bo").status == :removing
+
+    expect rekeyed.sync(0).status() == 200 and grant_for(ann, oven, "bo").status == :removed
+  })
+}
+
+test "an appliance that's out of step isn't deleted, even if it only has an owner" with scenarios {
+  with_server(() => {
+    ann = sign_up("ann")
+    oven = oven_of(ann)
+    expect oven.sync(1).status() == 409 and ann.delete(oven.path).status() == 409
+    expect oven.sync(0).status() == 200 and ann.delete(oven.path).status() == 204
   })
 }
 
