@@ -93,6 +93,7 @@ pub type Household<S: Service> {
   reports: List<Int> = [],
   deliveries: List<Delivery> = [],
   finished: Set<Text> = Set(),
+  is_refused: Bool = false,  // Whether the latest report was.
   pub seen: Set<Sight> = Set(),
 }
 
@@ -146,7 +147,7 @@ fn Household.add_grant(edit self, id: Str) {
 }
 
 fn Household.step(edit self, id: Str) {
-  match @rng.below(20) {
+  match @rng.below(21) {
     0..=2 => @add_grant(id)
     3 => @add(Grant { ..owner(members[@rng.below(members.size)]), id })
     4..=6 => @withdraw_one()
@@ -156,6 +157,7 @@ fn Household.step(edit self, id: Str) {
     }
     8..=11 => @reports.push(@device.applied)
     12..=15 => if pick(edit @reports, edit @rng) is some(applied) { @answer(applied) }
+    16 => @misreport()
     else => if pick(edit @deliveries, edit @rng) is some(delivery) { @deliver(delivery) }
   }
 }
@@ -179,9 +181,11 @@ fn Household.answer(edit self, applied: Int) {
   :accepted(next) = @service.sync(applied) else {
     expect applied < @device.applied  // Only a report that's out of date is refused.
     @seen.add(:stale_report)
+    @is_refused = true
     return
   }
 
+  @is_refused = false
   expect next == @service.show(@caller()).unconfirmed_edit
   sent = next else return
   granted = @granted()
@@ -198,6 +202,14 @@ fn Household.answer(edit self, applied: Int) {
     sent,
     owners: granted.filter(((_, function)) => function == "manage"),
   })
+}
+
+// Reports an edit that the service never handed out, as after a restore from a backup.
+fn Household.misreport(edit self) {
+  shown = @service.show(@caller())
+  latest = shown.unconfirmed_edit?.number else shown.confirmed_edit
+  expect @service.sync(latest + @rng.between(1, 3)) is :out_of_step
+  @is_refused = true
 }
 
 fn Household.deliver(edit self, delivery: Delivery) {
@@ -219,6 +231,7 @@ fn Household.check(edit self) {
   var explained = List<(Text, Text)>()
   for view in shown {
     pairs = view.functions.map(function => (copy view.phone, "{function}"))
+    if view.status is :removed | :superseded { expect @finished.has(view.id) or not @is_refused }
     match view.status {
       :removed => if @finished.add(view.id) { expect not pairs.any(pair => allowed.has(pair)) }
       :superseded => if @finished.add(view.id) {
