@@ -2,7 +2,6 @@
 
 ## Open questions
 Each says what the service does for now.
-- **Should owners be told that an appliance is out of step?** Only the appliance is, by a 409. After a restore from a backup, a grant that the appliance really allows can be withdrawn and shown as `removed` at once (rule 5). After a reset, grants stay `active`. The service could record a report that it can't account for, show that, and finish no removals from then on. A reset looks just like a late report, so the appliance would have to say which it is.
 - **How much may one member store, and who may join?** Anyone may join, and a member's 100 appliances can take about 200 MB of memory. Once it's full, other households' new grants and new owners' phones get 507, so a sole owner can't replace a lost phone. Other withdrawals and `/sync` still work.
 - **Should a phone's waiting grants be tried together?** Each is tried alone, unless all of the queue fits. So if `bake` and `light` are granted separately, and the only free seat is in an entry with both, they both wait while anyone else does. One grant of both would get the seat.
 - **Which gives way, sparing whom it can or answering in a couple of seconds?** The time is kept. With a long queue, the search stops after about a second's work, and gives the ways that it has finished. If it has finished none, it gives the first as it stands, which works but may name more grants than it has to.
@@ -20,6 +19,7 @@ Each says what the service does for now.
 8. If I withdraw just what a way for a grant names, and nothing else has changed, that grant is no longer waiting.
 9. A way's `lets_in` is exactly the waiting grants that then get a place.
 10. No key that a member was shown works once they've stopped being an owner.
+11. No withdrawal becomes complete while the appliance's latest report stands refused.
 
 ## Other rules
 - An owner is in control when their phone has `manage`, a function that every appliance has and only owners get. It includes no other function, so an owner who wants to cook grants that to their own phone.
@@ -32,7 +32,7 @@ Each says what the service does for now.
 - A way for a grant spares whom it can: with any one of its grants left out, or all of one phone's, that grant would still wait.
 - An edit that takes access away goes before one that adds it, unless it would interrupt more of what's meant to stay, or leave no owner in control.
 - An edit that was handed out before a withdrawal may still reach the appliance after it. The grant stays `removing` until the edit that overwrites it is acknowledged.
-- A grant that never reached an edit is `removed` as soon as it's withdrawn, since the confirmed table already lacks it. One that expires is `removing` until its expiry has been saved.
+- A grant that never reached an edit is `removed` as soon as it's withdrawn, since the confirmed table already lacks it, unless the appliance is out of step. One that expires is `removing` until its expiry has been saved.
 - A grant begins when it's made, and ends at `until` exactly, which has to be in the future, and before the year 10000 in UTC. To change one, add its replacement and then withdraw it.
 - All owners are equal, and any may remove another. The last owner's phone can't be withdrawn.
 - An invitation works once, for 24 hours, and only while its inviter is an owner. A new one replaces it.

@@ -44,7 +44,7 @@ Send the token from `/join` or `/login` as a bearer token. An error is `{"error"
 | `POST /join`, `/login` | `name`, `password` | Returns a `token`, which `POST /logout` ends |
 | `POST /appliances` | `name`, `phone`, `functions`, and optionally `holder`, `slots` (8), `phones_per_entry` (4) and `functions_per_entry` (3) | Registers an appliance with your phone in control, and shows its `key`, once |
 | `GET /appliances` | | Lists yours |
-| `GET /appliances/:id` | | Shows its `grants`, its `plan`, its `confirmed_table`, any `unconfirmed_edit`, and whether it `needs_key` |
+| `GET /appliances/:id` | | Shows its `grants`, its `plan`, its `confirmed_table`, any `unconfirmed_edit`, and whether it `needs_key` or is `out_of_step` |
 | `POST /appliances/:id/grants` | `holder`, `role` (`family`, `guest` or `technician`), `phone`, `functions`, `until` (a time, or null for no end) | Adds a grant |
 | `POST /appliances/:id/withdrawals` | `grants`, a list of ids | Withdraws all of them or none. An owner's phone is withdrawn this way too |
 | `GET /appliances/:id/waiting` | | Lists the `waiting` grants, and up to five `ways` to free a slot. With `?grant=ID`, each way gets that grant a place |
@@ -52,7 +52,7 @@ Send the token from `/join` or `/login` as a bearer token. An error is `{"error"
 | `POST /appliances/:id/owners` | `holder`, `phone`, and a `code` unless you're already an owner | Puts a phone of yours in control |
 | `DELETE /appliances/:id/owners/:member` | | Withdraws all of that owner's phones from control |
 | `POST /appliances/:id/key` | | Replaces the appliance's `key`, and shows the new one, once |
-| `DELETE /appliances/:id` | | Forgets it, once only its owners have access. `?abandon=true` doesn't wait for that |
+| `DELETE /appliances/:id` | | Forgets it, once it's in step and only its owners have access. `?abandon=true` doesn't wait for that |
 
 Each way has the grants to `withdraw`, the waiting grants that doing so `lets_in`, and `ends_by` if they'll all expire anyway. The smallest comes first. A way for one grant may also withdraw waiting grants that would take the room before it, but never an owner's grant or the one that you asked about.
 
@@ -67,13 +67,17 @@ Each way has the grants to `withdraw`, the waiting grants that doing so `lets_in
 
 **An owner who holds the key is trusted with it,** since they could confirm edits in the appliance's place. When the member who was shown the current key stops being an owner, the key ends in that same change, and gets 401 even if they come back. `needs_key` is then true until an owner replaces the key. **The appliance gets no edits until it's given the new key,** so it keeps allowing what it did, the removed owner's phone included. Its edit numbers then carry on. Removing another owner, or only some of that member's phones, leaves the key working.
 
+**`out_of_step` is true from a report that's refused until the next that's accepted.** Meanwhile the service can't say what the appliance allows. So no grant becomes `removed` or `superseded`, even one that never reached an edit, and deleting the appliance gets 409 `access_remains` unless it's abandoned. Other statuses are as before, and the next accepted report finishes the removals that it can. There are two limits:
+- A late report looks like a reset, so both set it. After a late one, the appliance's next call clears it. After a reset or a restore, a late report that happens to match the record clears it too, until the next refusal.
+- Nothing can be known between a restore from a backup and the appliance's next call, so a withdrawal made then can be shown as complete when it isn't.
+
 ## For appliances
 1. When it's paired, take the `key` and the `confirmed_table` of the registration, which holds just the owner's entry. That counts as edit 0.
 2. `POST /sync` with the key as a bearer token and `{"applied": N}`, where N is the last edit that was applied. The reply is like `{"edit": {"number": 1, "slot": 1, "entry": {"phones": ["bo-phone"], "functions": ["bake"]}}, "next_expiry": null}`.
 3. If the edit's number is above N, replace that slot with the entry, or clear it if the entry is null. Save the slot and the number together, in one step, and call again. Numbers can skip. Ignore an edit whose number isn't above N.
 4. Once `edit` is null, call again from time to time, and at `next_expiry`.
 
-A report of an edit that's older than the confirmed one, or was never handed out, gets 409 `out_of_step`, and changes nothing.
+A report of an edit that's older than the confirmed one, or was never handed out, gets 409 `out_of_step`. The owners are shown that, and nothing else changes.
 
 ## What's proved, and what isn't
 All of this assumes that the appliance behaves as above, that nobody else uses its key, and that the data is never restored from a backup. NOTES.md has open questions about those, and the numbers here are those of its rules. The proofs trust the server library and its store. They cover the calls that return, and a call that panics, takes too long or finds the disk full saves nothing.

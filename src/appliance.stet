@@ -42,6 +42,13 @@ pub type Appliance {
     }
   }
 
+  // While its latest report stands refused, no grant is finished, and each that's ending stays so.
+  claim every method {
+    if @link.out_of_step {
+      @finished == old @finished and every ended in old @ending { @ending.has(ended) }
+    }
+  }
+
   // Only a withdrawal or an expiry ends a grant.
   claim every method except [withdraw, expire, end_expired, end_grants, sync] {
     every grant in old @live { @live.has(grant) }
@@ -95,7 +102,9 @@ pub fn Appliance.is_left_to_owners(self) -> Bool {
     }
   }
 
-  @ending.is_empty() and @live.all(grant => grant.is_owner())
+  claim if result { not @link.out_of_step }
+
+  not @link.out_of_step and @ending.is_empty() and @live.all(grant => grant.is_owner())
 }
 
 pub fn Appliance.replace_key(edit self, key_id: Str) { @key_id = key_id }
@@ -286,15 +295,29 @@ fn Appliance.finish_removals(edit self) {
 }
 
 // Takes the appliance's report of the last edit that it applied, and leaves the edit to hand it in
-// `link.pending`.
+// `link.pending`. A report that's refused sets `link.out_of_step`, which has to be saved too.
 pub fn Appliance.sync(edit self, applied: Int, now: Moment) {
-  claim fails == not (old @link).expects(applied)
-  claim if succeeds {
+  spec is_accepted = (old @link).expects(applied)
+  claim @link.out_of_step == not is_accepted
+  claim if is_accepted {
     @live == (old @live).filter(grant => not grant.has_expired(now))
   }
 
+  // A refused report changes nothing else.
+  claim if not is_accepted {
+    self == Appliance { ..old self, link: @link }
+      and @link.slots == (old @link).slots
+      and @link.confirmed == (old @link).confirmed
+      and @link.pending == (old @link).pending
+  }
+
+  // An accepted one finishes every grant that it can.
+  claim if is_accepted {
+    every ended in @ending { removal.outcome_of(ended.grant, @link, @live) is none }
+  }
+
   // The edit allows only what's granted now.
-  claim if succeeds and @link.pending is some(sent) {
+  claim if is_accepted and @link.pending is some(sent) {
     every phone in sent.change.entry.phones {
       every function in sent.change.entry.functions {
         any grant in @live {
@@ -307,14 +330,14 @@ pub fn Appliance.sync(edit self, applied: Int, now: Moment) {
   }
 
   // If the update stops after this edit, someone who is an owner now is in control.
-  claim if succeeds and @link.pending is some(sent) {
+  claim if is_accepted and @link.pending is some(sent) {
     grant.has_owner_in(@live, sent.change.entry) or any slot in 0..@link.slots.size {
       slot != sent.change.slot and grant.has_owner_in(@live, @link.slots[slot])
     }
   }
 
   // The appliance is only told that there's no edit once its confirmed table is the plan.
-  claim if succeeds and @link.pending is none {
+  claim if is_accepted and @link.pending is none {
     @plan.entries.all(entry => @link.slots.has(entry))
       and @link.slots.all(entry => entry.is_blank() or @plan.entries.has(entry))
   }
@@ -333,9 +356,8 @@ pub fn Appliance.sync(edit self, applied: Int, now: Moment) {
     }
   }
 
-  if not @link.expects(applied) {
-    fail error.conflict("that's not the number of a recent edit", "out_of_step")
-  }
+  @link.judge_report(applied)
+  if @link.out_of_step { return }
 
   @end_expired(now)
   @link.acknowledge(applied)

@@ -98,6 +98,13 @@ test "a grant expires at its time, and its edit is then no longer handed out" {
   expect appliance.ending[0].reason == :expired
 }
 
+test "a refused report doesn't even save an expiry" {
+  var appliance = oven()
+  appliance.add_grant(Grant { ..guest("a", "bo", "bake"), until: monday })
+  appliance.sync(each(-1, 1, Int.max_value()), monday + 1h)
+  expect appliance.link.out_of_step and appliance.link.pending is none and appliance.live.size == 2
+}
+
 test "a table with one seat passes straight from one owner to the next" {
   var appliance = oven(capacity(1, 1, 1))
   appliance.add_owner(owner("bo"))

@@ -48,11 +48,8 @@ Record is Service {
   }
 
   fn sync(edit self, applied: Int) -> Answer {
-    @appliance.sync(applied, @now) catch e {
-      expect e.status == 409
-      return :out_of_step
-    }
-
+    @appliance.sync(applied, @now)
+    if @appliance.link.out_of_step { return :out_of_step }
     :accepted(@appliance.link.pending.map(views.of_edit))
   }
 
@@ -226,6 +223,7 @@ fn Household.deliver(edit self, delivery: Delivery) {
 // Compares what the owners are shown with what the appliance really allows.
 fn Household.check(edit self) {
   whole = @service.show(@caller())
+  expect whole.out_of_step == @is_refused
   shown = whole.grants
   (allowed, granted) = (@device.allowed(), @granted())
   var explained = List<(Text, Text)>()

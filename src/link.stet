@@ -20,6 +20,7 @@ pub type Link {
   pub readonly slots: List<Entry>,  // The table as of the edit numbered `confirmed`.
   pub readonly confirmed: Int = 0,
   pub readonly pending: Pending? = none,
+  pub readonly out_of_step: Bool = false,  // Whether its latest report was refused.
 }
   claim if @pending is some(sent) { sent.change.slot < @slots.size and sent.number > @confirmed }
 
@@ -101,6 +102,9 @@ pub fn Link.expects(self, applied: Int) -> Bool {
 
   @confirmed <= applied <= (@pending?.number else @confirmed)
 }
+
+// Records whether this report has to be refused. If so, the appliance's table may hold anything.
+pub fn Link.judge_report(edit self, applied: Int) { @out_of_step = not @expects(applied) }
 
 // Takes the appliance's word that the last edit it applied has this number.
 pub fn Link.acknowledge(edit self, applied: Int) {

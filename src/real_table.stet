@@ -118,17 +118,17 @@ pub fn World.new(take model: Model, key_id: Str, take owner: Grant) -> World {
 // A report reaches the service. It may be an old one, and the reply may never arrive.
 pub fn World.report(edit self, applied: Int, now: Moment) {
   require applied <= @applied
-  claim if applied == @applied { succeeds }
+  claim if applied == @applied { not @service.link.out_of_step }
 
   // Once there's no edit left, the real table is the plan.
-  claim if succeeds and @service.link.pending is none {
+  claim if not @service.link.out_of_step and @service.link.pending is none {
     every phone: Phone, function: Function {
       table.allows(@slots, phone, function) == table.allows(@service.plan.entries, phone, function)
     }
   }
 
   // What's remembered as granted with an edit is what was unexpired and not withdrawn then.
-  claim if succeeds and @service.link.pending is some(sent) {
+  claim if not @service.link.out_of_step and @service.link.pending is some(sent) {
     @handouts
       == old @handouts
         + [Handout { sent, grants: (old @service).live.filter(wish => not wish.has_expired(now)) }]
@@ -142,7 +142,9 @@ pub fn World.report(edit self, applied: Int, now: Moment) {
   proof record_covers(service.link, @slots, @applied)
   prove service.has_no_hidden_access()
 
-  if service.link.pending is some(sent) { @handouts.push(Handout { sent, grants: service.live }) }
+  if not service.link.out_of_step and service.link.pending is some(sent) {
+    @handouts.push(Handout { sent, grants: service.live })
+  }
 
   @service = service
 }

@@ -14,11 +14,14 @@ pub data Finished { ended: Ended, outcome: Outcome }
 // Returns none while the appliance may still allow something that only this grant gave.
 pub fn outcome_of(ended: Grant, link: Link, live: [Grant]) -> Outcome? {
   claim (result is some(:removed))
-    == every function in ended.functions { not link.may_allow(ended.phone, function) }
-  claim (result is none) == any function in ended.functions {
-    link.may_allow(ended.phone, function) and not grant.gives(live, ended.phone, function)
-  }
+    == (not link.out_of_step
+      and every function in ended.functions { not link.may_allow(ended.phone, function) })
+  claim (result is none)
+    == (link.out_of_step or any function in ended.functions {
+      link.may_allow(ended.phone, function) and not grant.gives(live, ended.phone, function)
+    })
 
+  if link.out_of_step { return none }
   lingering = link.may_allow_of(ended)
   if lingering.is_empty() { return :removed }
   if lingering.all(function => grant.gives(live, ended.phone, function)) {

@@ -75,6 +75,16 @@ test "only the appliance takes an edit" {
   }
 }
 
+test "only the appliance puts itself out of step" {
+  for user_id in ["ann", "key:oven-key", "key:other", ""] {
+    is_saved = is_allowed(
+      user_id,
+      state => change_oven(edit state, appliance => appliance.sync(7, Moment.epoch())),
+    )
+    expect is_saved == (user_id == "key:oven-key")
+  }
+}
+
 test "only an owner registers or deletes an appliance" {
   expect is_allowed("ann", state => register(edit state, "hob"))
   expect not is_allowed("bo", state => register(edit state, "hob"))

@@ -1,4 +1,5 @@
 // The one route that an appliance calls. It acknowledges an edit and asks for the next.
+import error
 import json { Json }
 import server/http { SignedIn }
 import server/verbs { Verbs }
@@ -26,17 +27,22 @@ fn sync(caller: SignedIn<Text>, report: Report) -> Instruction {
   claim if succeeds {
     any access.sync(_, _, _, applied) returned saved {
       applied == report.applied
+        and not saved.link.out_of_step
         and views.shows_pending(result.next, saved.link.pending)
         and result.next_expiry == saved.next_expiry()
     }
   }
 
-  database.change(caller, (state, tx) => {
+  // A change that fails saves nothing, so a report is only refused once that has been recorded.
+  instruction = database.change(caller, (state, tx) => {
     tx.allow_when_full()  // The edit may be a withdrawal.
     changed = access.sync(edit state, tx, caller, report.applied)
-    Instruction {
+    if changed.link.out_of_step { return none }
+    some(Instruction {
       next: changed.link.pending.map(views.of_edit),
       next_expiry: changed.next_expiry(),
-    }
+    })
   })
+
+  instruction else fail error.conflict("that's not the number of a recent edit", "out_of_step")
 }

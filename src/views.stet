@@ -129,6 +129,7 @@ pub type ApplianceView {
   pub readonly confirmed_edit: Int,
   pub readonly unconfirmed_edit: EditView?,
   pub readonly needs_key: Bool,
+  pub readonly out_of_step: Bool,
 }
 
 pub ApplianceView is Json
@@ -151,6 +152,7 @@ pub spec fn ApplianceView.shows(self, appliance: Appliance) -> Bool {
     and @confirmed_edit == link.confirmed
     and shows_pending(@unconfirmed_edit, link.pending)
     and @needs_key == (appliance.key_id is none)
+    and @out_of_step == link.out_of_step
 }
 
 pub fn of_appliance(id: Str, appliance: Appliance) -> ApplianceView {
@@ -172,5 +174,6 @@ pub fn of_appliance(id: Str, appliance: Appliance) -> ApplianceView {
     confirmed_edit: appliance.link.confirmed,
     unconfirmed_edit: appliance.link.pending.map(of_edit),
     needs_key: appliance.key_id is none,
+    out_of_step: appliance.link.out_of_step,
   }
 }
