@@ -342,7 +342,7 @@ test "following the advice for a grant that's second in line gets it a place" wi
 
     before = ann.get(oven.path).body
     expect ann.get("{oven.path}/waiting?grant={cy}").json_at("ways")
-      == "[\{\"withdraw\":[\"{bo}\",\"{di}\"],\"lets_in\":[\"{cy}\"]}]"
+      == one_way(withdrawn: [bo, di], lets_in: [cy], sends_back: [])
     expect ann.get(oven.path).body == before
 
     shown = withdraw(ann, oven, [bo, di])
@@ -350,6 +350,43 @@ test "following the advice for a grant that's second in line gets it a place" wi
     _ = oven.update(edit applied)
     expect ann.get(oven.path).text_at("grants.1.status") == "active"
   })
+}
+
+test "a way says whom it would send back to waiting" with scenarios {
+  with_server(() => {
+    ann = sign_up("ann")
+    oven = oven_of(ann, 2)
+    a = add_grant(ann, oven, "cy", "grill").text_at("id")
+    _ = add_grant(ann, oven, "ed", "grill light")
+    c = add_grant(ann, oven, "cy", "light").text_at("id")
+    d = add_grant(ann, oven, "ed", "bake light").text_at("id")
+    expect waiting_ids(ann.get(oven.path)) == [d]
+
+    told = ann.get("{oven.path}/waiting?grant={d}")
+    expect waiting_ids(withdraw(ann, oven, [a])) == [c]
+    expect told.json_at("ways") == one_way(withdrawn: [a], lets_in: [d], sends_back: [c])
+  })
+}
+
+test "a way that sends nobody back says so" with scenarios {
+  with_server(() => {
+    ann = sign_up("ann")
+    oven = oven_of(ann, 2)
+    bo = add_grant(ann, oven, "bo", "bake light").text_at("id")
+    cy = add_grant(ann, oven, "cy", "service").text_at("id")
+    for query in ["", "?grant={cy}"] {
+      expect ann.get("{oven.path}/waiting{query}").json_at("ways")
+        == one_way(withdrawn: [bo], lets_in: [cy], sends_back: [])
+    }
+  })
+}
+
+fn one_way(withdrawn: [Text], lets_in: [Text], sends_back: [Text]) -> Text {
+  way = json.object()
+    .put("withdraw", withdrawn)
+    .put("lets_in", lets_in)
+    .put("sends_back", sends_back)
+  "[{way.finish()}]"
 }
 
 test "a waiting grant gets its place as soon as a later one lets it share an entry" with scenarios {
