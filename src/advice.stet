@@ -9,7 +9,13 @@ import ./state { State }
 import ./views { GrantView }
 import ./packing
 
-pub data WayView is Json { withdraw: List<Text>, ends_by: Moment?, lets_in: List<Text> }
+pub data WayView is Json {
+  withdraw: List<Text>,
+  ends_by: Moment?,
+  lets_in: List<Text>,
+  sends_back: List<Text>,
+}
+
 pub data Shortage is Json { waiting: List<GrantView>, ways: List<WayView> }
 
 // The ways are to free a slot, or else to make room for the waiting grant that's asked about.
@@ -59,6 +65,7 @@ pub fn of_appliance(appliance: Appliance, asked_id: Text?) -> Shortage {
       withdraw: way.withdraw,
       ends_by: way.ends_by,
       lets_in: way.lets_in,
+      sends_back: [],
     }),
   }
 }
@@ -74,7 +81,7 @@ spec fn WayView.is_true_of(self, appliance: Appliance) -> Bool {
     }
 }
 
-// The rest proves rules 8 and 9, in two halves. Nothing calls it.
+// The rest proves rules 8, 9 and 12, in two halves. Nothing calls it.
 
 // A withdrawal starts from the very grants and plan that the advice was for, unless another grant
 // expires in between. Some may have expired since the record was saved, and the job may save that.
@@ -116,7 +123,7 @@ proof fn expiring_again(saved: Appliance, once: Appliance, twice: Appliance, now
   claim twice.is_left_of(saved, now)
 }
 
-// Withdrawing what a way names is accepted, and lets in just the grants that the way says.
+// Withdrawing what a way names is accepted, and lets in and sends back just those that it says.
 pub fn following_a_way_does_what_it_says(
   seen: Appliance,
   edit current: Appliance,
@@ -144,8 +151,12 @@ pub fn following_a_way_does_what_it_says(
   current.withdraw(way.withdraw, now) catch _ { return proof_only(false) }
 
   prove way.lets_in == current.plan.placed.filter(placed => not seen.plan.placed.has(placed))
+  spec displaced = current.live.filter(grant => {
+    seen.status_of(grant) is not :waiting and current.status_of(grant) is :waiting
+  })
+
   proof_only(
-    every grant in seen.live {
+    way.sends_back == displaced.map(grant => copy grant.id) and every grant in seen.live {
       is_let_in = seen.status_of(grant) is :waiting and current.status_of(grant) is not :waiting
       way.lets_in.has(grant.id) == is_let_in and (asked_id != grant.id or is_let_in)
     }

@@ -484,6 +484,7 @@ test "in drawn households, advice does what it says after grants have expired" w
     after = waiting_ids(withdraw(ann, oven, way.withdraw))
     expect way.lets_in.sorted()
       == before.filter(id => not after.has(id) and not way.withdraw.has(id))
+    expect way.sends_back == after.filter(id => not before.has(id))
     if asked is some(id) { expect way.lets_in.has(id) }
   })
 }
