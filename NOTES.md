@@ -5,7 +5,6 @@ Each says what the service does for now.
 - **How much may one member store, and who may join?** Anyone may join, and a member's 100 appliances can take about 200 MB of memory. Once it's full, other households' new grants and new owners' phones get 507, so a sole owner can't replace a lost phone. Other withdrawals and `/sync` still work.
 - **Should a phone's waiting grants be tried together?** Each is tried alone, unless all of the queue fits. So if `bake` and `light` are granted separately, and the only free seat is in an entry with both, they both wait while anyone else does. One grant of both would get the seat.
 - **Which gives way, sparing whom it can or answering in a couple of seconds?** The time is kept. With a long queue, the search stops after about a second's work, and gives the ways that it has finished. If it has finished none, it gives the first as it stands, which works but may name more grants than it has to.
-- **Should a way say whom it would send back to waiting?** Withdrawing one of a phone's several grants can split a shared entry, and displace a grant that the way doesn't name. Such a way is still given, and doesn't say so.
 - **Should a read wait for an expiry that's being saved?** It doesn't. If a second grant expires during that one write to the disk, a read drops both at once, while the store drops them in turn, and the two plans can differ. Who is shown as waiting can then change a moment later, and a way from that read may not do what it says. That counts as something else having changed, in rule 8.
 
 ## Rules that must always hold
@@ -20,6 +19,7 @@ Each says what the service does for now.
 9. A way's `lets_in` is exactly the waiting grants that then get a place.
 10. No key that a member was shown works once they've stopped being an owner.
 11. No withdrawal becomes complete while the appliance's latest report stands refused.
+12. A way's `sends_back` is exactly the other grants that lose their place when I follow it and nothing else has changed.
 
 ## Other rules
 - An owner is in control when their phone has `manage`, a function that every appliance has and only owners get. It includes no other function, so an owner who wants to cook grants that to their own phone.

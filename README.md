@@ -54,7 +54,7 @@ Send the token from `/join` or `/login` as a bearer token. An error is `{"error"
 | `POST /appliances/:id/key` | | Replaces the appliance's `key`, and shows the new one, once |
 | `DELETE /appliances/:id` | | Forgets it, once it's in step and only its owners have access. `?abandon=true` doesn't wait for that |
 
-Each way has the grants to `withdraw`, the waiting grants that doing so `lets_in`, and `ends_by` if they'll all expire anyway. The smallest comes first. A way for one grant may also withdraw waiting grants that would take the room before it, but never an owner's grant or the one that you asked about.
+Each way has the grants to `withdraw`, the waiting grants that doing so `lets_in`, the other grants that it `sends_back` to waiting, oldest first, and `ends_by` if they'll all expire anyway. The smallest comes first. A way for one grant may also withdraw waiting grants that would take the room before it, but never an owner's grant or the one that you asked about.
 
 | A grant's `status` | Means |
 |-|-|

@@ -65,7 +65,7 @@ pub fn of_appliance(appliance: Appliance, asked_id: Text?) -> Shortage {
       withdraw: way.withdraw,
       ends_by: way.ends_by,
       lets_in: way.lets_in,
-      sends_back: [],
+      sends_back: way.sends_back,
     }),
   }
 }
@@ -75,6 +75,11 @@ spec fn WayView.is_true_of(self, appliance: Appliance) -> Bool {
   after =
     packing.plan(live.filter(grant => not @withdraw.has(grant.id)), appliance.model.capacity, plan)
   @lets_in == after.placed.filter(id => not plan.placed.has(id))
+    and @sends_back
+      == live
+        .filter(grant => not @withdraw.has(grant.id))
+        .filter(grant => plan.placed.has(grant.id) and not after.placed.has(grant.id))
+        .map(grant => copy grant.id)
     and not @withdraw.is_empty()
     and every id in @withdraw {
       any grant in live { grant.id == id and not grant.is_owner() }

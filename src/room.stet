@@ -5,8 +5,9 @@ import ./table { Capacity, Entry }
 
 pub data Way {
   withdraw: List<Text>,
-  ends_by: Moment?,     // When those grants will all have expired anyway.
-  lets_in: List<Text>,  // The waiting grants that get a place if they're withdrawn together now.
+  ends_by: Moment?,        // When those grants will all have expired anyway.
+  lets_in: List<Text>,     // The waiting grants that get a place if they're withdrawn together now.
+  sends_back: List<Text>,  // The other grants that then lose theirs, oldest first.
 }
 
 const max_ways = 5
@@ -152,10 +153,16 @@ fn alone_and_by_phone(grants: [Grant]) -> List<List<Grant>> {
   grants.map(grant => List.filled(1, grant)) + by_phone.filter(group => group.size > 1)
 }
 
-// Whether `lets_in` is just the waiting grants that get a place when this way is followed.
+// Whether `lets_in` is just the waiting grants that get a place when this way is followed, and
+// `sends_back` is just the others that lose theirs.
 spec fn Way.is_true_of(self, grants: [Grant], capacity: Capacity, plan: Plan) -> Bool {
   after = packing.plan(grants.filter(grant => not @withdraw.has(grant.id)), capacity, plan)
   @lets_in == after.placed.filter(id => not plan.placed.has(id))
+    and @sends_back
+      == grants
+        .filter(grant => not @withdraw.has(grant.id))
+        .filter(grant => plan.placed.has(grant.id) and not after.placed.has(grant.id))
+        .map(grant => copy grant.id)
 }
 
 // Whether these are some of the grants' ids, and none is an owner's.
@@ -250,16 +257,19 @@ fn without(grants: [Grant], ids: [Text]) -> List<Grant> {
   grants.filter(grant => not ids.has(grant.id))
 }
 
-// This plans just as a withdrawal would, so `lets_in` is what will really happen.
+// This plans just as a withdrawal would, so it says what will really happen.
 fn describe(ids: [Text], grants: [Grant], capacity: Capacity, plan: Plan) -> Way {
   claim result.withdraw == ids and result.is_true_of(grants, capacity, plan)
 
   withdrawn = grants.filter(grant => ids.has(grant.id))
   ends = withdrawn.filter_map(grant => grant.until)
-  after = packing.plan(without(grants, ids), capacity, plan)
+  left = without(grants, ids)
+  after = packing.plan(left, capacity, plan)
+  displaced = left.filter(grant => plan.placed.has(grant.id) and not after.placed.has(grant.id))
   Way {
     withdraw: copy ids,
     ends_by: if ends.size == withdrawn.size { ends.max() } else { none },
     lets_in: after.placed.filter(id => not plan.placed.has(id)),
+    sends_back: displaced.map(grant => copy grant.id),
   }
 }

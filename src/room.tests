@@ -29,8 +29,8 @@ test "a slot is freed by withdrawing all who share it, and the smallest way come
   ])
 
   expect slot_ways(full) == [
-    Way { withdraw: ["c"], ends_by: friday, lets_in: ["waiting"] },
-    Way { withdraw: ["a", "b"], ends_by: none, lets_in: ["waiting"] },
+    Way { withdraw: ["c"], ends_by: friday, lets_in: ["waiting"], sends_back: [] },
+    Way { withdraw: ["a", "b"], ends_by: none, lets_in: ["waiting"], sends_back: [] },
   ]
 }
 
@@ -79,7 +79,8 @@ test "a way ends by itself only when its waiting grants have ended too" {
     cy,
   ])
 
-  expect grant_ways(full, cy) == [Way { withdraw: ["bo", "di"], ends_by: dis_end, lets_in: ["cy"] }]
+  expect grant_ways(full, cy)
+    == [Way { withdraw: ["bo", "di"], ends_by: dis_end, lets_in: ["cy"], sends_back: [] }]
 }
 
 test "with two grants placed and one ahead, any two of them make a way" {
@@ -156,6 +157,9 @@ test "following the advice does what it says" (wishes: [(Few, Choice); 8], slots
     var after = copy full
     after.withdraw(way.withdraw, Moment.epoch())
     expect waiting.all(each => after.plan.placed.has(each.id) == way.lets_in.has(each.id))
+    displaced =
+      after.live.filter(each => after.status_of(each) is :waiting and not waiting.has(each))
+    expect way.sends_back == displaced.map(each => copy each.id)
   }
 
   // The first in line has a way unless it's too large, and nobody else can take the room from it.
