@@ -235,6 +235,7 @@ fn load(state: State, id: Str) -> Appliance {
 // Most of an appliance's calls change nothing, and those needn't write to the disk.
 fn save(edit state: State, id: Str, appliance: Appliance) {
   claim record(state, id) == appliance
+  claim state.appliances.differs_only_at(old state.appliances, id)
 
   changed = Private(id, copy appliance)
   if state.appliances.get(id) != changed { state.appliances.put(id, changed) }

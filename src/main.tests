@@ -5,9 +5,9 @@ import tasks
 import server/access_test { Customer }
 import server/request_search
 import server/scenarios {
-  Reply, TestClient, anonymous, as_user, becomes_true, checkpoint, count_writes_containing, day,
-  move_clock, power_loss, read_file_bytes, send_sigterm, set_disk_fault, start, stored_rows, wait,
-  write_file,
+  Reply, TestClient, anonymous, as_user, becomes_true, checkpoint, consistently,
+  count_writes_containing, day, move_clock, power_loss, read_file_bytes, send_sigterm,
+  set_disk_fault, start, stored_rows, wait, write_file,
 }
 import server/two_worlds
 import ./advice { Shortage }
@@ -703,6 +703,17 @@ test "an expiry isn't complete while the appliance is out of step, even with a n
     expect grant_for(ann, oven, "bo").status == :removing
 
     expect rekeyed.sync(0).status() == 200 and grant_for(ann, oven, "bo").status == :removed
+  })
+}
+
+test "a refused report is recorded even if an expiry has yet to be saved" with scenarios {
+  with_server(() => {
+    ann = sign_up("ann")
+    oven = oven_of(ann)
+    _ = add_grant(ann, oven, "bo", "bake", noon)
+    move_clock(4h)
+    expect oven.sync(7).status() == 409 and ann.get(oven.path).json_at("out_of_step") == "true"
+    expect consistently(5s, () => grant_for(ann, oven, "bo").status == :removing)
   })
 }
 

@@ -102,9 +102,14 @@ pub State is saved_state.Stored {
 // `used` up an invitation. The server itself may also end a key, but can't replace one.
 fn keeps_to_owners(earlier: Appliance, later: Appliance, used: Invitation?, tx: Tx) -> Bool {
   if earlier.is_owned_by(tx.user_id) { return true }
-  is_invited = used is some(invitation) and invitation.is_open(earlier, tx.now)
-  others = later.live.filter(grant => not (is_invited and grant.role == :owner(tx.user_id)))
-  others == earlier.live.filter(grant => not grant.has_expired(tx.now))
+  unexpired = earlier.live.filter(grant => not grant.has_expired(tx.now))
+  keeps_grants = if used is some(invitation) and invitation.is_open(earlier, tx.now) {
+    later.live.filter(grant => grant.role != :owner(tx.user_id)) == unexpired
+  } else {
+    later.live == unexpired or later.live == earlier.live
+  }
+
+  keeps_grants
     and later.model == earlier.model
     and (later.key_id == earlier.key_id or (tx.user_id == "" and later.key_id is none))
 }
