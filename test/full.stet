@@ -1,0 +1,110 @@
+// Fills the built server's memory, which a scene can't do, and then takes access away in each way
+// that there is.
+import json { Json }
+import web
+import ./built
+
+data Registered is Json { id: Text, key: Text }
+data Invitation is Json { code: Text }
+data Replaced is Json { key: Text }
+data Grant is Json { id: Text, member: Text?, phone: Text, status: Text }
+data Appliance is Json { grants: List<Grant>, out_of_step: Bool }
+
+const long_names = List.filled_by(63, i => i.zero_pad(32))
+
+fn register(owner: web.Client) -> Registered {
+  body = json.object().put("name", "Oven").put("phone", "ann").put("functions", long_names)
+  owner.post_json<Registered>("/appliances", body.finish())
+}
+
+fn grant_body(phone: Str, functions: [Text]) -> Text {
+  endless: Moment? = none
+  json.object()
+    .put("holder", "Guest")
+    .put("role", "guest")
+    .put("phone", phone)
+    .put("functions", functions)
+    .put("until", endless)
+    .finish()
+}
+
+fn post(client: web.Client, path: Url, body: Str) -> u16? {
+  client.send(path, web.Request { method: "POST", body: :bytes("application/json", body) }).status()
+}
+
+// Other households. They keep each row small, since a request gets little memory near the limit.
+type Neighbors { appliances: List<(web.Client, Text)> = [], tries: Int = 0 }
+
+fn Neighbors.join() -> Neighbors {
+  var neighbors = Neighbors {}
+  for i in 0..6 {
+    member = built.member("/join", "neighbor-{i}")
+    for _ in 0..100 {
+      neighbors.appliances.push((copy member, register(member).id))
+    }
+  }
+
+  neighbors
+}
+
+// Adds grants until ten in a row get 507. A little memory is freed now and then, so this goes
+// before each step.
+fn Neighbors.fill(edit self) {
+  var refused = 0
+  while refused < 10 {
+    if @tries > 30_000 { panic("memory didn't fill up") }
+    (member, id) = @appliances[@tries % @appliances.size]
+    status = post(member, "/appliances/{id}/grants", grant_body("guest", long_names))
+    refused = if status == 507 { refused + 1 } else { 0 }
+    @tries += 1
+  }
+}
+
+fn main() {
+  server = built.start(memory: "54MB")
+  (ann, bea) = (built.member("/join", "ann"), built.member("/join", "bea"))
+  var neighbors = Neighbors.join()
+
+  // Bea has the key, so that removing her ends it, and a new one has to be stored.
+  id = register(ann).id
+  code = ann.post_json<Invitation>("/appliances/{id}/invitation", "\{}").code
+  owner = json.object().put("holder", "Bea").put("phone", "bea").put("code", code)
+  beas = bea.post_json<Grant>("/appliances/{id}/owners", owner.finish())
+  var oven = built.client(bea.post_json<Replaced>("/appliances/{id}/key", "\{}").key)
+  bos = ann.post_json<Grant>("/appliances/{id}/grants", grant_body("bo", long_names[..1]))
+  var applied = built.update(oven, 0)
+  expect_status(ann, id, "bo", "active")
+
+  neighbors.fill()
+  withdrawal = json.object().put("grants", [bos.id]).finish()
+  _ = ann.post_json<Appliance>("/appliances/{id}/withdrawals", withdrawal)
+
+  neighbors.fill()
+  applied = built.update(oven, applied)
+  expect_status(ann, id, "bo", "removed")
+
+  neighbors.fill()
+  member = beas.member else panic("Bea is an owner")
+  _ = ann.request("/appliances/{id}/owners/{member}", web.Request { method: "DELETE" })
+
+  neighbors.fill()
+  oven = built.client(ann.post_json<Replaced>("/appliances/{id}/key", "\{}").key)
+
+  neighbors.fill()
+  if post(oven, "/sync", `{"applied":99}`) != 409
+      or not ann.get_json<Appliance>("/appliances/{id}").out_of_step {
+    panic("a refused report wasn't recorded")
+  }
+
+  neighbors.fill()
+  _ = built.update(oven, applied)
+  expect_status(ann, id, "bea", "removed")
+  built.stop(server)
+}
+
+fn expect_status(owner: web.Client, id: Str, phone: Str, status: Str) {
+  grants = owner.get_json<Appliance>("/appliances/{id}").grants
+  if not grants.any(grant => grant.phone == phone and grant.status == status) {
+    panic("the grant for {phone} isn't {status}")
+  }
+}
