@@ -199,6 +199,8 @@ pub fn save_expiries(edit state: State, edit tx: Tx, id: Str) {
   claim state.appliances.differs_only_at(old state.appliances, id)
   claim identical(state.invitations, old state.invitations)
 
+  claim Tx.allow_when_full called
+
   tx.allow_when_full()
   var appliance = load(state, id)
   appliance.expire(tx.now)
@@ -212,6 +214,8 @@ pub fn with_exposed_keys(state: State, all: Members) -> List<Text> {
 
 // This is for the server's start, so it has no caller, and shows nothing.
 pub fn end_exposed_key(edit state: State, edit tx: Tx, id: Str) {
+  claim Tx.allow_when_full called
+
   tx.allow_when_full()
   var appliance = load(state, id)
   appliance.expire(tx.now)

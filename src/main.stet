@@ -45,6 +45,19 @@ claim never uses appliance.Appliance.sync except [access.sync]
 // Nothing else ends a key without replacing it or deleting its appliance.
 claim never uses appliance.Appliance.end_key except [access.end_key_if_exposed]
 
+// In any route, each step of taking access away is let through when memory is full.
+claim before appliance.Appliance.withdraw(_, _, _) inside http.run_route {
+  saved_state.Tx.allow_when_full called
+}
+
+claim before appliance.Appliance.replace_key(_, _) inside http.run_route {
+  saved_state.Tx.allow_when_full called
+}
+
+claim before appliance.Appliance.sync(_, _, _) inside http.run_route {
+  saved_state.Tx.allow_when_full called
+}
+
 // Whatever a route shows of an appliance, that request has read as an owner, or is saving.
 claim before views.of_appliance(id, shown) inside http.run_route {
   access.viewed(id: id) returned shown

@@ -16,7 +16,10 @@ Instruction is Json { next as "edit" }
 pub fn start(memory: Setting? = none) -> exec.Child {
   program = settings.program("PROGRAM") else panic("PROGRAM isn't set")
   var options = exec.Start { output: :pipe, error: :inherit, overrides: exec.any_environment() }
-  if memory is some(value) { options.settings.push(exec.EnvVar { name: "STET_MEMORY", value }) }
+  if memory is some(value) {
+    options.settings.push(exec.EnvVar { name: "STET_MEMORY", value })
+  }
+
   :started(server) = exec.start(program, options) else panic("the server didn't start")
   if Exec.stream(server, :output)?.next() is none { panic("the server didn't start") }
   server
