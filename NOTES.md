@@ -27,7 +27,8 @@ Each says what the service does for now.
 - An update may interrupt someone who keeps their access. When a full table has to be regrouped, a phone may lose a function between two edits. Each edit is chosen to cut off as little as it can.
 - When not everything fits, owners come first, then grants that already have a place, then the rest, oldest first. A role gives no priority.
 - A grant is placed whole or not at all. A later grant that fits goes past an earlier one that doesn't, and one that's too large for the table waits until it's withdrawn. Those that were passed over are then tried again, up to 250 tries in all, since a later grant can let an earlier one share an entry.
-- A withdrawal is never refused for lack of room. Ending one of a phone's several grants can split a shared entry, and the newest grants may then go back to waiting. A new owner's phone can displace them too, unless other owners' phones leave it no seat.
+- Taking access away works when memory is full: a withdrawal, removing an owner, an expiry, replacing the key and `/sync`. That uses a small reserve, so it can get 507 if the server is restarted with a limit that its data already fills by about four fifths.
+- A withdrawal is never refused for lack of room in the table. Ending one of a phone's several grants can split a shared entry, and the newest grants may then go back to waiting. A new owner's phone can displace them too, unless other owners' phones leave it no seat.
 - A waiting grant has at least one way, unless it would still wait with all the others withdrawn, apart from the owners'.
 - A way for a grant spares whom it can: with any one of its grants left out, or all of one phone's, that grant would still wait.
 - An edit that takes access away goes before one that adds it, unless it would interrupt more of what's meant to stay, or leave no owner in control.

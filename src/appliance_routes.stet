@@ -88,6 +88,7 @@ fn show(caller: SignedIn<Text>, request: Request, id: Str) -> views.ApplianceVie
 fn replace_key(caller: SignedIn<Text>, request: Request, id: Str) -> Response {
   token = auth.new_token()
   database.write(request, caller, (state, tx) => {
+    tx.allow_when_full()  // An owner's removal may be waiting for the new key.
     _ = access.owned(state, tx, id)
     api_keys.revoke_team_keys(edit tx, id)
     key = api_keys.add(edit tx, caller, "appliance", token, rights: :team(id))
