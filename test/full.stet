@@ -12,8 +12,8 @@ data Appliance is Json { grants: List<Grant>, out_of_step: Bool }
 
 const long_names = List.filled_by(63, i => i.zero_pad(32))
 
-fn register(owner: web.Client) -> Registered {
-  body = json.object().put("name", "Oven").put("phone", "ann").put("functions", long_names)
+fn register(owner: web.Client, functions: [Text]) -> Registered {
+  body = json.object().put("name", "Oven").put("phone", "ann-phone").put("functions", functions)
   owner.post_json<Registered>("/appliances", body.finish())
 }
 
@@ -40,7 +40,7 @@ fn Neighbors.join() -> Neighbors {
   for i in 0..6 {
     member = built.member("/join", "neighbor-{i}")
     for _ in 0..100 {
-      neighbors.appliances.push((copy member, register(member).id))
+      neighbors.appliances.push((copy member, register(member, long_names).id))
     }
   }
 
@@ -66,22 +66,18 @@ fn main() {
   var neighbors = Neighbors.join()
 
   // Bea has the key, so that removing her ends it, and a new one has to be stored.
-  id = register(ann).id
+  id = register(ann, ["bake", "light", "grill", "service"]).id
   code = ann.post_json<Invitation>("/appliances/{id}/invitation", "\{}").code
-  owner = json.object().put("holder", "Bea").put("phone", "bea").put("code", code)
+  owner = json.object().put("holder", "Bea").put("phone", "bea-phone").put("code", code)
   beas = bea.post_json<Grant>("/appliances/{id}/owners", owner.finish())
   var oven = built.client(bea.post_json<Replaced>("/appliances/{id}/key", "\{}").key)
-  bos = ann.post_json<Grant>("/appliances/{id}/grants", grant_body("bo", long_names[..1]))
-  var applied = built.update(oven, 0)
-  expect_status(ann, id, "bo", "active")
+  bos = ann.post_json<Grant>("/appliances/{id}/grants", grant_body("bo-phone", ["bake"]))
+  applied = built.update(oven, 0)
+  expect_status(ann, id, "bo-phone", "active")
 
   neighbors.fill()
   withdrawal = json.object().put("grants", [bos.id]).finish()
   _ = ann.post_json<Appliance>("/appliances/{id}/withdrawals", withdrawal)
-
-  neighbors.fill()
-  applied = built.update(oven, applied)
-  expect_status(ann, id, "bo", "removed")
 
   neighbors.fill()
   member = beas.member else panic("Bea is an owner")
@@ -91,14 +87,16 @@ fn main() {
   oven = built.client(ann.post_json<Replaced>("/appliances/{id}/key", "\{}").key)
 
   neighbors.fill()
+  _ = built.update(oven, applied)
+  expect_status(ann, id, "bo-phone", "removed")
+  expect_status(ann, id, "bea-phone", "removed")
+
+  neighbors.fill()
   if post(oven, "/sync", `{"applied":99}`) != 409
       or not ann.get_json<Appliance>("/appliances/{id}").out_of_step {
     panic("a refused report wasn't recorded")
   }
 
-  neighbors.fill()
-  _ = built.update(oven, applied)
-  expect_status(ann, id, "bea", "removed")
   built.stop(server)
 }
 
