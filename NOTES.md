@@ -1,11 +1,7 @@
 # Notes
 
 ## Open questions
-Each says what the service does for now.
-- **How much may one member store, and who may join?** Anyone may join, and a member's 100 appliances can take about 200 MB of memory. Once it's full, other households' new grants and new owners' phones get 507, so a sole owner can't replace a lost phone. Other withdrawals and `/sync` still work.
-- **Should a phone's waiting grants be tried together?** Each is tried alone, unless all of the queue fits. So if `bake` and `light` are granted separately, and the only free seat is in an entry with both, they both wait while anyone else does. One grant of both would get the seat.
-- **Which gives way, sparing whom it can or answering in a couple of seconds?** The time is kept. With a long queue, the search stops after about a second's work, and gives the ways that it has finished. If it has finished none, it gives the first as it stands, which works but may name more grants than it has to.
-- **Should a read wait for an expiry that's being saved?** It doesn't. If a second grant expires during that one write to the disk, a read drops both at once, while the store drops them in turn, and the two plans can differ. Who is shown as waiting can then change a moment later, and a way from that read may not do what it says. That counts as something else having changed, in rule 8.
+- **Should a key end if its member left and came back under an earlier release?** For now it works until they next leave, though rule 10 says that it shouldn't. The stored data doesn't tell that from an owner who changed phones, and ending those keys too would cut appliances off for nothing. Replacing the key settles it.
 
 ## Rules that must always hold
 1. Nobody gets a function that I didn't grant them, however the entries are shared.
@@ -28,9 +24,12 @@ Each says what the service does for now.
 - When not everything fits, owners come first, then grants that already have a place, then the rest, oldest first. A role gives no priority.
 - A grant is placed whole or not at all. A later grant that fits goes past an earlier one that doesn't, and one that's too large for the table waits until it's withdrawn. Those that were passed over are then tried again, up to 250 tries in all, since a later grant can let an earlier one share an entry.
 - Taking access away works when memory is full: a withdrawal, removing an owner, an expiry, replacing the key and `/sync`. That uses a small reserve, so it can get 507 if the server is restarted with a limit that its data already fills by about four fifths.
+- A phone's waiting grants are each tried alone, unless all of the queue fits. So if `bake` and `light` are granted separately, and the only free seat is in an entry with both, they both wait while anyone else does. One grant of both would get the seat.
 - A withdrawal is never refused for lack of room in the table. Ending one of a phone's several grants can split a shared entry, and the newest grants may then go back to waiting. A new owner's phone can displace them too, unless other owners' phones leave it no seat.
 - A waiting grant has at least one way, unless it would still wait with all the others withdrawn, apart from the owners'.
 - A way for a grant spares whom it can: with any one of its grants left out, or all of one phone's, that grant would still wait.
+- Time comes before sparing. With a long queue, the search stops after about a second's work, and gives the ways that it has finished. If it has finished none, it gives the first as it stands, which works but may name more grants than it has to.
+- A read doesn't wait for an expiry that's being saved. If a second grant expires during that one write to the disk, a read drops both at once, while the store drops them in turn, and the two plans can differ. Who is shown as waiting can then change a moment later, and a way from that read may not do what it says. That counts as something else having changed, in rules 8 and 12.
 - An edit that takes access away goes before one that adds it, unless it would interrupt more of what's meant to stay, or leave no owner in control.
 - An edit that was handed out before a withdrawal may still reach the appliance after it. The grant stays `removing` until the edit that overwrites it is acknowledged.
 - A grant that never reached an edit is `removed` as soon as it's withdrawn, since the confirmed table already lacks it, unless the appliance is out of step. One that expires is `removing` until its expiry has been saved.
@@ -39,9 +38,10 @@ Each says what the service does for now.
 - An invitation works once, for 24 hours, and only while its inviter is an owner. A new one replaces it.
 - Removing an owner leaves the grants that they made, including any to their own phone.
 - The service knows who was shown each key, even one from an earlier release. If it ever didn't, any owner's leaving would end that key.
-- A key whose member left under an earlier release ends when the server starts. If they had already come back by then, it works until they next leave, since nothing recorded the gap.
+- A key whose member left under an earlier release ends when the server starts.
 - An appliance that was reset, or is out of step with a server restored from a backup, has to be abandoned and registered again.
 - The service takes an owner's word that a phone is paired. A phone's id has up to 64 letters, digits and `-_.:`, a function's name has up to 32, and case matters.
 - An appliance has up to 32 slots, 8 phones and 8 functions in an entry, and 63 functions besides `manage`. Those are fixed when it's registered.
 - An appliance has up to 200 grants and 50 owners' phones at a time, counting those that are `removing`. It also shows the latest 250 finished grants.
 - A member owns up to 100 appliances, and has up to 8 requests open at once. An account can't be deleted.
+- Anyone may join, and a member's 100 appliances can take about 200 MB of memory. Once it's full, other households' new grants and new owners' phones get 507, so a sole owner can't replace a lost phone.

@@ -80,7 +80,7 @@ Each way has the grants to `withdraw`, the waiting grants that doing so `lets_in
 A report of an edit that's older than the confirmed one, or was never handed out, gets 409 `out_of_step`. The owners are shown that, and nothing else changes.
 
 ## What's proved, and what isn't
-All of this assumes that the appliance behaves as above, that nobody else uses its key, and that the data is never restored from a backup. NOTES.md has open questions about those, and the numbers here are those of its rules. The proofs trust the server library and its store. They cover the calls that return, and a call that panics, takes too long or finds the disk full saves nothing.
+All of this assumes that the appliance behaves as above, that nobody else uses its key, and that the data is never restored from a backup. The numbers here are those of the rules in NOTES.md. The proofs trust the server library and its store. They cover the calls that return, and a call that panics, takes too long or finds the disk full saves nothing.
 
 **Proved about the appliance's real table,** after any sequence of changes and of lost, late or repeated messages (src/real_table.stet):
 - Whatever it allows belongs to a grant that's in force or `removing` (1).
@@ -96,26 +96,31 @@ All of this assumes that the appliance behaves as above, that nobody else uses i
 - A grant of the appliance's own functions is recorded unless the appliance has 200, and stays in force until it's withdrawn or expires (6). A withdrawal is only refused for an unknown grant or the last owner.
 - Only an owner's grant has `manage`, and there's always an owner, whose grant doesn't expire.
 - Only `/sync` hands out an edit or confirms one. Nothing counts as taken away until the latest edit is acknowledged.
+- It's out of step exactly when the latest report was of an edit that's older than the confirmed one or newer than the latest. That report changes nothing else, and no grant becomes `removed` or `superseded` until one is accepted (11). That one finishes all that it can. This holds after a restore too.
 
 **Proved about the replies.** These proofs stop at the values that a handler makes. Turning them into JSON is only tested, and so is that an owner's write sends the view that it made, and that a read uses the current time.
-- The view of an appliance lists every grant of its record, with that grant's phone, functions, end and status, and has the record's plan, confirmed table and unconfirmed edit. A route only makes a view of a record that the request has read as an owner, or is saving. A read finishes no removal, so `removed` is always saved first.
-- The edit in a reply to `/sync` is the pending one of the record that's saved, for the appliance whose key was used and the number that it reported.
+- The view of an appliance lists every grant of its record, with that grant's phone, functions, end and status, and has the record's plan, confirmed table, unconfirmed edit, `needs_key` and `out_of_step`. A route only makes a view of a record that the request has read as an owner, or is saving. A read finishes no removal, so `removed` is always saved first.
+- The edit in a reply to `/sync` is the pending one of the record that's saved, for the appliance whose key was used and the number that it reported. A refused report gets no edit.
 - `/grants` records the phone and functions that were asked for, and the end to the millisecond, which is never after the year 9999. When `/withdrawals` succeeds, none of those grants is in force.
 - `/waiting` lists just the waiting grants (6), and its ways are for the grant that was asked about.
-- Withdrawing what a way names is accepted, and places just the waiting grants in its `lets_in`, which has the grant that was asked about (8 and 9). That holds even if grants have expired since the last saved change, and whether or not the job saves that in between. It supposes that grants' ids differ, that no other grant expires in between, and that no other change is saved. NOTES.md has an open question about one that's already under way.
+- Withdrawing what a way names is accepted, and places just the waiting grants in its `lets_in`, which has the grant that was asked about (8 and 9). Its `sends_back` is just the other grants that then lose their place, oldest first (12). That holds even if grants have expired since the last saved change, and whether or not the job saves that in between. It supposes that grants' ids differ, that no other grant expires in between, and that no other change is saved. NOTES.md has a rule about one that's already under way.
 - A way never names an owner's grant, or the one that was asked about. There's at least one way for a grant if withdrawing all the others, apart from the owners', would place it.
 
 **Proved about who may do what** (7):
 - In every route and job, only an owner adds or withdraws grants, replaces the key, deletes the appliance or invites another owner. An invitee adds only themselves, and needs the right code, in time, from someone who is still an owner. The store also checks at each change that it's by an owner or an invitee.
 - What a member gets by naming an appliance, or how they're refused, doesn't depend on any appliance that they don't own, unless they have its invitation's code (src/privacy.stet). That leaves out timing, and the list of one's appliances.
 
+**Proved about full memory:** every withdrawal, removal of an owner, new key and report, and the job that saves expiries, asks the store to let it through. That the store then does is only tested, on the built server, and not for expiries.
+
 **Checked on every call.** A search proposes each plan, and a check refuses it unless it fits the table, gives no phone a function that it wasn't granted, serves the whole of every grant that isn't waiting, and has an owner in control. It's proved that the check ensures those things, and that no plan skips it. Likewise, a search proposes each way for a waiting grant, and it's only given if the plan that would follow places that grant. The proofs above rest on those two checks, and don't say that a search succeeds.
 
-**Checked on every change to the store:** that an edit is taken or confirmed by the appliance's current key, that the member who was shown a working key is still an owner (10), and that a member owns at most 100 appliances.
+**Checked on every change to an appliance:** that an edit is taken or confirmed by the appliance's current key, that the member who was shown a working key is still an owner (10), and that a member owns at most 100 appliances.
 
 **Only tested:**
 - That an update finishes, and that rules 1 to 6 hold from request to reply. Random households are run against a model appliance on a bad network, on the record for tables of any size, and through the routes, with power cuts, for small tables and the default one.
-- That a registration records the table's sizes as they were sent, that an owner's grant is for the phone that was sent, that removing an owner withdraws all of their phones, and that deleting an appliance waits for its withdrawals.
+- That a registration records the table's sizes as they were sent, that an owner's grant is for the phone that was sent, that removing an owner withdraws all of their phones, and that deleting an appliance waits for its withdrawals and for it to be in step.
+- That a key outlasts the leaving of an owner who wasn't shown it, that `needs_key` is true exactly while no key works, and that a key which outlasted its owner under an earlier release ends when the server starts.
+- That a refused report gets 409, and that `out_of_step` is saved and survives a restart.
 - That the search finds a fit. It finds every one for four phones and three functions in 2-by-2 entries, and each of 500 that were planted in eight slots. But it can miss one, and a grant then waits.
 - Who waits after a new grant, a new owner, a withdrawal or an expiry, and that a way without `?grant=` frees a slot. Those are judged by trying every table, for four phones and up to four slots. On larger tables, it's tested that no grant waits which only needs a free seat.
 - That edits interrupt little, that there are five ways at most, smallest first, and their `ends_by`.
