@@ -42,7 +42,7 @@ claim never uses private_rows.read_as except [
 // Nothing else takes an edit or confirms one.
 claim never uses appliance.Appliance.sync except [access.sync]
 
-// Nothing else ends a key without replacing it or deleting its appliance.
+// Nothing else leaves an appliance in need of a key.
 claim never uses appliance.Appliance.end_key except [access.end_key_if_exposed]
 
 // In any route, each step of taking access away is let through when memory is full.

@@ -65,6 +65,20 @@ test "only an owner or the server itself ends the key" {
   }
 }
 
+test "a key can't outlast whoever was shown it, or any owner if that isn't known" {
+  var both = oven()
+  both.add_owner(owner("bo"))
+  var without_ann = copy both
+  without_ann.withdraw(["ann"], Moment.epoch())
+
+  creators: List<Text?> = ["ann", "bo", none]
+  for creator in creators {
+    key = api_keys.Key { id: "oven-key", label: "appliance", created_at: Moment.epoch(), creator }
+    expect is_known_only_to_owners(key, both, both)
+    expect is_known_only_to_owners(key, both, without_ann) == (creator == "bo")
+  }
+}
+
 test "only the appliance takes an edit" {
   for user_id in ["ann", "key:oven-key", "key:other", ""] {
     is_saved = is_allowed(
