@@ -1,7 +1,8 @@
 # Notes
 
 ## Open questions
-- **Should a key end if its member left and came back under an earlier release?** For now it works until they next leave, though rule 10 says that it shouldn't. The stored data doesn't tell that from an owner who changed phones, and ending those keys too would cut appliances off for nothing. Replacing the key settles it.
+- **When a new owner's phone unbooks a booking that's in force, has that booking ended?** For now it has. Those who gave way go first in that change, and their claim lapses if no booking is left in force. Otherwise the room that it leaves could go to a grant that was waiting all along.
+- **Who goes first if two grants each have a claim against the other?** That takes bookings that overlap or follow one another: Bo gives way to the first, Di gets a seat beside it, and then Di gives way to the second while Bo waits. For now the earlier claim, Bo's, wins.
 
 ## Rules that must always hold
 1. Nobody gets a function that I didn't grant them, however the entries are shared.
@@ -13,35 +14,47 @@
 7. Only an appliance's owners see or change its grants, and only the appliance confirms an edit.
 8. If I withdraw just what a way for a grant names, and nothing else has changed, that grant is no longer waiting.
 9. A way's `lets_in` is exactly the waiting grants that then get a place.
-10. No key that a member was shown works once they've stopped being an owner.
+10. No key that a member was shown works once they've stopped being an owner, unless they left and came back under an earlier release.
 11. No withdrawal becomes complete while the appliance's latest report stands refused.
 12. A way's `sends_back` is exactly the other grants that lose their place when I follow it and nothing else has changed.
+13. The appliance is never sent anything on the strength of a grant before its `from`.
+14. While a grant shows `booked`, it has a place for all of its time.
+15. Whoever gave way to a lone booking gets their place back when it ends, if nothing else has changed.
 
 ## Other rules
 - An owner is in control when their phone has `manage`, a function that every appliance has and only owners get. It includes no other function, so an owner who wants to cook grants that to their own phone.
 - An entry can't expire by itself. An appliance that's offline keeps allowing an expired or withdrawn grant, and the service shows that grant as `removing` until the appliance confirms.
 - An update may interrupt someone who keeps their access. When a full table has to be regrouped, a phone may lose a function between two edits. Each edit is chosen to cut off as little as it can.
-- When not everything fits, owners come first, then grants that already have a place, then the rest, oldest first. A role gives no priority.
+- When not everything fits, owners come first, then bookings, then grants that already have a place, then the rest, oldest first. A grant's age counts from when it was made. A role gives no priority.
+- A booking is accepted exactly when a count of entries, with it, is at most `slots` at every moment of its time. README.md gives the count. A phone that's in several owners' grants counts once, and a booking that's `removing` doesn't count.
+- A new owner's phone has the bookings counted again, oldest first, and each that's no longer accepted becomes an ordinary grant for good. Nothing else unbooks one.
+- A grant that loses its place as a booking starts has a claim. When a booking that's in force ends or is withdrawn, it goes before every unbooked grant that had no place when it last gave way, even one that has a place by then. All claims lapse once no booking is in force.
+- A claim counts at no other time. Room that's freed in another way during a booking goes by the usual order, and a grant that gives way to a new owner's phone gets no claim.
 - A grant is placed whole or not at all. A later grant that fits goes past an earlier one that doesn't, and one that's too large for the table waits until it's withdrawn. Those that were passed over are then tried again, up to 250 tries in all, since a later grant can let an earlier one share an entry.
-- Taking access away works when memory is full: a withdrawal, removing an owner, an expiry, replacing the key and `/sync`. That uses a small reserve, so it can get 507 if the server is restarted with a limit that its data already fills by about four fifths.
+- Taking access away works when memory is full: a withdrawal, removing an owner, an expiry, replacing the key and `/sync`. So does a start. That uses a small reserve, so it can get 507 if the server is restarted with a limit that its data already fills by about four fifths.
 - A phone's waiting grants are each tried alone, unless all of the queue fits. So if `bake` and `light` are granted separately, and the only free seat is in an entry with both, they both wait while anyone else does. One grant of both would get the seat.
 - A withdrawal is never refused for lack of room in the table. Ending one of a phone's several grants can split a shared entry, and the newest grants may then go back to waiting. A new owner's phone can displace them too, unless other owners' phones leave it no seat.
 - A waiting grant has at least one way, unless it would still wait with all the others withdrawn, apart from the owners'.
 - A way for a grant spares whom it can: with any one of its grants left out, or all of one phone's, that grant would still wait.
 - Time comes before sparing. With a long queue, the search stops after about a second's work, and gives the ways that it has finished. If it has finished none, it gives the first as it stands, which works but may name more grants than it has to.
-- A read doesn't wait for an expiry that's being saved. If a second grant expires during that one write to the disk, a read drops both at once, while the store drops them in turn, and the two plans can differ. Who is shown as waiting can then change a moment later, and a way from that read may not do what it says. That counts as something else having changed, in rules 8 and 12.
+- A read doesn't wait for a start or an end that's being saved. If a second comes during that one write to the disk, a read takes both at once, while the store takes them in turn, and the two plans can differ. Who is shown as waiting can then change a moment later, and a way from that read may not do what it says. That counts as something else having changed, in rules 8 and 12.
 - An edit that takes access away goes before one that adds it, unless it would interrupt more of what's meant to stay, or leave no owner in control.
 - An edit that was handed out before a withdrawal may still reach the appliance after it. The grant stays `removing` until the edit that overwrites it is acknowledged.
 - A grant that never reached an edit is `removed` as soon as it's withdrawn, since the confirmed table already lacks it, unless the appliance is out of step. One that expires is `removing` until its expiry has been saved.
-- A grant begins when it's made, and ends at `until` exactly, which has to be in the future, and before the year 10000 in UTC. To change one, add its replacement and then withdraw it.
+- A grant begins at `from` exactly, or when it's made if that's later. It ends at `until` exactly, which has to be in the future, and before the year 10000 in UTC. To change one, add its replacement and then withdraw it.
+- `from` is rounded up to the millisecond and `until` down, before they're compared. A grant shows its rounded `from`, even a past one.
+- Adding or withdrawing a `scheduled` grant changes nobody's place, even if it's booked.
+- Starts and ends at one moment are a single change, and so are all those that the server missed while it was down or busy.
+- If the server's clock is set back to before a grant's `from`, the grant is `scheduled` again, and the appliance's next edits take it away. An end that has been saved is final.
+- `/waiting?at=` has an empty list of ways, even for a past time.
 - All owners are equal, and any may remove another. The last owner's phone can't be withdrawn.
 - An invitation works once, for 24 hours, and only while its inviter is an owner. A new one replaces it.
 - Removing an owner leaves the grants that they made, including any to their own phone.
 - The service knows who was shown each key, even one from an earlier release. If it ever didn't, any owner's leaving would end that key.
-- A key whose member left under an earlier release ends when the server starts.
+- A key whose member left under an earlier release ends when the server starts. If they left and came back under that release, it works until they next leave.
 - An appliance that was reset, or is out of step with a server restored from a backup, has to be abandoned and registered again.
 - The service takes an owner's word that a phone is paired. A phone's id has up to 64 letters, digits and `-_.:`, a function's name has up to 32, and case matters.
 - An appliance has up to 32 slots, 8 phones and 8 functions in an entry, and 63 functions besides `manage`. Those are fixed when it's registered.
-- An appliance has up to 200 grants and 50 owners' phones at a time, counting those that are `removing`. It also shows the latest 250 finished grants.
+- An appliance has up to 200 grants and 50 owners' phones at a time, counting those that are `scheduled` or `removing`. It also shows the latest 250 finished grants.
 - A member owns up to 100 appliances, and has up to 8 requests open at once. An account can't be deleted.
 - Anyone may join, and a member's 100 appliances can take about 200 MB of memory. Once it's full, other households' new grants and new owners' phones get 507, so a sole owner can't replace a lost phone.
