@@ -35,7 +35,7 @@ pub fn viewed(state: State, member_id: Str, id: Str, now: Moment) -> Appliance {
   }
 
   var appliance = load_owned(state, member_id, id)
-  appliance.end_expired(now)
+  appliance.move_to(now)
   appliance
 }
 
@@ -48,7 +48,7 @@ pub fn owned(state: State, tx: Tx, id: Str) -> Appliance {
   }
 
   var appliance = load_owned(state, tx.user_id, id)
-  appliance.expire(tx.now)
+  appliance.catch_up(tx.now)
   appliance
 }
 
@@ -152,7 +152,7 @@ pub fn accept_invitation(edit state: State, tx: Tx, id: Str, code: Str, owner: G
   }
 
   state.invitations.remove(id)
-  appliance.expire(tx.now)
+  appliance.catch_up(tx.now)
   appliance.add_owner(owner)
   save(edit state, id, appliance)
   appliance
@@ -183,7 +183,7 @@ pub fn sync(edit state: State, tx: Tx, caller: SignedIn<Text>, applied: Int) -> 
 }
 
 // This is for a job, so it has no caller, and shows nothing.
-pub fn save_expiries(edit state: State, edit tx: Tx, id: Str) {
+pub fn catch_up(edit state: State, edit tx: Tx, id: Str) {
   claim tx.now == old tx.now and tx.user_id == old tx.user_id
   claim if record(old state, id) is some(saved) {
     succeeds and record(state, id) is some(left) and left.is_left_of(saved, tx.now)
@@ -203,7 +203,7 @@ pub fn save_expiries(edit state: State, edit tx: Tx, id: Str) {
 
   tx.allow_when_full()
   var appliance = load(state, id)
-  appliance.expire(tx.now)
+  appliance.catch_up(tx.now)
   save(edit state, id, appliance)
 }
 
@@ -218,7 +218,7 @@ pub fn end_exposed_key(edit state: State, edit tx: Tx, id: Str) {
 
   tx.allow_when_full()
   var appliance = load(state, id)
-  appliance.expire(tx.now)
+  appliance.catch_up(tx.now)
   end_key_if_exposed(edit tx, id, edit appliance)
   save(edit state, id, appliance)
 }

@@ -106,7 +106,7 @@ pub fn a_change_starts_from_what_was_read(
   }
 
   if job_runs {
-    access.save_expiries(edit state, edit tx, id) catch _ { return proof_only(false) }
+    access.catch_up(edit state, edit tx, id) catch _ { return proof_only(false) }
   }
 
   spec stored = access.record(state, id) else seen

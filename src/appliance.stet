@@ -50,7 +50,7 @@ pub type Appliance {
   }
 
   // Only a withdrawal or an expiry ends a grant.
-  claim every method except [withdraw, expire, end_expired, end_grants, sync] {
+  claim every method except [withdraw, catch_up, move_to, end_grants, sync] {
     every grant in old @live { @live.has(grant) }
   }
 
@@ -220,16 +220,16 @@ pub spec fn Appliance.is_left_of(self, earlier: Appliance, now: Moment) -> Bool 
       }
 }
 
-pub fn Appliance.expire(edit self, now: Moment) {
+pub fn Appliance.catch_up(edit self, now: Moment) {
   claim @is_left_of(old self, now)
 
-  @end_expired(now)
+  @move_to(now)
   @finish_removals()
 }
 
-// Like `expire`, for a copy that won't be saved. It leaves those grants `removing`, since the saved
-// record can still hand them out, in a call that's under way or after the clock is set back.
-pub fn Appliance.end_expired(edit self, now: Moment) {
+// Like `catch_up`, for a copy that won't be saved. It leaves those grants `removing`, since the
+// saved record can still hand them out, in a call that's under way or after the clock is set back.
+pub fn Appliance.move_to(edit self, now: Moment) {
   claim @is_left_of(old self, now)
   claim @link == old @link and @finished == old @finished
 
@@ -359,7 +359,7 @@ pub fn Appliance.sync(edit self, applied: Int, now: Moment) {
   @link.judge_report(applied)
   if @link.out_of_step { return }
 
-  @end_expired(now)
+  @move_to(now)
   @link.acknowledge(applied)
   @link.prepare_edit(@plan.entries, @live)
   @finish_removals()

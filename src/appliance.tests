@@ -189,7 +189,7 @@ test "nothing takes long on the largest appliance, however far behind it is" {
     :new_guest => appliance.add_grant(guest("new", "phone-0", appliance.model.functions.join(" ")))
     :new_owner => appliance.add_owner(owner("cy"))
     :withdrawal => appliance.withdraw(["0"], monday)
-    :expiry => appliance.expire(monday)
+    :expiry => appliance.catch_up(monday)
     :repeated_report => appliance.sync(copy appliance.link.confirmed, monday)
     :acknowledgment => appliance.sync(appliance.link.pending?.number else 0, monday)
     :view => _ = views.of_appliance("oven", appliance)

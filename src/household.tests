@@ -44,7 +44,7 @@ Record is Service {
 
   fn pass_an_hour(edit self) {
     @now += 1h
-    @appliance.expire(@now)
+    @appliance.catch_up(@now)
   }
 
   fn sync(edit self, applied: Int) -> Answer {

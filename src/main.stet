@@ -33,7 +33,7 @@ claim never uses private_rows.read_as except [
   access.owned,
   access.accept_invitation,
   access.sync,
-  access.save_expiries,
+  access.catch_up,
   access.with_exposed_keys,
   access.end_exposed_key,
   state.State.rules,
@@ -80,7 +80,7 @@ fn add_routes(edit router: http.Router<Text>) {
   sync_route.add_routes(edit router)
   router.health("/healthz", () => true)
   router.background(() => {
-    jobs.when_due(database, state => state.appliances.times(it => it.expiry), access.save_expiries)
+    jobs.when_due(database, state => state.appliances.times(it => it.expiry), access.catch_up)
   })
 }
 

@@ -125,7 +125,7 @@ fn happen(edit appliance: Appliance, edit rng: random.Rng, id: Str, edit now: Mo
     }
     else => {
       now += 1h
-      appliance.expire(now)
+      appliance.catch_up(now)
       :expiry
     }
   }

@@ -164,8 +164,8 @@ pub type Change =
   | add_grant(Grant)
   | add_owner(Grant)
   | withdraw(List<Text>)
-  | expire
-  | end_expired
+  | catch_up
+  | move_to
   | replace_key(Text)
   | end_key
 
@@ -177,8 +177,8 @@ pub fn World.change(edit self, change: Change, now: Moment) {
     // allow(slow-guard): this never runs.
     :add_owner(new) => service.add_owner(new)
     :withdraw(ids) => service.withdraw(ids, now)
-    :expire => service.expire(now)
-    :end_expired => service.end_expired(now)
+    :catch_up => service.catch_up(now)
+    :move_to => service.move_to(now)
     :replace_key(key_id) => service.replace_key(key_id)
     :end_key => service.end_key()
   }
