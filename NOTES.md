@@ -42,7 +42,7 @@
 - An edit that was handed out before a withdrawal may still reach the appliance after it. The grant stays `removing` until the edit that overwrites it is acknowledged.
 - A grant that never reached an edit is `removed` as soon as it's withdrawn, since the confirmed table already lacks it, unless the appliance is out of step. One that expires is `removing` until its expiry has been saved.
 - A grant begins at `from` exactly, or when it's made if that's later. It ends at `until` exactly, which has to be in the future, and before the year 10000 in UTC. To change one, add its replacement and then withdraw it.
-- `from` is rounded up to the millisecond and `until` down, before they're compared. A grant shows its rounded `from`, even a past one.
+- `from` is rounded up to the millisecond and `until` down, before they're compared. A grant shows its rounded `from`, even a past one. A `from` that isn't a time gets `bad_from`, and so does one before the year 0 in UTC, which a reply couldn't show.
 - Adding or withdrawing a `scheduled` grant changes nobody's place, even if it's booked.
 - Starts and ends at one moment are a single change, and so are all those that the server missed while it was down or busy.
 - If the server's clock is set back to before a grant's `from`, the grant is `scheduled` again, and the appliance's next edits take it away. An end that has been saved is final.

@@ -23,7 +23,7 @@ pub fn register(edit state: State, id: Str, take appliance: Appliance) {
 }
 
 // Returns the appliance for a read. Someone else's gets 404, as if it didn't exist. Its grants
-// expire on time even if the job that saves that is late.
+// start and expire on time even if the job that saves that is late.
 pub fn viewed(state: State, member_id: Str, id: Str, now: Moment) -> Appliance {
   claim if succeeds { result.is_owned_by(member_id) }
   claim succeeds == (record(state, id) is some(saved) and saved.is_owned_by(member_id))
@@ -142,7 +142,7 @@ pub fn accept_invitation(edit state: State, tx: Tx, id: Str, code: Str, owner: G
       and result.key_id == saved.key_id
       and (saved.is_owned_by(tx.user_id)
         or result.live.filter(grant => grant.role != :owner(tx.user_id))
-          == saved.live.filter(grant => not grant.has_expired(tx.now)))
+          == grant.left_at(saved.live, tx.now))
   }
 
   invitation = error.found(state.invitations.get(id))

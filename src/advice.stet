@@ -42,7 +42,7 @@ pub fn of_appliance(appliance: Appliance, asked_id: Text?) -> Shortage {
   // There's a way unless the grant would wait even with all the others withdrawn.
   claim if succeeds and asked_id is some(id) and result.ways.is_empty() {
     others = appliance.live
-      .filter(grant => not grant.is_owner() and grant.id != id)
+      .filter(grant => grant.is_movable() and grant.id != id)
       .map(grant => copy grant.id)
     left = appliance.live.filter(grant => not others.has(grant.id))
     others.is_empty()
@@ -82,14 +82,15 @@ spec fn WayView.is_true_of(self, appliance: Appliance) -> Bool {
         .map(grant => copy grant.id)
     and not @withdraw.is_empty()
     and every id in @withdraw {
-      any grant in live { grant.id == id and not grant.is_owner() }
+      any grant in live { grant.id == id and grant.is_movable() }
     }
 }
 
 // The rest proves rules 8, 9 and 12, in two halves. Nothing calls it.
 
 // A withdrawal starts from the very grants and plan that the advice was for, unless another grant
-// expires in between. Some may have expired since the record was saved, and the job may save that.
+// starts or ends in between. Some may have done so since the record was saved, and the job may save
+// that.
 pub fn a_change_starts_from_what_was_read(
   edit state: State,
   edit tx: Tx,
@@ -103,6 +104,7 @@ pub fn a_change_starts_from_what_was_read(
   spec saved = access.record(state, id) else seen
   spec is_unchanged = every grant in saved.live {
     grant.has_expired(read_at) == grant.has_expired(tx.now)
+      and grant.starts_after(read_at) == grant.starts_after(tx.now)
   }
 
   if job_runs {
@@ -113,7 +115,7 @@ pub fn a_change_starts_from_what_was_read(
   prove stored.is_owned_by(tx.user_id)
   current = access.owned(state, tx, id) catch _ { return proof_only(false) }
   prove current.is_left_of(saved, tx.now) by {
-    if job_runs { expiring_again(saved, stored, current, tx.now) }
+    if job_runs { catching_up_again(saved, stored, current, tx.now) }
   }
 
   proof_only(if is_unchanged { are_alike(current, seen) })
@@ -123,7 +125,7 @@ spec fn are_alike(a: Appliance, b: Appliance) -> Bool {
   a.live == b.live and a.plan == b.plan and a.model == b.model
 }
 
-proof fn expiring_again(saved: Appliance, once: Appliance, twice: Appliance, now: Moment) {
+proof fn catching_up_again(saved: Appliance, once: Appliance, twice: Appliance, now: Moment) {
   require once.is_left_of(saved, now) and twice.is_left_of(once, now)
   claim twice.is_left_of(saved, now)
 }

@@ -19,7 +19,7 @@ pub data Model { name: Label, functions: Functions, capacity: Capacity }
 pub type Appliance {
   pub readonly model: Model,
   pub readonly key_id: Text?,  // The key by which the appliance signs in, unless that has ended.
-  pub readonly live: List<Grant>,  // The grants that are in force, oldest first.
+  pub readonly live: List<Grant>,  // The grants that are in force or scheduled, oldest first.
   pub readonly ending: List<Ended> = [],  // Those that the appliance has yet to confirm are gone.
   pub readonly finished: List<Finished> = [],  // The latest that it has confirmed.
   pub readonly plan: Plan,
@@ -31,7 +31,7 @@ pub type Appliance {
     sent.change.entry.is_blank() or sent.change.entry.fits(@model.capacity)
   }
   claim every grant in @live {
-    if grant.is_owner() { grant.until is none } else { not grant.functions.has(manage) }
+    if grant.is_owner() { grant.is_permanent() } else { not grant.functions.has(manage) }
   }
 
   // A grant only counts as finished once the appliance's acknowledgments bear that out.
@@ -50,7 +50,7 @@ pub type Appliance {
   }
 
   // Only a withdrawal or an expiry ends a grant.
-  claim every method except [withdraw, catch_up, move_to, end_grants, sync] {
+  claim every method except [withdraw, catch_up, move_to, sync] {
     every grant in old @live { @live.has(grant) }
   }
 
@@ -68,8 +68,8 @@ pub type Appliance {
 pub spec fn Appliance.has_no_hidden_access(self) -> Bool {
   every phone: Phone, function: Function {
     if @link.may_allow(phone, function) {
-      grant.gives(@live, phone, function)
-        or @ending.any(ended => ended.grant.gives(phone, function))
+      @live.any(grant => grant.is_for(phone, function))
+        or @ending.any(ended => ended.grant.is_for(phone, function))
     }
   }
 }
@@ -78,7 +78,7 @@ pub Appliance is store.Row
 pub Appliance is Equal
 
 pub fn Appliance.new(take model: Model, key_id: Str, take owner: Grant) -> Appliance {
-  require owner.is_owner() and owner.functions.has(manage) and owner.until is none
+  require owner.is_owner() and owner.functions.has(manage) and owner.is_permanent()
   claim result.has_no_hidden_access()
 
   link = Link(model.capacity.slots, Entry { phones: [owner.phone], functions: [manage] })
@@ -145,7 +145,7 @@ pub fn Appliance.add_grant(edit self, take new: Grant) {
 
 // Puts a member's phone in control. A member can have several phones.
 pub fn Appliance.add_owner(edit self, take new: Grant) {
-  require new.is_owner() and new.functions.has(manage) and new.until is none
+  require new.is_owner() and new.functions.has(manage) and new.is_permanent()
   claim if succeeds { @live == old @live + [new] } else { self == old self }
   claim succeeds
     == ((old @live).count(grant => grant.is_owner())
@@ -163,10 +163,11 @@ pub fn Appliance.add_owner(edit self, take new: Grant) {
 }
 
 fn Appliance.add(edit self, take new: Grant) {
-  proved require if new.is_owner() { new.until is none } else { not new.functions.has(manage) }
+  proved require if new.is_owner() { new.is_permanent() } else { not new.functions.has(manage) }
 
+  is_in_force = not new.is_scheduled
   @live.push(new)
-  @plan = packing.plan(@live, @model.capacity, @plan)
+  if is_in_force { @plan = packing.plan(@live, @model.capacity, @plan) }
   @finish_removals()
 }
 
@@ -193,7 +194,7 @@ pub fn Appliance.withdraw(edit self, ids: [Text], now: Moment) {
       and (old @live).any(grant => grant.is_owner() and not ids.has(grant.id)))
 
   // room.stet's advice relies on this to say what a withdrawal would do.
-  claim if succeeds and (old @live).any(grant => ids.has(grant.id)) {
+  claim if succeeds and (old @live).any(grant => ids.has(grant.id) and not grant.is_scheduled) {
     @plan == packing.plan(@live, @model.capacity, old @plan)
   }
 
@@ -204,16 +205,23 @@ pub fn Appliance.withdraw(edit self, ids: [Text], now: Moment) {
     fail error.conflict("add another owner first", "last_owner")
   }
 
-  @end_grants(:withdrawn, now, grant => ids.has(grant.id))
+  named = @live.filter(grant => ids.has(grant.id))
+  @ending += named.map(grant => removal.end(grant, :withdrawn, now))
+  @live = @live.filter(grant => not ids.has(grant.id))
+  if named.any(grant => not grant.is_scheduled) {
+    @plan = packing.plan(@live, @model.capacity, @plan)
+  }
+
   @finish_removals()
 }
 
-// Whether these are the grants and the plan that `earlier` has once what's expired is dropped.
+// Whether these are the grants and the plan that `earlier` has once every start and end that's due
+// has been taken, as a single change.
 pub spec fn Appliance.is_left_of(self, earlier: Appliance, now: Moment) -> Bool {
-  @live == earlier.live.filter(grant => not grant.has_expired(now))
+  @live == grant.left_at(earlier.live, now)
     and @model == earlier.model
     and @plan
-      == if earlier.live.any(grant => grant.has_expired(now)) {
+      == if earlier.live.any(grant => grant.turns_by(now)) {
         packing.plan(@live, @model.capacity, earlier.plan)
       } else {
         earlier.plan
@@ -227,61 +235,40 @@ pub fn Appliance.catch_up(edit self, now: Moment) {
   @finish_removals()
 }
 
-// Like `catch_up`, for a copy that won't be saved. It leaves those grants `removing`, since the
+// Like `catch_up`, for a copy that won't be saved. It leaves expired grants `removing`, since the
 // saved record can still hand them out, in a call that's under way or after the clock is set back.
 pub fn Appliance.move_to(edit self, now: Moment) {
   claim @is_left_of(old self, now)
   claim @link == old @link and @finished == old @finished
 
-  @end_grants(:expired, now, grant => grant.has_expired(now))
+  needs_plan = @live.any(grant => grant.turns_by(now))
+  expired = @live.filter(grant => grant.has_expired(now))
+  if not needs_plan and expired.is_empty() { return }
+
+  @ending += expired.map(grant => removal.end(grant, :expired, now))
+  @live = grant.left_at(@live, now)
+  if needs_plan { @plan = packing.plan(@live, @model.capacity, @plan) }
 }
 
+// The next start or end.
 pub fn Appliance.next_expiry(self) -> Moment? {
   claim every grant in @live {
     if grant.until is some(end) { result is some(next) and next <= end }
   }
 
-  claim result is none or @live.any(grant => grant.until == result)
+  claim every grant in @live {
+    if grant.is_scheduled and grant.from is some(start) { result is some(next) and next <= start }
+  }
 
-  @live.filter_map(grant => grant.until).min()
+  claim result is none
+    or @live.any(grant => grant.until == result or (grant.is_scheduled and grant.from == result))
+
+  @starts_and_ends().min()
 }
 
-fn Appliance.end_grants(edit self, reason: Reason, now: Moment, ends: pure fn(Grant) -> Bool) {
-  claim @live == (old @live).filter(grant => not ends(grant))
-  claim @link == old @link and @finished == old @finished
-  claim @plan
-    == if (old @live).any(ends) {
-      packing.plan(@live, @model.capacity, old @plan)
-    } else {
-      old @plan
-    }
-
-  if not @live.any(ends) { return }
-  for at, grant in @live {
-    // Those that were already ending stay.
-    invariant every ended in old @ending { @ending.has(ended) }
-
-    // Each grant that ends is recorded before it leaves `live`.
-    invariant every done in @live[..at] {
-      if ends(done) { @ending.any(ended => ended.grant == done) }
-    }
-
-    if ends(grant) {
-      @ending.push(Ended { grant, reason, at: min(grant.until else now, now) })
-    }
-  }
-
-  @live = @live.filter(grant => not ends(grant))
-
-  // No grant is lost on the way from one list to the other.
-  prove every phone: Phone, function: Function {
-    if grant.gives(old @live, phone, function) {
-      grant.gives(@live, phone, function)
-        or @ending.any(ended => ended.grant.gives(phone, function))
-    }
-  }
-
-  @plan = packing.plan(@live, @model.capacity, @plan)
+fn Appliance.starts_and_ends(self) -> List<Moment> {
+  @live.filter_map(grant => if grant.is_scheduled { grant.from } else { none })
+    + @live.filter_map(grant => grant.until)
 }
 
 fn Appliance.finish_removals(edit self) {
@@ -299,9 +286,7 @@ fn Appliance.finish_removals(edit self) {
 pub fn Appliance.sync(edit self, applied: Int, now: Moment) {
   spec is_accepted = (old @link).expects(applied)
   claim @link.out_of_step == not is_accepted
-  claim if is_accepted {
-    @live == (old @live).filter(grant => not grant.has_expired(now))
-  }
+  claim if is_accepted { @live == grant.left_at(old @live, now) }
 
   // A refused report changes nothing else.
   claim if not is_accepted {
@@ -323,6 +308,7 @@ pub fn Appliance.sync(edit self, applied: Int, now: Moment) {
         any grant in @live {
           grant.phone == phone
             and grant.functions.has(function)
+            and (grant.from is none or (grant.from is some(start) and start <= now))
             and (grant.until is none or (grant.until is some(end) and now < end))
         }
       }
@@ -365,15 +351,17 @@ pub fn Appliance.sync(edit self, applied: Int, now: Moment) {
   @finish_removals()
 }
 
-pub type Status = waiting | installing | active | removing | removed | superseded
+pub type Status = scheduled | waiting | installing | active | removing | removed | superseded
 
-// The status of a grant that's in force.
+// The status of a grant that hasn't ended.
 pub fn Appliance.status_of(self, grant: Grant) -> Status {
-  claim result is :waiting | :installing | :active
-  claim result is :waiting or not @live.has(grant) or grant.is_served_by(@plan.entries)
-  claim (result is :waiting) == not @plan.placed.has(grant.id)
+  claim result is :scheduled | :waiting | :installing | :active
+  claim result is :scheduled | :waiting or not @live.has(grant) or grant.is_served_by(@plan.entries)
+  claim (result is :scheduled) == grant.is_scheduled
+  claim (result is :waiting) == (not grant.is_scheduled and not @plan.placed.has(grant.id))
   claim (result is :active)
-    == (@plan.placed.has(grant.id)
+    == (not grant.is_scheduled
+      and @plan.placed.has(grant.id)
       and every function in grant.functions { @link.surely_allows(grant.phone, function) })
 
   // Once an update has finished, no grant is left installing.
@@ -383,6 +371,7 @@ pub fn Appliance.status_of(self, grant: Grant) -> Status {
     result is not :installing
   }
 
+  if grant.is_scheduled { return :scheduled }
   if not @plan.placed.has(grant.id) { return :waiting }
   is_installed = grant.functions.all(function => @link.surely_allows(grant.phone, function))
   if is_installed { :active } else { :installing }

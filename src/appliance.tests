@@ -195,3 +195,41 @@ test "nothing takes long on the largest appliance, however far behind it is" {
     :view => _ = views.of_appliance("oven", appliance)
   }) succeeds
 }
+
+// A grant that's made on Monday, to start that many hours later.
+fn later(wish: Grant, hours: Int) -> Grant {
+  Grant { ..wish, from: monday + 1h * hours }.as_of(monday)
+}
+
+test "a grant starts exactly at its time, and is scheduled again if the clock is set back" {
+  var appliance = oven()
+  appliance.add_grant(later(guest("a", "bo", "bake"), 1))
+  appliance.sync(0, monday + 1h - 1ms)
+  expect appliance.link.pending is none and appliance.next_expiry() == monday + 1h
+
+  appliance.sync(0, monday + 1h)
+  expect appliance.link.pending?.change.entry == entry("bo", "bake")
+  expect appliance.next_expiry() is none
+
+  appliance.sync(0, monday)
+  expect appliance.link.pending?.change.entry == Entry {}
+  expect appliance.status_of(appliance.live[1]) == :scheduled
+}
+
+test "a scheduled grant's age counts from when it was made" {
+  var appliance = oven(capacity(2, 4, 3))
+  appliance.add_grant(guest("placed", "bo", "bake"))
+  appliance.add_grant(later(guest("older", "cy", "clean"), 1))
+  appliance.add_grant(guest("newer", "di", "light"))
+  appliance.catch_up(monday + 1h)
+  expect appliance.plan.placed == ["ann", "placed"]
+  appliance.withdraw(["placed"], monday + 1h)
+  expect appliance.plan.placed == ["ann", "older"]
+}
+
+test "a scheduled grant counts toward the 200, and holds back deleting the appliance" {
+  var appliance = oven()
+  for i in 0..200 { appliance.add_grant(later(guest("{i}", "bo", "light"), 1)) }
+  expect appliance.plan == oven().plan and not appliance.is_left_to_owners()
+  expect appliance.add_grant(guest("more", "bo", "light")) fails error.Error { status: 409, .. }
+}

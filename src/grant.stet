@@ -20,7 +20,9 @@ pub data Grant {
   role: Role,
   phone: Phone,
   functions: Functions,
+  from: Moment? = none,
   until: Moment? = none,
+  is_scheduled: Bool = false,  // Whether it was waiting for `from`, as of the record's last change.
 }
 
 pub fn for_owner(id: Str, member_id: Str, take holder: Label, take phone: Phone) -> Grant {
@@ -33,16 +35,51 @@ pub fn Grant.is_owner(self) -> Bool {
   @role is :owner(_)
 }
 
+// An owner's grant has to be.
+pub fn Grant.is_permanent(self) -> Bool { @from is none and @until is none and not @is_scheduled }
+
+// Whether withdrawing it may be suggested as a way to make room.
+pub fn Grant.is_movable(self) -> Bool {
+  claim result == (@role is :family | :guest | :technician and not @is_scheduled)
+
+  not @is_owner() and not @is_scheduled
+}
+
+pub fn Grant.starts_after(self, now: Moment) -> Bool {
+  claim result != (@from is none or (@from is some(start) and start <= now))
+
+  @from is some(start) and now < start
+}
+
 pub fn Grant.has_expired(self, now: Moment) -> Bool {
   claim result != (@until is none or (@until is some(end) and now < end))
 
   @until is some(end) and end <= now
 }
 
-pub fn Grant.gives(self, phone: Phone, function: Function) -> Bool {
+// A grant that has started is scheduled again if the clock has been set back to before its start.
+pub fn Grant.as_of(self, now: Moment) -> Grant {
+  Grant { ..self, is_scheduled: @starts_after(now) }
+}
+
+// Whether it has come into force by now, or gone out of it.
+pub fn Grant.turns_by(self, now: Moment) -> Bool {
+  @is_scheduled != (@starts_after(now) or @has_expired(now))
+}
+
+// The grants that haven't expired, as they stand at that time.
+pub fn left_at(grants: [Grant], now: Moment) -> List<Grant> {
+  grants.filter(grant => not grant.has_expired(now)).map(grant => grant.as_of(now))
+}
+
+pub fn Grant.is_for(self, phone: Phone, function: Function) -> Bool {
   claim result == (phone == @phone and any given in @functions { given == function })
 
   @phone == phone and @functions.has(function)
+}
+
+pub fn Grant.gives(self, phone: Phone, function: Function) -> Bool {
+  not @is_scheduled and @is_for(phone, function)
 }
 
 pub fn Grant.is_served_by(self, entries: [Entry]) -> Bool {
@@ -50,7 +87,9 @@ pub fn Grant.is_served_by(self, entries: [Entry]) -> Bool {
 }
 
 pub fn gives(grants: [Grant], phone: Phone, function: Function) -> Bool {
-  claim result == any grant in grants { grant.phone == phone and grant.functions.has(function) }
+  claim result == any grant in grants {
+    not grant.is_scheduled and grant.phone == phone and grant.functions.has(function)
+  }
 
   grants.any(grant => grant.gives(phone, function))
 }

@@ -1,6 +1,7 @@
 // The routes by which owners say who may do what.
 import error
 import json { Json }
+import time { Timestamp }
 import server/http { Created, Reply, Request, Response, SignedIn }
 import server/verbs { Verbs }
 import ./access
@@ -30,10 +31,27 @@ data NewGrant is Json {
   role: Kind,
   phone: Phone,
   functions: Functions,
+  from: Text?,      // A Moment would drop its nanoseconds, and so could be rounded down.
   until: Moment??,  // It has to be sent, so that no grant is endless by oversight.
 }
 
 const year_10000 = Moment.from_seconds(253_402_300_800)
+
+fn bad_from() -> error.Error {
+  error.bad_request("from has to be a time before until, and before the year 10000", "bad_from")
+}
+
+fn start_of(text: Str) -> Moment {
+  rounded_up(Timestamp.parse(text) catch _ { fail bad_from() })
+}
+
+fn rounded_up(exact: Timestamp) -> Moment {
+  spec parts = exact.to_parts()
+  claim 0 <= result.micros() * 1000 - (parts.0 * 1_000_000_000 + parts.1) < 1_000_000
+
+  (seconds, nanos) = exact.to_parts()
+  Moment.from_ms(seconds * 1000 + nanos.ceil_div(1_000_000))
+}
 
 fn add_grant(caller: SignedIn<Text>, request: Request, id: Str, new: NewGrant) -> Response {
   // What's recorded is what the owner asked for, and it never lasts longer.
@@ -44,9 +62,18 @@ fn add_grant(caller: SignedIn<Text>, request: Request, id: Str, new: NewGrant) -
     }
   }
 
-  // Replies have its end, and RFC 3339 has only four digits for a year.
+  // Nor does it start sooner.
   claim before Appliance.add_grant(_, added) {
-    if added.until is some(end) { end < year_10000 }
+    match new.from {
+      some(asked) => added.from is some(start) and start_of(text: asked) returned start
+      none => added.from is none
+    }
+  }
+
+  // Replies have its times, and RFC 3339 has only four digits for a year.
+  claim before Appliance.add_grant(_, added) {
+    (if added.until is some(end) { end < year_10000 })
+      and if added.from is some(start) { start < (added.until else year_10000) }
   }
 
   claim before views.of_live_grant(shown, added) {
@@ -57,13 +84,25 @@ fn add_grant(caller: SignedIn<Text>, request: Request, id: Str, new: NewGrant) -
 
   sent_until = error.check_field("until", new.until, "is needed, and is null for no end")
   until = sent_until.map(end => end.round_down(1ms))  // A change's time is in whole milliseconds.
+  from = new.from.map(text => start_of(text))
   database.write(request, caller, (state, tx) => {
     NewGrant { holder, role, phone, functions, .. } = new
-    added = Grant { id: tx.new_id(), holder, role: role_of(role), phone, functions, until }
+    added = Grant {
+      id: tx.new_id(),
+      holder,
+      role: role_of(role),
+      phone,
+      functions,
+      from,
+      until,
+    }.as_of(tx.now)
+
     error.check(not added.has_expired(tx.now), "that time has passed", "past_until")
     if added.until is some(end) and end >= year_10000 {
       fail error.bad_request("that's after the year 9999, so send null for no end", "far_until")
     }
+
+    if from is some(start) and start >= (until else year_10000) { fail bad_from() }
 
     changed = access.change_owned(edit state, edit tx, id, appliance => appliance.add_grant(added))
     Created(views.of_live_grant(changed, added)).respond()

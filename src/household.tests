@@ -240,7 +240,7 @@ fn Household.check(edit self) {
         @seen.add(:queue)
         expect not has_seats_for(view, whole)
       }
-      :installing | :removing => {}
+      :scheduled | :installing | :removing => {}
     }
 
     if view.status is not :removed | :superseded { explained.extend(pairs) }

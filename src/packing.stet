@@ -5,7 +5,7 @@ import ./grant { Grant }
 import ./table { Capacity, Entry, Function, Phone }
 
 // The table that an appliance should end up with, in any order, and the ids of the grants that it
-// serves. Any other grant is waiting.
+// serves. Any other grant is waiting or scheduled.
 pub data Plan { entries: List<Entry> = [], placed: List<Text> = [] }
 
 // Other writers wait for a plan, so a larger table, whose steps take longer, gets fewer of them.
@@ -33,14 +33,16 @@ pub fn plan(grants: [Grant], capacity: Capacity, previous: Plan) -> Plan {
   claim every entry in result.entries {
     every phone in entry.phones {
       every function in entry.functions {
-        any grant in grants { grant.phone == phone and grant.functions.has(function) }
+        any grant in grants {
+          not grant.is_scheduled and grant.phone == phone and grant.functions.has(function)
+        }
       }
     }
   }
 
-  // A grant that isn't waiting gets all of its functions.
+  // A grant that isn't waiting or scheduled gets all of its functions.
   claim every grant in grants {
-    if result.placed.has(grant.id) {
+    if not grant.is_scheduled and result.placed.has(grant.id) {
       every function in grant.functions {
         any entry in result.entries {
           entry.phones.has(grant.phone) and entry.functions.has(function)
@@ -59,7 +61,9 @@ pub fn plan(grants: [Grant], capacity: Capacity, previous: Plan) -> Plan {
 pub fn Plan.is_sound(self, grants: [Grant], capacity: Capacity) -> Bool {
   @entries.size <= capacity.slots
     and @entries.all(entry => entry.fits(capacity) and grant.justify(grants, entry))
-    and grants.all(each => not @placed.has(each.id) or each.is_served_by(@entries))
+    and grants.all(
+      each => each.is_scheduled or not @placed.has(each.id) or each.is_served_by(@entries)
+    )
     and @entries.any(entry => grant.has_owner_in(grants, entry))
 }
 
@@ -76,11 +80,12 @@ fn propose(grants: [Grant], capacity: Capacity, previous: Plan, max_retries: Siz
   packer.plan()
 }
 
-// Returns the owners' grants and those that had a place, and then the rest. If there are more
-// owners' phones than the table has seats, the extra ones go last, or others would give way to them
-// in vain.
+// Returns the owners' grants and those that had a place, and then the rest that are in force. If
+// there are more owners' phones than the table has seats, the extra ones go last, or others would
+// give way to them in vain.
 fn in_turn(grants: [Grant], capacity: Capacity, previous: Plan) -> (List<Grant>, List<Grant>) {
-  var queue = grants.sorted_by(grant => (not grant.is_owner(), not previous.placed.has(grant.id)))
+  var queue = grants.filter(grant => not grant.is_scheduled)
+  queue.sort_by(grant => (not grant.is_owner(), not previous.placed.has(grant.id)))
   owners = Set.of(queue.filter(grant => grant.is_owner()).map(grant => copy grant.phone)).keys()
   seated = owners.first_items(capacity.slots * capacity.phones_per_entry)
   queue.sort_by(grant => grant.is_owner() and not seated.has(grant.phone))

@@ -8,7 +8,7 @@ import ./grant { Grant }
 import ./link { Link, Pending }
 import ./table { Entry, Function, Phone, manage }
 
-// An edit, and the grants that were in force when it was handed out.
+// An edit, and the grants as they stood when it was handed out.
 data Handout { sent: Pending, grants: List<Grant> }
 
 pub type World {
@@ -16,13 +16,13 @@ pub type World {
   slots: List<Entry>,  // The real table.
   applied: Int = 0,
   handouts: List<Handout> = [],
-  granted: List<Grant>,  // The grants that were in force when edit `applied` was handed out.
+  granted: List<Grant>,  // The grants as they stood when edit `applied` was handed out.
 }
-  // Rule 1: whatever the appliance allows, a grant that's in force or `removing` gives.
+  // Rule 1: whatever the appliance allows belongs to a grant that isn't finished.
   claim every phone: Phone, function: Function {
     if table.allows(@slots, phone, function) {
-      grant.gives(@service.live, phone, function)
-        or @service.ending.any(ended => ended.grant.gives(phone, function))
+      @service.live.any(wish => wish.is_for(phone, function))
+        or @service.ending.any(ended => ended.grant.is_for(phone, function))
     }
   }
 
@@ -35,7 +35,7 @@ pub type World {
   // Rule 3: an owner is in control.
   claim any entry in @slots { grant.has_owner_in(@granted, entry) }
 
-  // Rule 4: an edit allows only what was granted when it was handed out.
+  // Rules 4 and 13: an edit allows only what was granted, and had started, when it was handed out.
   claim every handout in @handouts { grant.justify(handout.grants, handout.sent.change.entry) }
 
   // Rule 5: when a grant becomes `removed`, the appliance allows none of it, and no edit that's
@@ -109,7 +109,7 @@ proof fn record_covers(link: Link, slots: [Entry], applied: Int) {
 }
 
 pub fn World.new(take model: Model, key_id: Str, take owner: Grant) -> World {
-  require owner.is_owner() and owner.functions.has(manage) and owner.until is none
+  require owner.is_owner() and owner.functions.has(manage) and owner.is_permanent()
 
   service = Appliance(model, key_id, owner)
   World { service, slots: service.link.slots, granted: service.live }
@@ -129,9 +129,7 @@ pub fn World.report(edit self, applied: Int, now: Moment) {
 
   // What's remembered as granted with an edit is what was unexpired and not withdrawn then.
   claim if not @service.link.out_of_step and @service.link.pending is some(sent) {
-    @handouts
-      == old @handouts
-        + [Handout { sent, grants: (old @service).live.filter(wish => not wish.has_expired(now)) }]
+    @handouts == old @handouts + [Handout { sent, grants: grant.left_at((old @service).live, now) }]
   }
 
   var service = copy @service

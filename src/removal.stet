@@ -6,6 +6,10 @@ pub type Reason = withdrawn | expired
 
 pub data Ended { grant: Grant, reason: Reason, at: Moment }
 
+pub fn end(grant: Grant, reason: Reason, now: Moment) -> Ended {
+  Ended { grant, reason, at: min(grant.until else now, now) }
+}
+
 // A grant is `superseded` if its phone keeps some of its functions by another grant.
 pub type Outcome = removed | superseded
 

@@ -1,4 +1,5 @@
-// Works out which withdrawals would make room in a full table. It never suggests an owner's grant.
+// Works out which withdrawals would make room in a full table. It never suggests an owner's grant,
+// or one that's scheduled.
 import ./grant { Grant }
 import ./packing { Plan }
 import ./table { Capacity, Entry }
@@ -53,20 +54,20 @@ pub fn to_fit(
 
   claim every way in result {
     not way.withdraw.is_empty() and every id in way.withdraw {
-      id != waiting.id and any grant in grants { grant.id == id and not grant.is_owner() }
+      id != waiting.id and any grant in grants { grant.id == id and grant.is_movable() }
     }
   }
 
   // There's a way unless the grant would wait even with all the others withdrawn.
   claim if result.is_empty() {
     ids = grants
-      .filter(grant => not grant.is_owner() and grant.id != waiting.id)
+      .filter(grant => grant.is_movable() and grant.id != waiting.id)
       .map(grant => copy grant.id)
     ids.is_empty() or not packing.plan(without(grants, ids), capacity, plan).placed.has(waiting.id)
   }
 
   others = grants
-    .filter(grant => not grant.is_owner() and grant.id != waiting.id)
+    .filter(grant => grant.is_movable() and grant.id != waiting.id)
     .map(grant => copy grant.id)
   evictions = enough_to_withdraw(grants, plan, kept => {
     packing.fit(kept + [waiting], capacity, plan.entries, max_steps(capacity)) is not none
@@ -165,16 +166,20 @@ spec fn Way.is_true_of(self, grants: [Grant], capacity: Capacity, plan: Plan) ->
         .map(grant => copy grant.id)
 }
 
-// Whether these are some of the grants' ids, and none is an owner's.
+// Whether these are some of the grants' ids, and none is an owner's or scheduled.
 spec fn may_name(ids: [Text], grants: [Grant]) -> Bool {
   not ids.is_empty() and every id in ids {
-    any grant in grants { grant.id == id and not grant.is_owner() }
+    any grant in grants { grant.id == id and grant.is_movable() }
   }
 }
 
 // What it took to describe this way.
 fn Way.work(self, grants: [Grant], capacity: Capacity, plan: Plan) -> Int {
-  queue = grants.count(grant => not plan.placed.has(grant.id) and not @withdraw.has(grant.id))
+  queue = grants.count(
+    grant => not grant.is_scheduled
+      and not plan.placed.has(grant.id)
+      and not @withdraw.has(grant.id)
+  )
   packing.work_to_plan(capacity, queue)
 }
 
@@ -229,14 +234,14 @@ fn enough_to_withdraw(
 fn candidates(occupants: [Grant], plan: Plan) -> List<List<Text>> {
   claim every ids in result { may_name(ids, occupants) }
 
-  movable = occupants.filter(grant => not grant.is_owner())
+  movable = occupants.filter(grant => grant.is_movable())
   by_end =
     movable.reversed().sorted_by(grant => (grant.until is none, grant.until else Moment.epoch()))
   sharers = plan.entries.map(entry => {
     movable.filter(grant => grant.functions.any(function => entry.allows(grant.phone, function)))
   })
 
-  prove every grant in movable { occupants.has(grant) and not grant.is_owner() }
+  prove every grant in movable { occupants.has(grant) and grant.is_movable() }
   prove every grant in by_end { movable.has(grant) }
   prove every group in sharers {
     every grant in group { movable.has(grant) }
@@ -245,7 +250,7 @@ fn candidates(occupants: [Grant], plan: Plan) -> List<List<Text>> {
   groups =
     by_end.map(grant => List.filled(1, grant)) + sharers.sorted_by(group => group.size) + [movable]
   prove every group in groups {
-    every grant in group { occupants.has(grant) and not grant.is_owner() }
+    every grant in group { occupants.has(grant) and grant.is_movable() }
   }
 
   groups.filter(group => not group.is_empty()).map(group => group.map(grant => copy grant.id))

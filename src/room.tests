@@ -243,3 +243,11 @@ test "on eight slots, the newest waiting grant gets advice that works and spares
     expect_good_advice(full, newest else panic("the table isn't full"))
   }
 }
+
+test "a scheduled grant is named in no way" {
+  cy = wish("cy", "service")
+  di = Grant { ..wish("di", "light"), from: Moment.epoch() + 1h }.as_of(Moment.epoch())
+  full = filled(capacity(2, 4, 3), [di, wish("bo", "bake"), cy])
+  expect in_words(grant_ways(full, cy)) == ["bo -> cy"]
+    and in_words(slot_ways(full)) == ["bo -> cy"]
+}

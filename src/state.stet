@@ -4,6 +4,7 @@ import server/private_rows { Private }
 import server/saved_state { Tx }
 import server/store
 import ./appliance { Appliance }
+import ./grant
 
 pub data ApplianceIndexes { owner: store.Index<Text>, expiry: store.Due }
 
@@ -98,11 +99,11 @@ pub State is saved_state.Stored {
   }
 }
 
-// Anyone else's change may only drop the grants that have expired, and make them an owner if it has
-// `used` up an invitation. The server itself may also end a key, but can't replace one.
+// Anyone else's change may only take the starts and ends that are due, and make them an owner if it
+// has `used` up an invitation. The server itself may also end a key, but can't replace one.
 fn keeps_to_owners(earlier: Appliance, later: Appliance, used: Invitation?, tx: Tx) -> Bool {
   if earlier.is_owned_by(tx.user_id) { return true }
-  unexpired = earlier.live.filter(grant => not grant.has_expired(tx.now))
+  unexpired = grant.left_at(earlier.live, tx.now)
   keeps_grants = if used is some(invitation) and invitation.is_open(earlier, tx.now) {
     later.live.filter(grant => grant.role != :owner(tx.user_id)) == unexpired
   } else {

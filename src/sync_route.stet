@@ -13,7 +13,7 @@ pub fn add_routes(edit router: http.Router<Text>) {
 
 data Report is Json { applied: Int }
 
-// An entry has no end of its own, so the appliance should call again at `next_expiry`.
+// An entry has no start or end of its own, so the appliance should call again at `next_expiry`.
 data Instruction { next: EditView?, next_expiry: Moment? }
 
 Instruction is Json {

@@ -61,6 +61,7 @@ pub type GrantView {
   pub readonly member: Text?,
   pub readonly phone: Text,
   pub readonly functions: List<Function>,
+  pub readonly from: Moment?,
   pub readonly until: Moment?,
   pub readonly status: Status,
   pub readonly ended_because: Reason? = none,
@@ -75,6 +76,7 @@ pub spec fn GrantView.shows(self, grant: Grant, status: Status) -> Bool {
     and @holder == grant.holder
     and @phone == grant.phone
     and @functions == grant.functions
+    and @from == grant.from
     and @until == grant.until
     and (@role == "owner") == grant.is_owner()
 }
@@ -94,6 +96,7 @@ fn of_grant(grant: Grant, status: Status) -> GrantView {
     member,
     phone: grant.phone,
     functions: grant.functions,
+    from: grant.from,
     until: grant.until,
     status,
   }
