@@ -22,6 +22,7 @@ pub data Grant {
   functions: Functions,
   from: Moment? = none,
   until: Moment? = none,
+  is_booked: Bool = false,
   is_scheduled: Bool = false,  // Whether it was waiting for `from`, as of the record's last change.
 }
 
@@ -36,7 +37,9 @@ pub fn Grant.is_owner(self) -> Bool {
 }
 
 // An owner's grant has to be.
-pub fn Grant.is_permanent(self) -> Bool { @from is none and @until is none and not @is_scheduled }
+pub fn Grant.is_permanent(self) -> Bool {
+  @from is none and @until is none and not @is_scheduled and not @is_booked
+}
 
 // Whether withdrawing it may be suggested as a way to make room.
 pub fn Grant.is_movable(self) -> Bool {

@@ -25,6 +25,13 @@ pub fn guest(id: Str, phone: Str, functions: Str) -> Grant {
   Grant { id, holder: "Guest", role: :guest, phone, functions: names(functions) }
 }
 
+pub fn hour(number: Int) -> Moment { Moment.epoch() + 1h * number }
+
+// A booking between two hours, which `as_of` can schedule. Its id is also its phone's.
+pub fn booked(phone: Str, functions: Str, from: Int, until: Int) -> Grant {
+  Grant { ..guest(phone, phone, functions), from: hour(from), until: hour(until), is_booked: true }
+}
+
 pub fn entry(phones: Str, functions: Str) -> Entry {
   Entry { phones: phones.words().map(word => Phone(word)), functions: names(functions) }
 }
