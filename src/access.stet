@@ -135,14 +135,16 @@ pub fn accept_invitation(edit state: State, tx: Tx, id: Str, code: Str, owner: G
       and saved.is_owned_by(used.inviter)
   }
 
-  // The invitee adds only themselves.
+  // The invitee adds only themselves, though that can unbook some grants.
   claim if succeeds {
     record(old state, id) is some(saved)
       and result.model == saved.model
       and result.key_id == saved.key_id
       and (saved.is_owned_by(tx.user_id)
-        or result.live.filter(grant => grant.role != :owner(tx.user_id))
-          == grant.left_at(saved.live, tx.now))
+        or grant.are_same_or_unbooked(
+          result.live.filter(grant => grant.role != :owner(tx.user_id)),
+          grant.left_at(saved.live, tx.now),
+        ))
   }
 
   invitation = error.found(state.invitations.get(id))

@@ -1,6 +1,7 @@
 // All that the service knows about one appliance, and every way that it can change.
 import error
 import server/store
+import ./booking
 import ./grant { Functions, Grant, Label }
 import ./link { Link }
 import ./packing { Plan }
@@ -34,6 +35,12 @@ pub type Appliance {
     if grant.is_owner() { grant.is_permanent() } else { not grant.functions.has(manage) }
   }
 
+  // A booking has a place for as long as it's in force.
+  // allow(slow-guard): there are at most 250 grants.
+  claim every grant in @live {
+    if grant.is_booked and not grant.is_scheduled { @plan.placed.has(grant.id) }
+  }
+
   // A grant only counts as finished once the appliance's acknowledgments bear that out.
   claim every method {
     every done in @finished {
@@ -51,6 +58,11 @@ pub type Appliance {
 
   // Only a withdrawal or an expiry ends a grant.
   claim every method except [withdraw, catch_up, move_to, sync] {
+    every grant in old @live { @live.has(grant) or @live.has(grant.unbooked()) }
+  }
+
+  // Only a new owner's phone unbooks one.
+  claim every method except [add_owner, withdraw, catch_up, move_to, sync] {
     every grant in old @live { @live.has(grant) }
   }
 
@@ -118,17 +130,21 @@ pub fn Appliance.is_key_exposed(self, shown_to: Text?) -> Bool {
   @all_grants().any(grant => grant.role is :owner(member_id) and not @is_owned_by(member_id))
 }
 
-// Adds a grant for someone who isn't being made an owner. If it doesn't fit, it waits.
+// Adds a grant for someone who isn't being made an owner. If it doesn't fit, it waits, unless
+// it's booked.
 pub fn Appliance.add_grant(edit self, take new: Grant) {
   require not new.is_owner()
   claim if succeeds { @live == old @live + [new] } else { self == old self }
 
-  // It's never refused for lack of room in the table.
+  // Only a booking is ever refused for lack of room in the table.
   claim succeeds
     == (new.functions.all(function => @model.functions.has(function))
       and (old @live).count(grant => not grant.is_owner())
           + (old @ending).count(ended => not ended.grant.is_owner())
-        < 200)
+        < 200
+      and if new.is_booked {
+        booking.refused(old @live + [new], @model.capacity).is_empty()
+      })
 
   error.check(
     new.functions.all(function => @model.functions.has(function)),
@@ -140,13 +156,25 @@ pub fn Appliance.add_grant(edit self, take new: Grant) {
     fail error.conflict("an appliance can have {max_grants} grants at a time", "too_many_grants")
   }
 
-  @add(new)
+  if new.is_booked and not booking.refused(@live + [new], @model.capacity).is_empty() {
+    fail error.conflict("owners and other bookings need the table for some of that time", "no_room")
+  }
+
+  is_in_force = not new.is_scheduled
+  @live.push(new)
+  if is_in_force { @plan = packing.plan(@live, @model.capacity, @plan) }
+  @finish_removals()
 }
 
-// Puts a member's phone in control. A member can have several phones.
+// Puts a member's phone in control. A member can have several phones. Bookings that it leaves no
+// room for become ordinary grants.
 pub fn Appliance.add_owner(edit self, take new: Grant) {
   require new.is_owner() and new.functions.has(manage) and new.is_permanent()
-  claim if succeeds { @live == old @live + [new] } else { self == old self }
+  claim if succeeds {
+    @live == booking.recounted(old @live + [new], @model.capacity)
+  }
+
+  claim if fails { self == old self }
   claim succeeds
     == ((old @live).count(grant => grant.is_owner())
         + (old @ending).count(ended => ended.grant.is_owner())
@@ -159,15 +187,8 @@ pub fn Appliance.add_owner(edit self, take new: Grant) {
     )
   }
 
-  @add(new)
-}
-
-fn Appliance.add(edit self, take new: Grant) {
-  proved require if new.is_owner() { new.is_permanent() } else { not new.functions.has(manage) }
-
-  is_in_force = not new.is_scheduled
-  @live.push(new)
-  if is_in_force { @plan = packing.plan(@live, @model.capacity, @plan) }
+  @live = booking.recounted(@live + [new], @model.capacity)
+  @plan = packing.plan(@live, @model.capacity, @plan)
   @finish_removals()
 }
 

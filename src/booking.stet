@@ -37,6 +37,12 @@ pub fn refused(grants: [Grant], capacity: Capacity) -> List<Text> {
   found
 }
 
+// Makes an ordinary grant of each booking that's no longer accepted.
+pub fn recounted(grants: [Grant], capacity: Capacity) -> List<Grant> {
+  ids = refused(grants, capacity)
+  grants.map(grant => if ids.has(grant.id) { grant.unbooked() } else { copy grant })
+}
+
 // Entries that serve these grants, and are as many as the count says.
 pub fn layout(grants: [Grant], capacity: Capacity) -> List<Entry> {
   var entries = List<Entry>()

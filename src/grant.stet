@@ -65,6 +65,13 @@ pub fn Grant.as_of(self, now: Moment) -> Grant {
   Grant { ..self, is_scheduled: @starts_after(now) }
 }
 
+pub fn Grant.unbooked(self) -> Grant { Grant { ..self, is_booked: false } }
+
+pub fn are_same_or_unbooked(later: [Grant], earlier: [Grant]) -> Bool {
+  later.size == earlier.size
+    and every at, grant in earlier { later[at] == grant or later[at] == grant.unbooked() }
+}
+
 // Whether it has come into force by now, or gone out of it.
 pub fn Grant.turns_by(self, now: Moment) -> Bool {
   @is_scheduled != (@starts_after(now) or @has_expired(now))

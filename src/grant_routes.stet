@@ -33,6 +33,7 @@ data NewGrant is Json {
   functions: Functions,
   from: Text?,      // A Moment would drop its nanoseconds, and so could be rounded down.
   until: Moment??,  // It has to be sent, so that no grant is endless by oversight.
+  booked: Bool = false,
 }
 
 const year_10000 = Moment.from_seconds(253_402_300_800)
@@ -62,7 +63,11 @@ fn add_grant(caller: SignedIn<Text>, request: Request, id: Str, new: NewGrant) -
     }
   }
 
-  // Nor does it start sooner.
+  claim before Appliance.add_grant(_, added) {
+    added.is_booked == new.booked and if new.booked { added.until is not none }
+  }
+
+  // It never starts sooner.
   claim before Appliance.add_grant(_, added) {
     match new.from {
       some(asked) => added.from is some(start) and start_of(text: asked) returned start
@@ -82,11 +87,12 @@ fn add_grant(caller: SignedIn<Text>, request: Request, id: Str, new: NewGrant) -
       and shown.live.has(added)
   }
 
+  error.check(not new.booked or new.until is some(some(_)), "a booking has to end", "needs_until")
   sent_until = error.check_field("until", new.until, "is needed, and is null for no end")
   until = sent_until.map(end => end.round_down(1ms))  // A change's time is in whole milliseconds.
   from = new.from.map(text => start_of(text))
   database.write(request, caller, (state, tx) => {
-    NewGrant { holder, role, phone, functions, .. } = new
+    NewGrant { holder, role, phone, functions, booked, .. } = new
     added = Grant {
       id: tx.new_id(),
       holder,
@@ -95,6 +101,7 @@ fn add_grant(caller: SignedIn<Text>, request: Request, id: Str, new: NewGrant) -
       functions,
       from,
       until,
+      is_booked: booked,
     }.as_of(tx.now)
 
     error.check(not added.has_expired(tx.now), "that time has passed", "past_until")

@@ -1,5 +1,6 @@
 // Decides which grants get a place, and the entries that serve them. cover.stet proposes the
 // entries, and `is_sound` has the last word.
+import ./booking
 import ./cover { Block }
 import ./grant { Grant }
 import ./table { Capacity, Entry, Function, Phone }
@@ -22,6 +23,7 @@ pub fn work_to_plan(capacity: Capacity, waiting: Size) -> Int {
 }
 
 // `grants` are oldest first. They include an owner's, and have at most 64 functions between them.
+// The count in booking.stet accepts all of their bookings.
 pub fn plan(grants: [Grant], capacity: Capacity, previous: Plan) -> Plan {
   claim result.entries.size <= capacity.slots
   claim every entry in result.entries {
@@ -51,6 +53,10 @@ pub fn plan(grants: [Grant], capacity: Capacity, previous: Plan) -> Plan {
     }
   }
 
+  claim every grant in grants {
+    if grant.is_booked and not grant.is_scheduled { result.placed.has(grant.id) }
+  }
+
   claim any entry in result.entries { grant.has_owner_in(grants, entry) }
 
   proposed = propose(grants, capacity, previous)
@@ -64,6 +70,7 @@ pub fn Plan.is_sound(self, grants: [Grant], capacity: Capacity) -> Bool {
     and grants.all(
       each => each.is_scheduled or not @placed.has(each.id) or each.is_served_by(@entries)
     )
+    and grants.all(each => each.is_scheduled or not each.is_booked or @placed.has(each.id))
     and @entries.any(entry => grant.has_owner_in(grants, entry))
 }
 
@@ -72,6 +79,7 @@ fn propose(grants: [Grant], capacity: Capacity, previous: Plan, max_retries: Siz
   (settled, waiting) = in_turn(grants, capacity, previous)
   queue = settled + waiting
   var packer = Packer(queue, capacity, previous.entries, steps_to_plan(capacity))
+  packer.known = known_plans(settled, capacity)
   if not packer.try_all(queue.size) {
     packer.place_in_turn(min(settled.size, queue.size - 1))
     packer.retry_passed_over(max_retries)
@@ -80,20 +88,38 @@ fn propose(grants: [Grant], capacity: Capacity, previous: Plan, max_retries: Siz
   packer.plan()
 }
 
-// Returns the owners' grants and those that had a place, and then the rest that are in force. If
-// there are more owners' phones than the table has seats, the extra ones go last, or others would
-// give way to them in vain.
+// The search can miss a fit, so what's promised has a plan to fall back on.
+fn known_plans(in_force: [Grant], capacity: Capacity) -> List<Plan> {
+  if not in_force.any(grant => grant.is_booked) { return [] }
+  promised = in_force.filter(grant => grant.is_owner() or grant.is_booked)
+  [
+    Plan {
+      entries: booking.layout(promised, capacity),
+      placed: promised.map(grant => copy grant.id),
+    },
+  ]
+}
+
+// Returns the owners' grants, the bookings and those that had a place, and then the rest that are
+// in force. If there are more owners' phones than the table has seats, the extra ones go last, or
+// others would give way to them in vain.
 fn in_turn(grants: [Grant], capacity: Capacity, previous: Plan) -> (List<Grant>, List<Grant>) {
   var queue = grants.filter(grant => not grant.is_scheduled)
-  queue.sort_by(grant => (not grant.is_owner(), not previous.placed.has(grant.id)))
+  queue.sort_by(
+    grant => (not grant.is_owner(), not grant.is_booked, not previous.placed.has(grant.id))
+  )
   owners = Set.of(queue.filter(grant => grant.is_owner()).map(grant => copy grant.phone)).keys()
   seated = owners.first_items(capacity.slots * capacity.phones_per_entry)
   queue.sort_by(grant => grant.is_owner() and not seated.has(grant.phone))
-  has_claim = queue.count(grant => {
-    if grant.is_owner() { seated.has(grant.phone) } else { previous.placed.has(grant.id) }
+  settled = queue.count(grant => {
+    if grant.is_owner() {
+      seated.has(grant.phone)
+    } else {
+      grant.is_booked or previous.placed.has(grant.id)
+    }
   })
 
-  rest = queue.split_off(has_claim)
+  rest = queue.split_off(settled)
   (queue, rest)
 }
 
@@ -103,6 +129,7 @@ fn in_turn(grants: [Grant], capacity: Capacity, previous: Plan) -> (List<Grant>,
 pub fn rivals(asked: Grant, grants: [Grant], capacity: Capacity, previous: Plan) -> List<Text> {
   (settled, waiting) = in_turn(grants, capacity, previous)
   var packer = Packer(settled, capacity, previous.entries, steps_to_plan(capacity))
+  packer.known = known_plans(settled, capacity)
   packer.searches += 1  // For the one that tries everyone at once.
   packer.place_in_turn(settled.size)
 
@@ -133,6 +160,7 @@ type Packer {
   wishes: List<Wish> = [],  // One for each grant.
   placed: List<Int> = [],   // Positions in `wishes`.
   blocks: List<Block> = [],
+  known: List<Plan> = [],
   max_steps: Size,
   searches: Int = 0,
 }
@@ -142,12 +170,15 @@ data Wish { id: Text, phone: Int, functions: u64 }
 fn Packer.new(grants: [Grant], capacity: Capacity, start: [Entry], max_steps: Size) -> Packer {
   var packer = Packer { capacity, max_steps }
   for grant in grants { packer.enqueue(grant) }
-  packer.blocks = start.map(entry => Block {
-    phones: entry.phones.filter_map(phone => packer.phones.position(phone)),
-    functions: as_bits(entry.functions, packer.functions),
-  })
-
+  packer.blocks = packer.as_blocks(start)
   packer
+}
+
+fn Packer.as_blocks(self, entries: [Entry]) -> List<Block> {
+  entries.map(entry => Block {
+    phones: entry.phones.filter_map(phone => @phones.position(phone)),
+    functions: as_bits(entry.functions, @functions),
+  })
 }
 
 fn Packer.enqueue(edit self, grant: Grant) {
@@ -170,14 +201,25 @@ fn as_bits(functions: [Function], granted: Set<Function>) -> u64 {
   bits
 }
 
-fn Packer.try_all(edit self, count: Int) -> Bool { @try_placing(List.filled_by(count, i => i)) }
+fn Packer.try_all(edit self, count: Int) -> Bool {
+  chosen = List.filled_by(count, i => i)
+  if @try_placing(chosen) { return true }
+  for known in @known {
+    if not @wishes[..count].all(wish => known.placed.has(wish.id)) { continue }
+    @blocks = cover.find(@wanted_by(chosen), @capacity, @as_blocks(known.entries), 0) else continue
+    @placed = chosen
+    return true
+  }
+
+  false
+}
 
 fn Packer.try_adding(edit self, next: Int) -> Bool { @try_placing(@placed + [next]) }
 
-// A new owner, or a withdrawal that splits a shared entry, can leave too little room for those who
-// had a place. The newest of them then go back to the front of the queue.
-fn Packer.place_in_turn(edit self, has_claim: Int) {
-  var kept = has_claim
+// A new owner, a booking, or a withdrawal that splits a shared entry, can leave too little room for
+// those who had a place. The newest of them then go back to the front of the queue.
+fn Packer.place_in_turn(edit self, settled: Int) {
+  var kept = settled
   while not @try_all(kept) { kept -= 1 }
   for next in kept..@wishes.size { _ = @try_adding(next) }
 }
@@ -203,13 +245,17 @@ fn Packer.offer_place(edit self, grant: Grant) -> Bool {
 
 // Each search gets fewer steps than the last, so that a long queue doesn't take much longer.
 fn Packer.try_placing(edit self, take chosen: List<Int>) -> Bool {
-  var wanted = List.filled(@phones.size, u64(0))
-  for at in chosen { wanted[@wishes[at].phone] |= @wishes[at].functions }
-
   @searches += 1
-  @blocks = cover.find(wanted, @capacity, @blocks, @max_steps / @searches) else return false
+  steps = @max_steps / @searches
+  @blocks = cover.find(@wanted_by(chosen), @capacity, @blocks, steps) else return false
   @placed = chosen
   true
+}
+
+fn Packer.wanted_by(self, chosen: [Int]) -> List<u64> {
+  var wanted = List.filled(@phones.size, u64(0))
+  for at in chosen { wanted[@wishes[at].phone] |= @wishes[at].functions }
+  wanted
 }
 
 // An entry's lists are sorted, so that entries which allow the same are equal.

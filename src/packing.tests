@@ -1,5 +1,5 @@
 import random
-import ./samples { capacity, entry, guest, owner }
+import ./samples { booked, capacity, entry, guest, owner }
 
 // Plans again after each grant, as the service does.
 fn plan_in_turn(grants: [Grant], size: Capacity) -> Plan {
@@ -167,5 +167,37 @@ test "rivals are the same as when a whole plan is made for each grant in the que
     }
 
     expect rivals(asked, grants, size, previous) == expected
+  }
+}
+
+test "the check rejects a plan that leaves a booking waiting, or serves a scheduled grant" {
+  (size, control) = (capacity(3, 2, 2), entry("ann", "manage"))
+  cy = booked("cy", "bake", 1, 2)
+  with_cy = Plan { entries: [control, entry("cy", "bake")], placed: ["ann", "cy"] }
+  without_cy = Plan { entries: [control], placed: ["ann"] }
+  for is_scheduled in [false, true] {
+    grants = [owner("ann"), Grant { ..cy, is_scheduled }]
+    expect with_cy.is_sound(grants, size) == not is_scheduled
+    expect without_cy.is_sound(grants, size) == is_scheduled
+  }
+}
+
+// The search alone misses many of these, since each table is exactly full.
+test "bookings that the count accepts all get a place, however many start at once" {
+  set_time_limit(120s)
+  var rng = random.new(1)
+  names = List.filled_by(12, at => "f{at}")
+  for _ in 0..30 {
+    size = capacity(rng.between(8, 32), rng.between(2, 8), rng.between(2, 4))
+    groups = List.filled_by(size.slots, _ => rng.sample(names, size.functions_per_entry).join(" "))
+    var grants: List<Grant> = [owner("ann")]
+    for i in 0..200 {
+      phone = "p{rng.below(3 * size.phones_per_entry)}"
+      grants.push(Grant { ..booked(phone, groups[rng.below(groups.size)], 1, 2), id: "{i}" })
+    }
+
+    refused = booking.refused(grants, size)
+    grants.retain(each => not refused.has(each.id))
+    expect waiting(plan(grants, size, Plan {}), grants).is_empty()
   }
 }

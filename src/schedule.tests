@@ -1,7 +1,10 @@
-// Runs grants that start later through the real server. The numbered cases are the ticket's.
+// Runs grants that start later, and bookings, through the real server. The numbered cases are the
+// ticket's.
 import json
+import tasks
 import server/scenarios {
-  Reply, TestClient, anonymous, as_user, checkpoint, day, move_clock, power_loss, start, wait,
+  Reply, TestClient, anonymous, as_user, becomes_true, checkpoint, day, move_clock, power_loss,
+  start, wait,
 }
 import ./main
 import ./views { ApplianceView, GrantView }
@@ -14,10 +17,13 @@ const v = t + 2h
 // Ann and her oven. A grant is known by its phone.
 data Home { ann: TestClient, path: Text, oven: TestClient, applied: Int = 0 }
 
+fn sign_up(name: Str) -> TestClient {
+  as_user(name).with_login(anonymous().post("/join", "name={name}&password={name}+password", :form))
+}
+
 fn at_home(slots: Int, phones_per_entry: Int = 4, scene: fn(edit Home)) {
   scenarios.run(main.main, () => {
-    ann = as_user("ann")
-      .with_login(anonymous().post("/join", "name=ann&password=ann+password", :form))
+    ann = sign_up("ann")
     body = json.object()
       .put("name", "Oven")
       .put("phone", "ann")
@@ -51,6 +57,10 @@ fn Home.grant(
   until: Moment? = none,
 ) -> Text {
   @ask(phone, functions, span(from, until)).text_at("id")
+}
+
+fn Home.book(self, phone: Str, functions: Str, from: Moment?, until: Moment?) -> Reply {
+  @ask(phone, functions, "\"booked\":true,{span(from, until)}")
 }
 
 fn Home.withdraw(self, id: Text) {
@@ -96,6 +106,7 @@ test "1: a grant is scheduled until its start, and is then installed" with scena
     bo = home.grant("bo", "bake", t, u)
     for _ in 0..2 {
       expect home.shown(bo).status == :scheduled and home.shown(bo).from == t
+      expect home.ann.get(home.path).json_at("grants.1.booked") == "false"
       expect home.ann.get("{home.path}/waiting").body == `{"waiting":[],"ways":[]}`
       expect home.ann.get("{home.path}/waiting?grant={bo}").status() == 404
       expect home.report(0).body == `{"edit":null,"next_expiry":"2027-03-01T12:00:00.000Z"}`
@@ -170,5 +181,112 @@ test "a start is rounded up to the millisecond" with scenarios {
   at_home(8, home => {
     added = home.ask("bo", "bake", "\"from\":\"2027-03-01T12:00:00.{fraction}Z\",\"until\":null")
     expect added.text_at("from") == "2027-03-01T12:00:00.001Z"
+  })
+}
+
+test "2: a grant gives way to a booking for just its time" with scenarios {
+  at_home(2, home => {
+    both = [home.grant("bo", "bake"), home.book("cy", "service", t, u).text_at("id")]
+    expect home.statuses(both) == "active scheduled" and home.shown(both[1]).booked
+    go_to(t)
+    expect home.statuses(both) == "waiting active"
+    go_to(u)
+    expect home.statuses(both) == "active removed"
+  })
+}
+
+test "2: nobody gives way to a grant that isn't booked" with scenarios {
+  at_home(2, home => {
+    both = [home.grant("bo", "bake"), home.grant("cy", "service", t, u)]
+    go_to(t)
+    expect home.statuses(both) == "active waiting"
+  })
+}
+
+test "4: a booking that would overlap another by a millisecond is refused" with scenarios {
+  at_home(3, home => {
+    expect home.book("cy", "bake light grill service", t, u).status() == 201
+    before = home.ann.get(home.path).body
+    refused = home.book("di", "light", u - 1ms, v)
+    expect refused.status() == 409 and refused.text_at("error") == "no_room"
+    expect home.ann.get(home.path).body == before
+    expect home.book("di", "light", u, v).status() == 201
+  })
+}
+
+test "4: a fifth phone is booked once one of four has been withdrawn" with scenarios {
+  at_home(2, home => {
+    four = List.filled_by(4, i => home.book("phone-{i}", "bake", t, u).text_at("id"))
+    expect home.book("fifth", "bake", t, u).text_at("error") == "no_room"
+    home.withdraw(four[1])
+    expect home.shown(four[1]).status == :removed
+    expect home.book("fifth", "bake", t, u).status() == 201
+  })
+}
+
+test "of three bookings at the same time, just one gets the last slot" with scenarios {
+  at_home(2, home => {
+    functions = ["bake", "grill", "light"]
+    statuses = simulate(only: [], () => {
+      tasks.map_index(3, i => home.book("phone-{i}", functions[i], t, u).status())
+    })
+
+    expect statuses.sorted() == [201, 409, 409]
+  })
+}
+
+test "5: a new owner's phone unbooks the newer booking, for good" with scenarios {
+  is_invited = each(false, true)
+  at_home(3, 1, home => {
+    cy = home.book("cy", "service", t, u).text_at("id")
+    di = home.book("di", "light", t, u).text_at("id")
+    var body = json.object().put("holder", "Owner").put("phone", "second")
+    if is_invited {
+      body = body.put("code", home.ann.post("{home.path}/invitation", "").text_at("code"))
+    }
+
+    member = if is_invited { sign_up("bea") } else { copy home.ann }
+    second = member.post("{home.path}/owners", body.finish()).text_at("id")
+    expect home.shown(cy).booked and not home.shown(di).booked
+    expect home.statuses([cy, di]) == "scheduled scheduled"
+    go_to(t)
+    expect home.statuses([cy, di]) == "active waiting"
+    home.withdraw(second)
+    expect home.statuses([cy, di]) == "active active" and not home.shown(di).booked
+  })
+}
+
+test "7: a booking needs an end" with scenarios {
+  at_home(8, home => {
+    for times in [`"booked":true,"until":null`, `"booked":true`] {
+      refused = home.ask("cy", "service", times)
+      expect refused.status() == 400 and refused.text_at("error") == "needs_until"
+    }
+  })
+}
+
+test "7: a booking with no start takes its place at once, and a way may name it" with scenarios {
+  at_home(2, home => {
+    bo = home.grant("bo", "bake")
+    cy = home.ask("cy", "service", "\"booked\":true,\"until\":\"{u}\"").text_at("id")
+    expect home.statuses([bo, cy]) == "waiting active"
+    way = json.object()
+      .put("withdraw", [cy])
+      .put("ends_by", u)
+      .put("lets_in", [bo])
+      .put("sends_back", List<Text>())
+    expect home.ann.get("{home.path}/waiting?grant={bo}").json_at("ways") == "[{way.finish()}]"
+  })
+}
+
+test "8: a booking that came and went while the server was down is in no edit" with scenarios {
+  at_home(2, home => {
+    both = [home.grant("bo", "bake"), home.book("cy", "service", t, u).text_at("id")]
+    _ = home.update()
+    power_loss()
+    go_to(v)
+    start([])
+    expect becomes_true(5s, () => home.shown(both[1]).status == :removed)
+    expect home.update().is_empty() and home.statuses(both) == "active removed"
   })
 }

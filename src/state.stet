@@ -100,12 +100,16 @@ pub State is saved_state.Stored {
 }
 
 // Anyone else's change may only take the starts and ends that are due, and make them an owner if it
-// has `used` up an invitation. The server itself may also end a key, but can't replace one.
+// has `used` up an invitation, which can unbook some grants. The server itself may also end a key,
+// but can't replace one.
 fn keeps_to_owners(earlier: Appliance, later: Appliance, used: Invitation?, tx: Tx) -> Bool {
   if earlier.is_owned_by(tx.user_id) { return true }
   unexpired = grant.left_at(earlier.live, tx.now)
   keeps_grants = if used is some(invitation) and invitation.is_open(earlier, tx.now) {
-    later.live.filter(grant => grant.role != :owner(tx.user_id)) == unexpired
+    grant.are_same_or_unbooked(
+      later.live.filter(grant => grant.role != :owner(tx.user_id)),
+      unexpired,
+    )
   } else {
     later.live == unexpired or later.live == earlier.live
   }

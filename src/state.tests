@@ -127,3 +127,26 @@ test "a stranger becomes an owner only by using up an invitation" {
     expect is_saved == (user_id == "bo" and uses_it_up)
   }
 }
+
+test "an invitee may unbook a grant, but not book one or change it" {
+  (plain, cy) = (guest("a", "bo", "bake"), samples.booked("cy", "light", 1, 2))
+  expect grant.are_same_or_unbooked([plain, cy.unbooked()], [plain, cy])
+  expect not grant.are_same_or_unbooked([plain, cy], [plain, cy.unbooked()])
+  expect not grant.are_same_or_unbooked([plain, cy.as_of(Moment.epoch())], [plain, cy])
+  expect not grant.are_same_or_unbooked([plain], [plain, cy])
+}
+
+test "nobody but an owner starts a grant early" {
+  for user_id in ["bo", "key:oven-key", ""] {
+    for hours in [0, 1] {
+      var before = State {}
+      register(edit before, "oven")
+      scheduled = samples.booked("cy", "light", 1, 2).as_of(Moment.epoch())
+      change_oven(edit before, appliance => appliance.add_grant(scheduled))
+      var after = copy before, tx = saved_state.fake_tx(user_id, samples.hour(hours))
+      change_oven(edit after, appliance => appliance.catch_up(samples.hour(1)))
+      saved_state.run_rules(before, after, edit tx)
+      expect (tx.broken_rule is none) == (hours == 1)
+    }
+  }
+}

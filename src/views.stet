@@ -63,6 +63,7 @@ pub type GrantView {
   pub readonly functions: List<Function>,
   pub readonly from: Moment?,
   pub readonly until: Moment?,
+  pub readonly booked: Bool,
   pub readonly status: Status,
   pub readonly ended_because: Reason? = none,
   pub readonly ended_at: Moment? = none,
@@ -78,6 +79,7 @@ pub spec fn GrantView.shows(self, grant: Grant, status: Status) -> Bool {
     and @functions == grant.functions
     and @from == grant.from
     and @until == grant.until
+    and @booked == grant.is_booked
     and (@role == "owner") == grant.is_owner()
 }
 
@@ -98,6 +100,7 @@ fn of_grant(grant: Grant, status: Status) -> GrantView {
     functions: grant.functions,
     from: grant.from,
     until: grant.until,
+    booked: grant.is_booked,
     status,
   }
 }
