@@ -182,22 +182,24 @@ test "the check rejects a plan that leaves a booking waiting, or serves a schedu
   }
 }
 
-// The search alone misses many of these, since each table is exactly full.
-test "bookings that the count accepts all get a place, however many start at once" {
-  set_time_limit(120s)
-  var rng = random.new(1)
-  names = List.filled_by(12, at => "f{at}")
-  for _ in 0..30 {
-    size = capacity(rng.between(8, 32), rng.between(2, 8), rng.between(2, 4))
-    groups = List.filled_by(size.slots, _ => rng.sample(names, size.functions_per_entry).join(" "))
-    var grants: List<Grant> = [owner("ann")]
-    for i in 0..200 {
-      phone = "p{rng.below(3 * size.phones_per_entry)}"
-      grants.push(Grant { ..booked(phone, groups[rng.below(groups.size)], 1, 2), id: "{i}" })
-    }
-
-    refused = booking.refused(grants, size)
-    grants.retain(each => not refused.has(each.id))
-    expect waiting(plan(grants, size, Plan {}), grants).is_empty()
+// Ann's grant, and others that fill every seat of a table of 32 slots, 6 phones and 8 functions.
+// The search can't find that table from scratch.
+fn tight_grants(seed: u64) -> List<Grant> {
+  var rng = random.new(seed), grants: List<Grant> = [owner("ann")]
+  (phones, names) = (List.filled_by(36, at => "p{at}"), List.filled_by(48, at => "f{at}"))
+  for slot in 1..32 {
+    functions = rng.sample(names, 8).join(" ")
+    grants += rng.sample(phones, 6).map(phone => guest("{slot}-{phone}", phone, functions))
   }
+
+  grants
+}
+
+test "bookings that the count accepts all get a place, even if the search misses the fit" {
+  set_time_limit(120s)
+  size = capacity(32, 6, 8)
+  grants = tight_grants(1).map(each => Grant { ..each, is_booked: not each.is_owner() })
+  expect booking.refused(grants, size).is_empty()
+  expect fit(grants, size, [], steps_to_plan(size)) is none
+  expect waiting(plan(grants, size, Plan {}), grants).is_empty()
 }
