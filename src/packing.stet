@@ -2,12 +2,17 @@
 // entries, and `is_sound` has the last word.
 import ./booking
 import ./cover { Block }
+import ./give_way { Layout, Standing }
 import ./grant { Grant }
 import ./table { Capacity, Entry, Function, Phone }
 
 // The table that an appliance should end up with, in any order, and the ids of the grants that it
 // serves. Any other grant is waiting or scheduled.
-pub data Plan { entries: List<Entry> = [], placed: List<Text> = [] }
+pub data Plan {
+  entries: List<Entry> = [],
+  placed: List<Text> = [],
+  standing: Standing = Standing {},
+}
 
 // Other writers wait for a plan, so a larger table, whose steps take longer, gets fewer of them.
 // That's about 2,000 for eight small entries, and 400 for the largest table.
@@ -79,30 +84,37 @@ fn propose(grants: [Grant], capacity: Capacity, previous: Plan, max_retries: Siz
   (settled, waiting) = in_turn(grants, capacity, previous)
   queue = settled + waiting
   var packer = Packer(queue, capacity, previous.entries, steps_to_plan(capacity))
-  packer.known = known_plans(settled, capacity)
+  packer.known = known_layouts(queue, capacity, previous)
   if not packer.try_all(queue.size) {
     packer.place_in_turn(min(settled.size, queue.size - 1))
     packer.retry_passed_over(max_retries)
   }
 
-  packer.plan()
+  made = packer.layout()
+
+  // allow(repeated-copy): it's small beside the search.
+  before = Layout { entries: previous.entries, placed: previous.placed }
+  standing = previous.standing.next(queue, before, made.placed)
+  Plan { entries: made.entries, placed: made.placed, standing }
 }
 
-// The search can miss a fit, so what's promised has a plan to fall back on.
-fn known_plans(in_force: [Grant], capacity: Capacity) -> List<Plan> {
-  if not in_force.any(grant => grant.is_booked) { return [] }
-  promised = in_force.filter(grant => grant.is_owner() or grant.is_booked)
-  [
-    Plan {
-      entries: booking.layout(promised, capacity),
-      placed: promised.map(grant => copy grant.id),
-    },
-  ]
+// The search can miss a fit, so there's a table to fall back on for those who were promised a
+// place: the bookings, and the grants that gave way to one.
+fn known_layouts(in_force: [Grant], capacity: Capacity, previous: Plan) -> List<Layout> {
+  var known = List<Layout>()
+  if previous.standing.is_due(in_force) { known += previous.standing.layouts }
+  if in_force.any(grant => grant.is_booked) {
+    promised = in_force.filter(grant => grant.is_owner() or grant.is_booked)
+    placed = promised.map(grant => copy grant.id)
+    known.push(Layout { entries: booking.layout(promised, capacity), placed })
+  }
+
+  known
 }
 
-// Returns the owners' grants, the bookings and those that had a place, and then the rest that are
-// in force. If there are more owners' phones than the table has seats, the extra ones go last, or
-// others would give way to them in vain.
+// Returns the owners' grants, the bookings and those that had a place or have a claim that's due,
+// and then the rest that are in force. If there are more owners' phones than the table has seats,
+// the extra ones go last, or others would give way to them in vain.
 fn in_turn(grants: [Grant], capacity: Capacity, previous: Plan) -> (List<Grant>, List<Grant>) {
   var queue = grants.filter(grant => not grant.is_scheduled)
   queue.sort_by(
@@ -111,13 +123,24 @@ fn in_turn(grants: [Grant], capacity: Capacity, previous: Plan) -> (List<Grant>,
   owners = Set.of(queue.filter(grant => grant.is_owner()).map(grant => copy grant.phone)).keys()
   seated = owners.first_items(capacity.slots * capacity.phones_per_entry)
   queue.sort_by(grant => grant.is_owner() and not seated.has(grant.phone))
-  settled = queue.count(grant => {
+  var settled = queue.count(grant => {
     if grant.is_owner() {
       seated.has(grant.phone)
     } else {
       grant.is_booked or previous.placed.has(grant.id)
     }
   })
+
+  if previous.standing.is_due(queue) {
+    promised = queue[..settled].count(grant => grant.is_owner() or grant.is_booked)
+    others = queue.split_off(promised)
+    queue += previous.standing.in_order(others, previous.placed)
+    last_claim = queue.find_last_where(grant => {
+      previous.placed.has(grant.id) or previous.standing.has_claim(grant.id)
+    })
+
+    if last_claim is some(at) { settled = max(settled, at + 1) }
+  }
 
   rest = queue.split_off(settled)
   (queue, rest)
@@ -127,9 +150,16 @@ fn in_turn(grants: [Grant], capacity: Capacity, previous: Plan) -> (List<Grant>,
 // before it. This goes down the queue once, with the very searches that `propose` would make if
 // they were withdrawn. It doesn't count on a retry, since later grants go before that.
 pub fn rivals(asked: Grant, grants: [Grant], capacity: Capacity, previous: Plan) -> List<Text> {
-  (settled, waiting) = in_turn(grants, capacity, previous)
+  var (settled, waiting) = in_turn(grants, capacity, previous)
+
+  // A waiting grant that has a claim may be a rival too, or be the one that's asked about.
+  claimant = settled.find_where(
+    grant => grant.is_movable() and not grant.is_booked and not previous.placed.has(grant.id)
+  )
+  if claimant is some(at) { waiting = settled.split_off(at) + waiting }
+
   var packer = Packer(settled, capacity, previous.entries, steps_to_plan(capacity))
-  packer.known = known_plans(settled, capacity)
+  packer.known = known_layouts(settled, capacity, previous)
   packer.searches += 1  // For the one that tries everyone at once.
   packer.place_in_turn(settled.size)
 
@@ -149,7 +179,7 @@ pub fn rivals(asked: Grant, grants: [Grant], capacity: Capacity, previous: Plan)
 // advice.
 pub fn fit(grants: [Grant], capacity: Capacity, start: [Entry], max_steps: Size) -> List<Entry>? {
   var packer = Packer(grants, capacity, start, max_steps)
-  if packer.try_all(grants.size) { packer.plan().entries } else { none }
+  if packer.try_all(grants.size) { packer.layout().entries } else { none }
 }
 
 // Holds the grants as cover.stet's numbers, and the last blocks that were found.
@@ -160,7 +190,7 @@ type Packer {
   wishes: List<Wish> = [],  // One for each grant.
   placed: List<Int> = [],   // Positions in `wishes`.
   blocks: List<Block> = [],
-  known: List<Plan> = [],
+  known: List<Layout> = [],
   max_steps: Size,
   searches: Int = 0,
 }
@@ -259,11 +289,11 @@ fn Packer.wanted_by(self, chosen: [Int]) -> List<u64> {
 }
 
 // An entry's lists are sorted, so that entries which allow the same are equal.
-fn Packer.plan(self) -> Plan {
+fn Packer.layout(self) -> Layout {
   entries = @blocks.map(block => Entry {
     phones: block.phones.map(at => copy @phones.key_at(at)).sorted(),
     functions: cover.bits(block.functions).map(at => copy @functions.key_at(at)).sorted(),
   })
 
-  Plan { entries, placed: @placed.map(at => copy @wishes[at].id) }
+  Layout { entries, placed: @placed.map(at => copy @wishes[at].id) }
 }

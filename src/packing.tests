@@ -203,3 +203,15 @@ test "bookings that the count accepts all get a place, even if the search misses
   expect fit(grants, size, [], steps_to_plan(size)) is none
   expect waiting(plan(grants, size, Plan {}), grants).is_empty()
 }
+
+test "those who gave way get their places back, even if the search can't find their table again" {
+  set_time_limit(120s)
+  (size, grants) = (capacity(32, 6, 8), tight_grants(1))
+  before = Plan { entries: booking.layout(grants, size), placed: grants.map(each => copy each.id) }
+  functions = List.filled_by(8, at => "f{at}").join(" ")
+  visits = List.filled_by(6 * 31, i => booked("visitor-{i}", functions, 1, 2))
+  during = plan(grants + visits, size, before)
+  expect waiting(during, grants).size > 150
+  expect fit(grants, size, during.entries, steps_to_plan(size)) is none
+  expect waiting(plan(grants, size, during), grants).is_empty()
+}

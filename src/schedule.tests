@@ -6,6 +6,7 @@ import server/scenarios {
   Reply, TestClient, anonymous, as_user, becomes_true, checkpoint, day, move_clock, power_loss,
   start, wait,
 }
+import ./advice { Shortage }
 import ./main
 import ./views { ApplianceView, GrantView }
 
@@ -86,6 +87,10 @@ fn Home.update(edit self) -> List<Text> {
 fn Home.shown(self, id: Str) -> GrantView {
   grants = json.decode<ApplianceView>(@ann.get(@path).body).grants
   grants.first_where(view => view.id == id) else panic("there's no grant {id}")
+}
+
+fn Home.shortage(self, query: Str) -> Shortage {
+  json.decode<Shortage>(@ann.get("{@path}/waiting{query}").body)
 }
 
 // The grants' statuses once the oven is up to date.
@@ -288,5 +293,41 @@ test "8: a booking that came and went while the server was down is in no edit" w
     start([])
     expect becomes_true(5s, () => home.shown(both[1]).status == :removed)
     expect home.update().is_empty() and home.statuses(both) == "active removed"
+  })
+}
+
+type Ending = expiry | restart_and_expiry | withdrawal
+
+test "3: whoever gave way goes before an older grant that was waiting" with scenarios {
+  ending = each(Ending.all)
+  at_home(2, home => {
+    al = home.grant("al", "light")
+    both = [home.grant("di", "grill"), home.grant("bo", "light")]
+    home.withdraw(al)
+    cy = home.book("cy", "service", t, u).text_at("id")
+    expect home.statuses(both) == "waiting active"
+    go_to(t)
+    expect home.statuses(both) == "waiting waiting"
+    if ending is :restart_and_expiry { restart() }
+    if ending is :withdrawal { home.withdraw(cy) } else { go_to(u) }
+    expect home.statuses(both) == "waiting active"
+  })
+}
+
+test "a way that ends a booking says who then goes first" with scenarios {
+  at_home(2, home => {
+    al = home.grant("al", "light")
+    (di, bo) = (home.grant("di", "grill"), home.grant("bo", "light"))
+    home.withdraw(al)
+    cy = home.book("cy", "service", none, u).text_at("id")
+    ed = home.grant("ed", "service")
+    expect home.statuses([di, bo, ed]) == "waiting waiting active"
+
+    ways = home.shortage("?grant={bo}").ways
+    expect ways.size == 1 and ways[0].withdraw == [cy]
+    expect ways[0].lets_in == [bo] and ways[0].sends_back == [ed]
+    expect home.shortage("?grant={di}").ways[0].withdraw == [bo, cy, ed]
+    home.withdraw(cy)
+    expect home.statuses([di, bo, ed]) == "waiting active waiting"
   })
 }
