@@ -29,7 +29,7 @@
 - A booking is accepted exactly when a count of entries, with it, is at most `slots` at every moment of its time. README.md gives the count. A phone that's in several owners' grants counts once, and a booking that's `removing` doesn't count.
 - A new owner's phone has the bookings counted again, oldest first, and each that's no longer accepted becomes an ordinary grant for good. Nothing else unbooks one.
 - A grant that loses its place as a booking starts has a claim. When a booking that's in force ends or is withdrawn, it goes before every unbooked grant that had no place when it gave way, even one that has a place by then. All claims lapse once no booking is in force.
-- A claim counts at no other time. Room that's freed in another way during a booking goes by the usual order, and a grant that gives way to a new owner's phone gets no claim.
+- A claim counts at no other time. Room that's freed in another way during a booking goes by the usual order, and a grant that gives way to a new owner's phone gets no claim. If nobody gave way to a booking, its end can split a shared entry as any grant's can.
 - A grant is placed whole or not at all. A later grant that fits goes past an earlier one that doesn't, and one that's too large for the table waits until it's withdrawn. Those that were passed over are then tried again, up to 250 tries in all, since a later grant can let an earlier one share an entry.
 - Taking access away works when memory is full: a withdrawal, removing an owner, an expiry, replacing the key and `/sync`. So does a start. That uses a small reserve, so it can get 507 if the server is restarted with a limit that its data already fills by about four fifths.
 - A phone's waiting grants are each tried alone, unless all of the queue fits. So if `bake` and `light` are granted separately, and the only free seat is in an entry with both, they both wait while anyone else does. One grant of both would get the seat.

@@ -10,7 +10,7 @@ import ./views { ApplianceView, EditView, GrantView }
 
 // The service, for one appliance that Ann has registered. `by` is the name of one of its owners.
 pub trait Service {
-  add(edit self, by: Str, wish: Grant) -> Text    // Returns the id that the grant was given.
+  add(edit self, by: Str, wish: Grant) -> Text?   // Returns its id, or none if there's no room.
   withdraw(edit self, by: Str, id: Text) -> Bool  // Returns false if it's refused with 409.
   pass_an_hour(edit self)
   sync(edit self, applied: Int) -> Answer
@@ -23,11 +23,16 @@ pub type Answer = accepted(EditView?) | out_of_step
 data Record { appliance: Appliance, now: Moment = Moment.epoch() }
 
 Record is Service {
-  fn add(edit self, _by: Str, wish: Grant) -> Text {
+  fn add(edit self, _by: Str, wish: Grant) -> Text? {
     {
-      if wish.is_owner() { @appliance.add_owner(wish) } else { @appliance.add_grant(wish) }
+      if wish.is_owner() {
+        @appliance.add_owner(wish)
+      } else {
+        @appliance.add_grant(wish.as_of(@now))
+      }
     } catch e {
-      panic("the grant was refused: {e}")
+      expect e.code == "no_room"
+      return none
     }
 
     wish.id
@@ -92,6 +97,7 @@ pub type Household<S: Service> {
   finished: Set<Text> = Set(),
   is_refused: Bool = false,  // Whether the latest report was.
   pub seen: Set<Sight> = Set(),
+  pub plans_ahead: Bool = false,  // Whether some of its grants start later, or are booked.
 }
 
 // What a run has to come across, or else it's too quiet to show much.
@@ -114,8 +120,12 @@ pub fn Household.new<S: Service>(
 
 pub const members: List<Text> = ["ann", "bo", "cy", "di"]
 
-fn Household.in_force(self) -> List<Grant> {
+fn Household.unexpired(self) -> List<Grant> {
   @wishes.filter(wish => (wish.until else @now + 1h) > @now)
+}
+
+fn Household.in_force(self) -> List<Grant> {
+  @unexpired().filter(wish => (wish.from else @now) <= @now)
 }
 
 fn Household.granted(self) -> List<(Text, Text)> { @in_force().flat_map(pairs_of) }
@@ -127,8 +137,18 @@ fn Household.caller(self) -> Text {
 }
 
 fn Household.add(edit self, wish: Grant) {
-  id = @service.add(@caller(), wish)
+  id = @service.add(@caller(), wish) else {
+    expect wish.is_booked
+    return
+  }
+
   @wishes.push(Grant { ..wish, id })
+  if wish.is_owner() {
+    shown = @service.show(@caller()).grants
+    for edit each in @wishes {
+      if shown.any(view => view.id == each.id and not view.booked) { each.is_booked = false }
+    }
+  }
 }
 
 fn Household.add_grant(edit self, id: Str) {
@@ -140,7 +160,15 @@ fn Household.add_grant(edit self, id: Str) {
   count = @rng.between(1, most)
   functions = @rng.sample(names[..choices], count).join(" ")
   until: Moment? = if @rng.chance(0.5) { @now + 1h * @rng.between(1, 3) } else { none }
-  @add(Grant { ..guest(id, phone, functions), until })
+  var wish = Grant { ..guest(id, phone, functions), until }
+  if @plans_ahead {
+    delay = 1h * @rng.between(0, 2)
+    wish.from = @now + delay
+    wish.until = until.map(end => end + delay)
+    wish.is_booked = until is not none and @rng.chance(0.7)
+  }
+
+  @add(wish)
 }
 
 fn Household.step(edit self, id: Str) {
@@ -238,15 +266,19 @@ fn Household.check(edit self) {
       :active => expect pairs.all(pair => allowed.has(pair))
       :waiting => {
         @seen.add(:queue)
-        expect not has_seats_for(view, whole)
+        expect not view.booked and not has_seats_for(view, whole)
       }
       :scheduled | :installing | :removing => {}
     }
 
-    if view.status is not :removed | :superseded { explained.extend(pairs) }
+    if view.status is not :scheduled | :removed | :superseded { explained.extend(pairs) }
   }
 
   expect allowed.all(pair => explained.has(pair))
+  expect shown
+      .filter(view => view.ended_at is none)
+      .map(view => (copy view.id, view.from, view.booked))
+    == @unexpired().map(wish => (copy wish.id, wish.from, wish.is_booked))
   live = shown.filter(view => view.status is :waiting | :installing | :active)
   expect live.map(view => (copy view.id, copy view.phone, copy view.functions, view.until))
     == @in_force()
@@ -330,4 +362,19 @@ test "the rules hold on a table of any size" (seed: u64, size: Capacity) {
   var household =
     Household(Record { appliance: oven(size) }, random.new(seed), size, phone_count: 12)
   household.run(rounds: 1, steps: 60, arrivals: 6)
+}
+
+test "the rules hold when grants start later, and are booked" {
+  set_time_limit(120s)
+  var seen = Set<Sight>()
+  for seed in 0..60 {
+    var rng = random.new(u64(seed))
+    size = capacity(rng.between(1, 8), rng.between(1, 4), rng.between(1, 3))
+    var household = Household(Record { appliance: oven(size) }, rng, size, phone_count: 8)
+    household.plans_ahead = true
+    household.run(rounds: 2, steps: 80, arrivals: 6)
+    seen.add_all(household.seen)
+  }
+
+  expect seen == Set.of(Sight.all)
 }

@@ -86,16 +86,22 @@ fn owners_in(shown: ApplianceView) -> List<GrantView> {
 }
 
 Routes is Service {
-  fn add(edit self, by: Str, wish: Grant) -> Text {
+  fn add(edit self, by: Str, wish: Grant) -> Text? {
     body = json.object().put("holder", wish.holder).put("phone", wish.phone)
     reply = if wish.role is :owner(name) {
       code = @client(by).post("{@path}/invitation", "").text_at("code")
       @client(name).post("{@path}/owners", body.put("code", code).finish())
     } else {
-      asked = body.put("role", "guest").put("functions", wish.functions).put("until", wish.until)
+      asked = body
+        .put("role", "guest")
+        .put("functions", wish.functions)
+        .put("until", wish.until)
+        .put("from", wish.from)
+        .put("booked", wish.is_booked)
       @client(by).post("{@path}/grants", asked.finish())
     }
 
+    if reply.status() == 409 and reply.text_at("error") == "no_room" { return none }
     expect reply.status() == 201
     expect @show(by).grants.any(view => json.encode(view) == reply.body)
     @maybe_lose_power()
@@ -180,6 +186,18 @@ test "the rules hold through the routes, on a crowded table of the default size"
     }
 
     expect seen == Set.of(Sight.all)
+  })
+}
+
+test "the rules hold through the routes, when grants start later and are booked" with scenarios {
+  set_time_limit(5m)
+  scenarios.run(main.main, () => {
+    clients = join()
+    for seed in 0..4 {
+      var household = household_of(clients, capacity(2 + seed, 2, 3), 8, u64(seed))
+      household.plans_ahead = true
+      household.run(rounds: 2, steps: 80, arrivals: 6)
+    }
   })
 }
 

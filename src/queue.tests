@@ -50,7 +50,7 @@ fn fit(grants: [Grant], size: Capacity) -> Bool {
 }
 
 fn placed(appliance: Appliance) -> List<Grant> {
-  appliance.live.filter(wish => appliance.status_of(wish) is not :waiting)
+  appliance.live.filter(wish => appliance.status_of(wish) is :installing | :active)
 }
 
 type Event = new_guest | new_owner | withdrawal | expiry
@@ -176,4 +176,158 @@ fn fewest_slots(grants: [Grant], size: Capacity) -> Int {
   var slots = 1
   while not fit(grants, Capacity { ..size, slots }) { slots += 1 }
   slots
+}
+
+// The rest does the same for households that also schedule and book, by the ticket's words.
+
+fn in_force(appliance: Appliance) -> List<Grant> {
+  appliance.live.filter(wish => appliance.status_of(wish) is not :scheduled)
+}
+
+fn ids_of(grants: [Grant]) -> List<Text> { grants.map(wish => copy wish.id) }
+
+fn bookings_of(appliance: Appliance) -> List<Text> {
+  ids_of(in_force(appliance).filter(wish => wish.is_booked))
+}
+
+// Each time that a grant gave way, and the grants that had a place until then.
+data GaveWay { id: Text, had: List<Text> }
+
+fn has_claim_against(claims: [GaveWay], a: Grant, b: Grant) -> Bool {
+  not b.is_owner()
+    and not b.is_booked
+    and claims.any(each => each.id == a.id and not each.had.has(b.id))
+}
+
+// Returns none if the rules contradict one another about the order.
+fn queue_by_rules(grants: [Grant], had: [Text], claims: [GaveWay]) -> List<Grant>? {
+  usual = grants.sorted_by(wish => (not wish.is_owner(), not wish.is_booked, not had.has(wish.id)))
+  var ranked = List<(Int, Grant)>()
+  for at, wish in usual {
+    var ahead = 0
+    for other_at, other in usual {
+      (wins, loses) =
+        (has_claim_against(claims, wish, other), has_claim_against(claims, other, wish))
+      if wins and loses { return none }
+      if loses or (other_at < at and not wins) { ahead += 1 }
+    }
+
+    if ranked.any(((rank, _)) => rank == ahead) { return none }
+    ranked.push((ahead, copy wish))
+  }
+
+  ranked.sorted_by(((rank, _)) => rank).map(((_, wish)) => copy wish)
+}
+
+type Sight = gave_way | claim_changed_the_order | unbooked | no_room
+
+fn expect_fair_with_bookings(
+  before: Appliance,
+  after: Appliance,
+  edit claims: List<GaveWay>,
+  edit seen: Set<Sight>,
+) {
+  (size, grants) = (after.model.capacity, in_force(after))
+  (had, has) = (ids_of(placed(before)), ids_of(placed(after)))
+  (were_booked, are_booked) = (bookings_of(before), bookings_of(after))
+  expect are_booked.all(id => has.has(id))
+  if after.live.any(
+    wish => not wish.is_booked and before.live.has(Grant { ..wish, is_booked: true })
+  ) {
+    expect grants.any(wish => wish.is_owner() and not before.live.has(wish))
+    seen.add(:unbooked)
+  }
+
+  if grants == in_force(before) {
+    expect after.plan == before.plan
+    return
+  }
+
+  expect grants.all(wish => has.has(wish.id) or not fit(placed(after) + [wish], size))
+  due = if were_booked.all(id => are_booked.has(id)) { List<GaveWay>() } else { copy claims }
+  if queue_by_rules(grants, had, due) is some(queue) {
+    if queue != queue_by_rules(grants, had, []) { seen.add(:claim_changed_the_order) }
+    var ahead = List<Grant>()
+    for wish in queue {
+      // A grant can also get a place along with a later one, and then the later turns are unknown.
+      if not fit(ahead + [wish], size) {
+        if has.has(wish.id) { break }
+        continue
+      }
+
+      expect has.has(wish.id)
+      ahead.push(wish)
+    }
+  }
+
+  if are_booked.any(id => not were_booked.has(id)) {
+    for wish in grants.filter(each => had.has(each.id) and not has.has(each.id)) {
+      claims.push(GaveWay { id: wish.id, had })
+      seen.add(:gave_way)
+    }
+  }
+
+  if are_booked.is_empty() { claims.clear() }
+}
+
+fn drawn_wish(edit rng: random.Rng, id: Str, now: Moment) -> Grant {
+  (phone, count) = (phones[rng.below(4)], rng.between(1, 2))
+  wish = guest(id, phone, rng.sample(functions[1..], count).join(" "))
+  from = now + 1h * rng.between(0, 2)
+  is_booked = rng.chance(0.5)
+  until: Moment? = if is_booked or rng.chance(0.2) { from + 1h * rng.between(1, 3) } else { none }
+  Grant { ..wish, from, until, is_booked }.as_of(now)
+}
+
+// Half an hour's booking passes, and nothing else happens meanwhile.
+fn expect_places_back(before: Appliance, visit: Grant, now: Moment) {
+  var appliance = copy before
+  appliance.add_grant(
+    Grant { ..visit, from: now + 1m, until: now + 31m, is_booked: true }.as_of(now)
+  ) catch _ {
+    return
+  }
+
+  appliance.catch_up(now + 1m)
+  expect appliance.plan.placed.has(visit.id)
+
+  // If nobody gave way there's no claim, and its end can split an entry as any grant's can.
+  if placed(before).all(wish => placed(appliance).has(wish)) { return }
+  appliance.catch_up(now + 31m)
+  expect placed(before).all(wish => placed(appliance).has(wish))
+}
+
+fn play_with_bookings(seed: u64, edit seen: Set<Sight>) {
+  var rng = random.new(seed), now = Moment.epoch(), claims = List<GaveWay>()
+  var appliance = oven(capacity(rng.between(2, 4), rng.between(1, 3), rng.between(1, 3)))
+  for step in 0..40 {
+    before = copy appliance
+    wish = drawn_wish(edit rng, "{step}", now)
+    if bookings_of(before).is_empty() { expect_places_back(before, wish, now) }
+    match rng.below(10) {
+      0..=4 => appliance.add_grant(wish) catch e {
+        expect e.status == 409 and wish.is_booked and appliance == before
+        seen.add(:no_room)
+      }
+      5 | 6 => {
+        now += 1h
+        appliance.catch_up(now)
+      }
+      else => _ = happen(edit appliance, edit rng, "{step}", edit now)
+    }
+
+    expect_fair_with_bookings(before, appliance, edit claims, edit seen)
+  }
+}
+
+test "places go by the queue and by claims, as grants start and bookings come and go" {
+  set_time_limit(120s)
+  var seen = Set<Sight>()
+  for seed in 0..400 { play_with_bookings(u64(seed), edit seen) }
+  expect seen == Set.of(Sight.all)
+}
+
+test "places go by the queue and by claims in any household" (seed: u64) {
+  var seen = Set<Sight>()
+  play_with_bookings(seed, edit seen)
 }
