@@ -70,6 +70,24 @@ pub fn of_appliance(appliance: Appliance, asked_id: Text?) -> Shortage {
   }
 }
 
+// Who would be waiting at a later time.
+pub fn forecast(appliance: Appliance, at: Moment) -> Shortage {
+  claim if succeeds {
+    result.ways.is_empty()
+      and any Appliance.forecast(current, asked) returned later {
+        queue = later.live.filter(grant => later.status_of(grant) is :waiting)
+        current == appliance
+          and asked == at
+          and result.waiting.size == queue.size
+          and every i, grant in queue { result.waiting[i].shows(grant, :waiting) }
+      }
+  }
+
+  later = appliance.forecast(at)
+  waiting = later.live.filter(grant => later.status_of(grant) is :waiting)
+  Shortage { waiting: waiting.map(grant => views.of_live_grant(later, grant)), ways: [] }
+}
+
 spec fn WayView.is_true_of(self, appliance: Appliance) -> Bool {
   (live, plan) = (appliance.live, appliance.plan)
   after =

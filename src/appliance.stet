@@ -13,6 +13,7 @@ import ./table { Capacity, Entry, Function, Phone, manage }
 const max_grants = 200
 const max_owner_grants = 50
 const max_finished = 250
+const max_forecast_moments = 50
 
 pub data Model { name: Label, functions: Functions, capacity: Capacity }
   where not functions.has(manage)
@@ -285,6 +286,20 @@ pub fn Appliance.next_expiry(self) -> Moment? {
     or @live.any(grant => grant.until == result or (grant.is_scheduled and grant.from == result))
 
   @starts_and_ends().min()
+}
+
+// The record as it would be at a later time, if each start and end were taken as it came.
+pub fn Appliance.forecast(self, at: Moment) -> Appliance {
+  moments = Set.of(@starts_and_ends().filter(moment => moment <= at)).keys().sorted()
+  error.check(
+    moments.size <= max_forecast_moments,
+    "too many starts and ends come by then",
+    "too_far",
+  )
+
+  var later = copy self
+  for moment in moments { later.move_to(moment) }
+  later
 }
 
 fn Appliance.starts_and_ends(self) -> List<Moment> {

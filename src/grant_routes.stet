@@ -140,19 +140,32 @@ fn withdraw(caller: SignedIn<Text>, request: Request, id: Str, withdrawal: Withd
   })
 }
 
-data Question is http.Query { grant: Text? }
+data Question is http.Query { grant: Text?, at: Moment? }
 
 fn show_waiting(caller: SignedIn<Text>, request: Request, id: Str, question: Question) -> Shortage {
   claim before access.viewed(_, member_id, asked, _) { member_id == caller.id and asked == id }
-  claim if succeeds {
+  claim if succeeds and question.at is none {
     any advice.of_appliance(seen, asked_id) returned told {
       told == result and asked_id == question.grant and access.viewed returned seen
     }
   }
 
+  claim if succeeds and question.at is some(at) {
+    question.grant is none and any advice.forecast(seen, asked) returned told {
+      told == result and asked == at and access.viewed returned seen
+    }
+  }
+
+  if question.at is not none and question.grant is not none {
+    fail error.bad_request("a forecast has no ways, so leave out either at or grant")
+  }
+
   now = Clock.now()
-  database.read(
-    request,
-    state => advice.of_appliance(access.viewed(state, caller.id, id, now), question.grant),
-  )
+  database.read(request, state => {
+    seen = access.viewed(state, caller.id, id, now)
+    match question.at {
+      some(at) => advice.forecast(seen, at)
+      none => advice.of_appliance(seen, question.grant)
+    }
+  })
 }

@@ -58,7 +58,8 @@ claim before appliance.Appliance.sync(_, _, _) inside http.run_route {
   saved_state.Tx.allow_when_full called
 }
 
-// Whatever a route shows of an appliance, that request has read as an owner, or is saving.
+// Whatever a route shows of an appliance, that request has read as an owner, or is saving, or has
+// forecast from what it read.
 claim before views.of_appliance(id, shown) inside http.run_route {
   access.viewed(id: id) returned shown
     or access.change_owned(id: id) returned shown
@@ -70,6 +71,9 @@ claim before views.of_live_grant(shown, _) inside http.run_route {
     or access.change_owned returned shown
     or access.accept_invitation returned shown
     or access.register(appliance: shown) called
+    or any appliance.Appliance.forecast(seen, _) returned later {
+      later == shown and access.viewed returned seen
+    }
 }
 
 fn add_routes(edit router: http.Router<Text>) {

@@ -297,6 +297,14 @@ fn expect_places_back(before: Appliance, visit: Grant, now: Moment) {
   expect placed(before).all(wish => placed(appliance).has(wish))
 }
 
+// Every start and end is on the hour.
+fn expect_forecast(current: Appliance, now: Moment) {
+  var appliance = copy current
+  for hours in 1..=3 { appliance.catch_up(now + 1h * hours) }
+  told = current.forecast(now + 3h)
+  expect told.live == appliance.live and told.plan == appliance.plan
+}
+
 fn play_with_bookings(seed: u64, edit seen: Set<Sight>) {
   var rng = random.new(seed), now = Moment.epoch(), claims = List<GaveWay>()
   var appliance = oven(capacity(rng.between(2, 4), rng.between(1, 3), rng.between(1, 3)))
@@ -312,6 +320,7 @@ fn play_with_bookings(seed: u64, edit seen: Set<Sight>) {
       5 | 6 => {
         now += 1h
         appliance.catch_up(now)
+        expect_forecast(appliance, now)
       }
       else => _ = happen(edit appliance, edit rng, "{step}", edit now)
     }

@@ -4,7 +4,7 @@ import json
 import tasks
 import server/scenarios {
   Reply, TestClient, anonymous, as_user, becomes_true, checkpoint, day, move_clock, power_loss,
-  start, wait,
+  start, stored_rows, wait,
 }
 import ./advice { Shortage }
 import ./main
@@ -91,6 +91,12 @@ fn Home.shown(self, id: Str) -> GrantView {
 
 fn Home.shortage(self, query: Str) -> Shortage {
   json.decode<Shortage>(@ann.get("{@path}/waiting{query}").body)
+}
+
+fn Home.waiting_at(self, time: Moment) -> List<Text> {
+  told = @shortage("?at={time}")
+  expect told.ways.is_empty() and told.waiting.all(view => view.status is :waiting)
+  told.waiting.map(view => copy view.id)
 }
 
 // The grants' statuses once the oven is up to date.
@@ -193,6 +199,8 @@ test "2: a grant gives way to a booking for just its time" with scenarios {
   at_home(2, home => {
     both = [home.grant("bo", "bake"), home.book("cy", "service", t, u).text_at("id")]
     expect home.statuses(both) == "active scheduled" and home.shown(both[1]).booked
+    expect home.waiting_at(t - 1ms).is_empty() and home.waiting_at(t) == [both[0]]
+    expect home.waiting_at(u).is_empty()
     go_to(t)
     expect home.statuses(both) == "waiting active"
     go_to(u)
@@ -203,6 +211,7 @@ test "2: a grant gives way to a booking for just its time" with scenarios {
 test "2: nobody gives way to a grant that isn't booked" with scenarios {
   at_home(2, home => {
     both = [home.grant("bo", "bake"), home.grant("cy", "service", t, u)]
+    expect home.waiting_at(t) == [both[1]]
     go_to(t)
     expect home.statuses(both) == "active waiting"
   })
@@ -329,5 +338,44 @@ test "a way that ends a booking says who then goes first" with scenarios {
     expect home.shortage("?grant={di}").ways[0].withdraw == [bo, cy, ed]
     home.withdraw(cy)
     expect home.statuses([di, bo, ed]) == "waiting active waiting"
+  })
+}
+
+test "a forecast takes each start at its time, though a server that's down takes them at once"
+    with scenarios {
+  at_home(2, home => {
+    (bo, cy) = (home.grant("bo", "bake", u), home.grant("cy", "light", t))
+    saved = stored_rows("appliances")
+    expect home.waiting_at(v) == [bo] and stored_rows("appliances") == saved
+    power_loss()
+    go_to(v)
+    start([])
+    expect home.statuses([bo, cy]) == "active waiting"
+  })
+}
+
+test "a forecast for a past time is of now, and one for a grant is refused" with scenarios {
+  at_home(2, home => {
+    _ = home.grant("bo", "bake")
+    cy = home.grant("cy", "light", t)
+    go_to(u)
+    expect home.waiting_at(t - day) == [cy]
+    for query in ["at={v}&grant={cy}", "at=Tuesday"] {
+      expect home.ann.get("{home.path}/waiting?{query}").status() == 400
+    }
+
+    expect sign_up("bea").get("{home.path}/waiting?at={v}").status() == 404
+  })
+}
+
+test "a forecast goes through 50 different moments at most" with scenarios {
+  at_home(8, home => {
+    // Each ends as the next starts, so these have 51 moments.
+    for i in 0..50 { _ = home.grant("bo", "bake", t + 1m * i, t + 1m * (i + 1)) }
+    expect home.waiting_at(t + 50m - 1ms).is_empty()
+    refused = home.ann.get("{home.path}/waiting?at={t + 50m}")
+    expect refused.status() == 400 and refused.text_at("error") == "too_far"
+    go_to(t)
+    expect home.waiting_at(t + 50m).is_empty()
   })
 }
