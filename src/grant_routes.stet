@@ -15,7 +15,12 @@ import ./appliance { Appliance }
 pub fn add_routes(edit router: http.Router<Text>) {
   router.write("POST /appliances/:id/grants", add_grant)
   router.write("POST /appliances/:id/withdrawals", withdraw)
-  router.read("GET /appliances/:id/waiting", show_waiting)
+
+  // A forecast makes up to 50 plans, which can take seconds.
+  router.with(
+    http.Options { slow: :cut },
+    group => group.read("GET /appliances/:id/waiting", show_waiting),
+  )
 }
 
 type Kind = family | guest | technician

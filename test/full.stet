@@ -1,5 +1,5 @@
 // Fills the built server's memory, which a scene can't do, and then takes access away in each way
-// that there is.
+// that there is. It also has a booking start.
 import json { Json }
 import web
 import ./built
@@ -26,6 +26,49 @@ fn grant_body(phone: Str, functions: [Text]) -> Text {
     .put("functions", functions)
     .put("until", endless)
     .finish()
+}
+
+// Books a technician for five minutes, in spells so short that one starts whenever memory is full.
+// Returns the appliance, on which Bo has to give way.
+fn book_spells(owner: web.Client) -> Registered {
+  body = json.object()
+    .put("name", "Hob")
+    .put("phone", "ann-phone")
+    .put("functions", ["bake", "service"])
+    .put("slots", 2)
+  hob = owner.post_json<Registered>("/appliances", body.finish())
+  _ = owner.post_json<Grant>("/appliances/{hob.id}/grants", grant_body("bo-phone", ["bake"]))
+  first = Clock.now() + 4s
+  for i in 0..75 {
+    spell = json.object()
+      .put("holder", "Cy")
+      .put("role", "technician")
+      .put("phone", "cy-phone")
+      .put("functions", ["service"])
+      .put("from", first + 4s * i)
+      .put("until", first + 4s * (i + 1))
+      .put("booked", true)
+    _ = owner.post_json<Grant>("/appliances/{hob.id}/grants", spell.finish())
+  }
+
+  hob
+}
+
+// A spell that's over is only shown as removed once the job has saved that, with the next's start.
+fn expect_a_start(owner: web.Client, hob: Registered, edit neighbors: Neighbors) {
+  grants = owner.get_json<Appliance>("/appliances/{hob.id}").grants
+  next = grants.first_where(grant => grant.status == "scheduled") else panic("no spell is left")
+  deadline = Clock.monotonic() + 30s
+  while not owner.get_json<Appliance>("/appliances/{hob.id}").grants
+      .any(grant => grant.id == next.id and grant.status == "removed") {
+    if Clock.monotonic() > deadline { panic("the start wasn't saved") }
+    neighbors.fill()
+    _ = Timer.sleep(500ms)
+  }
+
+  _ = built.update(built.client(hob.key), 0)
+  expect_status(owner, hob.id, "cy-phone", "active")
+  expect_status(owner, hob.id, "bo-phone", "waiting")
 }
 
 fn post(client: web.Client, path: Url, body: Str) -> u16? {
@@ -74,6 +117,10 @@ fn main() {
   bos = ann.post_json<Grant>("/appliances/{id}/grants", grant_body("bo-phone", ["bake"]))
   applied = built.update(oven, 0)
   expect_status(ann, id, "bo-phone", "active")
+
+  hob = book_spells(ann)
+  neighbors.fill()
+  expect_a_start(ann, hob, edit neighbors)
 
   neighbors.fill()
   withdrawal = json.object().put("grants", [bos.id]).finish()

@@ -13,7 +13,7 @@ data Shortage is Json { waiting: List<Grant>, ways: List<Way> }
 fn longest_phone(number: Int) -> Text { number.zero_pad(64) }
 
 // Takes the largest appliance, with all the owners and grants that it may have, through a shortage,
-// a withdrawal and a crash.
+// a withdrawal and a crash, and then through the longest forecast.
 fn main() {
   var server = start()
   ann = built.member("/join", "ann")
@@ -77,7 +77,31 @@ fn main() {
     panic("the update didn't finish by edit {applied}")
   }
 
+  look_ahead(web.Client { ..ann, timeout: 40s }, id, functions)
   built.stop(server)
+}
+
+// 175 guests want the table, and 25 bookings with 50 starts and ends take it in turn.
+fn look_ahead(owner: web.Client, id: Str, functions: [Text]) {
+  tomorrow = Clock.now().round_down(1s) + 24h
+  for i in 0..200 {
+    is_booked = i >= 175
+    from: Moment? = if is_booked { tomorrow + 2h * (i - 175) } else { none }
+    grant = json.object()
+      .put("holder", "h".repeat(100))
+      .put("role", "guest")
+      .put("phone", longest_phone(50 + i))
+      .put("functions", functions)
+      .put("from", from)
+      .put("until", from.map(start => start + 1h))
+      .put("booked", is_booked)
+    _ = owner.post_json<Grant>("/appliances/{id}/grants", grant.finish())
+  }
+
+  // Everyone who gave way has their place back by then. This takes about three seconds.
+  now = owner.get_json<Shortage>("/appliances/{id}/waiting")
+  later = owner.get_json<Shortage>("/appliances/{id}/waiting?at={tomorrow + 50h}")
+  if later.waiting != now.waiting { panic("{later.waiting.size} grants would be waiting") }
 }
 
 fn count(owner: web.Client, id: Str, status: Str) -> Int {

@@ -1,0 +1,2 @@
+
+32279434 15305 20 2 4119

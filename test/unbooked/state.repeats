@@ -1,0 +1,2 @@
+á¡Ð“~{æ_Dƒa†1žºXpJ²<~Öþ
+úts
