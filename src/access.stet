@@ -154,10 +154,37 @@ pub fn accept_invitation(edit state: State, tx: Tx, id: Str, code: Str, owner: G
   }
 
   state.invitations.remove(id)
+  spec loaded = appliance
   appliance.catch_up(tx.now)
+  spec before = appliance
+  prove before.live == grant.left_at(loaded.live, tx.now)
+  prove if before.is_owned_by(tx.user_id) { loaded.is_owned_by(tx.user_id) }
   appliance.add_owner(owner)
+  prove if not before.is_owned_by(tx.user_id) {
+    grant.are_same_or_unbooked(
+      appliance.live.filter(grant => grant.role != :owner(tx.user_id)),
+      before.live,
+    )
+  } by {
+    only_the_last_is_theirs(before.live, appliance.live, tx.user_id)
+  }
+
   save(edit state, id, appliance)
   appliance
+}
+
+proof fn only_the_last_is_theirs(earlier: [Grant], later: [Grant], member_id: Text) {
+  require later.size == earlier.size + 1 and later[earlier.size].role == :owner(member_id)
+  require every at, grant in earlier {
+    grant.role != :owner(member_id) and (later[at] == grant or later[at] == grant.unbooked())
+  }
+
+  claim later.filter(grant => grant.role != :owner(member_id)) == later[..earlier.size]
+
+  prove later == later[..earlier.size] + [later[earlier.size]]
+  prove every grant in later[..earlier.size] { grant.role != :owner(member_id) }
+  prove later[..earlier.size].filter(grant => grant.role != :owner(member_id))
+    == later[..earlier.size]
 }
 
 // Takes a report by the appliance whose key the caller signed in with, and returns its new record.

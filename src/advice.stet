@@ -96,7 +96,11 @@ spec fn WayView.is_true_of(self, appliance: Appliance) -> Bool {
     and @sends_back
       == live
         .filter(grant => not @withdraw.has(grant.id))
-        .filter(grant => plan.placed.has(grant.id) and not after.placed.has(grant.id))
+        .filter(
+          grant => not grant.is_scheduled
+            and plan.placed.has(grant.id)
+            and not after.placed.has(grant.id)
+        )
         .map(grant => copy grant.id)
     and not @withdraw.is_empty()
     and every id in @withdraw {
@@ -130,10 +134,18 @@ pub fn a_change_starts_from_what_was_read(
   }
 
   spec stored = access.record(state, id) else seen
+  prove every grant in saved.live {
+    if grant.is_owner() { stored.live.has(grant) }
+  }
+
   prove stored.is_owned_by(tx.user_id)
   current = access.owned(state, tx, id) catch _ { return proof_only(false) }
   prove current.is_left_of(saved, tx.now) by {
     if job_runs { catching_up_again(saved, stored, current, tx.now) }
+  }
+
+  prove if is_unchanged { are_alike(current, seen) } by {
+    nothing_comes_between(saved, seen, current, read_at, tx.now)
   }
 
   proof_only(if is_unchanged { are_alike(current, seen) })
@@ -141,6 +153,30 @@ pub fn a_change_starts_from_what_was_read(
 
 spec fn are_alike(a: Appliance, b: Appliance) -> Bool {
   a.live == b.live and a.plan == b.plan and a.model == b.model
+}
+
+proof fn nothing_comes_between(
+  saved: Appliance,
+  a: Appliance,
+  b: Appliance,
+  then: Moment,
+  now: Moment,
+) {
+  require a.is_left_of(saved, then) and b.is_left_of(saved, now)
+  require every grant in saved.live {
+    grant.has_expired(then) == grant.has_expired(now)
+      and grant.starts_after(then) == grant.starts_after(now)
+  }
+
+  claim are_alike(b, a)
+
+  prove saved.live.filter(grant => not grant.has_expired(then))
+    == saved.live.filter(grant => not grant.has_expired(now))
+
+  spec left = saved.live.filter(grant => not grant.has_expired(now))
+  prove every grant in left { grant.as_of(then) == grant.as_of(now) }
+  prove every at in 0..left.size { a.live[at] == b.live[at] }
+  prove a.live == b.live
 }
 
 proof fn catching_up_again(saved: Appliance, once: Appliance, twice: Appliance, now: Moment) {
@@ -168,7 +204,7 @@ pub fn following_a_way_does_what_it_says(
   prove way.is_true_of(seen)
   prove way.withdraw.all(named => current.live.any(grant => grant.id == named))
   prove current.live.any(grant => grant.id == way.withdraw[0])
-  prove current.live.any(grant => way.withdraw.has(grant.id))
+  prove current.live.any(grant => way.withdraw.has(grant.id) and not grant.is_scheduled)
   prove every grant in current.live {
     if grant.is_owner() { not way.withdraw.has(grant.id) }
   }
@@ -179,6 +215,34 @@ pub fn following_a_way_does_what_it_says(
   spec displaced = current.live.filter(grant => {
     seen.status_of(grant) is not :waiting and current.status_of(grant) is :waiting
   })
+
+  prove displaced == current.live.filter(grant => {
+    not grant.is_scheduled
+      and seen.plan.placed.has(grant.id)
+      and not current.plan.placed.has(grant.id)
+  })
+
+  prove every grant in current.live {
+    if grant.is_scheduled { not current.plan.placed.has(grant.id) }
+  }
+
+  prove every id in way.lets_in { current.plan.placed.has(id) }
+  prove way.sends_back == displaced.map(grant => copy grant.id)
+  prove every grant in seen.live {
+    if grant.is_scheduled { not way.withdraw.has(grant.id) }
+  }
+
+  prove every grant in seen.live {
+    if grant.is_scheduled { current.live.has(grant) }
+  }
+
+  prove every grant in seen.live {
+    if grant.is_scheduled { not way.lets_in.has(grant.id) }
+  }
+
+  prove every grant in seen.live {
+    if asked_id == grant.id { not grant.is_scheduled }
+  }
 
   proof_only(
     way.sends_back == displaced.map(grant => copy grant.id) and every grant in seen.live {

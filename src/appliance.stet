@@ -217,11 +217,14 @@ pub fn Appliance.withdraw(edit self, ids: [Text], now: Moment) {
 
   // room.stet's advice relies on this to say what a withdrawal would do.
   claim if succeeds and (old @live).any(grant => ids.has(grant.id) and not grant.is_scheduled) {
-    @plan == packing.plan(@live, @model.capacity, old @plan)
+    @plan == packing.plan(@live, @model.capacity, old @plan) and every grant in @live {
+      if grant.is_scheduled { not @plan.placed.has(grant.id) }
+    }
   }
 
   known = @all_grants().map(grant => copy grant.id)
   if not ids.all(id => known.has(id)) { fail error.not_found("the appliance has no such grant") }
+  prove ids.all(id => @knows(id))
 
   if not @live.any(grant => grant.is_owner() and not ids.has(grant.id)) {
     fail error.conflict("add another owner first", "last_owner")
@@ -230,8 +233,28 @@ pub fn Appliance.withdraw(edit self, ids: [Text], now: Moment) {
   named = @live.filter(grant => ids.has(grant.id))
   @ending += named.map(grant => removal.end(grant, :withdrawn, now))
   @live = @live.filter(grant => not ids.has(grant.id))
+
+  // No grant is lost on the way from one list to the other.
+  prove every wish in old @live {
+    @live.has(wish) or @ending.any(ended => ended.grant == wish)
+  } by {
+    prove if named.has(wish) { @ending.has(removal.end(wish, :withdrawn, now)) }
+  }
+
+  prove every phone: Phone, function: Function {
+    if (old @live).any(wish => wish.is_for(phone, function)) {
+      @live.any(wish => wish.is_for(phone, function))
+        or @ending.any(ended => ended.grant.is_for(phone, function))
+    }
+  }
+
+  prove every ended in old @ending { @ending.has(ended) }
+  prove if (old self).has_no_hidden_access() { @has_no_hidden_access() }
+
   if named.any(grant => not grant.is_scheduled) {
     @plan = packing.plan(@live, @model.capacity, @plan)
+  } else {
+    proof packing.scheduled_grants_dont_matter(@plan, old @live, @live, @model.capacity)
   }
 
   @finish_removals()
@@ -262,6 +285,11 @@ pub fn Appliance.catch_up(edit self, now: Moment) {
 pub fn Appliance.move_to(edit self, now: Moment) {
   claim @is_left_of(old self, now)
   claim @link == old @link and @finished == old @finished
+
+  // A grant is scheduled until exactly its start.
+  claim every grant in @live {
+    grant.is_scheduled == (grant.from is some(start) and now < start)
+  }
 
   needs_plan = @live.any(grant => grant.turns_by(now))
   expired = @live.filter(grant => grant.has_expired(now))

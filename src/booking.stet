@@ -39,6 +39,8 @@ pub fn refused(grants: [Grant], capacity: Capacity) -> List<Text> {
 
 // Makes an ordinary grant of each booking that's no longer accepted.
 pub fn recounted(grants: [Grant], capacity: Capacity) -> List<Grant> {
+  claim grant.are_same_or_unbooked(result, grants)
+
   ids = refused(grants, capacity)
   grants.map(grant => if ids.has(grant.id) { grant.unbooked() } else { copy grant })
 }

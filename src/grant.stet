@@ -79,6 +79,14 @@ pub fn Grant.turns_by(self, now: Moment) -> Bool {
 
 // The grants that haven't expired, as they stand at that time.
 pub fn left_at(grants: [Grant], now: Moment) -> List<Grant> {
+  claim every grant in grants {
+    if grant.is_permanent() { result.has(grant) }
+  }
+
+  claim every left in result {
+    any grant in grants { left == grant.as_of(now) }
+  }
+
   grants.filter(grant => not grant.has_expired(now)).map(grant => grant.as_of(now))
 }
 

@@ -71,9 +71,11 @@ claim before views.of_live_grant(shown, _) inside http.run_route {
     or access.change_owned returned shown
     or access.accept_invitation returned shown
     or access.register(appliance: shown) called
-    or any appliance.Appliance.forecast(seen, _) returned later {
-      later == shown and access.viewed returned seen
-    }
+    or appliance.Appliance.forecast returned shown
+}
+
+claim before appliance.Appliance.forecast(seen, _) inside http.run_route {
+  access.viewed returned seen
 }
 
 fn add_routes(edit router: http.Router<Text>) {

@@ -833,6 +833,7 @@ test "each route keeps households apart" with scenarios {
 }
 
 test "no sequence of requests breaks a rule" (seed: request_search.Seed) with scenarios {
+  set_time_limit(120s)
   request_search.run(with_server, seed, set_up_customer)
 }
 

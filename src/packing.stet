@@ -62,10 +62,18 @@ pub fn plan(grants: [Grant], capacity: Capacity, previous: Plan) -> Plan {
     if grant.is_booked and not grant.is_scheduled { result.placed.has(grant.id) }
   }
 
+  claim every grant in grants {
+    if grant.is_scheduled { not result.placed.has(grant.id) }
+  }
+
   claim any entry in result.entries { grant.has_owner_in(grants, entry) }
 
   proposed = propose(grants, capacity, previous)
   if not proposed.is_sound(grants, capacity) { panic("the search proposed an unsound plan") }
+  if grants.any(grant => grant.is_scheduled and proposed.placed.has(grant.id)) {
+    panic("the search placed a scheduled grant")
+  }
+
   proposed
 }
 
@@ -77,6 +85,30 @@ pub fn Plan.is_sound(self, grants: [Grant], capacity: Capacity) -> Bool {
     )
     and grants.all(each => each.is_scheduled or not each.is_booked or @placed.has(each.id))
     and @entries.any(entry => grant.has_owner_in(grants, entry))
+}
+
+pub proof fn scheduled_grants_dont_matter(
+  made: Plan,
+  grants: [Grant],
+  left: [Grant],
+  capacity: Capacity,
+) {
+  require made.is_sound(grants, capacity)
+  require every each in left { grants.has(each) }
+  require every each in grants {
+    left.has(each) or (each.is_scheduled and not each.is_owner())
+  }
+
+  claim made.is_sound(left, capacity)
+
+  prove every phone: Phone, function: Function {
+    if grant.gives(grants, phone, function) { grant.gives(left, phone, function) }
+  }
+
+  prove every entry in made.entries { grant.justify(left, entry) }
+  prove every entry in made.entries {
+    if grant.has_owner_in(grants, entry) { grant.has_owner_in(left, entry) }
+  }
 }
 
 // The usual `max_retries` is enough to go round the longest queue once more, or a short one often.

@@ -162,7 +162,11 @@ spec fn Way.is_true_of(self, grants: [Grant], capacity: Capacity, plan: Plan) ->
     and @sends_back
       == grants
         .filter(grant => not @withdraw.has(grant.id))
-        .filter(grant => plan.placed.has(grant.id) and not after.placed.has(grant.id))
+        .filter(
+          grant => not grant.is_scheduled
+            and plan.placed.has(grant.id)
+            and not after.placed.has(grant.id)
+        )
         .map(grant => copy grant.id)
 }
 
@@ -270,7 +274,9 @@ fn describe(ids: [Text], grants: [Grant], capacity: Capacity, plan: Plan) -> Way
   ends = withdrawn.filter_map(grant => grant.until)
   left = without(grants, ids)
   after = packing.plan(left, capacity, plan)
-  displaced = left.filter(grant => plan.placed.has(grant.id) and not after.placed.has(grant.id))
+  displaced = left.filter(
+    grant => not grant.is_scheduled and plan.placed.has(grant.id) and not after.placed.has(grant.id)
+  )
   Way {
     withdraw: copy ids,
     ends_by: if ends.size == withdrawn.size { ends.max() } else { none },
