@@ -182,6 +182,12 @@ proof fn nothing_comes_between(
 proof fn catching_up_again(saved: Appliance, once: Appliance, twice: Appliance, now: Moment) {
   require once.is_left_of(saved, now) and twice.is_left_of(once, now)
   claim twice.is_left_of(saved, now)
+
+  prove every grant in once.live { not grant.has_expired(now) and grant.as_of(now) == grant }
+  prove once.live.filter(grant => not grant.has_expired(now)) == once.live
+  prove every at in 0..once.live.size { twice.live[at] == once.live[at] }
+  prove twice.live == once.live
+  prove not once.live.any(grant => grant.turns_by(now))
 }
 
 // Withdrawing what a way names is accepted, and lets in and sends back just those that it says.

@@ -297,6 +297,20 @@ pub fn Appliance.move_to(edit self, now: Moment) {
 
   @ending += expired.map(grant => removal.end(grant, :expired, now))
   @live = grant.left_at(@live, now)
+
+  // No grant is lost on the way from one list to the other.
+  prove every wish in old @live {
+    @live.has(wish.as_of(now)) or @ending.has(removal.end(wish, :expired, now))
+  }
+
+  prove every phone: Phone, function: Function {
+    if (old @live).any(wish => wish.is_for(phone, function)) {
+      @live.any(wish => wish.is_for(phone, function))
+        or @ending.any(ended => ended.grant.is_for(phone, function))
+    }
+  }
+
+  prove every ended in old @ending { @ending.has(ended) }
   if needs_plan { @plan = packing.plan(@live, @model.capacity, @plan) }
 }
 
@@ -410,6 +424,10 @@ pub fn Appliance.sync(edit self, applied: Int, now: Moment) {
   if @link.out_of_step { return }
 
   @move_to(now)
+  prove every wish in @live {
+    wish.is_scheduled or not (wish.starts_after(now) or wish.has_expired(now))
+  }
+
   @link.acknowledge(applied)
   @link.prepare_edit(@plan.entries, @live)
   @finish_removals()
