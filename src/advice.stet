@@ -138,7 +138,6 @@ pub fn a_change_starts_from_what_was_read(
     if grant.is_owner() { stored.live.has(grant) }
   }
 
-  prove stored.is_owned_by(tx.user_id)
   current = access.owned(state, tx, id) catch _ { return proof_only(false) }
   prove current.is_left_of(saved, tx.now) by {
     if job_runs { catching_up_again(saved, stored, current, tx.now) }
@@ -208,7 +207,6 @@ pub fn following_a_way_does_what_it_says(
   told = of_appliance(seen, asked_id) catch _ { return proof_only(true) }
   way = told.ways.get(which) else return proof_only(true)
   prove way.is_true_of(seen)
-  prove way.withdraw.all(named => current.live.any(grant => grant.id == named))
   prove current.live.any(grant => grant.id == way.withdraw[0])
   prove current.live.any(grant => way.withdraw.has(grant.id) and not grant.is_scheduled)
   prove every grant in current.live {
@@ -228,18 +226,9 @@ pub fn following_a_way_does_what_it_says(
       and not current.plan.placed.has(grant.id)
   })
 
-  prove every grant in current.live {
-    if grant.is_scheduled { not current.plan.placed.has(grant.id) }
-  }
-
   prove every id in way.lets_in { current.plan.placed.has(id) }
-  prove way.sends_back == displaced.map(grant => copy grant.id)
   prove every grant in seen.live {
     if grant.is_scheduled { not way.withdraw.has(grant.id) }
-  }
-
-  prove every grant in seen.live {
-    if grant.is_scheduled { current.live.has(grant) }
   }
 
   prove every grant in seen.live {

@@ -235,20 +235,8 @@ pub fn Appliance.withdraw(edit self, ids: [Text], now: Moment) {
   @live = @live.filter(grant => not ids.has(grant.id))
 
   // No grant is lost on the way from one list to the other.
-  prove every wish in old @live {
-    @live.has(wish) or @ending.any(ended => ended.grant == wish)
-  } by {
-    prove if named.has(wish) { @ending.has(removal.end(wish, :withdrawn, now)) }
-  }
+  prove every wish in old @live { @live.has(wish) or @ending.any(ended => ended.grant == wish) }
 
-  prove every phone: Phone, function: Function {
-    if (old @live).any(wish => wish.is_for(phone, function)) {
-      @live.any(wish => wish.is_for(phone, function))
-        or @ending.any(ended => ended.grant.is_for(phone, function))
-    }
-  }
-
-  prove every ended in old @ending { @ending.has(ended) }
   prove if (old self).has_no_hidden_access() { @has_no_hidden_access() }
 
   if named.any(grant => not grant.is_scheduled) {

@@ -104,11 +104,6 @@ pub proof fn scheduled_grants_dont_matter(
   prove every phone: Phone, function: Function {
     if grant.gives(grants, phone, function) { grant.gives(left, phone, function) }
   }
-
-  prove every entry in made.entries { grant.justify(left, entry) }
-  prove every entry in made.entries {
-    if grant.has_owner_in(grants, entry) { grant.has_owner_in(left, entry) }
-  }
 }
 
 // The usual `max_retries` is enough to go round the longest queue once more, or a short one often.

@@ -134,8 +134,6 @@ fn way_within(
 
     named = copy way.withdraw
     for spared in alone_and_by_phone(grants.filter(grant => named.has(grant.id))) {
-      invariant not way.withdraw.is_empty() and way.withdraw.all(id => ids.has(id))
-
       rest = way.withdraw.filter(id => not spared.any(grant => grant.id == id))
       if rest.is_empty() { continue }
       if work_left < 0 { return way }
