@@ -1,7 +1,7 @@
 import random
 import time
 import ./appliance { Appliance, Model }
-import ./samples { capacity, guest, oven, owner }
+import ./samples { booked, capacity, guest, oven, owner }
 
 // An appliance of Ann's, which has just the functions that these grants ask for.
 fn filled(size: Capacity, grants: [Grant]) -> Appliance {
@@ -250,4 +250,25 @@ test "a scheduled grant is named in no way" {
   full = filled(capacity(2, 4, 3), [di, wish("bo", "bake"), cy])
   expect in_words(grant_ways(full, cy)) == ["bo -> cy"]
     and in_words(slot_ways(full)) == ["bo -> cy"]
+}
+
+test "while bookings are in force, every waiting grant gets advice that works and spares whom it can" {
+  set_time_limit(120s)
+  var rng = random.new(1), with_claims = 0
+  for _ in 0..40 {
+    var full =
+      drawn_household(edit rng, capacity(2 + rng.below(3), 1 + rng.below(4), 1 + rng.below(3)), 5)
+    for i in 0..4 {
+      functions = rng.sample(["bake", "grill", "light"], 1).join(" ")
+      visit = booked("visitor-{i}", functions, if i == 3 { 1 } else { 0 }, 2).as_of(Moment.epoch())
+      full.add_grant(Grant { ..visit, is_booked: i != 2 }) catch e { expect e.code == "no_room" }
+    }
+
+    if not full.plan.standing.claims.is_empty() { with_claims += 1 }
+    for asked in full.live {
+      if full.status_of(asked) is :waiting { expect_good_advice(full, asked) }
+    }
+  }
+
+  expect with_claims >= 20
 }
