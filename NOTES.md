@@ -2,6 +2,7 @@
 
 ## Open questions
 - **When a new owner's phone unbooks a booking that's in force, has that booking ended?** For now it has. Those who gave way go first in that change, and their claim lapses if no booking is left in force. Otherwise the room that it leaves could go to a grant that was waiting all along.
+- **Should a grant that keeps its place during a booking be sure to keep it afterwards?** For now, only if someone gave way. Otherwise an older waiting grant may get a seat beside the booking, and the entry may split when that ends, which sends the newest grant back to waiting as any split does.
 - **Who goes first if two grants each have a claim against the other?** That takes bookings that overlap or follow one another: Bo gives way to the first, Di gets a seat beside it, and then Di gives way to the second while Bo waits. For now the earlier claim, Bo's, wins.
 
 ## Rules that must always hold
@@ -29,12 +30,12 @@
 - A booking is accepted exactly when a count of entries, with it, is at most `slots` at every moment of its time. README.md gives the count. A phone that's in several owners' grants counts once, and a booking that's `removing` doesn't count.
 - A new owner's phone has the bookings counted again, oldest first, and each that's no longer accepted becomes an ordinary grant for good. Nothing else unbooks one.
 - A grant that loses its place as a booking starts has a claim. When a booking that's in force ends or is withdrawn, it goes before every unbooked grant that had no place when it gave way, even one that has a place by then. All claims lapse once no booking is in force.
-- A claim counts at no other time. Room that's freed in another way during a booking goes by the usual order, and a grant that gives way to a new owner's phone gets no claim. If nobody gave way to a booking, its end can split a shared entry as any grant's can.
+- A claim counts at no other time. Room that's freed in another way during a booking goes by the usual order, and a grant that gives way to a new owner's phone gets no claim.
 - A grant is placed whole or not at all. A later grant that fits goes past an earlier one that doesn't, and one that's too large for the table waits until it's withdrawn. Those that were passed over are then tried again, up to 250 tries in all, since a later grant can let an earlier one share an entry.
 - Taking access away works when memory is full: a withdrawal, removing an owner, an expiry, replacing the key and `/sync`. So does a start. That uses a small reserve, so it can get 507 if the server is restarted with a limit that its data already fills by about four fifths.
 - A phone's waiting grants are each tried alone, unless all of the queue fits. So if `bake` and `light` are granted separately, and the only free seat is in an entry with both, they both wait while anyone else does. One grant of both would get the seat.
 - A withdrawal is never refused for lack of room in the table. Ending one of a phone's several grants can split a shared entry, and the newest grants may then go back to waiting. A new owner's phone can displace them too, unless other owners' phones leave it no seat.
-- A waiting grant has at least one way, unless it would still wait with all the others withdrawn, apart from the owners'.
+- A waiting grant has at least one way, unless it would still wait with all the others in force withdrawn, apart from the owners'.
 - A way for a grant spares whom it can: with any one of its grants left out, or all of one phone's, that grant would still wait.
 - Time comes before sparing. With a long queue, the search stops after about a second's work, and gives the ways that it has finished. If it has finished none, it gives the first as it stands, which works but may name more grants than it has to.
 - A read doesn't wait for a start or an end that's being saved. If a second comes during that one write to the disk, a read takes both at once, while the store takes them in turn, and the two plans can differ. Who is shown as waiting can then change a moment later, and a way from that read may not do what it says. That counts as something else having changed, in rules 8 and 12.
@@ -57,4 +58,4 @@
 - An appliance has up to 32 slots, 8 phones and 8 functions in an entry, and 63 functions besides `manage`. Those are fixed when it's registered.
 - An appliance has up to 200 grants and 50 owners' phones at a time, counting those that are `scheduled` or `removing`. It also shows the latest 250 finished grants.
 - A member owns up to 100 appliances, and has up to 8 requests open at once. An account can't be deleted.
-- Anyone may join, and a member's 100 appliances can take about 200 MB of memory. Once it's full, other households' new grants and new owners' phones get 507, so a sole owner can't replace a lost phone.
+- Anyone may join, and a member's 100 appliances can take about 200 MB of memory, or about twice that if each of their grants has given way to a different booking. Once it's full, other households' new grants and new owners' phones get 507, so a sole owner can't replace a lost phone.

@@ -2,7 +2,7 @@
 
 An HTTP service that packs a household's permissions into each appliance's tiny access table, and orders the edits so that every intermediate state is safe.
 
-Owners make *grants*, each of which lets one phone use some functions until some time. The service groups them into *entries*, each of which gives all of its phones all of its functions. It hands the appliance one edit at a time, and tracks the acknowledgments. NOTES.md has the decisions and limits.
+Owners make *grants*, each of which lets one phone use some functions from one time until another. The service groups them into *entries*, each of which gives all of its phones all of its functions. It hands the appliance one edit at a time, and tracks the acknowledgments. NOTES.md has the decisions and limits.
 
 ## Running it
 
@@ -34,6 +34,11 @@ call $ann $oven/withdrawals "{\"grants\": [\"$bo\"]}"
 call $key /sync '{"applied": 1}'
 call $key /sync '{"applied": 2}'
 call $ann $oven
+
+# Di is booked for a Tuesday morning, and is "scheduled". Cy will wait at ten, and nobody at noon.
+call $ann $oven/grants '{"holder": "Di", "role": "technician", "phone": "di-phone", "functions": ["light"], "from": "2098-01-07T09:00:00Z", "until": "2098-01-07T12:00:00Z", "booked": true}'
+call $ann "$oven/waiting?at=2098-01-07T10:00:00Z"
+call $ann "$oven/waiting?at=2098-01-07T12:00:00Z"
 ```
 
 ## For owners
@@ -45,25 +50,36 @@ Send the token from `/join` or `/login` as a bearer token. An error is `{"error"
 | `POST /appliances` | `name`, `phone`, `functions`, and optionally `holder`, `slots` (8), `phones_per_entry` (4) and `functions_per_entry` (3) | Registers an appliance with your phone in control, and shows its `key`, once |
 | `GET /appliances` | | Lists yours |
 | `GET /appliances/:id` | | Shows its `grants`, its `plan`, its `confirmed_table`, any `unconfirmed_edit`, and whether it `needs_key` or is `out_of_step` |
-| `POST /appliances/:id/grants` | `holder`, `role` (`family`, `guest` or `technician`), `phone`, `functions`, `until` (a time, or null for no end) | Adds a grant |
+| `POST /appliances/:id/grants` | `holder`, `role` (`family`, `guest` or `technician`), `phone`, `functions`, `until` (a time, or null for no end), and optionally `from` (a time) and `booked` (false) | Adds a grant |
 | `POST /appliances/:id/withdrawals` | `grants`, a list of ids | Withdraws all of them or none. An owner's phone is withdrawn this way too |
-| `GET /appliances/:id/waiting` | | Lists the `waiting` grants, and up to five `ways` to free a slot. With `?grant=ID`, each way gets that grant a place |
+| `GET /appliances/:id/waiting` | | Lists the `waiting` grants, and up to five `ways` to free a slot. With `?grant=ID`, each way gets that grant a place. With `?at=TIME` instead, it lists those that would be waiting then |
 | `POST /appliances/:id/invitation` | | Returns a `code` by which another member can become an owner |
 | `POST /appliances/:id/owners` | `holder`, `phone`, and a `code` unless you're already an owner | Puts a phone of yours in control |
 | `DELETE /appliances/:id/owners/:member` | | Withdraws all of that owner's phones from control |
 | `POST /appliances/:id/key` | | Replaces the appliance's `key`, and shows the new one, once |
 | `DELETE /appliances/:id` | | Forgets it, once it's in step and only its owners have access. `?abandon=true` doesn't wait for that |
 
-Each way has the grants to `withdraw`, the waiting grants that doing so `lets_in`, the other grants that it `sends_back` to waiting, oldest first, and `ends_by` if they'll all expire anyway. The smallest comes first. A way for one grant may also withdraw waiting grants that would take the room before it, but never an owner's grant or the one that you asked about.
+Each way has the grants to `withdraw`, the waiting grants that doing so `lets_in`, the other grants that it `sends_back` to waiting, oldest first, and `ends_by` if they'll all expire anyway. The smallest comes first. A way for one grant may also withdraw waiting grants that would take the room before it, but never an owner's grant, a scheduled one or the one that you asked about. A way may name a booking that's in force.
 
 | A grant's `status` | Means |
 |-|-|
-| `waiting` | No fit was found. It's tried again whenever a grant is added or ends |
+| `scheduled` | Its `from` hasn't come. It gives nothing, and has no place |
+| `waiting` | No fit was found. It's tried again whenever a grant comes into force, or one that's in force ends |
 | `installing` | It has a place, but the appliance may not have all of it yet |
 | `active` | The appliance has confirmed all of it |
 | `removing` | It was withdrawn or has expired, but the appliance may still allow some of it |
 | `removed` | The appliance's confirmed table allows none of it, and nor does any edit that's on its way |
 | `superseded` | The same, apart from functions that another grant gives that phone |
+
+**A grant with a `from` starts then,** and is tried like any waiting grant. If that's absent, null or past, it starts now. It has to be before `until` and the year 10000, or gets 400 `bad_from`. **An appliance that's offline starts a grant late,** even a booked one, since it only gets the edit when it next calls.
+
+**A `booked` grant has a place for all of its time,** after the owners and before everyone else. It needs an `until`, or gets 400 `needs_until`. It's accepted exactly when this total, with it, is at most `slots` at every moment of its time, and otherwise gets 409 `no_room`:
+- The owners' phones need their number divided by `phones_per_entry`, rounded up.
+- Bookings with the same set of functions form a group. It needs its different phones divided by `phones_per_entry`, times its functions divided by `functions_per_entry`, each rounded up.
+
+Unbooked grants give way to a booking, and are `waiting`. When it ends or is withdrawn, they go before those that were waiting when they gave way, or have started since. A new owner's phone is never refused because of bookings. They're then counted again, oldest first, and each that no longer fits becomes an ordinary grant, with `booked` false.
+
+**`/waiting?at=TIME` looks ahead,** supposing that nothing changes but starts and ends, each at its time. Its `ways` are empty. Write a `+` in the time as `%2B`. It gets 400 along with `grant`, and 400 `too_far` if more than 50 different moments with a start or an end come by then. **A server that was down may differ from its forecast,** since it takes all the starts and ends that it missed as a single change.
 
 **An owner who holds the key is trusted with it,** since they could confirm edits in the appliance's place. When the member who was shown the current key stops being an owner, the key ends in that same change, and gets 401 even if they come back. `needs_key` is then true until an owner replaces the key. **The appliance gets no edits until it's given the new key,** so it keeps allowing what it did, the removed owner's phone included. Its edit numbers then carry on. Removing another owner, or only some of that member's phones, leaves the key working.
 
@@ -75,7 +91,7 @@ Each way has the grants to `withdraw`, the waiting grants that doing so `lets_in
 1. When it's paired, take the `key` and the `confirmed_table` of the registration, which holds just the owner's entry. That counts as edit 0.
 2. `POST /sync` with the key as a bearer token and `{"applied": N}`, where N is the last edit that was applied. The reply is like `{"edit": {"number": 1, "slot": 1, "entry": {"phones": ["bo-phone"], "functions": ["bake"]}}, "next_expiry": null}`.
 3. If the edit's number is above N, replace that slot with the entry, or clear it if the entry is null. Save the slot and the number together, in one step, and call again. Numbers can skip. Ignore an edit whose number isn't above N.
-4. Once `edit` is null, call again from time to time, and at `next_expiry`.
+4. Once `edit` is null, call again from time to time, and at `next_expiry`, which is the next start or end of a grant.
 
 A report of an edit that's older than the confirmed one, or was never handed out, gets 409 `out_of_step`. The owners are shown that, and nothing else changes.
 
@@ -83,36 +99,36 @@ A report of an edit that's older than the confirmed one, or was never handed out
 All of this assumes that the appliance behaves as above, that nobody else uses its key, and that the data is never restored from a backup. The numbers here are those of the rules in NOTES.md. The proofs trust the server library and its store. They cover the calls that return, and a call that panics, takes too long or finds the disk full saves nothing.
 
 **Proved about the appliance's real table,** after any sequence of changes and of lost, late or repeated messages (src/real_table.stet):
-- Whatever it allows belongs to a grant that's in force or `removing` (1).
+- Whatever it allows belongs to a grant that isn't yet `removed` or `superseded` (1).
 - Each edit is for a slot that exists, and fits it (2).
 - It has a phone in control whose holder was an owner when the last edit that it applied was handed out (3).
-- Each edit allows only what's granted and unexpired when it's handed out (4).
-- When a grant becomes `removed`, the table allows none of it, and nor does any edit that could still be applied. For `superseded`, another grant gives what's left (5).
+- Each edit allows only what's granted, has started and is unexpired when it's handed out, by the server's clock (4 and 13).
+- When a grant becomes `removed`, the table allows none of it, and nor does any edit that could still be applied. For `superseded`, another grant that's in force gives what's left (5).
 - It allows all of an `active` grant.
 - A report of its latest edit is never refused as out of step. When it's told that there's no edit, it allows exactly what the plan does.
 
 **Proved about the service's record:**
-- A grant is `waiting` exactly when the plan has no place for it. Otherwise it's `active` exactly when each of its functions is in a confirmed slot that has no edit out, or just one, which keeps that function. None is `installing` once the update has finished.
-- A grant of the appliance's own functions is recorded unless the appliance has 200, and stays in force until it's withdrawn or expires (6). A withdrawal is only refused for an unknown grant or the last owner.
+- Once the record has caught up with the clock, a grant is `scheduled` exactly when its `from` is still to come. Any other is `waiting` exactly when the plan has no place for it, which is never so of a booking (14). Otherwise it's `active` exactly when each of its functions is in a confirmed slot that has no edit out, or just one, which keeps that function. None is `installing` once the update has finished.
+- A grant of the appliance's own functions is recorded unless the appliance has 200 or it's a booking that the count refuses, and stays until it's withdrawn or expires (6). Only a new owner's phone unbooks one, and bookings never get that phone refused. The count itself is only tested. A withdrawal is only refused for an unknown grant or the last owner.
 - Only an owner's grant has `manage`, and there's always an owner, whose grant doesn't expire.
 - Only `/sync` hands out an edit or confirms one. Nothing counts as taken away until the latest edit is acknowledged.
 - It's out of step exactly when the latest report was of an edit that's older than the confirmed one or newer than the latest. That report changes nothing else, and no grant becomes `removed` or `superseded` until one is accepted (11). That one finishes all that it can. This holds after a restore too.
 
 **Proved about the replies.** These proofs stop at the values that a handler makes. Turning them into JSON is only tested, and so is that an owner's write sends the view that it made, and that a read uses the current time.
-- The view of an appliance lists every grant of its record, with that grant's phone, functions, end and status, and has the record's plan, confirmed table, unconfirmed edit, `needs_key` and `out_of_step`. A route only makes a view of a record that the request has read as an owner, or is saving. A read finishes no removal, so `removed` is always saved first.
+- The view of an appliance lists every grant of its record, with that grant's phone, functions, start, end, `booked` and status, and has the record's plan, confirmed table, unconfirmed edit, `needs_key` and `out_of_step`. A route only makes a view of a record that the request has read as an owner, is saving, or has forecast from one that it read. A read finishes no removal, so `removed` is always saved first.
 - The edit in a reply to `/sync` is the pending one of the record that's saved, for the appliance whose key was used and the number that it reported. A refused report gets no edit.
-- `/grants` records the phone and functions that were asked for, and the end to the millisecond, which is never after the year 9999. When `/withdrawals` succeeds, none of those grants is in force.
-- `/waiting` lists just the waiting grants (6), and its ways are for the grant that was asked about.
-- Withdrawing what a way names is accepted, and places just the waiting grants in its `lets_in`, which has the grant that was asked about (8 and 9). Its `sends_back` is just the other grants that then lose their place, oldest first (12). That holds even if grants have expired since the last saved change, and whether or not the job saves that in between. It supposes that grants' ids differ, that no other grant expires in between, and that no other change is saved. NOTES.md has a rule about one that's already under way.
-- A way never names an owner's grant, or the one that was asked about. There's at least one way for a grant if withdrawing all the others, apart from the owners', would place it.
+- `/grants` records the phone, functions and `booked` that were asked for, and the start and end to the millisecond, which are never after the year 9999. Reading the start's text is only tested. When `/withdrawals` succeeds, none of those grants is in force.
+- `/waiting` lists just the waiting grants (6), and its ways are for the grant that was asked about. With `?at=`, it lists just those that wait in the forecast, and no ways.
+- Withdrawing what a way names is accepted, and places just the waiting grants in its `lets_in`, which has the grant that was asked about (8 and 9). Its `sends_back` is just the other grants that then lose their place, oldest first (12). That holds even if grants have started or expired since the last saved change, and whether or not the job saves that in between. It supposes that grants' ids differ, that no other grant starts or expires in between, and that no other change is saved. NOTES.md has a rule about one that's already under way.
+- A way never withdraws an owner's grant, a scheduled one, or the one that was asked about. There's at least one way for a grant if withdrawing all the others that are in force, apart from the owners', would place it.
 
 **Proved about who may do what** (7):
-- In every route and job, only an owner adds or withdraws grants, replaces the key, deletes the appliance or invites another owner. An invitee adds only themselves, and needs the right code, in time, from someone who is still an owner. The store also checks at each change that it's by an owner or an invitee.
+- In every route and job, only an owner adds or withdraws grants, replaces the key, deletes the appliance or invites another owner. An invitee adds only themselves, which can unbook grants, and needs the right code, in time, from someone who is still an owner. The store also checks at each change that it's by an owner or an invitee.
 - What a member gets by naming an appliance, or how they're refused, doesn't depend on any appliance that they don't own, unless they have its invitation's code (src/privacy.stet). That leaves out timing, and the list of one's appliances.
 
-**Proved about full memory:** every withdrawal, removal of an owner, new key and report, and the job that saves expiries, asks the store to let it through. That the store then does is only tested, on the built server, and not for expiries.
+**Proved about full memory:** every withdrawal, removal of an owner, new key and report, and the job that saves starts and ends, asks the store to let it through. That the store then does is only tested, on the built server.
 
-**Checked on every call.** A search proposes each plan, and a check refuses it unless it fits the table, gives no phone a function that it wasn't granted, serves the whole of every grant that isn't waiting, and has an owner in control. It's proved that the check ensures those things, and that no plan skips it. Likewise, a search proposes each way for a waiting grant, and it's only given if the plan that would follow places that grant. The proofs above rest on those two checks, and don't say that a search succeeds.
+**Checked on every call.** A search proposes each plan, and a check refuses it unless it fits the table, gives no phone a function that it wasn't granted, serves the whole of every grant that isn't waiting or scheduled, has a place for every booking that's in force and for no scheduled grant, and has an owner in control. It's proved that the check ensures those things, and that no plan skips it. Likewise, a search proposes each way for a waiting grant, and it's only given if the plan that would follow places that grant. The proofs above rest on those two checks, and don't say that a search succeeds.
 
 **Checked on every change to an appliance:** that an edit is taken or confirmed by the appliance's current key, that the member who was shown a working key is still an owner (10), and that a member owns at most 100 appliances.
 
@@ -123,7 +139,11 @@ All of this assumes that the appliance behaves as above, that nobody else uses i
 - That a refused report gets 409, and that `out_of_step` is saved and survives a restart.
 - That the search finds a fit. It finds every one for four phones and three functions in 2-by-2 entries, and each of 500 that were planted in eight slots. But it can miss one, and a grant then waits.
 - Who waits after a new grant, a new owner, a withdrawal or an expiry, and that a way without `?grant=` frees a slot. Those are judged by trying every table, for four phones and up to four slots. On larger tables, it's tested that no grant waits which only needs a free seat.
+- That a booking is accepted, and counted again, by the count above, and that a plan is then always found for it (14). If the search misses, the planner uses the count's own table.
+- That whoever gave way to a lone booking gets their place back (15), even if the search can't find their table again, and who goes first when a booking ends. That's judged by trying every small table too, except where the rules contradict one another about the order.
+- That a forecast is what then happens, its limit of 50 moments, and that starts are caught up after the server was down.
+- That data from the last release is shown as it was, with `booked` false.
 - That edits interrupt little, that there are five ways at most, smallest first, and their `ends_by`.
 - That a way for a grant spares whom it can. With a long queue the search can run out of time, and its one way may then name more grants than it has to. Spot checks found that in about 2 of 100 questions on drawn appliances with 200 grants.
 - That households can't see each other's appliances through any route, that a key isn't stored or logged, and that an update survives crashes, power cuts, a bad disk and races.
-- The largest appliance that the limits allow, on the built server, where advice for the last in line takes about a second. Its changes are also tested for time with the edits of 199 grants unacknowledged.
+- The largest appliance that the limits allow, on the built server, where advice for the last in line takes about a second, and the longest forecast about three. Its changes are also tested for time with the edits of 199 grants unacknowledged.
