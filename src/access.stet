@@ -154,22 +154,39 @@ pub fn accept_invitation(edit state: State, tx: Tx, id: Str, code: Str, owner: G
   }
 
   state.invitations.remove(id)
-  spec loaded = appliance
-  appliance.catch_up(tx.now)
-  spec before = appliance
-  prove before.live == grant.left_at(loaded.live, tx.now)
-  prove if before.is_owned_by(tx.user_id) { loaded.is_owned_by(tx.user_id) }
-  appliance.add_owner(owner)
-  prove if not before.is_owned_by(tx.user_id) {
+  appliance = with_invitee(appliance, owner, tx.user_id, tx.now)
+  save(edit state, id, appliance)
+  appliance
+}
+
+fn with_invitee(saved: Appliance, owner: Grant, member_id: Text, now: Moment) -> Appliance {
+  proved require owner.role == :owner(member_id)
+  claim if succeeds {
+    result.model == saved.model and result.key_id == saved.key_id and result.link == saved.link
+  }
+
+  claim if succeeds and not saved.is_owned_by(member_id) {
     grant.are_same_or_unbooked(
-      appliance.live.filter(grant => grant.role != :owner(tx.user_id)),
+      result.live.filter(grant => grant.role != :owner(member_id)),
+      grant.left_at(saved.live, now),
+    )
+  }
+
+  var appliance = copy saved
+  appliance.catch_up(now)
+  spec before = appliance
+  prove before.live == grant.left_at(saved.live, now)
+  prove if before.is_owned_by(member_id) { saved.is_owned_by(member_id) }
+  appliance.add_owner(owner)
+  prove if not before.is_owned_by(member_id) {
+    grant.are_same_or_unbooked(
+      appliance.live.filter(grant => grant.role != :owner(member_id)),
       before.live,
     )
   } by {
-    only_the_last_is_theirs(before.live, appliance.live, tx.user_id)
+    only_the_last_is_theirs(before.live, appliance.live, member_id)
   }
 
-  save(edit state, id, appliance)
   appliance
 }
 

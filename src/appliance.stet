@@ -175,6 +175,7 @@ pub fn Appliance.add_owner(edit self, take new: Grant) {
     @live == booking.recounted(old @live + [new], @model.capacity)
   }
 
+  claim if succeeds { @live.size == (old @live).size + 1 }
   claim if fails { self == old self }
   claim succeeds
     == ((old @live).count(grant => grant.is_owner())
@@ -189,6 +190,8 @@ pub fn Appliance.add_owner(edit self, take new: Grant) {
   }
 
   @live = booking.recounted(@live + [new], @model.capacity)
+  prove every at, wish in old @live { @live[at] == wish or @live[at] == wish.unbooked() }
+  prove if (old self).has_no_hidden_access() { @has_no_hidden_access() }
   @plan = packing.plan(@live, @model.capacity, @plan)
   @finish_removals()
 }

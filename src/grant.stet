@@ -38,6 +38,8 @@ pub fn Grant.is_owner(self) -> Bool {
 
 // An owner's grant has to be.
 pub fn Grant.is_permanent(self) -> Bool {
+  claim if result { @from is none and @until is none }
+
   @from is none and @until is none and not @is_scheduled and not @is_booked
 }
 
@@ -62,10 +64,16 @@ pub fn Grant.has_expired(self, now: Moment) -> Bool {
 
 // A grant that has started is scheduled again if the clock has been set back to before its start.
 pub fn Grant.as_of(self, now: Moment) -> Grant {
+  claim Grant { ..result, is_scheduled: @is_scheduled } == self
+
   Grant { ..self, is_scheduled: @starts_after(now) }
 }
 
-pub fn Grant.unbooked(self) -> Grant { Grant { ..self, is_booked: false } }
+pub fn Grant.unbooked(self) -> Grant {
+  claim not result.is_booked and Grant { ..result, is_booked: @is_booked } == self
+
+  Grant { ..self, is_booked: false }
+}
 
 pub fn are_same_or_unbooked(later: [Grant], earlier: [Grant]) -> Bool {
   later.size == earlier.size
@@ -79,6 +87,7 @@ pub fn Grant.turns_by(self, now: Moment) -> Bool {
 
 // The grants that haven't expired, as they stand at that time.
 pub fn left_at(grants: [Grant], now: Moment) -> List<Grant> {
+  claim every grant in grants { grant.has_expired(now) or result.has(grant.as_of(now)) }
   claim every grant in grants {
     if grant.is_permanent() { result.has(grant) }
   }
