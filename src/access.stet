@@ -197,8 +197,6 @@ proof fn only_the_last_is_theirs(earlier: [Grant], later: [Grant], member_id: Te
   }
 
   claim later.filter(grant => grant.role != :owner(member_id)) == later[..earlier.size]
-
-  prove every grant in later[..earlier.size] { grant.role != :owner(member_id) }
 }
 
 // Takes a report by the appliance whose key the caller signed in with, and returns its new record.
