@@ -1,9 +1,7 @@
 # Notes
 
 ## Open questions
-- **When a new owner's phone unbooks a booking that's in force, has that booking ended?** For now it has. Those who gave way go first in that change, and their claim lapses if no booking is left in force. Otherwise the room that it leaves could go to a grant that was waiting all along.
-- **Should a grant that keeps its place during a booking be sure to keep it afterwards?** For now, only if someone gave way. Otherwise an older waiting grant may get a seat beside the booking, and the entry may split when that ends, which sends the newest grant back to waiting as any split does.
-- **Who goes first if two grants each have a claim against the other?** That takes bookings that overlap or follow one another: Bo gives way to the first, Di gets a seat beside it, and then Di gives way to the second while Bo waits. For now the earlier claim, Bo's, wins.
+- **What should happen when a booking's end is moved into time that others have booked?** The ticket lists no refusal for that, but accepting it would break rule 14. For now it gets 409 `no_room` if the count, with the new end, is over `slots` at any moment, after all the other refusals. The other choice is to unbook it, but a moved grant is meant to keep everything else.
 
 ## Rules that must always hold
 1. Nobody gets a function that I didn't grant them, however the entries are shared.
@@ -21,6 +19,8 @@
 13. The appliance is never sent anything on the strength of a grant before its `from`.
 14. While a grant shows `booked`, it has a place for all of its time.
 15. Whoever gave way to a lone booking gets their place back when it ends, if nothing else has changed.
+16. Unless I withdraw it, a grant ends at the last `until` that was accepted for it, and at no other.
+17. Moving an end never brings back a grant that has ended.
 
 ## Other rules
 - An owner is in control when their phone has `manage`, a function that every appliance has and only owners get. It includes no other function, so an owner who wants to cook grants that to their own phone.
@@ -28,11 +28,13 @@
 - An update may interrupt someone who keeps their access. When a full table has to be regrouped, a phone may lose a function between two edits. Each edit is chosen to cut off as little as it can.
 - When not everything fits, owners come first, then bookings, then grants that already have a place, then the rest, oldest first. A grant's age counts from when it was made. A role gives no priority.
 - A booking is accepted exactly when a count of entries, with it, is at most `slots` at every moment of its time. README.md gives the count. A phone that's in several owners' grants counts once, and a booking that's `removing` doesn't count.
-- A new owner's phone has the bookings counted again, oldest first, and each that's no longer accepted becomes an ordinary grant for good. Nothing else unbooks one.
+- A new owner's phone has the bookings counted again, oldest first, and each that's no longer accepted becomes an ordinary grant for good. Nothing else unbooks one. If it was in force, the booking has then ended, so those who gave way go first in that change. The grant itself goes on, and its end can be moved.
 - A grant that loses its place as a booking starts has a claim. When a booking that's in force ends or is withdrawn, it goes before every unbooked grant that had no place when it gave way, even one that has a place by then. All claims lapse once no booking is in force.
-- A claim counts at no other time. Room that's freed in another way during a booking goes by the usual order, and a grant that gives way to a new owner's phone gets no claim.
+- Of two grants' claims against each other, the earlier wins. Each dates from the first time that its grant gave way while the other had no place.
+- If nobody gave way to a booking, its end may split an entry, as any grant's may.
+- A claim counts only when a booking ends. Room that's freed in another way during a booking goes by the usual order, and a grant that gives way to a new owner's phone gets no claim.
 - A grant is placed whole or not at all. A later grant that fits goes past an earlier one that doesn't, and one that's too large for the table waits until it's withdrawn. Those that were passed over are then tried again, up to 250 tries in all, since a later grant can let an earlier one share an entry.
-- Taking access away works when memory is full: a withdrawal, removing an owner, an expiry, replacing the key and `/sync`. So does a start. That uses a small reserve, so it can get 507 if the server is restarted with a limit that its data already fills by about four fifths.
+- Taking access away works when memory is full: a withdrawal, removing an owner, an expiry, making a grant end sooner, replacing the key and `/sync`. So does a start, and sending a grant's end again unchanged. That uses a small reserve, so it can get 507 if the server is restarted with a limit that its data already fills by about four fifths.
 - A phone's waiting grants are each tried alone, unless all of the queue fits. So if `bake` and `light` are granted separately, and the only free seat is in an entry with both, they both wait while anyone else does. One grant of both would get the seat.
 - A withdrawal is never refused for lack of room in the table. Ending one of a phone's several grants can split a shared entry, and the newest grants may then go back to waiting. A new owner's phone can displace them too, unless other owners' phones leave it no seat.
 - A waiting grant has at least one way, unless it would still wait with all the others in force withdrawn, apart from the owners'.
@@ -42,7 +44,9 @@
 - An edit that takes access away goes before one that adds it, unless it would interrupt more of what's meant to stay, or leave no owner in control.
 - An edit that was handed out before a withdrawal may still reach the appliance after it. The grant stays `removing` until the edit that overwrites it is acknowledged.
 - A grant that never reached an edit is `removed` as soon as it's withdrawn, since the confirmed table already lacks it, unless the appliance is out of step. One that expires is `removing` until its expiry has been saved.
-- A grant begins at `from` exactly, or when it's made if that's later. It ends at `until` exactly, which has to be in the future, and before the year 10000 in UTC. To change one, add its replacement and then withdraw it.
+- A grant begins at `from` exactly, or when it's made if that's later. It ends at `until` exactly, which has to be in the future, and before the year 10000 in UTC. Its end can be moved. To change anything else, add its replacement and then withdraw it.
+- Moving an end changes nobody's place at that moment, and needs no edit. A grant that's no longer among the latest 250 finished ones is unknown, so moving its end gets 404.
+- A move counts from when the server takes it, a moment before it's saved. If the old end comes in between, a read then shows the grant as `removing`, though it hasn't ended and the appliance is sent nothing for that.
 - `from` is rounded up to the millisecond and `until` down, before they're compared. A grant shows its rounded `from`, even a past one. A `from` that isn't a time gets `bad_from`, and so does one before the year 0 in UTC, which a reply couldn't show.
 - Adding or withdrawing a `scheduled` grant changes nobody's place, even if it's booked.
 - Starts and ends at one moment are a single change, and so are all those that the server missed while it was down or busy.
