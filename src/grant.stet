@@ -1,4 +1,5 @@
 // What owners ask for: that one phone may use some functions.
+import error
 import ./table { Entry, Function, Phone, manage }
 
 pub type Label = Text where 1 <= it.size <= 100
@@ -60,6 +61,22 @@ pub fn Grant.has_expired(self, now: Moment) -> Bool {
   claim result != (@until is none or (@until is some(end) and now < end))
 
   @until is some(end) and end <= now
+}
+
+pub const year_10000 = Moment.from_seconds(253_402_300_800)
+
+pub fn bad_from() -> error.Error {
+  error.bad_request("from has to be a time before until, and before the year 10000", "bad_from")
+}
+
+// Refuses a start and an end that an owner can't ask for.
+pub fn Grant.check_times(self, now: Moment) {
+  error.check(not @has_expired(now), "that time has passed", "past_until")
+  if @until is some(end) and end >= year_10000 {
+    fail error.bad_request("that's after the year 9999, so send null for no end", "far_until")
+  }
+
+  if @from is some(start) and start >= (@until else year_10000) { fail bad_from() }
 }
 
 // A grant that has started is scheduled again if the clock has been set back to before its start.

@@ -6,7 +6,7 @@ import server/http { Created, Reply, Request, Response, SignedIn }
 import server/verbs { Verbs }
 import ./access
 import ./advice { Shortage }
-import ./grant { Functions, Grant, Label, Role }
+import ./grant { Functions, Grant, Label, Role, bad_from, year_10000 }
 import ./state { database }
 import ./table { Phone }
 import ./views
@@ -39,12 +39,6 @@ data NewGrant is Json {
   from: Text?,      // A Moment would drop its nanoseconds, and so could be rounded down.
   until: Moment??,  // It has to be sent, so that no grant is endless by oversight.
   booked: Bool = false,
-}
-
-const year_10000 = Moment.from_seconds(253_402_300_800)
-
-fn bad_from() -> error.Error {
-  error.bad_request("from has to be a time before until, and before the year 10000", "bad_from")
 }
 
 fn start_of(text: Str) -> Moment {
@@ -109,13 +103,7 @@ fn add_grant(caller: SignedIn<Text>, request: Request, id: Str, new: NewGrant) -
       is_booked: booked,
     }.as_of(tx.now)
 
-    error.check(not added.has_expired(tx.now), "that time has passed", "past_until")
-    if added.until is some(end) and end >= year_10000 {
-      fail error.bad_request("that's after the year 9999, so send null for no end", "far_until")
-    }
-
-    if from is some(start) and start >= (until else year_10000) { fail bad_from() }
-
+    added.check_times(tx.now)
     changed = access.change_owned(edit state, edit tx, id, appliance => appliance.add_grant(added))
     Created(views.of_live_grant(changed, added)).respond()
   })
