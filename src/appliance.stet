@@ -57,13 +57,13 @@ pub type Appliance {
     }
   }
 
-  // Only a withdrawal or an expiry ends a grant.
-  claim every method except [withdraw, catch_up, move_to, sync] {
+  // Only a withdrawal or an expiry ends a grant. `move_end` has claims of its own for these two.
+  claim every method except [move_end, withdraw, catch_up, move_to, sync] {
     every grant in old @live { @live.has(grant) or @live.has(grant.unbooked()) }
   }
 
   // Only a new owner's phone unbooks one.
-  claim every method except [add_owner, withdraw, catch_up, move_to, sync] {
+  claim every method except [add_owner, move_end, withdraw, catch_up, move_to, sync] {
     every grant in old @live { @live.has(grant) }
   }
 
@@ -157,14 +157,62 @@ pub fn Appliance.add_grant(edit self, take new: Grant) {
     fail error.conflict("an appliance can have {max_grants} grants at a time", "too_many_grants")
   }
 
-  if new.is_booked and not booking.refused(@live + [new], @model.capacity).is_empty() {
-    fail error.conflict("owners and other bookings need the table for some of that time", "no_room")
-  }
+  if new.is_booked { check_room(@live + [new], @model.capacity) }
 
   is_in_force = not new.is_scheduled
   @live.push(new)
   if is_in_force { @plan = packing.plan(@live, @model.capacity, @plan) }
   @finish_removals()
+}
+
+fn check_room(grants: [Grant], capacity: Capacity) {
+  if not booking.refused(grants, capacity).is_empty() {
+    fail error.conflict("owners and other bookings need the table for some of that time", "no_room")
+  }
+}
+
+// Gives a grant a new end, or none, and returns the one that it had. Nobody's place changes.
+pub fn Appliance.move_end(edit self, id: Text, until: Moment?, now: Moment) -> Moment? {
+  claim if fails { self == old self }
+
+  // Nothing changes but that grant's end, and neither the old end nor the new one has come.
+  claim self == Appliance { ..old self, live: @live } and @live.size == (old @live).size
+  claim if succeeds {
+    any at, was in old @live {
+      was.id == id
+        and was.until == result
+        and not was.has_expired(now)
+        and not @live[at].has_expired(now)
+        and @live[at] == Grant { ..was, until }
+        and every other in 0..@live.size { other == at or @live[other] == (old @live)[other] }
+    }
+  }
+
+  found = @live.find_where(grant => grant.id == id and not grant.has_expired(now))
+  at = found else {
+    if @all_grants().any(grant => grant.id == id) {
+      fail error.conflict("that grant has ended, so add a new one", "ended")
+    }
+
+    fail error.not_found("the appliance has no such grant")
+  }
+
+  was = copy @live[at]
+  if was.is_owner() {
+    fail error.conflict("an owner's phone has no end", "owner_grant")
+  }
+
+  error.check(not was.is_booked or until is not none, "a booking has to end", "needs_until")
+
+  var live = copy @live
+  live[at].until = until
+  live[at].check_times(now)
+
+  // A booking that runs on could take the place that another was promised.
+  if was.is_booked and grant.is_later(until, was.until) { check_room(live, @model.capacity) }
+
+  @live = live
+  was.until
 }
 
 // Puts a member's phone in control. A member can have several phones. Bookings that it leaves no

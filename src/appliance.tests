@@ -1,5 +1,5 @@
 import tasks
-import ./samples { capacity, entry, guest, oven, owner }
+import ./samples { booked, capacity, entry, guest, hour, oven, owner }
 import ./views
 
 test "an appliance takes 200 grants at a time" {
@@ -232,4 +232,66 @@ test "a scheduled grant counts toward the 200, and holds back deleting the appli
   for i in 0..200 { appliance.add_grant(later(guest("{i}", "bo", "light"), 1)) }
   expect appliance.plan == oven().plan and not appliance.is_left_to_owners()
   expect appliance.add_grant(guest("more", "bo", "light")) fails error.Error { status: 409, .. }
+}
+
+// The error's code, or "" if the end is moved. The time is hour 0 unless it's given.
+fn Appliance.refusal(edit self, id: Text, until: Moment?, now: Moment = hour(0)) -> Text {
+  before = copy self
+  _ = @move_end(id, until, now) catch e {
+    expect self == before
+    return "{e.code}"
+  }
+
+  ""
+}
+
+test "a grant ends at exactly the last end that was accepted" {
+  (first, last) = each((1, 3), (3, 1))
+  var appliance = oven()
+  appliance.add_grant(Grant { ..guest("a", "bo", "bake"), until: hour(2) })
+  expect appliance.move_end("a", hour(first), hour(0)) == hour(2)
+  expect appliance.move_end("a", hour(last), hour(0)) == hour(first)
+  expect appliance.refusal("a", hour(0)) == "past_until"
+
+  appliance.catch_up(hour(last) - 1ms)
+  expect appliance.live.size == 2
+  appliance.catch_up(hour(last))
+  expect appliance.live.size == 1 and appliance.finished[0].ended.at == hour(last)
+}
+
+test "an end can't be moved once it has come, even if the record hasn't caught up" {
+  var appliance = oven()
+  appliance.add_grant(Grant { ..guest("a", "bo", "bake"), until: hour(1) })
+  expect appliance.refusal("a", hour(2), hour(1)) == "ended"
+  expect appliance.refusal("a", hour(2), hour(1) - 1ms) == ""
+}
+
+test "a booking may run on until another needs its place, whichever is older" {
+  is_older = each(true, false)
+  var appliance = oven(capacity(2, 4, 3))
+  both = [booked("cy", "service", 1, 2), booked("di", "light", 3, 4)]
+  for wish in if is_older { copy both[..] } else { both.reversed() } {
+    appliance.add_grant(wish.as_of(hour(0)))
+  }
+
+  expect appliance.refusal("cy", hour(3) + 1ms) == "no_room"
+  expect appliance.refusal("cy", hour(5)) == "no_room"
+  expect appliance.refusal("cy", hour(3)) == ""
+}
+
+test "a booking that ends sooner leaves that time to others" {
+  var appliance = oven(capacity(2, 4, 3))
+  appliance.add_grant(booked("cy", "service", 0, 4))
+  di = booked("di", "light", 2, 3).as_of(hour(0))
+  expect appliance.add_grant(di) fails error.Error { status: 409, .. }
+  expect appliance.refusal("cy", hour(2)) == ""
+  appliance.add_grant(di)
+  expect appliance.refusal("cy", hour(4)) == "no_room"
+}
+
+test "a grant that was unbooked needs neither an end nor room" {
+  var appliance = oven(capacity(2, 1, 3))
+  appliance.add_grant(booked("cy", "service", 0, 1))
+  appliance.add_owner(owner("bea"))
+  expect appliance.refusal("cy", hour(2)) == "" and appliance.refusal("cy", none) == ""
 }

@@ -63,6 +63,11 @@ pub fn Grant.has_expired(self, now: Moment) -> Bool {
   @until is some(end) and end <= now
 }
 
+// Compares two ends, where none is never.
+pub fn is_later(end: Moment?, other: Moment?) -> Bool {
+  other is some(time) and (end is none or (end is some(own) and time < own))
+}
+
 pub const year_10000 = Moment.from_seconds(253_402_300_800)
 
 pub fn bad_from() -> error.Error {

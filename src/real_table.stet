@@ -161,6 +161,7 @@ pub fn World.deliver(edit self, which: Size) {
 pub type Change =
   | add_grant(Grant)
   | add_owner(Grant)
+  | move_end(id: Text, until: Moment?)
   | withdraw(List<Text>)
   | catch_up
   | move_to
@@ -174,6 +175,7 @@ pub fn World.change(edit self, change: Change, now: Moment) {
     :add_grant(new) => service.add_grant(new)
     // allow(slow-guard): this never runs.
     :add_owner(new) => service.add_owner(new)
+    :move_end(id, until) => _ = service.move_end(id, until, now)
     :withdraw(ids) => service.withdraw(ids, now)
     :catch_up => service.catch_up(now)
     :move_to => service.move_to(now)
