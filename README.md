@@ -51,6 +51,7 @@ Send the token from `/join` or `/login` as a bearer token. An error is `{"error"
 | `GET /appliances` | | Lists yours |
 | `GET /appliances/:id` | | Shows its `grants`, its `plan`, its `confirmed_table`, any `unconfirmed_edit`, and whether it `needs_key` or is `out_of_step` |
 | `POST /appliances/:id/grants` | `holder`, `role` (`family`, `guest` or `technician`), `phone`, `functions`, `until` (a time, or null for no end), and optionally `from` (a time) and `booked` (false) | Adds a grant |
+| `PATCH /appliances/:id/grants/:grant` | `until` (a time, or null for no end) | Moves a grant's end, and returns the grant |
 | `POST /appliances/:id/withdrawals` | `grants`, a list of ids | Withdraws all of them or none. An owner's phone is withdrawn this way too |
 | `GET /appliances/:id/waiting` | | Lists the `waiting` grants, and up to five `ways` to free a slot. With `?grant=ID`, each way gets that grant a place. With `?at=TIME` instead, it lists those that would be waiting then |
 | `POST /appliances/:id/invitation` | | Returns a `code` by which another member can become an owner |
@@ -78,6 +79,19 @@ Each way has the grants to `withdraw`, the waiting grants that doing so `lets_in
 - Bookings with the same set of functions form a group. It needs its different phones divided by `phones_per_entry`, times its functions divided by `functions_per_entry`, each rounded up.
 
 Unbooked grants give way to a booking, and are `waiting`. When it ends or is withdrawn, they go before those that were waiting when they gave way, or have started since. A new owner's phone is never refused because of bookings. They're then counted again, oldest first, and each that no longer fits becomes an ordinary grant, with `booked` false.
+
+**A grant's end can be moved either way,** while it's `scheduled`, `waiting`, `installing` or `active`. It keeps its id, its age, its status and everything else, nobody gains or loses a place at that moment, and the appliance needs no edit. **The appliance only learns of an earlier end when it next calls,** and keeps allowing the grant until then. A refused request changes nothing, and gets the first of these that applies:
+
+| Refusal | For |
+|-|-|
+| 400 | A body without `until`, or with any other field |
+| 404 | An unknown grant, or someone else's appliance |
+| 409 `ended` | A grant that has expired or was withdrawn, even while it's `removing` |
+| 409 `owner_grant` | An owner's phone |
+| 400 `needs_until` | Null for a booking |
+| 400 `past_until`, `far_until` | A time that, rounded down to the millisecond, isn't in the future, or is after the year 9999 |
+| 400 `bad_from` | A time that isn't after the grant's `from` |
+| 409 `no_room` | A later end for a booking, if the total above would then be over `slots` at some moment |
 
 **`/waiting?at=TIME` looks ahead,** supposing that nothing changes but starts and ends, each at its time. Its `ways` are empty. Write a `+` in the time as `%2B`. It gets 400 along with `grant`, and 400 `too_far` if more than 50 different moments with a start or an end come by then. **A server that was down may differ from its forecast,** since it takes all the starts and ends that it missed as a single change.
 

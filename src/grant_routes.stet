@@ -14,6 +14,7 @@ import ./appliance { Appliance }
 
 pub fn add_routes(edit router: http.Router<Text>) {
   router.write("POST /appliances/:id/grants", add_grant)
+  router.write("PATCH /appliances/:id/grants/:grant_id", move_end)
   router.write("POST /appliances/:id/withdrawals", withdraw)
 
   // A forecast makes up to 50 plans, which can take seconds.
@@ -53,6 +54,11 @@ fn rounded_up(exact: Timestamp) -> Moment {
   Moment.from_ms(seconds * 1000 + nanos.ceil_div(1_000_000))
 }
 
+fn end_of(sent: Moment??) -> Moment? {
+  exact = error.check_field("until", sent, "is needed, and is null for no end")
+  exact.map(end => end.round_down(1ms))  // A change's time is in whole milliseconds.
+}
+
 fn add_grant(caller: SignedIn<Text>, request: Request, id: Str, new: NewGrant) -> Response {
   // What's recorded is what the owner asked for, and it never lasts longer.
   claim before Appliance.add_grant(_, added) {
@@ -87,8 +93,7 @@ fn add_grant(caller: SignedIn<Text>, request: Request, id: Str, new: NewGrant) -
   }
 
   error.check(not new.booked or new.until is some(some(_)), "a booking has to end", "needs_until")
-  sent_until = error.check_field("until", new.until, "is needed, and is null for no end")
-  until = sent_until.map(end => end.round_down(1ms))  // A change's time is in whole milliseconds.
+  until = end_of(new.until)
   from = new.from.map(text => start_of(text))
   database.write(request, caller, (state, tx) => {
     NewGrant { holder, role, phone, functions, booked, .. } = new
@@ -106,6 +111,27 @@ fn add_grant(caller: SignedIn<Text>, request: Request, id: Str, new: NewGrant) -
     added.check_times(tx.now)
     changed = access.change_owned(edit state, edit tx, id, appliance => appliance.add_grant(added))
     Created(views.of_live_grant(changed, added)).respond()
+  })
+}
+
+data NewEnd is Json { until: Moment?? }
+
+fn move_end(
+  caller: SignedIn<Text>,
+  request: Request,
+  id: Str,
+  grant_id: Text,
+  new: NewEnd,
+) -> Response {
+  until = end_of(new.until)
+  database.write(request, caller, (state, tx) => {
+    now = tx.now
+    changed = access.change_owned(edit state, edit tx, id, appliance => {
+      _ = appliance.move_end(grant_id, until, now)
+    })
+
+    moved = changed.live.first_where(grant => grant.id == grant_id) else panic("it hasn't ended")
+    http.json_of(200, views.of_live_grant(changed, moved))
   })
 }
 

@@ -812,7 +812,8 @@ fn set_up_customer(name: Str) -> Customer {
   (owner, spare) = (sign_up(name), sign_up("{name}2"))
   oven = oven_of(owner, 2)
   _ = add_grant(owner, oven, "{name}-guest", "bake light", noon)
-  _ = add_grant(owner, oven, "{name}-friend", "clean")
+  friend = add_grant(owner, oven, "{name}-friend", "clean").text_at("id")
+  _ = owner.patch("{oven.path}/grants/{friend}", json.object().put("until", noon + day).finish())
   for applied in 0..2 { _ = oven.sync(applied) }
   _ = withdraw(owner, oven, [add_grant(owner, oven, "{name}-cook", "bake light").text_at("id")])
   for abandon in [false, true] { _ = owner.delete("{oven_of(owner).path}?abandon={abandon}") }

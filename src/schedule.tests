@@ -1,5 +1,5 @@
-// Runs grants that start later, and bookings, through the real server. The numbered cases are the
-// ticket's.
+// Runs grants that start later, bookings and moved ends through the real server. The numbered cases
+// are the tickets'.
 import json
 import tasks
 import server/scenarios {
@@ -377,5 +377,169 @@ test "a forecast goes through 50 different moments at most" with scenarios {
     expect refused.status() == 400 and refused.text_at("error") == "too_far"
     go_to(t)
     expect home.waiting_at(t + 50m).is_empty()
+  })
+}
+
+// The rest is about moving a grant's end.
+
+fn Home.patch(self, id: Str, body: Str) -> Reply { @ann.patch("{@path}/grants/{id}", body) }
+
+fn ending_at(until: Moment?) -> Text { json.object().put("until", until).finish() }
+
+// Expects the move to change nothing that's shown but that grant's end.
+fn Home.move_end(self, id: Str, until: Moment?) -> GrantView {
+  (before, was) = (@ann.get(@path).body, json.encode(@shown(id)))
+  reply = @patch(id, ending_at(until))
+  expect reply.status() == 200 and @ann.get(@path).body == before.replace(was, reply.body)
+  moved = json.decode<GrantView>(reply.body)
+  expect moved.id == id and moved.until == until and without_end(reply.body) == without_end(was)
+  moved
+}
+
+fn without_end(view: Str) -> List<Str> {
+  view.split(',').filter(field => not field.starts_with(`"until":`))
+}
+
+// Expects the request to change nothing, and returns its status and error.
+fn Home.refusal(self, id: Str, body: Str) -> Text {
+  before = @ann.get(@path).body
+  reply = @patch(id, body)
+  expect @ann.get(@path).body == before
+  "{reply.status()} {reply.text_at("error")}"
+}
+
+test "moved 1: a grant outlasts its old end, and ends at the new one" with scenarios {
+  at_home(8, home => {
+    bo = home.grant("bo", "bake", until: t)
+    _ = home.update()
+    expect home.move_end(bo, u).status == :active
+    for _ in 0..2 {
+      expect home.report(1).body == `{"edit":null,"next_expiry":"2027-03-01T13:00:00.000Z"}`
+      restart()
+    }
+
+    go_to(t)
+    expect home.statuses([bo]) == "active"
+    go_to(u)
+    expect home.statuses([bo]) == "removed"
+    expect home.shown(bo).ended_because == :expired and home.shown(bo).ended_at == u
+  })
+}
+
+test "moved 2: an endless grant gets an end, which can be taken away again" with scenarios {
+  is_undone = each(false, true)
+  at_home(8, home => {
+    bo = home.grant("bo", "bake")
+    _ = home.update()
+    _ = home.move_end(bo, t)
+    expect home.report(1).text_at("next_expiry") == "{t}"
+    if is_undone {
+      _ = home.move_end(bo, none)
+      expect home.report(1).json_at("next_expiry") == "null"
+    }
+
+    go_to(if is_undone { u } else { t })
+    expect home.statuses([bo]) == if is_undone { "active" } else { "removed" }
+  })
+}
+
+test "moved 3: a waiting grant keeps its turn, and the advice follows the new ends" with scenarios {
+  at_home(2, home => {
+    bo = home.grant("bo", "bake", until: v)
+    (di, al) = (home.grant("di", "grill", until: t), home.grant("al", "light"))
+    expect home.statuses([bo, di, al]) == "active waiting waiting"
+    _ = home.move_end(di, none)
+    _ = home.move_end(bo, u)
+    expect home.statuses([bo, di, al]) == "active waiting waiting"
+
+    ways = home.shortage("?grant={di}").ways
+    expect ways.size == 1 and ways[0].withdraw == [bo] and ways[0].ends_by == u
+    expect home.waiting_at(u) == [al]
+    go_to(u)
+    expect home.statuses([di, al]) == "active waiting"
+  })
+}
+
+test "moved 4: whoever gave way to a booking waits until its new end" with scenarios {
+  at_home(2, home => {
+    (bo, cy) = (home.grant("bo", "bake"), home.book("cy", "service", t, u).text_at("id"))
+    go_to(t + 30m)
+    _ = home.update()
+    moved = home.move_end(cy, v)
+    expect moved.status == :active and moved.booked
+    expect home.waiting_at(u) == [bo] and home.waiting_at(v).is_empty()
+    go_to(u)
+    expect home.statuses([bo, cy]) == "waiting active"
+    go_to(v)
+    expect home.statuses([bo, cy]) == "active removed"
+  })
+}
+
+test "moved 5: the new end has to come after the start, and only a booking needs one"
+    with scenarios {
+  at_home(8, home => {
+    cy = home.grant("cy", "service", u, v)
+    for end in [t, u] { expect home.refusal(cy, ending_at(end)) == "400 bad_from" }
+    expect home.refusal(cy, ending_at(t - day)) == "400 past_until"
+    for body in ["\{}", "\{{span(t, v + 1h)}}"] { expect home.refusal(cy, body).starts_with("400") }
+    expect home.shown(cy).until == v
+    expect home.move_end(cy, none).status == :scheduled
+
+    di = home.book("di", "service", u, v).text_at("id")
+    expect home.refusal(di, ending_at(none)) == "400 needs_until"
+  })
+}
+
+test "moved 6: an ended grant, an owner's phone and a stranger are refused" with scenarios {
+  at_home(8, home => {
+    (bo, cy) = (home.grant("bo", "bake", until: t), home.grant("cy", "bake"))
+    _ = home.update()
+    go_to(t + 1m)
+    expect home.shown(bo).status == :removing and home.refusal(bo, ending_at(v)) == "409 ended"
+    expect home.statuses([bo]) == "removed" and home.refusal(bo, ending_at(v)) == "409 ended"
+
+    anns = home.ann.get(home.path).text_at("grants.0.id")
+    expect home.refusal(anns, ending_at(v)) == "409 owner_grant"
+    expect home.refusal("unknown", ending_at(v)) == "404 not_found"
+    bea = sign_up("bea")
+    for id in [bo, cy, anns] {
+      expect bea.patch("{home.path}/grants/{id}", ending_at(v)).status() == 404
+    }
+  })
+}
+
+test "of several refusals to move an end, the first is given" with scenarios {
+  at_home(2, home => {
+    for body in ["", "\{}", `{"until":"Tuesday"}`, `{"until":null,"booked":false}`] {
+      expect home.refusal("unknown", body).starts_with("400")
+      expect home.ann.patch("/appliances/unknown/grants/unknown", body).status() == 400
+    }
+
+    spare = home.ann.post("{home.path}/owners", `{"holder":"Ann","phone":"spare"}`).text_at("id")
+    cy = home.book("cy", "service", t, u).text_at("id")
+    _ = home.book("di", "light", u, v)
+    (past, far) = (ending_at(t - day), `{"until":"9999-12-31T23:59:59-08:00"}`)
+    expect home.refusal(cy, far) == "400 far_until"
+    expect home.refusal(cy, ending_at(v)) == "409 no_room"
+
+    bodies = [ending_at(none), past, far, ending_at(t)]
+    for body in bodies { expect home.refusal(spare, body) == "409 owner_grant" }
+    for id in [spare, cy] {
+      home.withdraw(id)
+      for body in bodies { expect home.refusal(id, body) == "409 ended" }
+    }
+  })
+}
+
+test "a moved end is rounded down to the millisecond before it's judged" with scenarios {
+  at_home(8, home => {
+    cy = home.grant("cy", "service", t)
+    expect home.refusal(cy, `{"until":"2027-03-01T12:00:00.0009999Z"}`) == "400 bad_from"
+    expect home.patch(cy, `{"until":"2027-03-01T12:00:00.0019Z"}`).text_at("until") == "{t + 1ms}"
+    expect home.patch(cy, `{"until":"9999-12-31T23:59:59.9999999Z"}`).text_at("until")
+      == "9999-12-31T23:59:59.999Z"
+    for end in ["9999-12-31T23:59:60Z", "+012000-01-01T00:00:00Z"] {
+      expect home.refusal(cy, "\{\"until\":\"{end}\"}") == "400 far_until"
+    }
   })
 }
