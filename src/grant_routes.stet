@@ -126,10 +126,12 @@ fn move_end(
   until = end_of(new.until)
   database.write(request, caller, (state, tx) => {
     now = tx.now
+    var old_end: Moment? = none
     changed = access.change_owned(edit state, edit tx, id, appliance => {
-      _ = appliance.move_end(grant_id, until, now)
+      old_end = appliance.move_end(grant_id, until, now)
     })
 
+    if not grant.is_later(until, old_end) { tx.allow_when_full() }
     moved = changed.live.first_where(grant => grant.id == grant_id) else panic("it hasn't ended")
     http.json_of(200, views.of_live_grant(changed, moved))
   })

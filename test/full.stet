@@ -122,6 +122,19 @@ fn main() {
   neighbors.fill()
   expect_a_start(ann, hob, edit neighbors)
 
+  // Bo's grant gets an end, and then a sooner one. A key makes each change store its reply too.
+  for hours in [2, 1] {
+    neighbors.fill()
+    _ = ann.request("/appliances/{id}/grants/{bos.id}", web.Request {
+      method: "PATCH",
+      headers: [("idempotency-key", "move-{hours}")],
+      body: :bytes(
+        "application/json",
+        json.object().put("until", Clock.now() + 1h * hours).finish(),
+      ),
+    })
+  }
+
   neighbors.fill()
   withdrawal = json.object().put("grants", [bos.id]).finish()
   _ = ann.post_json<Appliance>("/appliances/{id}/withdrawals", withdrawal)
