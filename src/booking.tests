@@ -1,5 +1,5 @@
 import random
-import ./samples { booked, capacity, guest, hour, owner }
+import ./samples { booked, capacity, guest, hour, oven, owner }
 
 test "a booking may start as another ends, and no sooner" {
   (ann, cy) = (owner("ann"), booked("cy", "bake light grill service", 1, 2))
@@ -69,5 +69,38 @@ test "the count is the ticket's at every hour from now on, and its layout fits" 
     expect entries.size == plain_total(in_force, size)
     expect entries.all(entry => entry.fits(size) and grant.justify(in_force, entry))
     expect in_force.all(wish => wish.is_served_by(entries))
+  }
+}
+
+test "a booking's end is moved exactly when the count allows, and it keeps its place" (seed: u64) {
+  var rng = random.new(seed)
+  size = capacity(rng.between(2, 5), rng.between(1, 3), rng.between(1, 3))
+  var appliance = oven(size)
+  for now in 0..8 {
+    appliance.catch_up(hour(now))
+    for i in 0..4 {
+      (count, from) = (rng.between(1, 3), now + rng.between(0, 3))
+      functions = rng.sample(["bake", "grill", "light"], count).join(" ")
+      wish = Grant { ..booked("p{rng.below(5)}", functions, from, from + 1), id: "{now}-{i}" }
+      appliance.add_grant(wish.as_of(hour(now))) catch e { expect e.code == "no_room" }
+      if appliance.live.size == 1 { continue }
+
+      var wanted = copy appliance.live
+      at = rng.between(1, wanted.size - 1)
+      until = max(start_of(wanted[at]), hour(now)) + 1h * rng.between(1, 4)
+      wanted[at].until = until
+      fits = every ahead in 0..8 {
+        plain_total(wanted.filter(each => is_on(each, hour(now + ahead))), size) <= size.slots
+      }
+
+      _ = appliance.move_end(wanted[at].id, until, hour(now)) catch e {
+        expect e.code == "no_room" and not fits
+        continue
+      }
+
+      expect fits and appliance.live == wanted
+    }
+
+    expect appliance.live.all(wish => appliance.status_of(wish) is not :waiting)
   }
 }

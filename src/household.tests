@@ -2,7 +2,7 @@
 // and repeats messages. The rules are checked on that appliance's own table, from the brief's
 // words. household_routes.tests runs the same households through the real server.
 import random
-import ./appliance { Appliance }
+import ./appliance { Appliance, Status }
 import ./grant { Grant }
 import ./samples { capacity, entry, guest, oven, owner }
 import ./table { Capacity, Entry }
@@ -10,8 +10,9 @@ import ./views { ApplianceView, EditView, GrantView }
 
 // The service, for one appliance that Ann has registered. `by` is the name of one of its owners.
 pub trait Service {
-  add(edit self, by: Str, wish: Grant) -> Text?   // Returns its id, or none if there's no room.
+  add(edit self, by: Str, wish: Grant) -> Text?  // Returns its id, or none if there's no room.
   withdraw(edit self, by: Str, id: Text) -> Bool  // Returns false if it's refused with 409.
+  move_end(edit self, by: Str, id: Text, until: Moment?) -> Text?  // Returns the error's code.
   pass_an_hour(edit self)
   sync(edit self, applied: Int) -> Answer
   show(self, by: Str) -> ApplianceView
@@ -45,6 +46,11 @@ Record is Service {
     }
 
     true
+  }
+
+  fn move_end(edit self, _by: Str, id: Text, until: Moment?) -> Text? {
+    _ = @appliance.move_end(id, until, @now) catch e { return "{e.code}" }
+    none
   }
 
   fn pass_an_hour(edit self) {
@@ -98,6 +104,8 @@ pub type Household<S: Service> {
   is_refused: Bool = false,  // Whether the latest report was.
   pub seen: Set<Sight> = Set(),
   pub plans_ahead: Bool = false,  // Whether some of its grants start later, or are booked.
+  pub moves_ends: Bool = false,
+  pub move_outcomes: Set<Text> = Set(),
 }
 
 // What a run has to come across, or else it's too quiet to show much.
@@ -202,6 +210,49 @@ fn Household.withdraw_one(edit self) {
   if leaves_an_owner { @wishes = rest }
 }
 
+// Picks any grant that's shown, and an end within the next few hours, or now, or none.
+fn Household.move_an_end(edit self) {
+  before = @service.show(@caller())
+  id = copy before.grants[@rng.below(before.grants.size)].id
+  until: Moment? = if @rng.chance(0.2) { none } else { @now + 1h * @rng.between(0, 5) }
+  wish = @unexpired().first_where(each => each.id == id).map(each => copy each)
+  refusal = @service.move_end(@caller(), id, until)
+  @move_outcomes.add(refusal else "moved")
+
+  // booking.tests has just when there's no room.
+  if refusal == "no_room" {
+    expect wish is some(booking)
+      and booking.is_booked
+      and (until else @now) > (booking.until else @now)
+    expect refusal_for(wish, until, @now) is none
+  } else {
+    expect refusal == refusal_for(wish, until, @now)
+  }
+
+  for edit each in @wishes {
+    if each.id == id and refusal is none { each.until = until }
+  }
+
+  after = @service.show(@caller())
+  expect after.plan == before.plan and after.unconfirmed_edit == before.unconfirmed_edit
+  expect statuses_in(after) == statuses_in(before)
+}
+
+// `wish` is none if the grant has ended.
+fn refusal_for(wish: Grant?, until: Moment?, now: Moment) -> Text? {
+  current = wish else return "ended"
+  if current.role is :owner(_) { return "owner_grant" }
+  end = until else return if current.is_booked { "needs_until" } else { none }
+  if end <= now { return "past_until" }
+  if end <= (current.from else now) { return "bad_from" }
+  none
+}
+
+// This leaves out the grants that have ended, since any change may finish one that has expired.
+fn statuses_in(shown: ApplianceView) -> List<(Text, Status)> {
+  shown.grants.filter(view => view.ended_at is none).map(view => (copy view.id, view.status))
+}
+
 fn Household.answer(edit self, applied: Int) {
   :accepted(next) = @service.sync(applied) else {
     expect applied < @device.applied  // Only a report that's out of date is refused.
@@ -271,6 +322,11 @@ fn Household.check(edit self) {
       :scheduled | :installing | :removing => {}
     }
 
+    if view.ended_because == :expired
+        and @wishes.first_where(it => it.id == view.id) is some(wish) {
+      expect view.ended_at == wish.until
+    }
+
     if view.status is not :scheduled | :removed | :superseded { explained.extend(pairs) }
   }
 
@@ -318,6 +374,7 @@ pub fn Household.run(edit self, rounds: Int, steps: Int, arrivals: Int) {
   for round in 0..rounds {
     for arrival in 0..arrivals { @add_grant("{round}-arrival-{arrival}") }
     for step in 0..steps {
+      if @moves_ends and @rng.chance(0.3) { @move_an_end() }
       @step("{round}-{step}")
       @check()
     }
@@ -377,4 +434,23 @@ test "the rules hold when grants start later, and are booked" {
   }
 
   expect seen == Set.of(Sight.all)
+}
+
+test "the rules hold when ends are moved" {
+  set_time_limit(120s)
+  var seen = Set<Sight>(), outcomes = Set<Text>()
+  for seed in 0..60 {
+    var rng = random.new(u64(seed))
+    size = capacity(rng.between(1, 8), rng.between(1, 4), rng.between(1, 3))
+    var household = Household(Record { appliance: oven(size) }, rng, size, phone_count: 8)
+    household.plans_ahead = true
+    household.moves_ends = true
+    household.run(rounds: 2, steps: 80, arrivals: 6)
+    seen.add_all(household.seen)
+    outcomes.add_all(household.move_outcomes)
+  }
+
+  expect seen == Set.of(Sight.all)
+  expect outcomes.keys().sorted().join(" ")
+    == "bad_from ended moved needs_until no_room owner_grant past_until"
 }

@@ -139,6 +139,14 @@ Routes is Service {
     true
   }
 
+  fn move_end(edit self, by: Str, id: Text, until: Moment?) -> Text? {
+    reply = @client(by).patch("{@path}/grants/{id}", json.object().put("until", until).finish())
+    @maybe_lose_power()
+    if reply.status() != 200 { return reply.text_at("error") }
+    expect @show(by).grants.any(view => view.id == id and json.encode(view) == reply.body)
+    none
+  }
+
   // The job takes a moment to notice, so the next requests may come before it has saved anything.
   fn pass_an_hour(edit self) {
     move_clock(1h)
@@ -197,6 +205,20 @@ test "the rules hold through the routes, when grants start later and are booked"
       var household = household_of(clients, capacity(2 + seed, 2, 3), 8, u64(seed))
       household.plans_ahead = true
       household.run(rounds: 2, steps: 80, arrivals: 6)
+    }
+  })
+}
+
+test "the rules hold through the routes, when ends are moved" with scenarios {
+  set_time_limit(5m)
+  scenarios.run(main.main, () => {
+    clients = join()
+    for seed in 0..4 {
+      var household = household_of(clients, capacity(2 + seed, 2, 3), 8, u64(seed))
+      household.plans_ahead = true
+      household.moves_ends = true
+      household.run(rounds: 2, steps: 80, arrivals: 6)
+      expect household.move_outcomes.has("moved") and household.move_outcomes.has("ended")
     }
   })
 }

@@ -305,10 +305,19 @@ fn expect_forecast(current: Appliance, now: Moment) {
   expect told.live == appliance.live and told.plan == appliance.plan
 }
 
-fn play_with_bookings(seed: u64, edit seen: Set<Sight>) {
+fn move_an_end(edit appliance: Appliance, edit rng: random.Rng, now: Moment) {
+  before = copy appliance
+  id = before.live[rng.below(before.live.size)].id
+  until: Moment? = if rng.chance(0.2) { none } else { now + 1h * rng.between(1, 4) }
+  _ = appliance.move_end(id, until, now) catch _ { return }
+  expect appliance.plan == before.plan and ids_of(appliance.live) == ids_of(before.live)
+}
+
+fn play_with_bookings(seed: u64, edit seen: Set<Sight>, moves_ends: Bool = false) {
   var rng = random.new(seed), now = Moment.epoch(), claims = List<GaveWay>()
   var appliance = oven(capacity(rng.between(2, 4), rng.between(1, 3), rng.between(1, 3)))
   for step in 0..40 {
+    if moves_ends { move_an_end(edit appliance, edit rng, now) }
     before = copy appliance
     wish = drawn_wish(edit rng, "{step}", now)
     if bookings_of(before).is_empty() { expect_places_back(before, wish, now) }
@@ -339,4 +348,9 @@ test "places go by the queue and by claims, as grants start and bookings come an
 test "places go by the queue and by claims in any household" (seed: u64) {
   var seen = Set<Sight>()
   play_with_bookings(seed, edit seen)
+}
+
+test "places go by the queue and by claims when ends are moved" (seed: u64) {
+  var seen = Set<Sight>()
+  play_with_bookings(seed, edit seen, moves_ends: true)
 }
