@@ -3,8 +3,8 @@
 import json
 import tasks
 import server/scenarios {
-  Reply, TestClient, anonymous, as_user, becomes_true, checkpoint, day, move_clock, power_loss,
-  start, stored_rows, wait,
+  Reply, TestClient, anonymous, as_user, becomes_true, checkpoint, consistently, day, move_clock,
+  power_loss, set_disk_fault, start, stored_rows, wait,
 }
 import ./advice { Shortage }
 import ./main
@@ -541,5 +541,102 @@ test "a moved end is rounded down to the millisecond before it's judged" with sc
     for end in ["9999-12-31T23:59:60Z", "+012000-01-01T00:00:00Z"] {
       expect home.refusal(cy, "\{\"until\":\"{end}\"}") == "400 far_until"
     }
+  })
+}
+
+test "an end that's moved sooner is saved though nobody calls, and is then final" with scenarios {
+  at_home(8, home => {
+    bo = home.grant("bo", "bake", until: t + day)
+    wait(1m)
+    _ = home.move_end(bo, t)
+    wait(4h, jumps: 10)
+    move_clock(-4h)
+    expect home.refusal(bo, ending_at(v)) == "409 ended" and home.shown(bo).ended_at == t
+  })
+}
+
+test "an end that has come can't be moved, though the job has yet to save it" with scenarios {
+  at_home(8, home => {
+    bo = home.grant("bo", "bake", until: t)
+    saved = stored_rows("appliances")
+    go_to(t)
+    expect home.patch(bo, ending_at(v)).text_at("error") == "ended"
+    expect stored_rows("appliances") == saved
+  })
+}
+
+test "a move that's being saved as the old end comes isn't undone by the job" with scenarios {
+  at_home(2, home => {
+    soon = Moment.from_ms(checkpoint().at) + 1s
+    (bo, di) = (home.grant("bo", "bake", until: soon), home.grant("di", "grill"))
+    _ = home.update()
+    set_disk_fault(:slow(3s))
+    (moved, (shown, told)) = tasks.all(
+      () => home.patch(bo, ending_at(t)),
+      () => {
+        wait(2s)
+        (home.shown(bo), home.report(1))
+      },
+    )
+
+    expect moved.text_at("status") == "active" and told.json_at("edit") == "null"
+    expect shown.status == :removing  // The read doesn't wait for the disk, as NOTES.md says.
+    set_disk_fault(:ok)
+    expect consistently(10s, () => home.shown(bo).status == :active)
+    expect home.statuses([bo, di]) == "active waiting"
+  })
+}
+
+test "a move that races with a withdrawal never brings the grant back" with scenarios {
+  at_home(8, home => {
+    bo = home.grant("bo", "bake", until: t)
+    _ = home.update()
+    (moved, _) = simulate(only: [], () => {
+      tasks.all(() => home.patch(bo, ending_at(v)), () => home.withdraw(bo))
+    })
+
+    expect home.statuses([bo]) == "removed" and home.shown(bo).ended_because == :withdrawn
+    if home.shown(bo).until == v {
+      expect moved.status() == 200
+    } else {
+      expect moved.text_at("error") == "ended" and home.shown(bo).until == t
+    }
+  })
+}
+
+test "of a move and a booking at the same time, just one gets the last slot" with scenarios {
+  at_home(2, home => {
+    cy = home.book("cy", "service", t, u).text_at("id")
+    (moved, added) = simulate(only: [], () => {
+      tasks.all(() => home.patch(cy, ending_at(v)), () => home.book("di", "light", u, v))
+    })
+
+    expect (moved.status(), added.status()) is (200, 409) | (409, 201)
+  })
+}
+
+test "a late retry of one move doesn't undo the next" with scenarios {
+  at_home(8, home => {
+    bo = home.grant("bo", "bake", until: t)
+    retrying = Home { ..home, ann: home.ann.with_header("idempotency-key", "first") }
+    expect retrying.patch(bo, ending_at(v)).status() == 200
+    _ = home.move_end(bo, u)
+    expect retrying.patch(bo, ending_at(v)).status() == 200 and home.shown(bo).until == u
+  })
+}
+
+test "whatever fails during a move, the grant ends at the end that it shows" with scenarios {
+  at_home(8, home => {
+    bo = home.grant("bo", "bake", until: t)
+    _ = home.update()
+    reply = simulate(() => home.patch(bo, ending_at(u)))
+    restart()
+    is_moved = home.shown(bo).until == u
+    if not is_moved {
+      expect reply.end is not :status(200) and home.shown(bo).until == t
+    }
+
+    go_to(t)
+    expect home.statuses([bo]) == if is_moved { "active" } else { "removed" }
   })
 }

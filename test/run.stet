@@ -13,7 +13,7 @@ data Shortage is Json { waiting: List<Grant>, ways: List<Way> }
 fn longest_phone(number: Int) -> Text { number.zero_pad(64) }
 
 // Takes the largest appliance, with all the owners and grants that it may have, through a shortage,
-// a withdrawal and a crash, and then through the longest forecast.
+// a withdrawal and a crash, and then through the longest forecast and some moved ends.
 fn main() {
   var server = start()
   ann = built.member("/join", "ann")
@@ -77,7 +77,9 @@ fn main() {
     panic("the update didn't finish by edit {applied}")
   }
 
-  look_ahead(web.Client { ..ann, timeout: 40s }, id, functions)
+  patient = web.Client { ..ann, timeout: 40s }
+  look_ahead(patient, id, functions)
+  move_ends(patient, id)
   built.stop(server)
 }
 
@@ -102,6 +104,21 @@ fn look_ahead(owner: web.Client, id: Str, functions: [Text]) {
   now = owner.get_json<Shortage>("/appliances/{id}/waiting")
   later = owner.get_json<Shortage>("/appliances/{id}/waiting?at={tomorrow + 50h}")
   if later.waiting != now.waiting { panic("{later.waiting.size} grants would be waiting") }
+}
+
+// The last booking can run on for as long as it likes, since it has nobody to run into.
+fn move_ends(owner: web.Client, id: Str) {
+  before = owner.get_json<Appliance>("/appliances/{id}")
+  body = `{"until":"9999-12-31T23:59:59.999Z"}`
+  for at in [50, 249] {
+    moved = before.grants[at].id
+    _ = owner.request("/appliances/{id}/grants/{moved}", web.Request {
+      method: "PATCH",
+      body: :bytes("application/json", body),
+    })
+  }
+
+  if owner.get_json<Appliance>("/appliances/{id}") != before { panic("a status has changed") }
 }
 
 fn count(owner: web.Client, id: Str, status: Str) -> Int {
