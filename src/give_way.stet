@@ -6,7 +6,8 @@ import ./table { Entry }
 pub data Layout { entries: List<Entry>, placed: List<Text> }
 
 // These grants go before all that aren't in `placed`, which had a place each time that they gave
-// way. Those with the same history share one, or a single start could take megabytes to record.
+// way, or else had an earlier claim against them. Those with the same history share one, or a
+// single start could take megabytes to record.
 pub data Claim { grants: List<Text>, placed: List<Text> }
 
 // What a plan hands on to the next. It's empty unless a booking is in force.
@@ -37,13 +38,7 @@ pub fn Standing.next(self, in_force: [Grant], before: Layout, placed: [Text]) ->
   for earlier in @claims {
     again = earlier.grants.filter(id => gave_way.has(id))
     rest = earlier.grants.filter(id => ids.has(id) and not again.has(id))
-    if not again.is_empty() {
-      claims.push(Claim {
-        grants: again,
-        placed: earlier.placed.filter(id => before.placed.has(id)),
-      })
-    }
-
+    if not again.is_empty() { claims += @renewed(earlier, again, before.placed) }
     if not rest.is_empty() { claims.push(Claim { ..earlier, grants: rest }) }
   }
 
@@ -59,6 +54,21 @@ pub fn Standing.next(self, in_force: [Grant], before: Layout, placed: [Text]) ->
   }
 
   Standing { bookings, claims, layouts }
+}
+
+// The claims of grants that give way again, when `placed` have a place. They now go before the rest
+// too, except for any that already has a claim against them, since the earlier claim wins.
+fn Standing.renewed(self, earlier: Claim, again: [Text], placed: [Text]) -> List<Claim> {
+  lost = Set.of(earlier.placed.filter(id => not placed.has(id)))
+  by_winners = again.group_by(id => @claimants_against(id).filter(other => lost.has(other)))
+  by_winners.map((winners, grants) => Claim {
+    grants,
+    placed: earlier.placed.filter(id => not lost.has(id) or winners.has(id)),
+  })
+}
+
+fn Standing.claimants_against(self, id: Text) -> List<Text> {
+  @claims.flat_map(each => if each.placed.has(id) { List<Text>() } else { copy each.grants })
 }
 
 // What decides a grant's turn. Grants and claims are known by their positions.

@@ -97,6 +97,19 @@ test "a grant that gives way twice keeps its first claim" {
   expect places_at(edit appliance, [2, 3, 4]) == ["bo cy di", "cy di fay", "bo gus hal"]
 }
 
+test "a claim against a grant dates from giving way while that grant had no place" {
+  var appliance = oven_with(4, 1, [
+    wish("bo", "bake grill light timer"),
+    wish("al", "grill"),
+    booked("cy", "service", 1, 5),
+    booked("fay", "clean", 2, 4),
+    booked("gus", "timer", 3, 4),
+  ])
+
+  // Al gives way first, but he has no claim against Bo until hour 3, and Bo's is from hour 2.
+  expect places_at(edit appliance, [1, 2, 3, 4]) == ["bo cy", "al cy fay", "cy fay gus", "bo cy"]
+}
+
 test "a booking that a new owner's phone unbooks has ended" {
   var appliance = oven_with(3, 1, [
     wish("di", "grill", 1),

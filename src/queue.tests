@@ -193,22 +193,25 @@ fn bookings_of(appliance: Appliance) -> List<Text> {
 // Each time that a grant gave way, and the grants that had a place until then.
 data GaveWay { id: Text, had: List<Text> }
 
-fn has_claim_against(claims: [GaveWay], a: Grant, b: Grant) -> Bool {
-  not b.is_owner()
-    and not b.is_booked
-    and claims.any(each => each.id == a.id and not each.had.has(b.id))
+// The position of `a`'s first claim against `b`.
+fn claim_against(claims: [GaveWay], a: Grant, b: Grant) -> Int? {
+  if b.is_owner() or b.is_booked { return none }
+  claims.find_where(each => each.id == a.id and not each.had.has(b.id))
 }
 
-// Returns none if the rules contradict one another about the order.
+// Of two claims against each other, the earlier wins.
+fn wins_against(claims: [GaveWay], a: Grant, b: Grant) -> Bool {
+  (claim_against(claims, a, b) else claims.size) < (claim_against(claims, b, a) else claims.size)
+}
+
+// Returns none if the rules' order goes round in a circle.
 fn queue_by_rules(grants: [Grant], had: [Text], claims: [GaveWay]) -> List<Grant>? {
   usual = grants.sorted_by(wish => (not wish.is_owner(), not wish.is_booked, not had.has(wish.id)))
   var ranked = List<(Int, Grant)>()
   for at, wish in usual {
     var ahead = 0
     for other_at, other in usual {
-      (wins, loses) =
-        (has_claim_against(claims, wish, other), has_claim_against(claims, other, wish))
-      if wins and loses { return none }
+      (wins, loses) = (wins_against(claims, wish, other), wins_against(claims, other, wish))
       if loses or (other_at < at and not wins) { ahead += 1 }
     }
 
