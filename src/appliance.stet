@@ -188,6 +188,10 @@ pub fn Appliance.move_end(edit self, id: Text, until: Moment?, now: Moment) -> M
     }
   }
 
+  // It's refused for these reasons, and no other.
+  spec position = (old @live).find_where(grant => grant.id == id and not grant.has_expired(now))
+  claim succeeds == (position is some(at) and (old self).may_end_at(at, until, now))
+
   found = @live.find_where(grant => grant.id == id and not grant.has_expired(now))
   at = found else {
     if @all_grants().any(grant => grant.id == id) {
@@ -213,6 +217,19 @@ pub fn Appliance.move_end(edit self, id: Text, until: Moment?, now: Moment) -> M
 
   @live = live
   was.until
+}
+
+spec fn Appliance.may_end_at(self, at: Int, until: Moment?, now: Moment) -> Bool {
+  was = @live.get(at) else return false
+  if was.role is :owner(_) { return false }
+  end = until
+    else return not was.is_booked and if was.from is some(start) { start < grant.year_10000 }
+  moved = @live[..at] + [Grant { ..was, until }] + @live[at + 1..]
+  now < end < grant.year_10000
+    and (was.from else now) < end
+    and if was.is_booked and end > (was.until else end) {
+      booking.refused(moved, @model.capacity).is_empty()
+    }
 }
 
 // Puts a member's phone in control. A member can have several phones. Bookings that it leaves no
@@ -328,6 +345,16 @@ pub fn Appliance.move_to(edit self, now: Moment) {
   // A grant is scheduled until exactly its start.
   claim every grant in @live {
     grant.is_scheduled == (grant.from is some(start) and now < start)
+  }
+
+  // It ends at exactly its end.
+  claim every grant in @live { not grant.has_expired(now) }
+  claim every grant in old @live {
+    if grant.until is some(end) and end <= now {
+      @ending.has(Ended { grant, reason: :expired, at: end })
+    } else {
+      @live.has(grant.as_of(now))
+    }
   }
 
   needs_plan = @live.any(grant => grant.turns_by(now))

@@ -114,6 +114,7 @@ pub fn left_at(grants: [Grant], now: Moment) -> List<Grant> {
     if grant.is_permanent() { result.has(grant) }
   }
 
+  claim every left in result { not left.has_expired(now) }
   claim every left in result {
     any grant in grants { left == grant.as_of(now) }
   }

@@ -3,6 +3,7 @@ import error
 import json { Json }
 import time { Timestamp }
 import server/http { Created, Reply, Request, Response, SignedIn }
+import server/saved_state
 import server/verbs { Verbs }
 import ./access
 import ./advice { Shortage }
@@ -123,8 +124,30 @@ fn move_end(
   grant_id: Text,
   new: NewEnd,
 ) -> Response {
+  // The end is the one that the owner asked for, and never a later one.
+  claim before views.of_live_grant(_, _) {
+    any Appliance.move_end(_, moved_id, recorded, _) returned _ {
+      moved_id == grant_id and match new.until {
+        some(some(asked)) => recorded is some(end) and asked - 1ms < end <= asked
+        some(none) => recorded is none
+        none => false
+      }
+    }
+  }
+
+  claim before views.of_live_grant(shown, moved) {
+    access.change_owned(id: id) returned shown and shown.live.has(moved) and moved.id == grant_id
+  }
+
   until = end_of(new.until)
   database.write(request, caller, (state, tx) => {
+    // An end that's sooner is let through when memory is full.
+    claim after Appliance.move_end(_, _, recorded, _) returned replaced {
+      if recorded is some(end) and (replaced is none or (replaced is some(was) and end < was)) {
+        saved_state.Tx.allow_when_full called
+      }
+    }
+
     now = tx.now
     var old_end: Moment? = none
     changed = access.change_owned(edit state, edit tx, id, appliance => {

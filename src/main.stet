@@ -58,14 +58,8 @@ claim before appliance.Appliance.sync(_, _, _) inside http.run_route {
   saved_state.Tx.allow_when_full called
 }
 
-// Whether an end is sooner is only known once it has been moved, so this looks back from the reply.
-claim before views.of_live_grant(_, _) inside http.run_route {
-  every appliance.Appliance.move_end(_, _, until, _) returned old_end {
-    if until is some(end) and (old_end is none or (old_end is some(was) and end < was)) {
-      saved_state.Tx.allow_when_full called
-    }
-  }
-}
+// So is making an end sooner, as the one route that moves an end claims.
+claim never uses appliance.Appliance.move_end except [grant_routes.move_end]
 
 // Whatever a route shows of an appliance, that request has read as an owner, or is saving, or has
 // forecast from what it read.
