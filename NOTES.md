@@ -45,7 +45,7 @@
 - An edit that was handed out before a withdrawal may still reach the appliance after it. The grant stays `removing` until the edit that overwrites it is acknowledged.
 - A grant that never reached an edit is `removed` as soon as it's withdrawn, since the confirmed table already lacks it, unless the appliance is out of step. One that expires is `removing` until its expiry has been saved.
 - A grant begins at `from` exactly, or when it's made if that's later. It ends at `until` exactly, which has to be in the future, and before the year 10000 in UTC. Its end can be moved. To change anything else, add its replacement and then withdraw it.
-- Moving an end changes nobody's place at that moment, and needs no edit. A grant that's no longer among the latest 250 finished ones is unknown, so moving its end gets 404.
+- A grant that's no longer among the latest 250 finished ones is unknown, so moving its end gets 404.
 - A move counts from when the server takes it, a moment before it's saved. If the old end comes in between, a read then shows the grant as `removing`, though it hasn't ended and the appliance is sent nothing for that.
 - `from` is rounded up to the millisecond and `until` down, before they're compared. A grant shows its rounded `from`, even a past one. A `from` that isn't a time gets `bad_from`, and so does one before the year 0 in UTC, which a reply couldn't show.
 - Adding or withdrawing a `scheduled` grant changes nobody's place, even if it's booked.

@@ -124,23 +124,24 @@ All of this assumes that the appliance behaves as above, that nobody else uses i
 **Proved about the service's record:**
 - Once the record has caught up with the clock, a grant is `scheduled` exactly when its `from` is still to come. Any other is `waiting` exactly when the plan has no place for it, which is never so of a booking (14). Otherwise it's `active` exactly when each of its functions is in a confirmed slot that has no edit out, or just one, which keeps that function. None is `installing` once the update has finished.
 - A grant of the appliance's own functions is recorded unless the appliance has 200 or it's a booking that the count refuses, and stays until it's withdrawn or expires (6). Only a new owner's phone unbooks one, and bookings never get that phone refused. The count itself is only tested. A withdrawal is only refused for an unknown grant or the last owner.
+- Catching up with the clock ends just the grants whose `until` has come, each as of that time, and only a move changes an `until` (16). A move changes one grant's `until` and nothing else, so no place, status or edit. It's accepted only for a grant that hasn't been withdrawn or reached its old end, so it brings none back (17). It's refused exactly when the table of refusals above says so for that grant and time, and then changes nothing. Which error it gets is only tested, and so is the count behind `no_room`.
 - Only an owner's grant has `manage`, and there's always an owner, whose grant doesn't expire.
 - Only `/sync` hands out an edit or confirms one. Nothing counts as taken away until the latest edit is acknowledged.
 - It's out of step exactly when the latest report was of an edit that's older than the confirmed one or newer than the latest. That report changes nothing else, and no grant becomes `removed` or `superseded` until one is accepted (11). That one finishes all that it can. This holds after a restore too.
 
-**Proved about the replies.** These proofs stop at the values that a handler makes. Turning them into JSON is only tested, and so is that an owner's write sends the view that it made, and that a read uses the current time.
+**Proved about the replies.** These proofs stop at the values that a handler makes. Turning them into JSON is only tested, and so is that an owner's write sends the view that it made, and that a read or a move uses the current time.
 - The view of an appliance lists every grant of its record, with that grant's phone, functions, start, end, `booked` and status, and has the record's plan, confirmed table, unconfirmed edit, `needs_key` and `out_of_step`. A route only makes a view of a record that the request has read as an owner, is saving, or has forecast from one that it read. A read finishes no removal, so `removed` is always saved first.
 - The edit in a reply to `/sync` is the pending one of the record that's saved, for the appliance whose key was used and the number that it reported. A refused report gets no edit.
-- `/grants` records the phone, functions and `booked` that were asked for, and the start and end to the millisecond, which are never after the year 9999. Reading the start's text is only tested. When `/withdrawals` succeeds, none of those grants is in force.
+- `/grants` records the phone, functions and `booked` that were asked for, and the start and end to the millisecond, which are never after the year 9999. Reading the start's text is only tested. A move that succeeds is of the grant that was named, to the end that was asked for, rounded down to the millisecond. When `/withdrawals` succeeds, none of those grants is in force.
 - `/waiting` lists just the waiting grants (6), and its ways are for the grant that was asked about. With `?at=`, it lists just those that wait in the forecast, and no ways.
 - Withdrawing what a way names is accepted, and places just the waiting grants in its `lets_in`, which has the grant that was asked about (8 and 9). Its `sends_back` is just the other grants that then lose their place, oldest first (12). That holds even if grants have started or expired since the last saved change, and whether or not the job saves that in between. It supposes that grants' ids differ, that no other grant starts or expires in between, and that no other change is saved. NOTES.md has a rule about one that's already under way.
 - A way never withdraws an owner's grant, a scheduled one, or the one that was asked about. There's at least one way for a grant if withdrawing all the others that are in force, apart from the owners', would place it.
 
 **Proved about who may do what** (7):
-- In every route and job, only an owner adds or withdraws grants, replaces the key, deletes the appliance or invites another owner. An invitee adds only themselves, which can unbook grants, and needs the right code, in time, from someone who is still an owner. The store also checks at each change that it's by an owner or an invitee.
+- In every route and job, only an owner adds or withdraws grants, moves an end, replaces the key, deletes the appliance or invites another owner. An invitee adds only themselves, which can unbook grants, and needs the right code, in time, from someone who is still an owner. The store also checks at each change that it's by an owner or an invitee.
 - What a member gets by naming an appliance, or how they're refused, doesn't depend on any appliance that they don't own, unless they have its invitation's code (src/privacy.stet). That leaves out timing, and the list of one's appliances.
 
-**Proved about full memory:** every withdrawal, removal of an owner, new key and report, and the job that saves starts and ends, asks the store to let it through. That the store then does is only tested, on the built server.
+**Proved about full memory:** every withdrawal, removal of an owner, move to a sooner end, new key and report, and the job that saves starts and ends, asks the store to let it through. That the store then does is only tested, on the built server.
 
 **Checked on every call.** A search proposes each plan, and a check refuses it unless it fits the table, gives no phone a function that it wasn't granted, serves the whole of every grant that isn't waiting or scheduled, has a place for every booking that's in force and for no scheduled grant, and has an owner in control. It's proved that the check ensures those things, and that no plan skips it. Likewise, a search proposes each way for a waiting grant, and it's only given if the plan that would follow places that grant. The proofs above rest on those two checks, and don't say that a search succeeds.
 
@@ -153,10 +154,11 @@ All of this assumes that the appliance behaves as above, that nobody else uses i
 - That a refused report gets 409, and that `out_of_step` is saved and survives a restart.
 - That the search finds a fit. It finds every one for four phones and three functions in 2-by-2 entries, and each of 500 that were planted in eight slots. But it can miss one, and a grant then waits.
 - Who waits after a new grant, a new owner, a withdrawal or an expiry, and that a way without `?grant=` frees a slot. Those are judged by trying every table, for four phones and up to four slots. On larger tables, it's tested that no grant waits which only needs a free seat.
-- That a booking is accepted, and counted again, by the count above, and that a plan is then always found for it (14). If the search misses, the planner uses the count's own table.
-- That whoever gave way to a lone booking gets their place back (15), even if the search can't find their table again, and who goes first when a booking ends. That's judged by trying every small table too, except where the rules contradict one another about the order.
+- That a booking is accepted, extended and counted again by the count above, and that a plan is then always found for it (14). If the search misses, the planner uses the count's own table.
+- That whoever gave way to a lone booking gets their place back (15), even if the search can't find their table again, and who goes first when a booking ends. That's judged by trying every small table too, except where the rules' order goes round in a circle.
 - That a forecast is what then happens, its limit of 50 moments, and that starts are caught up after the server was down.
-- That data from the last release is shown as it was, with `booked` false.
+- That a moved end survives crashes and races, and that `next_expiry`, `ends_by`, forecasts and the job that saves ends all follow it.
+- That data from before there were bookings is shown as it was, with `booked` false.
 - That edits interrupt little, that there are five ways at most, smallest first, and their `ends_by`.
 - That a way for a grant spares whom it can. With a long queue the search can run out of time, and its one way may then name more grants than it has to. Spot checks found that in about 2 of 100 questions on drawn appliances with 200 grants.
 - That households can't see each other's appliances through any route, that a key isn't stored or logged, and that an update survives crashes, power cuts, a bad disk and races.
