@@ -110,40 +110,54 @@ Unbooked grants give way to a booking, and are `waiting`. When it ends or is wit
 A report of an edit that's older than the confirmed one, or was never handed out, gets 409 `out_of_step`. The owners are shown that, and nothing else changes.
 
 ## What's proved, and what isn't
-All of this assumes that the appliance behaves as above, that nobody else uses its key, and that the data is never restored from a backup. The numbers here are those of the rules in NOTES.md. The proofs trust the server library and its store. They cover the calls that return, and a call that panics, takes too long or finds the disk full saves nothing.
+The numbers here are those of the rules in NOTES.md. The proofs have these limits:
+- They assume that the appliance behaves as above, that nobody else uses its key, and that the data is never restored from a backup. They trust the server library and its store.
+- They say what a request does if it runs to its end. One that panics, takes too long, or runs out of memory or disk can still fail, even a withdrawal.
+- Times are by the server's clock.
+- "The count" is the total that decides whether a booking is accepted. That it's added up rightly is only tested.
 
 **Proved about the appliance's real table,** after any sequence of changes and of lost, late or repeated messages (src/real_table.stet):
 - Whatever it allows belongs to a grant that isn't yet `removed` or `superseded` (1).
 - Each edit is for a slot that exists, and fits it (2).
-- It has a phone in control whose holder was an owner when the last edit that it applied was handed out (3).
-- Each edit allows only what's granted, has started and is unexpired when it's handed out, by the server's clock (4 and 13).
+- An owner's phone is in control (3). That means someone who was an owner when the appliance's last applied edit was handed out, so they may have been removed since.
+- Each edit allows only what's granted, has started and is unexpired when it's handed out (4 and 13).
 - When a grant becomes `removed`, the table allows none of it, and nor does any edit that could still be applied. For `superseded`, another grant that's in force gives what's left (5).
 - It allows all of an `active` grant.
 - A report of its latest edit is never refused as out of step. When it's told that there's no edit, it allows exactly what the plan does.
 
-**Proved about the service's record:**
-- Once the record has caught up with the clock, a grant is `scheduled` exactly when its `from` is still to come. Any other is `waiting` exactly when the plan has no place for it, which is never so of a booking (14). Otherwise it's `active` exactly when each of its functions is in a confirmed slot that has no edit out, or just one, which keeps that function. None is `installing` once the update has finished.
-- A grant of the appliance's own functions is recorded unless the appliance has 200 or it's a booking that the count refuses, and stays until it's withdrawn or expires (6). Only a new owner's phone unbooks one, and bookings never get that phone refused. The count itself is only tested. A withdrawal is only refused for an unknown grant or the last owner.
-- Catching up with the clock ends just the grants whose `until` has come, each as of that time, and only a move changes an `until` (16). A move changes one grant's `until` and nothing else, so no place, status or edit. It's accepted only for a grant that hasn't been withdrawn or reached its old end, so it brings none back (17). It's refused exactly when the table of refusals above says so for that grant and time, and then changes nothing. Which error it gets is only tested, and so is the count behind `no_room`.
+**Proved about the record** that the service keeps of an appliance:
+- A grant is `scheduled` exactly while its `from` is still to come. After that, it's `waiting` exactly when the plan has no place for it, and a booking never is (14).
+- A grant that has a place is `active` exactly when the appliance has confirmed all of it, and has been sent no edit that might take part of it away. If an unconfirmed edit was replaced by another, nothing in that slot counts as confirmed. No grant is `installing` once the update has finished.
+- A grant of the appliance's own functions is recorded, unless the appliance has 200 or it's a booking that the count refuses. It stays until it's withdrawn or expires (6).
+- Only a new owner's phone unbooks a grant, and that phone is never refused because of bookings.
+- The record only refuses a withdrawal for an unknown grant or the last owner.
+- A grant expires exactly at its `until`, and only a move changes that (16).
+- A move changes one grant's `until` and nothing else, so no place, status or edit. It's refused exactly when the table of refusals above says so for that grant and time, and then changes nothing. Which error it gets is only tested.
+- A move never brings back a grant that was withdrawn or has reached its end (17). But if the old end comes while a move is being saved, a read can show the grant as `removing` for that moment.
 - Only an owner's grant has `manage`, and there's always an owner, whose grant doesn't expire.
 - Only `/sync` hands out an edit or confirms one. Nothing counts as taken away until the latest edit is acknowledged.
-- It's out of step exactly when the latest report was of an edit that's older than the confirmed one or newer than the latest. That report changes nothing else, and no grant becomes `removed` or `superseded` until one is accepted (11). That one finishes all that it can. This holds after a restore too.
+- The appliance is `out_of_step` exactly when its latest report was of an edit that's older than the confirmed one, or was never handed out. That report changes nothing else. No grant becomes `removed` or `superseded` until a report is accepted, which finishes all the removals that it can (11). This holds after a restore too.
 
-**Proved about the replies.** These proofs stop at the values that a handler makes. Turning them into JSON is only tested, and so is that an owner's write sends the view that it made, and that a read or a move uses the current time.
-- The view of an appliance lists every grant of its record, with that grant's phone, functions, start, end, `booked` and status, and has the record's plan, confirmed table, unconfirmed edit, `needs_key` and `out_of_step`. A route only makes a view of a record that the request has read as an owner, is saving, or has forecast from one that it read. A read finishes no removal, so `removed` is always saved first.
-- The edit in a reply to `/sync` is the pending one of the record that's saved, for the appliance whose key was used and the number that it reported. A refused report gets no edit.
-- `/grants` records the phone, functions and `booked` that were asked for, and the start and end to the millisecond, which are never after the year 9999. Reading the start's text is only tested. A move that succeeds is of the grant that was named, to the end that was asked for, rounded down to the millisecond. When `/withdrawals` succeeds, none of those grants is in force.
+**Proved about requests and replies.** These proofs are about the values that a route works with. Reading and writing them as text is only tested. So is that a change sends the reply that it made, and that a read or a move uses the current time.
+- The view of an appliance lists every grant of its record, with that grant's phone, functions, start, end, `booked` and status. It has the record's plan, confirmed table, unconfirmed edit, `needs_key` and `out_of_step`. A grant's `ended_because` and `ended_at` are only tested.
+- A request only shows an appliance that it has read as an owner or is saving, or a forecast of one. A read never shows a grant as `removed` before that's saved.
+- The edit in a reply to `/sync` is the one that's saved, for the appliance whose key was used and the number that it reported. A refused report gets no edit.
+- A new grant is saved with the phone, functions and `booked` that were asked for. So are its start and end, to the millisecond, and they're never after the year 9999.
+- A move is worked out for the grant that was named and the end that was asked for, rounded down to the millisecond. That the route then saves and shows that new end is only tested, so that part of rule 16 is too.
+- When `/withdrawals` succeeds, none of those grants is in force.
 - `/waiting` lists just the waiting grants (6), and its ways are for the grant that was asked about. With `?at=`, it lists just those that wait in the forecast, and no ways.
-- Withdrawing what a way names is accepted, and places just the waiting grants in its `lets_in`, which has the grant that was asked about (8 and 9). Its `sends_back` is just the other grants that then lose their place, oldest first (12). That holds even if grants have started or expired since the last saved change, and whether or not the job saves that in between. It supposes that grants' ids differ, that no other grant starts or expires in between, and that no other change is saved. NOTES.md has a rule about one that's already under way.
+- Withdrawing what a way names is accepted, and gives a place to just the waiting grants in its `lets_in`, which has the grant that was asked about (8 and 9). Its `sends_back` is just the other grants that then lose their place, oldest first (12). This supposes that grants' ids differ, and that between the advice and the withdrawal no grant starts or expires and nothing else is changed. NOTES.md has a rule about a start or an end that's being saved just then.
 - A way never withdraws an owner's grant, a scheduled one, or the one that was asked about. There's at least one way for a grant if withdrawing all the others that are in force, apart from the owners', would place it.
 
 **Proved about who may do what** (7):
 - In every route and job, only an owner adds or withdraws grants, moves an end, replaces the key, deletes the appliance or invites another owner. An invitee adds only themselves, which can unbook grants, and needs the right code, in time, from someone who is still an owner. The store also checks at each change that it's by an owner or an invitee.
 - What a member gets by naming an appliance, or how they're refused, doesn't depend on any appliance that they don't own, unless they have its invitation's code (src/privacy.stet). That leaves out timing, and the list of one's appliances.
 
-**Proved about full memory:** every withdrawal, removal of an owner, move to a sooner end, new key and report, and the job that saves starts and ends, asks the store to let it through. That the store then does is only tested, on the built server.
+**Taking access away is meant to work when memory is full, but that isn't proved.** What's proved is that the service asks the store to let through every withdrawal, removal of an owner, sooner end, new key and report, and every start and expiry. That the store then does is only tested, on small appliances. **On an appliance with many grants, those requests can get 503 or 507,** and it then keeps allowing what it did. REVIEWS.md has the sizes at which that was seen.
 
-**Checked on every call.** A search proposes each plan, and a check refuses it unless it fits the table, gives no phone a function that it wasn't granted, serves the whole of every grant that isn't waiting or scheduled, has a place for every booking that's in force and for no scheduled grant, and has an owner in control. It's proved that the check ensures those things, and that no plan skips it. Likewise, a search proposes each way for a waiting grant, and it's only given if the plan that would follow places that grant. The proofs above rest on those two checks, and don't say that a search succeeds.
+**Checked on every call.** The proofs above rest on these two checks, and don't say that a search succeeds:
+- A search proposes each plan, and a check refuses it unless it's safe. It has to fit the table, have an owner in control, and give no phone a function that it wasn't granted. It also has to serve the whole of every grant that isn't waiting or scheduled, and have a place for every booking that's in force and for no scheduled grant. It's proved that the check ensures those things, and that no plan skips it.
+- A search proposes each way for a waiting grant, and it's only given if the plan that would follow places that grant.
 
 **Checked on every change to an appliance:** that an edit is taken or confirmed by the appliance's current key, that the member who was shown a working key is still an owner (10), and that a member owns at most 100 appliances.
 
