@@ -1,7 +1,7 @@
 # Notes
 
 ## Open questions
-- **What should happen when a booking's end is moved into time that others have booked?** The ticket lists no refusal for that, but accepting it would break rule 14. For now it gets 409 `no_room` if the count, with the new end, is over `slots` at any moment, after all the other refusals. The other choice is to unbook it, but a moved grant is meant to keep everything else.
+None.
 
 ## Rules that must always hold
 1. Nobody gets a function that I didn't grant them, however the entries are shared.
