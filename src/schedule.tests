@@ -640,3 +640,50 @@ test "whatever fails during a move, the grant ends at the end that it shows" wit
     expect home.statuses([bo]) == if is_moved { "active" } else { "removed" }
   })
 }
+
+// The rest is about a clock that's set back.
+
+// Returns Bo's grant and Cy's booking, four seconds after he gave way to it.
+fn Home.just_after_a_start(edit self) -> List<Text> {
+  both = [@grant("bo", "bake"), @book("cy", "service", t, u).text_at("id")]
+  _ = @update()
+  go_to(t + 4s)
+  expect @statuses(both) == "waiting active"
+  copy both[..]
+}
+
+fn Home.planned_phones(self) -> Text {
+  plan = json.decode<ApplianceView>(@ann.get(@path).body).plan
+  plan.flat_map(entry => copy entry.phones).join(" ")
+}
+
+test "set back 7: a step of up to a minute undoes no start" with scenarios {
+  step = each(5s, 50s, 60s)
+  at_home(2, home => {
+    both = home.just_after_a_start()
+    move_clock(-step)
+    for _ in 0..2 {
+      expect home.shown(both[1]).status == :active
+      expect home.report(home.applied).body
+        == `{"edit":null,"next_expiry":"2027-03-01T13:00:00.000Z"}`
+      expect home.statuses(both) == "waiting active" and home.planned_phones() == "ann cy"
+      expect home.shortage("").waiting.map(view => copy view.id) == [both[0]]
+      expect home.waiting_at(t + 30m) == [both[0]]
+      wait(30s)
+    }
+
+    go_to(u)
+    expect home.statuses(both) == "active removed"
+  })
+}
+
+test "set back 8: two hours makes a grant scheduled again" with scenarios {
+  at_home(2, home => {
+    both = home.just_after_a_start()
+    move_clock(-2h)
+    told = home.report(home.applied)
+    expect told.json_at("edit.entry") == `{"phones":["bo"],"functions":["bake"]}`
+    expect told.text_at("next_expiry") == "{t}"
+    expect home.statuses(both) == "active scheduled" and home.planned_phones() == "ann bo"
+  })
+}
