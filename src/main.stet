@@ -27,6 +27,9 @@ import ./views
 // allow(unread): so that a release proves it.
 import ./real_table
 
+// allow(unread): the same.
+import ./set_back
+
 // Nothing else looks inside an appliance's row.
 claim never uses private_rows.read_as except [
   access.viewed,

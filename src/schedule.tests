@@ -1,6 +1,7 @@
 // Runs grants that start later, bookings and moved ends through the real server. The numbered cases
 // are the tickets'.
 import json
+import random
 import tasks
 import server/scenarios {
   Reply, TestClient, anonymous, as_user, becomes_true, checkpoint, consistently, day, move_clock,
@@ -685,5 +686,34 @@ test "set back 8: two hours makes a grant scheduled again" with scenarios {
     expect told.json_at("edit.entry") == `{"phones":["bo"],"functions":["bake"]}`
     expect told.text_at("next_expiry") == "{t}"
     expect home.statuses(both) == "active scheduled" and home.planned_phones() == "ann bo"
+  })
+}
+
+const steps: List<Duration> = [1s, 20s, 40s, 50s, 60s, 61s, 90s, 2h]
+
+test "however the clock is set back, an oven that has no edit has the plan that's shown"
+    with scenarios {
+  set_time_limit(120s)
+  var rng = random.new(u64(each(0..6)))
+  at_home(3, home => {
+    for round in 0..40 {
+      now = Moment.from_ms(checkpoint().at)
+      function = ["bake", "light", "grill", "service"][rng.below(4)]
+      from = now + 10s * rng.between(-3, 3)
+      until = now + 2m + steps[rng.below(steps.size)]
+      _ = home.ask("p{round}", function, "\"booked\":{rng.chance(0.5)},{span(from, until)}")
+
+      move_clock(steps[rng.below(steps.size)])
+      if rng.chance(0.7) { _ = home.update() }
+      for _ in 0..rng.between(1, 2) { move_clock(-steps[rng.below(steps.size)]) }
+      if rng.chance(0.1) { restart() }
+
+      _ = home.update()
+      shown = json.decode<ApplianceView>(home.ann.get(home.path).body)
+      expect shown.plan.map(entry => json.encode(entry)).sorted()
+        == shown.confirmed_table.filter_map(slot => slot.map(entry => json.encode(entry))).sorted()
+      expect not shown.grants.any(view => view.status is :installing | :removing)
+      expect home.shortage("").waiting == shown.grants.filter(view => view.status is :waiting)
+    }
   })
 }
