@@ -21,6 +21,7 @@ None.
 15. Whoever gave way to a lone booking gets their place back when it ends, if nothing else has changed.
 16. Unless I withdraw it, a grant ends at the last `until` that was accepted for it, and at no other.
 17. Moving an end never brings back a grant that has ended.
+18. However the clock was set back, when the appliance has just been told that there's no edit, the plan that I'm shown is its table.
 
 ## Other rules
 - An owner is in control when their phone has `manage`, a function that every appliance has and only owners get. It includes no other function, so an owner who wants to cook grants that to their own phone.
@@ -50,7 +51,8 @@ None.
 - `from` is rounded up to the millisecond and `until` down, before they're compared. A grant shows its rounded `from`, even a past one. A `from` that isn't a time gets `bad_from`, and so does one before the year 0 in UTC, which a reply couldn't show.
 - Adding or withdrawing a `scheduled` grant changes nobody's place, even if it's booked.
 - Starts and ends at one moment are a single change, and so are all those that the server missed while it was down or busy.
-- If the server's clock is set back to before a grant's `from`, the grant is `scheduled` again, and the appliance's next edits take it away. An end that has been saved is final.
+- While the server keeps running, setting its clock back by up to a minute undoes no start that has been saved, which takes a moment. Steps in quick succession add up.
+- After a larger step, or a restart, a grant whose `from` is to come is `scheduled` again from the appliance's next accepted report, whose edits take it away. An owner's change does that too, apart from `/withdrawals`, which starts from what they were shown. Until then, reads show the grant as started. An end that has been saved is final.
 - `/waiting?at=` has an empty list of ways, even for a past time.
 - All owners are equal, and any may remove another. The last owner's phone can't be withdrawn.
 - An invitation works once, for 24 hours, and only while its inviter is an owner. A new one replaces it.

@@ -126,7 +126,7 @@ The numbers here are those of the rules in NOTES.md. The proofs have these limit
 - A report of its latest edit is never refused as out of step. When it's told that there's no edit, it allows exactly what the plan does.
 
 **Proved about the record** that the service keeps of an appliance:
-- A grant is `scheduled` exactly while its `from` is still to come. After that, it's `waiting` exactly when the plan has no place for it, and a booking never is (14).
+- Whenever the record is brought up to a time, a grant is `scheduled` exactly if its `from` is still to come. After that, it's `waiting` exactly when the plan has no place for it, and a booking never is (14).
 - A grant that has a place is `active` exactly when the appliance has confirmed all of it, and has been sent no edit that might take part of it away. If an unconfirmed edit was replaced by another, nothing in that slot counts as confirmed. No grant is `installing` once the update has finished.
 - A grant of the appliance's own functions is recorded, unless the appliance has 200 or it's a booking that the count refuses. It stays until it's withdrawn or expires (6).
 - Only a new owner's phone unbooks a grant, and that phone is never refused because of bookings.
@@ -141,6 +141,7 @@ The numbers here are those of the rules in NOTES.md. The proofs have these limit
 **Proved about requests and replies.** These proofs are about the values that a route works with. Reading and writing them as text is only tested. So is that a change sends the reply that it made, and that a read or a move uses the current time.
 - The view of an appliance lists every grant of its record, with that grant's phone, functions, start, end, `booked` and status. It has the record's plan, confirmed table, unconfirmed edit, `needs_key` and `out_of_step`. A grant's `ended_because` and `ended_at` are only tested.
 - A request only shows an appliance that it has read as an owner or is saving, or a forecast of one. A read never shows a grant as `removed` before that's saved.
+- Once the appliance has been told that there's no edit, a read shows a plan that's just the entries of its table, however far the clock is set back, until the next start, end or change (18).
 - The edit in a reply to `/sync` is the one that's saved, for the appliance whose key was used and the number that it reported. A refused report gets no edit.
 - A new grant is saved with the phone, functions and `booked` that were asked for. So are its start and end, to the millisecond, and they're never after the year 9999.
 - A move is worked out for the grant that was named and the end that was asked for, rounded down to the millisecond. That the route then saves and shows that new end is only tested, so that part of rule 16 is too.
@@ -171,6 +172,7 @@ The numbers here are those of the rules in NOTES.md. The proofs have these limit
 - That a booking is accepted, extended and counted again by the count above, and that a plan is then always found for it (14). If the search misses, the planner uses the count's own table.
 - That whoever gave way to a lone booking gets their place back (15), even if the search can't find their table again, and who goes first when a booking ends. That's judged by trying every small table too, except where the rules' order goes round in a circle.
 - That a forecast is what then happens, its limit of 50 moments, and that starts are caught up after the server was down.
+- That setting the clock back by up to a minute undoes no start, and that two hours does.
 - That a moved end survives crashes and races, and that `next_expiry`, `ends_by`, forecasts and the job that saves ends all follow it.
 - That data from before there were bookings is shown as it was, with `booked` false.
 - That edits interrupt little, that there are five ways at most, smallest first, and their `ends_by`.

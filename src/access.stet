@@ -23,32 +23,39 @@ pub fn register(edit state: State, id: Str, take appliance: Appliance) {
 }
 
 // Returns the appliance for a read. Someone else's gets 404, as if it didn't exist. Its grants
-// start and expire on time even if the job that saves that is late.
+// start and expire on time even if the job that saves that is late. But only a change undoes a
+// start when the clock is set back, since a change's time may stand still while `now` goes back.
 pub fn viewed(state: State, member_id: Str, id: Str, now: Moment) -> Appliance {
   claim if succeeds { result.is_owned_by(member_id) }
   claim succeeds == (record(state, id) is some(saved) and saved.is_owned_by(member_id))
   claim if succeeds {
     record(state, id) is some(saved)
-      and result.is_left_of(saved, now)
+      and result.is_shown_for(saved, now)
       and result.link == saved.link
       and result.finished == saved.finished
   }
 
   var appliance = load_owned(state, member_id, id)
-  appliance.move_to(now)
+  if appliance.is_due(now) { appliance.move_to(now) }
   appliance
 }
 
-// The same for a change, where an expired grant may also be finished.
-pub fn owned(state: State, tx: Tx, id: Str) -> Appliance {
+// The same for a change, where an expired grant may also be finished. It follows a clock that has
+// been set back, unless it's to start from the appliance `as_shown` to a read.
+pub fn owned(state: State, tx: Tx, id: Str, as_shown: Bool = false) -> Appliance {
   claim if succeeds { result.is_owned_by(tx.user_id) }
   claim succeeds == (record(state, id) is some(saved) and saved.is_owned_by(tx.user_id))
   claim if succeeds {
-    record(state, id) is some(saved) and result.is_left_of(saved, tx.now)
+    record(state, id) is some(saved)
+      and if as_shown {
+        result.is_shown_for(saved, tx.now)
+      } else {
+        result.is_left_of(saved, tx.now)
+      }
   }
 
   var appliance = load_owned(state, tx.user_id, id)
-  appliance.catch_up(tx.now)
+  if appliance.is_due(tx.now) or not as_shown { appliance.catch_up(tx.now) }
   appliance
 }
 
@@ -58,6 +65,7 @@ pub fn change_owned(
   edit tx: Tx,
   id: Str,
   change: fn(edit Appliance) fails error.Error,
+  as_shown: Bool = false,
 ) -> Appliance {
   claim if succeeds { record(state, id) == result }
   claim if succeeds {
@@ -67,7 +75,7 @@ pub fn change_owned(
   claim state.appliances.differs_only_at(old state.appliances, id)
   claim identical(state.invitations, old state.invitations) and tx.user_id == old tx.user_id
 
-  before = owned(state, tx, id)
+  before = owned(state, tx, id, as_shown)
   var appliance = copy before
   change(edit appliance)
 

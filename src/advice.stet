@@ -120,6 +120,8 @@ pub fn a_change_starts_from_what_was_read(
   read_at: Moment,
   job_runs: Bool,
 ) -> ProofOnly<Bool> fails nothing {
+  // The job only takes an appliance whose time has come.
+  proved require if job_runs { access.record(state, id) is some(due) and due.is_due(tx.now) }
   claim result
 
   seen = access.viewed(state, tx.user_id, id, read_at) catch _ { return proof_only(true) }
@@ -138,13 +140,14 @@ pub fn a_change_starts_from_what_was_read(
     if grant.is_owner() { stored.live.has(grant) }
   }
 
-  current = access.owned(state, tx, id) catch _ { return proof_only(false) }
-  prove current.is_left_of(saved, tx.now) by {
-    if job_runs { catching_up_again(saved, stored, current, tx.now) }
+  current = access.owned(state, tx, id, as_shown: true) catch _ { return proof_only(false) }
+  prove current.is_shown_for(saved, tx.now) by {
+    if job_runs { nothing_is_left_due(saved, stored, tx.now) }
   }
 
   prove if is_unchanged { are_alike(current, seen) } by {
-    nothing_comes_between(saved, seen, current, read_at, tx.now)
+    prove saved.is_due(read_at) == saved.is_due(tx.now)
+    if saved.is_due(read_at) { nothing_comes_between(saved, seen, current, read_at, tx.now) }
   }
 
   proof_only(if is_unchanged { are_alike(current, seen) })
@@ -178,15 +181,11 @@ proof fn nothing_comes_between(
   prove a.live == b.live
 }
 
-proof fn catching_up_again(saved: Appliance, once: Appliance, twice: Appliance, now: Moment) {
-  require once.is_left_of(saved, now) and twice.is_left_of(once, now)
-  claim twice.is_left_of(saved, now)
+proof fn nothing_is_left_due(saved: Appliance, left: Appliance, now: Moment) {
+  require left.is_left_of(saved, now)
+  claim not left.is_due(now)
 
-  prove every grant in once.live { not grant.has_expired(now) and grant.as_of(now) == grant }
-  prove once.live.filter(grant => not grant.has_expired(now)) == once.live
-  prove every at in 0..once.live.size { twice.live[at] == once.live[at] }
-  prove twice.live == once.live
-  prove not once.live.any(grant => grant.turns_by(now))
+  prove every grant in left.live { not grant.has_expired(now) and grant.as_of(now) == grant }
 }
 
 // Withdrawing what a way names is accepted, and lets in and sends back just those that it says.

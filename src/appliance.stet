@@ -329,6 +329,16 @@ pub spec fn Appliance.is_left_of(self, earlier: Appliance, now: Moment) -> Bool 
       }
 }
 
+// The same, except that they're as they were unless a start or an end is due.
+pub spec fn Appliance.is_shown_for(self, earlier: Appliance, now: Moment) -> Bool {
+  if earlier.is_due(now) { @is_left_of(earlier, now) } else { self == earlier }
+}
+
+// Whether a start or an end has come that the record has yet to take.
+pub fn Appliance.is_due(self, now: Moment) -> Bool {
+  @live.any(grant => grant.has_expired(now) or (grant.is_scheduled and not grant.starts_after(now)))
+}
+
 pub fn Appliance.catch_up(edit self, now: Moment) {
   claim @is_left_of(old self, now)
 

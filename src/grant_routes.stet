@@ -179,6 +179,7 @@ fn withdraw(caller: SignedIn<Text>, request: Request, id: Str, withdrawal: Withd
       edit tx,
       id,
       appliance => appliance.withdraw(withdrawal.grants, now),
+      as_shown: true,  // So that a way does what it said, even if the clock has been set back.
     )
     http.json_of(200, views.of_appliance(id, changed))
   })

@@ -717,3 +717,20 @@ test "however the clock is set back, an oven that has no edit has the plan that'
     }
   })
 }
+
+test "a way does what it says after the clock is set back, before the oven has called"
+    with scenarios {
+  step = each(50s, 2h)
+  at_home(3, home => {
+    (al, bo) = (home.grant("al", "light"), home.grant("bo", "bake", t))
+    go_to(t + 4s)
+    (cy, di) = (home.grant("cy", "grill"), home.grant("di", "service"))
+    expect home.statuses([al, bo, cy, di]) == "active active waiting waiting"
+    move_clock(-step)
+
+    way = home.shortage("?grant={cy}").ways.first_where(way => way.withdraw == [al])
+    expect way?.lets_in == [cy]
+    home.withdraw(al)
+    expect home.shortage("").waiting.map(view => copy view.id) == [di]
+  })
+}
