@@ -882,3 +882,119 @@ test "an expired grant that was never handed out is removed for good once that's
     expect oven.sync(0).json_at("edit") == "null"
   })
 }
+
+// The rest is about what goes with an owner who is removed. The numbered cases are the ticket's.
+
+// Returns the grant's id.
+fn put_in_control(member: TestClient, oven: Oven, phone: Str, code: Text? = none) -> Text {
+  body = json.object().put("code", code).put("holder", member.name).put("phone", phone)
+  member.post("{oven.path}/owners", body.finish()).text_at("id")
+}
+
+fn views_of(shown: Reply, ids: [Text]) -> List<views.GrantView> {
+  grants = json.decode<views.ApplianceView>(shown.body).grants
+  ids.map(id => grants.first_where(view => view.id == id) else panic("there's no grant {id}"))
+}
+
+fn statuses_of(shown: Reply, ids: [Text]) -> Text {
+  views_of(shown, ids).map(view => "{view.status.name}").join(" ")
+}
+
+test "removed 3 and 4: an owner's phone loses all its grants, once, unless another shares it"
+    with scenarios {
+  with_server(() => {
+    (ann, bea) = (sign_up("ann"), sign_up("bea"))
+    oven = oven_of(ann)
+    control = put_in_control(bea, oven, "bea-phone", invite(ann, oven))
+    tablet = put_in_control(bea, oven, "tablet")
+    anns_tablet = put_in_control(ann, oven, "tablet")
+    bake = add_grant(bea, oven, "bea-phone", "bake").text_at("id")
+    booking = json.object()
+      .put("holder", "Bea")
+      .put("role", "family")
+      .put("phone", "bea-phone")
+      .put("functions", ["service"])
+      .put("from", noon + day)
+      .put("until", noon + day + 1h)
+      .put("booked", true)
+    service = ann.post("{oven.path}/grants", booking.finish()).text_at("id")
+    light = add_grant(bea, oven, "tablet", "light").text_at("id")
+    grill = add_grant(bea, oven, "fay", "grill").text_at("id")
+    var applied = 0
+    _ = oven.update(edit applied)
+
+    removal = "{oven.path}/owners/{grant_for(ann, oven, "bea-phone").member else ""}"
+    (reply, hers) = (ann.delete(removal), [control, bake, service, tablet])
+    expect statuses_of(reply, hers) == "removing removing removed superseded"
+    expect views_of(reply, hers).all(view => view.ended_because == :withdrawn)
+
+    _ = oven.update(edit applied)
+    shown = ann.get(oven.path)
+    expect statuses_of(shown, [control, bake]) == "removed removed"
+    expect not shown.json_at("confirmed_table").contains("bea-phone")
+    expect statuses_of(shown, [anns_tablet, light, grill]) == "active active active"
+
+    later = add_grant(ann, oven, "bea-phone", "light").text_at("id")
+    _ = oven.update(edit applied)
+    again = ann.delete(removal)
+    expect again.status() == 200 and statuses_of(again, [later]) == "active"
+  })
+}
+
+test "removed 5: an owner who leaves frees her phone's slot, but /withdrawals ends just her control"
+    with scenarios {
+  leaves = each(true, false)
+  with_server(() => {
+    (ann, bea) = (sign_up("ann"), sign_up("bea"))
+    oven = oven_of(ann, 2)
+    control = put_in_control(bea, oven, "bea-phone", invite(ann, oven))
+    both = [
+      add_grant(ann, oven, "bea-phone", "bake").text_at("id"),
+      add_grant(ann, oven, "cy", "service").text_at("id"),
+    ]
+
+    var applied = 0
+    _ = oven.update(edit applied)
+    reply = if leaves {
+      remove_owner(bea, oven, "bea-phone")
+    } else {
+      withdraw(ann, oven, [control])
+    }
+
+    expect reply.status() == 200
+    _ = oven.update(edit applied)
+    expect statuses_of(ann.get(oven.path), both)
+      == if leaves { "removed active" } else { "active waiting" }
+  })
+}
+
+test "removed 6: the last owner can't leave, and her phone keeps its grants" with scenarios {
+  with_server(() => {
+    ann = sign_up("ann")
+    oven = oven_of(ann)
+    bake = add_grant(ann, oven, "ann-phone", "bake").text_at("id")
+    var applied = 0
+    _ = oven.update(edit applied)
+    refused = remove_owner(ann, oven, "ann-phone")
+    expect refused.status() == 409 and refused.text_at("error") == "last_owner"
+    expect statuses_of(ann.get(oven.path), [bake]) == "active"
+  })
+}
+
+test "an owner who grants to her own phone while she's being removed is left with nothing"
+    with scenarios {
+  with_server(() => {
+    (ann, bea, oven) = shared_oven()
+    member = grant_for(ann, oven, "bea-phone").member else panic("Bea is an owner")
+    (granted, removed) = simulate(only: [], () => {
+      tasks.all(
+        () => add_grant(bea, oven, "bea-phone", "bake"),
+        () => ann.delete("{oven.path}/owners/{member}"),
+      )
+    })
+
+    expect removed.status() == 200 and granted.status() is 201 | 404
+    grants = json.decode<views.ApplianceView>(ann.get(oven.path).body).grants
+    expect grants.all(view => view.phone != "bea-phone" or view.ended_because == :withdrawn)
+  })
+}
