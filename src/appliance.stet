@@ -58,12 +58,12 @@ pub type Appliance {
   }
 
   // Only a withdrawal or an expiry ends a grant. `move_end` has claims of its own for these two.
-  claim every method except [move_end, withdraw, catch_up, move_to, sync] {
+  claim every method except [move_end, withdraw, remove_owner, catch_up, move_to, sync] {
     every grant in old @live { @live.has(grant) or @live.has(grant.unbooked()) }
   }
 
   // Only a new owner's phone unbooks one.
-  claim every method except [add_owner, move_end, withdraw, catch_up, move_to, sync] {
+  claim every method except [add_owner, move_end, withdraw, remove_owner, catch_up, move_to, sync] {
     every grant in old @live { @live.has(grant) }
   }
 
@@ -314,6 +314,46 @@ pub fn Appliance.withdraw(edit self, ids: [Text], now: Moment) {
   }
 
   @finish_removals()
+}
+
+// Ends a member's control, and every grant to a phone that's then no owner's.
+pub fn Appliance.remove_owner(edit self, member_id: Text, now: Moment) {
+  claim if succeeds { not @is_owned_by(member_id) } else { self == old self }
+
+  // None of their phones is left with a grant, unless a remaining owner has it in control.
+  claim if succeeds {
+    every left in @live {
+      (old @live).has(left)
+        and if (old @live).any(own => own.role == :owner(member_id) and own.phone == left.phone) {
+          @live.any(other => other.role is :owner(_) and other.phone == left.phone)
+        }
+    }
+  }
+
+  // Every other grant stays, and it's only refused for a stranger or the last owner.
+  spec ids_differ = every a in old @live {
+    every b in old @live { a.id != b.id or a == b }
+  }
+
+  claim if ids_differ {
+    every wish in old @live {
+      owners = (old @live).filter(own => own.role is :owner(_) and own.phone == wish.phone)
+      @live.has(wish)
+        or wish.role == :owner(member_id)
+        or (not owners.is_empty() and owners.all(own => own.role == :owner(member_id)))
+    }
+  }
+
+  claim if ids_differ and (old self).is_owned_by(member_id) {
+    succeeds == (old @live).any(other => other.role is :owner(id) and id != member_id)
+  }
+
+  if not @all_grants().any(grant => grant.role == :owner(member_id)) {
+    fail error.not_found("that member isn't an owner")
+  }
+
+  leaving = @live.filter(grant => grant.role == :owner(member_id))
+  @withdraw(leaving.map(grant => copy grant.id), now)
 }
 
 // Whether these are the grants and the plan that `earlier` has once every start and end that's due

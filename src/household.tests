@@ -12,6 +12,7 @@ import ./views { ApplianceView, EditView, GrantView }
 pub trait Service {
   add(edit self, by: Str, wish: Grant) -> Text?  // Returns its id, or none if there's no room.
   withdraw(edit self, by: Str, id: Text) -> Bool  // Returns false if it's refused with 409.
+  remove_owner(edit self, by: Str, name: Text) -> Bool  // The same.
   move_end(edit self, by: Str, id: Text, until: Moment?) -> Text?  // Returns the error's code.
   pass_an_hour(edit self)
   sync(edit self, applied: Int) -> Answer
@@ -41,6 +42,15 @@ Record is Service {
 
   fn withdraw(edit self, _by: Str, id: Text) -> Bool {
     @appliance.withdraw([id], @now) catch e {
+      expect e.status == 409
+      return false
+    }
+
+    true
+  }
+
+  fn remove_owner(edit self, _by: Str, name: Text) -> Bool {
+    @appliance.remove_owner(name, @now) catch e {
       expect e.status == 409
       return false
     }
@@ -203,10 +213,24 @@ fn pick<T: Copy + Owned>(edit messages: List<T>, edit rng: random.Rng) -> T? {
 }
 
 fn Household.withdraw_one(edit self) {
-  chosen = copy @wishes[@rng.below(@wishes.size)].id
-  rest = @wishes.filter(wish => wish.id != chosen)
+  chosen = copy @wishes[@rng.below(@wishes.size)]
+
+  // An owner's phone has their name, and is nobody else's.
+  removes_owner = chosen.is_owner() and @rng.chance(0.5)
+  rest = @wishes.filter(wish => if removes_owner {
+    wish.phone != chosen.phone
+  } else {
+    wish.id != chosen.id
+  })
+
   leaves_an_owner = rest.any(wish => wish.role is :owner(_))
-  expect @service.withdraw(@caller(), chosen) == leaves_an_owner
+  is_done = if removes_owner {
+    @service.remove_owner(@caller(), chosen.phone)
+  } else {
+    @service.withdraw(@caller(), chosen.id)
+  }
+
+  expect is_done == leaves_an_owner
   if leaves_an_owner { @wishes = rest }
 }
 

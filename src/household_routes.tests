@@ -85,6 +85,27 @@ fn owners_in(shown: ApplianceView) -> List<GrantView> {
   shown.grants.filter(view => view.role == "owner" and view.ended_at is none)
 }
 
+// Returns false if the request was refused with 409.
+fn Routes.took_away(edit self, reply: Reply) -> Bool {
+  if reply.status() == 409 { return false }
+
+  // The reply is what the owners who are left now see, and nobody else sees anything.
+  expect reply.status() == 200
+  @maybe_lose_power()
+  owners = owners_in(decoded(reply))
+  for client in @clients {
+    seen = client.get(@path)
+    if owners.any(view => view.phone == client.name) {
+      expect seen.body == reply.body
+    } else {
+      expect seen.status() == 404
+    }
+  }
+
+  @check_keys(owners)
+  true
+}
+
 Routes is Service {
   fn add(edit self, by: Str, wish: Grant) -> Text? {
     body = json.object().put("holder", wish.holder).put("phone", wish.phone)
@@ -109,34 +130,13 @@ Routes is Service {
   }
 
   fn withdraw(edit self, by: Str, id: Text) -> Bool {
-    // A member's only phone can be withdrawn by either route.
-    before = owners_in(@show(by))
-    member = before.first_where(view => view.id == id)?.member
-    reply = if member is some(leaver)
-        and before.count(view => view.member == leaver) == 1
-        and @rng.chance(0.5) {
-      @client(by).delete("{@path}/owners/{leaver}")
-    } else {
-      @client(by).post("{@path}/withdrawals", json.object().put("grants", [id]).finish())
-    }
+    body = json.object().put("grants", [id]).finish()
+    @took_away(@client(by).post("{@path}/withdrawals", body))
+  }
 
-    if reply.status() == 409 { return false }
-
-    // The reply is what the owners who are left now see, and nobody else sees anything.
-    expect reply.status() == 200
-    @maybe_lose_power()
-    owners = owners_in(decoded(reply))
-    for client in @clients {
-      seen = client.get(@path)
-      if owners.any(view => view.phone == client.name) {
-        expect seen.body == reply.body
-      } else {
-        expect seen.status() == 404
-      }
-    }
-
-    @check_keys(owners)
-    true
+  fn remove_owner(edit self, by: Str, name: Text) -> Bool {
+    member = owners_in(@show(by)).first_where(view => view.phone == name)?.member
+    @took_away(@client(by).delete("{@path}/owners/{member else panic("{name} is an owner")}"))
   }
 
   fn move_end(edit self, by: Str, id: Text, until: Moment?) -> Text? {

@@ -1,10 +1,10 @@
 // The routes by which an appliance gains and loses owners.
 import codec
-import error
 import json { Json }
 import server/http { Created, Reply, Request, Response, SignedIn }
 import server/verbs { Verbs }
 import ./access
+import ./appliance { Appliance }
 import ./grant { Label }
 import ./state { database }
 import ./table { Phone }
@@ -45,15 +45,19 @@ fn add_owner(caller: SignedIn<Text>, request: Request, id: Str, new: NewOwner) -
 }
 
 // Withdraws all of a member's phones at once, so that they can't stay by adding another meanwhile.
-fn remove_owner(caller: SignedIn<Text>, request: Request, id: Str, member: Str) -> Response {
+fn remove_owner(caller: SignedIn<Text>, request: Request, id: Str, member: Text) -> Response {
+  claim before views.of_appliance(_, shown) {
+    access.change_owned(id: id) returned shown
+      and any Appliance.remove_owner(left, removed, _) returned _ {
+        removed == member and left.live == shown.live
+      }
+  }
+
   database.write(request, caller, (state, tx) => {
     tx.allow_when_full()
     now = tx.now
-    changed = access.change_owned(edit state, edit tx, id, appliance => {
-      theirs = appliance.all_grants().filter(grant => grant.role == :owner(member))
-      if theirs.is_empty() { fail error.not_found("that member isn't an owner") }
-      appliance.withdraw(theirs.map(grant => copy grant.id), now)
-    })
+    changed =
+      access.change_owned(edit state, edit tx, id, appliance => appliance.remove_owner(member, now))
 
     http.json_of(200, views.of_appliance(id, changed))
   })

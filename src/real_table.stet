@@ -163,6 +163,7 @@ pub type Change =
   | add_owner(Grant)
   | move_end(id: Text, until: Moment?)
   | withdraw(List<Text>)
+  | remove_owner(Text)
   | catch_up
   | move_to
   | replace_key(Text)
@@ -177,6 +178,7 @@ pub fn World.change(edit self, change: Change, now: Moment) {
     :add_owner(new) => service.add_owner(new)
     :move_end(id, until) => _ = service.move_end(id, until, now)
     :withdraw(ids) => service.withdraw(ids, now)
+    :remove_owner(member_id) => service.remove_owner(member_id, now)
     :catch_up => service.catch_up(now)
     :move_to => service.move_to(now)
     :replace_key(key_id) => service.replace_key(key_id)
