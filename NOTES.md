@@ -22,6 +22,7 @@ None.
 16. Unless I withdraw it, a grant ends at the last `until` that was accepted for it, and at no other.
 17. Moving an end never brings back a grant that has ended.
 18. However the clock was set back, when the appliance has just been told that there's no edit, the plan that I'm shown is its table.
+19. Removing an owner leaves no grant to the phones whose control that ends, unless a remaining owner shares them.
 
 ## Other rules
 - An owner is in control when their phone has `manage`, a function that every appliance has and only owners get. It includes no other function, so an owner who wants to cook grants that to their own phone.
@@ -56,7 +57,7 @@ None.
 - `/waiting?at=` has an empty list of ways, even for a past time.
 - All owners are equal, and any may remove another. The last owner's phone can't be withdrawn.
 - An invitation works once, for 24 hours, and only while its inviter is an owner. A new one replaces it.
-- Removing an owner leaves the grants that they made, including any to their own phone.
+- A remaining owner shares a phone if they've put it in control and that hasn't been withdrawn, even if it's `waiting`.
 - The service knows who was shown each key, even one from an earlier release. If it ever didn't, any owner's leaving would end that key.
 - A key whose member left under an earlier release ends when the server starts. If they left and came back under that release, it works until they next leave.
 - An appliance that was reset, or is out of step with a server restored from a backup, has to be abandoned and registered again.

@@ -52,11 +52,11 @@ Send the token from `/join` or `/login` as a bearer token. An error is `{"error"
 | `GET /appliances/:id` | | Shows its `grants`, its `plan`, its `confirmed_table`, any `unconfirmed_edit`, and whether it `needs_key` or is `out_of_step` |
 | `POST /appliances/:id/grants` | `holder`, `role` (`family`, `guest` or `technician`), `phone`, `functions`, `until` (a time, or null for no end), and optionally `from` (a time) and `booked` (false) | Adds a grant |
 | `PATCH /appliances/:id/grants/:grant` | `until` (a time, or null for no end) | Moves a grant's end, and returns the grant |
-| `POST /appliances/:id/withdrawals` | `grants`, a list of ids | Withdraws all of them or none. An owner's phone is withdrawn this way too |
+| `POST /appliances/:id/withdrawals` | `grants`, a list of ids | Withdraws all of them or none. An owner's phone can be withdrawn from control this way too, and keeps its other grants |
 | `GET /appliances/:id/waiting` | | Lists the `waiting` grants, and up to five `ways` to free a slot. With `?grant=ID`, each way gets that grant a place. With `?at=TIME` instead, it lists those that would be waiting then |
 | `POST /appliances/:id/invitation` | | Returns a `code` by which another member can become an owner |
 | `POST /appliances/:id/owners` | `holder`, `phone`, and a `code` unless you're already an owner | Puts a phone of yours in control |
-| `DELETE /appliances/:id/owners/:member` | | Withdraws all of that owner's phones from control |
+| `DELETE /appliances/:id/owners/:member` | | Withdraws all of that owner's phones from control, and the grants to those phones |
 | `POST /appliances/:id/key` | | Replaces the appliance's `key`, and shows the new one, once |
 | `DELETE /appliances/:id` | | Forgets it, once it's in step and only its owners have access. `?abandon=true` doesn't wait for that |
 
@@ -95,6 +95,8 @@ Unbooked grants give way to a booking, and are `waiting`. When it ends or is wit
 
 **`/waiting?at=TIME` looks ahead,** supposing that nothing changes but starts and ends, each at its time. Its `ways` are empty. Write a `+` in the time as `%2B`. It gets 400 along with `grant`, and 400 `too_far` if more than 50 different moments with a start or an end come by then. **A server that was down may differ from its forecast,** since it takes all the starts and ends that it missed as a single change.
 
+**Removing an owner withdraws every grant to the phones whose control that ends,** in the same change, even if they remove themselves. It doesn't matter who made the grant, or whether it's scheduled, waiting or booked. A phone that a remaining owner also has in control keeps its grants. So does one whose control had already ended, so repeating the request withdraws nothing more. **Grants that they made to other phones stay, so look through those,** in case one is for another phone of theirs. To end someone's control and let them cook, send just their control to `/withdrawals`.
+
 **An owner who holds the key is trusted with it,** since they could confirm edits in the appliance's place. When the member who was shown the current key stops being an owner, the key ends in that same change, and gets 401 even if they come back. `needs_key` is then true until an owner replaces the key. **The appliance gets no edits until it's given the new key,** so it keeps allowing what it did, the removed owner's phone included. Its edit numbers then carry on. Removing another owner, or only some of that member's phones, leaves the key working.
 
 **`out_of_step` is true from a report that's refused until the next that's accepted.** Meanwhile the service can't say what the appliance allows. So no grant becomes `removed` or `superseded`, even one that never reached an edit, and deleting the appliance gets 409 `access_remains` unless it's abandoned. Other statuses are as before, and the next accepted report finishes the removals that it can. There are two limits:
@@ -131,6 +133,7 @@ The numbers here are those of the rules in NOTES.md. The proofs have these limit
 - A grant of the appliance's own functions is recorded, unless the appliance has 200 or it's a booking that the count refuses. It stays until it's withdrawn or expires (6).
 - Only a new owner's phone unbooks a grant, and that phone is never refused because of bookings.
 - The record only refuses a withdrawal for an unknown grant or the last owner.
+- Removing an owner ends their control, and leaves no grant to a phone that they had in control, unless a remaining owner has it too (19). Supposing that grants' ids differ, it withdraws nothing else, and an owner's removal is only refused if they're the last.
 - A grant expires exactly at its `until`, and only a move changes that (16).
 - A move changes one grant's `until` and nothing else, so no place, status or edit. It's refused exactly when the table of refusals above says so for that grant and time, and then changes nothing. Which error it gets is only tested.
 - A move never brings back a grant that was withdrawn or has reached its end (17). But if the old end comes while a move is being saved, a read can show the grant as `removing` for that moment.
@@ -145,7 +148,7 @@ The numbers here are those of the rules in NOTES.md. The proofs have these limit
 - The edit in a reply to `/sync` is the one that's saved, for the appliance whose key was used and the number that it reported. A refused report gets no edit.
 - A new grant is saved with the phone, functions and `booked` that were asked for. So are its start and end, to the millisecond, and they're never after the year 9999.
 - A move is worked out for the grant that was named and the end that was asked for, rounded down to the millisecond. That the route then saves and shows that new end is only tested, so that part of rule 16 is too.
-- When `/withdrawals` succeeds, none of those grants is in force.
+- When `/withdrawals` succeeds, none of those grants is in force. When an owner's removal succeeds, the grants that are saved are those left by removing the member who was named.
 - `/waiting` lists just the waiting grants (6), and its ways are for the grant that was asked about. With `?at=`, it lists just those that wait in the forecast, and no ways.
 - Withdrawing what a way names is accepted, and gives a place to just the waiting grants in its `lets_in`, which has the grant that was asked about (8 and 9). Its `sends_back` is just the other grants that then lose their place, oldest first (12). This supposes that grants' ids differ, and that between the advice and the withdrawal no grant starts or expires and nothing else is changed. NOTES.md has a rule about a start or an end that's being saved just then.
 - A way never withdraws an owner's grant, a scheduled one, or the one that was asked about. There's at least one way for a grant if withdrawing all the others that are in force, apart from the owners', would place it.
@@ -164,7 +167,7 @@ The numbers here are those of the rules in NOTES.md. The proofs have these limit
 
 **Only tested:**
 - That an update finishes, and that rules 1 to 6 hold from request to reply. Random households are run against a model appliance on a bad network, on the record for tables of any size, and through the routes, with power cuts, for small tables and the default one.
-- That a registration records the table's sizes as they were sent, that an owner's grant is for the phone that was sent, that removing an owner withdraws all of their phones, and that deleting an appliance waits for its withdrawals and for it to be in step.
+- That a registration records the table's sizes as they were sent, that an owner's grant is for the phone that was sent, and that deleting an appliance waits for its withdrawals and for it to be in step.
 - That a key outlasts the leaving of an owner who wasn't shown it, that `needs_key` is true exactly while no key works, and that a key which outlasted its owner under an earlier release ends when the server starts.
 - That a refused report gets 409, and that `out_of_step` is saved and survives a restart.
 - That the search finds a fit. It finds every one for four phones and three functions in 2-by-2 entries, and each of 500 that were planted in eight slots. But it can miss one, and a grant then waits.

@@ -325,7 +325,9 @@ pub fn Appliance.remove_owner(edit self, member_id: Text, now: Moment) {
     every left in @live {
       (old @live).has(left)
         and if (old @live).any(own => own.role == :owner(member_id) and own.phone == left.phone) {
-          @live.any(other => other.role is :owner(_) and other.phone == left.phone)
+          any other in old @live {
+            other.role is :owner(id) and id != member_id and other.phone == left.phone
+          }
         }
     }
   }
@@ -337,10 +339,12 @@ pub fn Appliance.remove_owner(edit self, member_id: Text, now: Moment) {
 
   claim if ids_differ {
     every wish in old @live {
-      owners = (old @live).filter(own => own.role is :owner(_) and own.phone == wish.phone)
       @live.has(wish)
         or wish.role == :owner(member_id)
-        or (not owners.is_empty() and owners.all(own => own.role == :owner(member_id)))
+        or ((old @live).any(own => own.role == :owner(member_id) and own.phone == wish.phone)
+          and every own in old @live {
+            if own.role is :owner(id) and own.phone == wish.phone { id == member_id }
+          })
     }
   }
 
@@ -352,8 +356,16 @@ pub fn Appliance.remove_owner(edit self, member_id: Text, now: Moment) {
     fail error.not_found("that member isn't an owner")
   }
 
-  leaving = @live.filter(grant => grant.role == :owner(member_id))
+  leaving = @live.filter(
+    grant => grant.role == :owner(member_id) or @is_only_held_by(member_id, grant.phone)
+  )
   @withdraw(leaving.map(grant => copy grant.id), now)
+}
+
+// Whether this member has the phone in control, and no other owner does.
+fn Appliance.is_only_held_by(self, member_id: Text, phone: Phone) -> Bool {
+  @live.any(own => own.phone == phone and own.role == :owner(member_id))
+    and not @live.any(own => own.phone == phone and own.role is :owner(id) and id != member_id)
 }
 
 // Whether these are the grants and the plan that `earlier` has once every start and end that's due

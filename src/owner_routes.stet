@@ -44,7 +44,7 @@ fn add_owner(caller: SignedIn<Text>, request: Request, id: Str, new: NewOwner) -
   })
 }
 
-// Withdraws all of a member's phones at once, so that they can't stay by adding another meanwhile.
+// It's all one change, so that they can't stay by adding a phone or a grant meanwhile.
 fn remove_owner(caller: SignedIn<Text>, request: Request, id: Str, member: Text) -> Response {
   claim before views.of_appliance(_, shown) {
     access.change_owned(id: id) returned shown
