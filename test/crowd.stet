@@ -1,6 +1,7 @@
 // What the scripts that fill the built server's memory share. A scene can't do that.
 import error
 import json { Json }
+import random
 import settings
 import tasks
 import web
@@ -46,6 +47,24 @@ pub fn large_grant(number: Int, from: Moment? = none) -> Text {
   grant_body(number.zero_pad(64), long_names, from)
 }
 
+// Draws a grant that leaves the record room to grow: it may start in five seconds, be booked, or
+// share its phone with another.
+pub fn drawn_grant(number: Int) -> Text {
+  var rng = random.new(u64(number))
+  from: Moment? = if rng.chance(0.5) { Clock.now() + 5s } else { none }
+  count = rng.between(1, 63)
+  is_booked = from is not none and count <= 8
+  json.object()
+    .put("holder", "Guest")
+    .put("role", "guest")
+    .put("phone", rng.below(12).zero_pad(64))
+    .put("functions", rng.sample(long_names, count))
+    .put("from", from)
+    .put("until", Clock.now() + 1h)
+    .put("booked", is_booked)
+    .finish()
+}
+
 pub fn post(client: web.Client, path: Url, body: Str) -> u16? {
   client.send(path, web.Request { method: "POST", body: :bytes("application/json", body) }).status()
 }
@@ -70,6 +89,15 @@ pub fn Oven.share(self) -> Text {
 }
 
 pub fn Oven.update(edit self) { @applied = built.update(@itself, @applied) }
+
+// Withdraws its guests one by one, and acknowledges none of the edits that it's handed meanwhile.
+pub fn Oven.fall_behind(self) {
+  for grant in @owner.get_json<Shown>("/appliances/{@id}").grants {
+    if grant.member is not none { continue }
+    @withdraw([grant.id])
+    _ = @itself.post("/sync", :json(json.object().put("applied", @applied).finish()))
+  }
+}
 
 fn Oven.shown(self, id: Str) -> Grant {
   grants = @owner.get_json<Shown>("/appliances/{@id}").grants
