@@ -5,8 +5,14 @@ import server/saved_state { Tx }
 import server/store
 import ./appliance { Appliance }
 import ./grant
+import ./growth
 
-pub data ApplianceIndexes { owner: store.Index<Text>, expiry: store.Due }
+pub data ApplianceIndexes {
+  owner: store.Index<Text>,
+  expiry: store.Due,
+  growth: store.Index<Int>,  // Its one key is 0, and its total is the bytes that rows may grow by.
+  grown_size: store.Index<Int>,  // The bytes that each row may come to take.
+}
 
 pub ApplianceIndexes is store.Indexes<Text, Private<Appliance>> {
   fn add_keys(edit self, _id: Text, stored: Private<Appliance>) {
@@ -15,6 +21,10 @@ pub ApplianceIndexes is store.Indexes<Text, Private<Appliance>> {
     }
 
     @expiry.add(stored.read_for_index(@expiry).next_expiry())
+
+    more = growth.still_to_come(stored.read_for_index(@growth))
+    @growth.add_amount(0, more)
+    @grown_size.add(growth.size_of(stored.read_for_index(@grown_size)) + more)
   }
 }
 
