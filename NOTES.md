@@ -23,6 +23,7 @@ None.
 17. Moving an end never brings back a grant that has ended.
 18. However the clock was set back, when the appliance has just been told that there's no edit, the plan that I'm shown is its table.
 19. Removing an owner leaves no grant to the phones whose control that ends, unless a remaining owner shares them.
+20. When other households have filled memory, I can still take access away, and my appliance still gets the edits. README.md gives the limits of that.
 
 ## Other rules
 - An owner is in control when their phone has `manage`, a function that every appliance has and only owners get. It includes no other function, so an owner who wants to cook grants that to their own phone.
@@ -36,7 +37,7 @@ None.
 - If nobody gave way to a booking, its end may split an entry, as any grant's may.
 - A claim counts only when a booking ends. Room that's freed in another way during a booking goes by the usual order, and a grant that gives way to a new owner's phone gets no claim.
 - A grant is placed whole or not at all. A later grant that fits goes past an earlier one that doesn't, and one that's too large for the table waits until it's withdrawn. Those that were passed over are then tried again, up to 250 tries in all, since a later grant can let an earlier one share an entry.
-- Taking access away works when memory is full: a withdrawal, removing an owner, an expiry, making a grant end sooner, replacing the key and `/sync`. So does a start, and sending a grant's end again unchanged. That uses a small reserve, so it can get 507 if the server is restarted with a limit that its data already fills by about four fifths.
+- When memory is full, sending a grant's end again unchanged works as a sooner end does, and an appliance can still be deleted. A sign-up gets its 507 before its name and password are checked.
 - A phone's waiting grants are each tried alone, unless all of the queue fits. So if `bake` and `light` are granted separately, and the only free seat is in an entry with both, they both wait while anyone else does. One grant of both would get the seat.
 - A withdrawal is never refused for lack of room in the table. Ending one of a phone's several grants can split a shared entry, and the newest grants may then go back to waiting. A new owner's phone can displace them too, unless other owners' phones leave it no seat.
 - A waiting grant has at least one way, unless it would still wait with all the others in force withdrawn, apart from the owners'.
@@ -65,4 +66,4 @@ None.
 - An appliance has up to 32 slots, 8 phones and 8 functions in an entry, and 63 functions besides `manage`. Those are fixed when it's registered.
 - An appliance has up to 200 grants and 50 owners' phones at a time, counting those that are `scheduled` or `removing`. It also shows the latest 250 finished grants.
 - A member owns up to 100 appliances, and has up to 8 requests open at once. An account can't be deleted.
-- Anyone may join, and a member's 100 appliances can take about 200 MB of memory, or about twice that if each of their grants has given way to a different booking. Once it's full, other households' new grants and new owners' phones get 507, so a sole owner can't replace a lost phone.
+- Anyone may join, and one member can fill a small server's memory, with appliances or with idempotency keys. Their 100 appliances can take about 200 MB, and up to about 600 MB more may be set aside for them. Other households' new grants and new owners' phones then get 507, so a sole owner can't replace a lost phone.

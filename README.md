@@ -41,6 +41,24 @@ call $ann "$oven/waiting?at=2098-01-07T10:00:00Z"
 call $ann "$oven/waiting?at=2098-01-07T12:00:00Z"
 ```
 
+### When memory is full
+The data is kept in memory. Set its limit with `STET_MEMORY`, **to 128MB or more.** However full it gets, an appliance of any size can then still lose access, even after a restart with the same limit. Withdrawals, sooner ends, removing an owner, replacing the key, `/sync`, starts, expiries and viewing all work as usual.
+
+To keep room for those, **a new member, appliance, grant, owner's phone or invitation gets 507 `memory`, and changes nothing, once these would pass 65% of the limit:**
+- The memory that's in use.
+- What each appliance could still grow by, as its grants start and end and it takes its edits. That's a few KB for most. With the largest table and the longest names, it's about 70 KB once a grant is waiting, has a `from` or shares its phone, and up to 6 MB with 200 grants and bookings.
+- Room to work on the largest appliance, which is ten times what it could grow to, and 32 MB at most.
+
+So additions may be refused when only a fifth of the limit is really in use. At 128MB, that leaves room for about 4,400 of the largest grants across 1,500 of the largest appliances.
+
+From 68%, the requests that take access away ignore an `idempotency-key`, so a retry is done again. A retried new key then replaces the key once more. A later end that has an `idempotency-key` gets 507, since it may be a late retry of an end that has since been made sooner.
+
+These can still defeat it:
+- **Data from an earlier release, or from a higher limit.** It opens, but nothing was set aside for it. Raise the limit until a new grant is accepted.
+- **A flood of requests at once.** Each takes memory while it runs, and a large reply does until it's read or, with an `idempotency-key`, for a day. Other requests can then get 500, 503 or 507.
+- **Thousands of members logging in.** Logging in works when memory is full, since an owner may need to, and nothing is set aside for a member's 20 sessions.
+- **A full disk.** Nothing can then be saved, even a withdrawal.
+
 ## For owners
 Send the token from `/join` or `/login` as a bearer token. An error is `{"error": code, "message": text}`, and someone else's appliance gets 404. A write can carry an `idempotency-key` header, so that a retry isn't done twice.
 
@@ -157,7 +175,7 @@ The numbers here are those of the rules in NOTES.md. The proofs have these limit
 - In every route and job, only an owner adds or withdraws grants, moves an end, replaces the key, deletes the appliance or invites another owner. An invitee adds only themselves, which can unbook grants, and needs the right code, in time, from someone who is still an owner. The store also checks at each change that it's by an owner or an invitee.
 - What a member gets by naming an appliance, or how they're refused, doesn't depend on any appliance that they don't own, unless they have its invitation's code (src/privacy.stet). That leaves out timing, and the list of one's appliances.
 
-**Taking access away is meant to work when memory is full, but that isn't proved.** What's proved is that the service asks the store to let through every withdrawal, removal of an owner, sooner end, new key and report, and every start and expiry. That the store then does is only tested, on small appliances. **On an appliance with many grants, those requests can get 503 or 507,** and it then keeps allowing what it did. REVIEWS.md has the sizes at which that was seen.
+**That access can be taken away when memory is full is only tested (20).** What's proved is that the service asks the store to let through every withdrawal, removal of an owner, sooner end, new key and report, and every start and expiry. It's also proved that a sign-up, and each reply that shows a new appliance, grant, owner's phone or invitation, comes after a check for room. What that check sets aside is an estimate. Drawn appliances never outgrow it, and scripts fill the built server at 128MB and then take access from a small appliance and from the largest.
 
 **Checked on every call.** The proofs above rest on these two checks, and don't say that a search succeeds:
 - A search proposes each plan, and a check refuses it unless it's safe. It has to fit the table, have an owner in control, and give no phone a function that it wasn't granted. It also has to serve the whole of every grant that isn't waiting or scheduled, and have a place for every booking that's in force and for no scheduled grant. It's proved that the check ensures those things, and that no plan skips it.

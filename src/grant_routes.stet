@@ -8,6 +8,7 @@ import server/verbs { Verbs }
 import ./access
 import ./advice { Shortage }
 import ./grant { Functions, Grant, Label, Role, bad_from, year_10000 }
+import ./memory
 import ./state { database }
 import ./table { Phone }
 import ./views
@@ -96,6 +97,7 @@ fn add_grant(caller: SignedIn<Text>, request: Request, id: Str, new: NewGrant) -
   error.check(not new.booked or new.until is some(some(_)), "a booking has to end", "needs_until")
   until = end_of(new.until)
   from = new.from.map(text => start_of(text))
+  gauge = memory.gauge()
   database.write(request, caller, (state, tx) => {
     NewGrant { holder, role, phone, functions, booked, .. } = new
     added = Grant {
@@ -111,6 +113,7 @@ fn add_grant(caller: SignedIn<Text>, request: Request, id: Str, new: NewGrant) -
 
     added.check_times(tx.now)
     changed = access.change_owned(edit state, edit tx, id, appliance => appliance.add_grant(added))
+    gauge.check_room(state)
     Created(views.of_live_grant(changed, added)).respond()
   })
 }
@@ -140,7 +143,9 @@ fn move_end(
   }
 
   until = end_of(new.until)
-  database.write(request, caller, (state, tx) => {
+  gauge = memory.gauge()
+  ignores_its_key = not gauge.keeps_keys and request.header("idempotency-key") is not none
+  database.write(request, gauge.author(caller), (state, tx) => {
     // An end that's sooner is let through when memory is full.
     claim after Appliance.move_end(_, _, recorded, _) returned replaced {
       if recorded is some(end) and (replaced is none or (replaced is some(was) and end < was)) {
@@ -154,7 +159,12 @@ fn move_end(
       old_end = appliance.move_end(grant_id, until, now)
     })
 
-    if not grant.is_later(until, old_end) { tx.allow_when_full() }
+    if not grant.is_later(until, old_end) {
+      tx.allow_when_full()
+    } else if ignores_its_key {
+      fail memory.full()  // It may be a late retry, which would undo a sooner end.
+    }
+
     moved = changed.live.first_where(grant => grant.id == grant_id) else panic("it hasn't ended")
     http.json_of(200, views.of_live_grant(changed, moved))
   })
@@ -171,7 +181,7 @@ fn withdraw(caller: SignedIn<Text>, request: Request, id: Str, withdrawal: Withd
       and not shown.live.any(grant => withdrawal.grants.has(grant.id))
   }
 
-  database.write(request, caller, (state, tx) => {
+  database.write(request, memory.gauge().author(caller), (state, tx) => {
     tx.allow_when_full()
     now = tx.now
     changed = access.change_owned(

@@ -18,6 +18,7 @@ import ./accounts
 import ./appliance
 import ./appliance_routes
 import ./grant_routes
+import ./memory
 import ./owner_routes
 import ./privacy
 import ./state { database }
@@ -63,6 +64,13 @@ claim before appliance.Appliance.sync(_, _, _) inside http.run_route {
 
 // So is making an end sooner, as the one route that moves an end claims.
 claim never uses appliance.Appliance.move_end except [grant_routes.move_end]
+
+// In any route, nothing is created unless that leaves room for those steps.
+claim before http.Created.new(_) inside http.run_route { memory.Gauge.check_room returned _ }
+
+claim before members.sign_up_by_name(_, _) inside http.run_route {
+  memory.Gauge.check_room returned _
+}
 
 // Whatever a route shows of an appliance, that request has read as an owner, or is saving, or has
 // forecast from what it read.

@@ -6,6 +6,7 @@ import server/verbs { Verbs }
 import ./access
 import ./appliance { Appliance }
 import ./grant { Label }
+import ./memory
 import ./state { database }
 import ./table { Phone }
 import ./views
@@ -23,8 +24,10 @@ data InvitationView is Json { code: Text, until: Moment }
 
 fn invite(caller: SignedIn<Text>, request: Request, id: Str) -> Response {
   code = codec.hex(Random.bytes(16))
+  gauge = memory.gauge()
   database.write(request, caller, (state, tx) => {
     until = access.invite(edit state, tx, id, code)
+    gauge.check_room(state)
     Created(InvitationView { code, until }).respond()
   })
 }
@@ -33,6 +36,7 @@ data NewOwner is Json { holder: Label, phone: Phone, code: Text? }
 
 // Puts a phone of the caller's in control. They need an invitation's code unless they're an owner.
 fn add_owner(caller: SignedIn<Text>, request: Request, id: Str, new: NewOwner) -> Response {
+  gauge = memory.gauge()
   database.write(request, caller, (state, tx) => {
     added = grant.for_owner(tx.new_id(), tx.user_id, new.holder, new.phone)
     changed = match new.code {
@@ -40,6 +44,7 @@ fn add_owner(caller: SignedIn<Text>, request: Request, id: Str, new: NewOwner) -
       none => access.change_owned(edit state, edit tx, id, appliance => appliance.add_owner(added))
     }
 
+    gauge.check_room(state)
     Created(views.of_live_grant(changed, added)).respond()
   })
 }
@@ -53,7 +58,7 @@ fn remove_owner(caller: SignedIn<Text>, request: Request, id: Str, member: Text)
       }
   }
 
-  database.write(request, caller, (state, tx) => {
+  database.write(request, memory.gauge().author(caller), (state, tx) => {
     tx.allow_when_full()
     now = tx.now
     changed =

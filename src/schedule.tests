@@ -2,6 +2,7 @@
 // are the tickets'.
 import json
 import random
+import runtime
 import tasks
 import server/scenarios {
   Reply, TestClient, anonymous, as_user, becomes_true, checkpoint, consistently, day, move_clock,
@@ -732,5 +733,21 @@ test "a way does what it says after the clock is set back, before the oven has c
     expect way?.lets_in == [cy]
     home.withdraw(al)
     expect home.shortage("").waiting.map(view => copy view.id) == [di]
+  })
+}
+
+// The scripts in test/ fill real memory.
+test "with no room for idempotency keys, an end can be made sooner but a late retry can't undo that"
+    with scenarios {
+  at_home(8, home => {
+    bo = home.grant("bo", "bake", until: t + day)
+    runtime.simulate_memory_shortage(true)
+    expect home.ask("cy", "bake", span(none, none)).text_at("error") == "memory"
+
+    retrying = Home { ..home, ann: home.ann.with_header("idempotency-key", "first") }
+    for _ in 0..2 { expect retrying.patch(bo, ending_at(v)).status() == 200 }
+    _ = home.move_end(bo, t)
+    expect retrying.refusal(bo, ending_at(v)) == "507 memory"
+    _ = home.move_end(bo, u)
   })
 }
