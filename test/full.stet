@@ -3,6 +3,7 @@
 import json { Json }
 import web
 import ./built
+import ./crowd { grant_body, long_names, post }
 
 data Registered is Json { id: Text, key: Text }
 data Invitation is Json { code: Text }
@@ -10,22 +11,9 @@ data Replaced is Json { key: Text }
 data Grant is Json { id: Text, member: Text?, phone: Text, status: Text }
 data Appliance is Json { grants: List<Grant>, out_of_step: Bool }
 
-const long_names = List.filled_by(63, i => i.zero_pad(32))
-
 fn register(owner: web.Client, functions: [Text]) -> Registered {
   body = json.object().put("name", "Oven").put("phone", "ann-phone").put("functions", functions)
   owner.post_json<Registered>("/appliances", body.finish())
-}
-
-fn grant_body(phone: Str, functions: [Text]) -> Text {
-  endless: Moment? = none
-  json.object()
-    .put("holder", "Guest")
-    .put("role", "guest")
-    .put("phone", phone)
-    .put("functions", functions)
-    .put("until", endless)
-    .finish()
 }
 
 // Books a technician for five minutes, in spells so short that one starts whenever memory is full.
@@ -71,11 +59,7 @@ fn expect_a_start(owner: web.Client, hob: Registered, edit neighbors: Neighbors)
   expect_status(owner, hob.id, "bo-phone", "waiting")
 }
 
-fn post(client: web.Client, path: Url, body: Str) -> u16? {
-  client.send(path, web.Request { method: "POST", body: :bytes("application/json", body) }).status()
-}
-
-// Other households. They keep each row small, since a request gets little memory near the limit.
+// Other households.
 type Neighbors { appliances: List<(web.Client, Text)> = [], tries: Int = 0 }
 
 fn Neighbors.join() -> Neighbors {
