@@ -146,7 +146,6 @@ pub fn a_change_starts_from_what_was_read(
   }
 
   prove if is_unchanged { are_alike(current, seen) } by {
-    prove saved.is_due(read_at) == saved.is_due(tx.now)
     if saved.is_due(read_at) { nothing_comes_between(saved, seen, current, read_at, tx.now) }
   }
 
@@ -184,8 +183,6 @@ proof fn nothing_comes_between(
 proof fn nothing_is_left_due(saved: Appliance, left: Appliance, now: Moment) {
   require left.is_left_of(saved, now)
   claim not left.is_due(now)
-
-  prove every grant in left.live { not grant.has_expired(now) and grant.as_of(now) == grant }
 }
 
 // Withdrawing what a way names is accepted, and lets in and sends back just those that it says.
