@@ -193,7 +193,7 @@ The numbers here are those of the rules in NOTES.md. The proofs have these limit
 - That a booking is accepted, extended and counted again by the count above, and that a plan is then always found for it (14). If the search misses, the planner uses the count's own table.
 - That whoever gave way to a lone booking gets their place back (15), even if the search can't find their table again, and who goes first when a booking ends. That's judged by trying every small table too, except where the rules' order goes round in a circle.
 - That a forecast is what then happens, its limit of 50 moments, and that starts are caught up after the server was down.
-- That setting the clock back by up to a minute undoes no start, and that two hours does.
+- That setting the clock back by up to a minute undoes no start, that two hours does, and that a way still does what it says after either.
 - That a moved end survives crashes and races, and that `next_expiry`, `ends_by`, forecasts and the job that saves ends all follow it.
 - That data from before there were bookings is shown as it was, with `booked` false.
 - That edits interrupt little, that there are five ways at most, smallest first, and their `ends_by`.

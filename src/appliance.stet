@@ -388,6 +388,11 @@ pub spec fn Appliance.is_shown_for(self, earlier: Appliance, now: Moment) -> Boo
 
 // Whether a start or an end has come that the record has yet to take.
 pub fn Appliance.is_due(self, now: Moment) -> Bool {
+  claim result != every grant in @live {
+    (if grant.until is some(end) { now < end })
+      and if grant.is_scheduled { grant.from is some(start) and now < start }
+  }
+
   @live.any(grant => grant.has_expired(now) or (grant.is_scheduled and not grant.starts_after(now)))
 }
 
