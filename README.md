@@ -140,48 +140,48 @@ The numbers here are those of the rules in NOTES.md. The proofs have these limit
 - Whatever it allows belongs to a grant that isn't yet `removed` or `superseded` (1).
 - Each edit is for a slot that exists, and fits it (2).
 - An owner's phone is in control (3). That means someone who was an owner when the appliance's last applied edit was handed out, so they may have been removed since.
-- Each edit allows only what's granted, has started and is unexpired when it's handed out (4 and 13).
+- Each edit allows only what's granted, has started and is unexpired when it's handed out (4).
 - When a grant becomes `removed`, the table allows none of it, and nor does any edit that could still be applied. For `superseded`, another grant that's in force gives what's left (5).
 - It allows all of an `active` grant.
 - A report of its latest edit is never refused as out of step. When it's told that there's no edit, it allows exactly what the plan does.
 
 **Proved about the record** that the service keeps of an appliance:
-- Whenever the record is brought up to a time, a grant is `scheduled` exactly if its `from` is still to come. After that, it's `waiting` exactly when the plan has no place for it, and a booking never is (14).
+- Whenever the record is brought up to a time, a grant is `scheduled` exactly if its `from` is still to come. After that, it's `waiting` exactly when the plan has no place for it, and a booking never is (10).
 - A grant that has a place is `active` exactly when the appliance has confirmed all of it, and has been sent no edit that might take part of it away. If an unconfirmed edit was replaced by another, nothing in that slot counts as confirmed. No grant is `installing` once the update has finished.
 - A grant of the appliance's own functions is recorded, unless the appliance has 200 or it's a booking that the count refuses. It stays until it's withdrawn or expires (6).
 - Only a new owner's phone unbooks a grant, and that phone is never refused because of bookings.
 - The record only refuses a withdrawal for an unknown grant or the last owner.
-- Removing an owner ends their control, and leaves no grant to a phone that they had in control, unless a remaining owner has it too (19). Supposing that grants' ids differ, it withdraws nothing else, and an owner's removal is only refused if they're the last.
-- A grant expires exactly at its `until`, and only a move changes that (16).
+- Removing an owner ends their control, and leaves no grant to a phone that they had in control, unless a remaining owner has it too (14). Supposing that grants' ids differ, it withdraws nothing else, and an owner's removal is only refused if they're the last.
+- A grant expires exactly at its `until`, and only a move changes that (12).
 - A move changes one grant's `until` and nothing else, so no place, status or edit. It's refused exactly when the table of refusals above says so for that grant and time, and then changes nothing. Which error it gets is only tested.
-- A move never brings back a grant that was withdrawn or has reached its end (17). But if the old end comes while a move is being saved, a read can show the grant as `removing` for that moment.
+- A move never brings back a grant that was withdrawn or has reached its end (12). But if the old end comes while a move is being saved, a read can show the grant as `removing` for that moment.
 - Only an owner's grant has `manage`, and there's always an owner, whose grant doesn't expire.
 - Only `/sync` hands out an edit or confirms one. Nothing counts as taken away until the latest edit is acknowledged.
-- The appliance is `out_of_step` exactly when its latest report was of an edit that's older than the confirmed one, or was never handed out. That report changes nothing else. No grant becomes `removed` or `superseded` until a report is accepted, which finishes all the removals that it can (11). This holds after a restore too.
+- The appliance is `out_of_step` exactly when its latest report was of an edit that's older than the confirmed one, or was never handed out. That report changes nothing else. No grant becomes `removed` or `superseded` until a report is accepted, which finishes all the removals that it can (5). This holds after a restore too.
 
 **Proved about requests and replies.** These proofs are about the values that a route works with. Reading and writing them as text is only tested. So is that a change sends the reply that it made, and that a read or a move uses the current time.
 - The view of an appliance lists every grant of its record, with that grant's phone, functions, start, end, `booked` and status. It has the record's plan, confirmed table, unconfirmed edit, `needs_key` and `out_of_step`. A grant's `ended_because` and `ended_at` are only tested.
 - A request only shows an appliance that it has read as an owner or is saving, or a forecast of one. A read never shows a grant as `removed` before that's saved.
-- Once the appliance has been told that there's no edit, a read shows a plan that's just the entries of its table, however far the clock is set back, until the next start, end or change (18).
+- Once the appliance has been told that there's no edit, a read shows a plan that's just the entries of its table, however far the clock is set back, until the next start, end or change (13).
 - The edit in a reply to `/sync` is the one that's saved, for the appliance whose key was used and the number that it reported. A refused report gets no edit.
 - A new grant is saved with the phone, functions and `booked` that were asked for. So are its start and end, to the millisecond, and they're never after the year 9999.
-- A move is worked out for the grant that was named and the end that was asked for, rounded down to the millisecond. That the route then saves and shows that new end is only tested, so that part of rule 16 is too.
+- A move is worked out for the grant that was named and the end that was asked for, rounded down to the millisecond. That the route then saves and shows that new end is only tested, so that part of rule 12 is too.
 - When `/withdrawals` succeeds, none of those grants is in force. When an owner's removal succeeds, the grants that are saved are those left by removing the member who was named.
 - `/waiting` lists just the waiting grants (6), and its ways are for the grant that was asked about. With `?at=`, it lists just those that wait in the forecast, and no ways.
-- Withdrawing what a way names is accepted, and gives a place to just the waiting grants in its `lets_in`, which has the grant that was asked about (8 and 9). Its `sends_back` is just the other grants that then lose their place, oldest first (12). This supposes that grants' ids differ, and that between the advice and the withdrawal no grant starts or expires and nothing else is changed. NOTES.md has a rule about a start or an end that's being saved just then.
+- Withdrawing what a way names is accepted, and gives a place to just the waiting grants in its `lets_in`, which has the grant that was asked about (8). Its `sends_back` is just the other grants that then lose their place, oldest first. This supposes that grants' ids differ, and that between the advice and the withdrawal no grant starts or expires and nothing else is changed. NOTES.md has a rule about a start or an end that's being saved just then.
 - A way never withdraws an owner's grant, a scheduled one, or the one that was asked about. There's at least one way for a grant if withdrawing all the others that are in force, apart from the owners', would place it.
 
 **Proved about who may do what** (7):
 - In every route and job, only an owner adds or withdraws grants, moves an end, replaces the key, deletes the appliance or invites another owner. An invitee adds only themselves, which can unbook grants, and needs the right code, in time, from someone who is still an owner. The store also checks at each change that it's by an owner or an invitee.
 - What a member gets by naming an appliance, or how they're refused, doesn't depend on any appliance that they don't own, unless they have its invitation's code (src/privacy.stet). That leaves out timing, and the list of one's appliances.
 
-**That access can be taken away when memory is full is only tested (20).** What's proved is that the service asks the store to let through every withdrawal, removal of an owner, sooner end, new key and report, and every start and expiry. It's also proved that a sign-up, and each reply that shows a new appliance, grant, owner's phone or invitation, comes after a check for room. What that check sets aside is an estimate. Drawn appliances never outgrow it, and scripts fill the built server at 128MB and then take access from a small appliance and from the largest.
+**That access can be taken away when memory is full is only tested (15).** What's proved is that the service asks the store to let through every withdrawal, removal of an owner, sooner end, new key and report, and every start and expiry. It's also proved that a sign-up, and each reply that shows a new appliance, grant, owner's phone or invitation, comes after a check for room. What that check sets aside is an estimate. Drawn appliances never outgrow it, and scripts fill the built server at 128MB and then take access from a small appliance and from the largest.
 
 **Checked on every call.** The proofs above rest on these two checks, and don't say that a search succeeds:
 - A search proposes each plan, and a check refuses it unless it's safe. It has to fit the table, have an owner in control, and give no phone a function that it wasn't granted. It also has to serve the whole of every grant that isn't waiting or scheduled, and have a place for every booking that's in force and for no scheduled grant. It's proved that the check ensures those things, and that no plan skips it.
 - A search proposes each way for a waiting grant, and it's only given if the plan that would follow places that grant.
 
-**Checked on every change to an appliance:** that an edit is taken or confirmed by the appliance's current key, that the member who was shown a working key is still an owner (10), and that a member owns at most 100 appliances.
+**Checked on every change to an appliance:** that an edit is taken or confirmed by the appliance's current key, that the member who was shown a working key is still an owner (9), and that a member owns at most 100 appliances.
 
 **Only tested:**
 - That an update finishes, and that rules 1 to 6 hold from request to reply. Random households are run against a model appliance on a bad network, on the record for tables of any size, and through the routes, with power cuts, for small tables and the default one.
@@ -190,8 +190,8 @@ The numbers here are those of the rules in NOTES.md. The proofs have these limit
 - That a refused report gets 409, and that `out_of_step` is saved and survives a restart.
 - That the search finds a fit. It finds every one for four phones and three functions in 2-by-2 entries, and each of 500 that were planted in eight slots. But it can miss one, and a grant then waits.
 - Who waits after a new grant, a new owner, a withdrawal or an expiry, and that a way without `?grant=` frees a slot. Those are judged by trying every table, for four phones and up to four slots. On larger tables, it's tested that no grant waits which only needs a free seat.
-- That a booking is accepted, extended and counted again by the count above, and that a plan is then always found for it (14). If the search misses, the planner uses the count's own table.
-- That whoever gave way to a lone booking gets their place back (15), even if the search can't find their table again, and who goes first when a booking ends. That's judged by trying every small table too, except where the rules' order goes round in a circle.
+- That a booking is accepted, extended and counted again by the count above, and that a plan is then always found for it (10). If the search misses, the planner uses the count's own table.
+- That whoever gave way to a lone booking gets their place back (11), even if the search can't find their table again, and who goes first when a booking ends. That's judged by trying every small table too, except where the rules' order goes round in a circle.
 - That a forecast is what then happens, its limit of 50 moments, and that starts are caught up after the server was down.
 - That setting the clock back by up to a minute undoes no start, that two hours does, and that a way still does what it says after either.
 - That a moved end survives crashes and races, and that `next_expiry`, `ends_by`, forecasts and the job that saves ends all follow it.

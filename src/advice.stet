@@ -108,7 +108,7 @@ spec fn WayView.is_true_of(self, appliance: Appliance) -> Bool {
     }
 }
 
-// The rest proves rules 8, 9 and 12, in two halves. Nothing calls it.
+// The rest proves rule 8, in two halves. Nothing calls it.
 
 // A withdrawal starts from the very grants and plan that the advice was for, unless another grant
 // starts or ends in between. Some may have done so since the record was saved, and the job may save

@@ -35,7 +35,7 @@ pub type World {
   // Rule 3: an owner is in control.
   claim any entry in @slots { grant.has_owner_in(@granted, entry) }
 
-  // Rules 4 and 13: an edit allows only what was granted, and had started, when it was handed out.
+  // Rule 4: an edit allows only what was granted, and had started, when it was handed out.
   claim every handout in @handouts { grant.justify(handout.grants, handout.sent.change.entry) }
 
   // Rule 5: when a grant becomes `removed`, the appliance allows none of it, and no edit that's
