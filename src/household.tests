@@ -1,6 +1,6 @@
 // Runs households at random against a model of a real appliance, over a network that loses, delays
 // and repeats messages. The rules are checked on that appliance's own table, from the brief's
-// words. household_routes.tests runs the same households through the real server.
+// words. scenes/households.tests runs the same households through the real server.
 import random
 import ./appliance { Appliance, Status }
 import ./grant { Grant }

@@ -2,64 +2,40 @@
 // power now and then.
 import json
 import random
-import server/scenarios {
-  Reply, TestClient, anonymous, as_user, checkpoint, move_clock, power_loss, start, wait,
-}
-import ./grant { Grant }
-import ./household { Answer, Household, Service, Sight, members }
-import ./main
-import ./samples { capacity }
-import ./table { Capacity }
-import ./views { ApplianceView, EditView, GrantView }
+import server/scenarios { Reply, TestClient, move_clock, wait }
+import /src/grant { Grant }
+import /src/household { Answer, Household, Service, Sight, members }
+import /src/samples { capacity }
+import /src/table { Capacity }
+import /src/views { ApplianceView, EditView, GrantView }
+import ./helpers { Oven, decoded, restart, server_time, sign_up, view_in, with_server }
 
 data Routes {
   clients: List<TestClient>,
-  path: Text,
-  oven: TestClient,
+  oven: Oven,
   key_holder: Text = "ann",  // Who was shown the oven's key.
   old_keys: List<TestClient> = [],
   rng: random.Rng,
 }
 
-fn join() -> List<TestClient> {
-  members.map(name => {
-    as_user(name)
-      .with_login(anonymous().post("/join", "name={name}&password={name}+password", :form))
-  })
-}
+fn join() -> List<TestClient> { members.map(name => sign_up(name)) }
 
 fn Routes.new(take clients: List<TestClient>, size: Capacity, seed: u64) -> Routes {
-  var body = json.object()
-    .put("name", "Oven")
-    .put("phone", "ann")
-    .put("functions", ["bake", "grill", "light", "timer", "clean", "service"])
-  if size != capacity(8, 4, 3) {
-    body = body
-      .put("slots", size.slots)
-      .put("phones_per_entry", size.phones_per_entry)
-      .put("functions_per_entry", size.functions_per_entry)
-  }
-
-  registered = clients[0].post("/appliances", body.finish())
-  oven = as_user("oven").with_login(registered, token_at: "key")
-  Routes { clients, path: "/appliances/{registered.text_at("id")}", oven, rng: random.new(seed) }
+  Routes { oven: Oven(clients[0], size, phone: "ann"), clients, rng: random.new(seed) }
 }
 
-fn Routes.client(self, name: Str) -> TestClient {
-  @clients.first_where(client => client.name == name) else panic("{name} has joined")
+fn Routes.by(self, name: Str) -> Oven {
+  @oven.by(@clients.first_where(client => client.name == name) else panic("{name} has joined"))
 }
 
 // Whatever was just answered has to outlast this.
 fn Routes.maybe_lose_power(edit self) {
-  if @rng.chance(0.05) {
-    power_loss()
-    start([])
-  }
+  if @rng.chance(0.05) { restart() }
 }
 
 fn Routes.replace_key(edit self, by: Str) {
-  rekeyed = as_user("oven").with_login(@client(by).post("{@path}/key", ""), token_at: "key")
-  @old_keys.push(replace(edit @oven, rekeyed))
+  @old_keys.push(@oven.itself)
+  @oven = @by(by).with_new_key()
   @key_holder = by
 }
 
@@ -74,10 +50,10 @@ fn works(key: TestClient) -> Bool {
 // then replaces it if they have to, and sometimes if they don't.
 fn Routes.check_keys(edit self, owners: [GrantView]) {
   has_holder = owners.any(view => view.phone == @key_holder)
-  expect works(@oven) == has_holder and not @old_keys.any(works)
+  expect works(@oven.itself) == has_holder and not @old_keys.any(works)
 
   by = owners[@rng.below(owners.size)].phone
-  expect @client(by).get(@path).json_at("needs_key") == "{not has_holder}"
+  expect @by(by).get().json_at("needs_key") == "{not has_holder}"
   if not has_holder or @rng.chance(0.2) { @replace_key(by) }
 }
 
@@ -92,9 +68,9 @@ fn Routes.took_away(edit self, reply: Reply) -> Bool {
   // The reply is what the owners who are left now see, and nobody else sees anything.
   expect reply.status() == 200
   @maybe_lose_power()
-  owners = owners_in(decoded(reply))
+  owners = owners_in(view_in(reply))
   for client in @clients {
-    seen = client.get(@path)
+    seen = @oven.by(client).get()
     if owners.any(view => view.phone == client.name) {
       expect seen.body == reply.body
     } else {
@@ -108,18 +84,13 @@ fn Routes.took_away(edit self, reply: Reply) -> Bool {
 
 Routes is Service {
   fn add(edit self, by: Str, wish: Grant) -> Text? {
-    body = json.object().put("holder", wish.holder).put("phone", wish.phone)
     reply = if wish.role is :owner(name) {
-      code = @client(by).post("{@path}/invitation", "").text_at("code")
-      @client(name).post("{@path}/owners", body.put("code", code).finish())
+      @by(name).try_add_owner(wish.phone, @by(by).invite())
     } else {
-      asked = body
-        .put("role", "guest")
-        .put("functions", wish.functions)
-        .put("until", wish.until)
-        .put("from", wish.from)
-        .put("booked", wish.is_booked)
-      @client(by).post("{@path}/grants", asked.finish())
+      // This sends every field, even a start that's null.
+      fields =
+        json.object().put("from", wish.from).put("until", wish.until).put("booked", wish.is_booked)
+      @by(by).try_grant_with(wish.phone, wish.functions.join(" "), fields)
     }
 
     if reply.status() == 409 and reply.text_at("error") == "no_room" { return none }
@@ -129,18 +100,15 @@ Routes is Service {
     reply.text_at("id")
   }
 
-  fn withdraw(edit self, by: Str, id: Text) -> Bool {
-    body = json.object().put("grants", [id]).finish()
-    @took_away(@client(by).post("{@path}/withdrawals", body))
-  }
+  fn withdraw(edit self, by: Str, id: Text) -> Bool { @took_away(@by(by).try_withdraw([id])) }
 
   fn remove_owner(edit self, by: Str, name: Text) -> Bool {
     member = owners_in(@show(by)).first_where(view => view.phone == name)?.member
-    @took_away(@client(by).delete("{@path}/owners/{member else panic("{name} is an owner")}"))
+    @took_away(@by(by).try_remove_owner(member else panic("{name} is an owner")))
   }
 
   fn move_end(edit self, by: Str, id: Text, until: Moment?) -> Text? {
-    reply = @client(by).patch("{@path}/grants/{id}", json.object().put("until", until).finish())
+    reply = @by(by).try_move_end(id, until)
     @maybe_lose_power()
     if reply.status() != 200 { return reply.text_at("error") }
     expect @show(by).grants.any(view => view.id == id and json.encode(view) == reply.body)
@@ -154,17 +122,13 @@ Routes is Service {
   }
 
   fn sync(edit self, applied: Int) -> Answer {
-    reply = @oven.post("/sync", json.object().put("applied", applied).finish())
+    reply = @oven.try_sync(applied)
     @maybe_lose_power()
     if reply.status() == 409 { return :out_of_step }
-    :accepted(json.decode<EditView?>(reply.json_at("edit")) catch e { panic("{e}") })
+    :accepted(decoded<EditView?>(reply.json_at("edit")))
   }
 
-  fn show(self, by: Str) -> ApplianceView { decoded(@client(by).get(@path)) }
-}
-
-fn decoded(reply: Reply) -> ApplianceView {
-  json.decode<ApplianceView>(reply.body) catch e { panic("{e}") }
+  fn show(self, by: Str) -> ApplianceView { view_in(@by(by).get()) }
 }
 
 fn household_of(
@@ -173,18 +137,12 @@ fn household_of(
   phone_count: Int,
   seed: u64,
 ) -> Household<Routes> {
-  Household(
-    Routes(clients, size, seed),
-    random.new(seed),
-    size,
-    phone_count,
-    Moment.from_ms(checkpoint().at),
-  )
+  Household(Routes(clients, size, seed), random.new(seed), size, phone_count, server_time())
 }
 
 test "the rules hold through the routes, on a crowded table of the default size" with scenarios {
   set_time_limit(5m)
-  scenarios.run(main.main, () => {
+  with_server(() => {
     clients = join()
     var seen = Set<Sight>()
     for seed in 0..3 {
@@ -199,7 +157,7 @@ test "the rules hold through the routes, on a crowded table of the default size"
 
 test "the rules hold through the routes, when grants start later and are booked" with scenarios {
   set_time_limit(5m)
-  scenarios.run(main.main, () => {
+  with_server(() => {
     clients = join()
     for seed in 0..4 {
       var household = household_of(clients, capacity(2 + seed, 2, 3), 8, u64(seed))
@@ -211,7 +169,7 @@ test "the rules hold through the routes, when grants start later and are booked"
 
 test "the rules hold through the routes, when ends are moved" with scenarios {
   set_time_limit(5m)
-  scenarios.run(main.main, () => {
+  with_server(() => {
     clients = join()
     for seed in 0..4 {
       var household = household_of(clients, capacity(2 + seed, 2, 3), 8, u64(seed))
@@ -232,7 +190,7 @@ test "the rules hold through the routes, on a small table" (
   functions: Few,
 ) with scenarios {
   set_time_limit(120s)
-  scenarios.run(main.main, () => {
+  with_server(() => {
     var household = household_of(join(), capacity(slots, phones, functions), 4, seed)
     household.run(rounds: 1, steps: 50, arrivals: 2)
   })
