@@ -22,6 +22,17 @@ pub fn with_oven(slots: Int = 8, phones_per_entry: Int = 4, scene: fn(edit Oven)
   })
 }
 
+// The same, once Bea is a second owner and the oven has confirmed that as edit 1. The scene gets
+// the oven as Ann calls it, the oven as Bea does, and Bea's control of "bea-phone".
+pub fn with_two_owners(scene: fn(Oven, Oven, Control)) {
+  with_oven(oven => {
+    bea = oven.by(sign_up("bea"))
+    beas = bea.add_owner("bea-phone", oven.invite())
+    expect oven.update().size == 1
+    scene(oven, bea, beas)
+  })
+}
+
 // Scenes begin at 09:00 that day.
 pub const noon = Moment.from_seconds(1_803_902_400)
 pub const one_pm = noon + 1h
@@ -155,12 +166,14 @@ pub fn Oven.try_withdraw(self, ids: [Text]) -> Reply {
 
 pub fn Oven.withdraw(self, ids: [Text]) { _ = with_status(200, @try_withdraw(ids)) }
 
+pub fn ending_at(until: Moment?) -> Text { json.object().put("until", until).finish() }
+
 pub fn Oven.try_move_end_with(self, id: Str, body: Str) -> Reply {
   @caller.patch("{@path}/grants/{id}", body)
 }
 
 pub fn Oven.try_move_end(self, id: Str, until: Moment?) -> Reply {
-  @try_move_end_with(id, times(until: until).finish())
+  @try_move_end_with(id, ending_at(until))
 }
 
 // Expects the move to change nothing that's shown but that grant's end.
@@ -178,11 +191,15 @@ fn without_end(view: Str) -> List<Str> {
 }
 
 // Expects the request to change nothing that's shown, and describes how it was refused.
-pub fn Oven.refusal_of(self, request: fn() -> Reply) -> Text {
+pub fn Oven.refused_move_with(self, id: Str, body: Str) -> Text {
   before = @get().body
-  reply = request()
+  reply = @try_move_end_with(id, body)
   expect @get().body == before
   refusal_in(reply)
+}
+
+pub fn Oven.refused_move(self, id: Str, until: Moment?) -> Text {
+  @refused_move_with(id, ending_at(until))
 }
 
 // Owners and keys
@@ -197,11 +214,6 @@ pub fn Oven.try_add_owner(self, phone: Str, code: Text? = none) -> Reply {
 
 pub fn Oven.add_owner(self, phone: Str, code: Text? = none) -> Control {
   decoded<Control>(with_status(201, @try_add_owner(phone, code)).body)
-}
-
-// Invites a member, who puts their phone in control. Bea's is "bea-phone".
-pub fn Oven.share_with(self, member: TestClient) -> Control {
-  @by(member).add_owner("{member.name}-phone", @invite())
 }
 
 pub fn Oven.try_remove_owner(self, member: Str) -> Reply { @delete("/owners/{member}") }
