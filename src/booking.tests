@@ -20,7 +20,7 @@ test "a phone counts once in its group, whatever the order of its functions" {
   expect refused(grants, capacity(2, 1, 3)).is_empty()
 }
 
-// The ticket's count, for grants that are all in force.
+// README.md's count, for grants that are all in force.
 fn plain_total(grants: [Grant], size: Capacity) -> Int {
   owners = Set.of(grants.filter(wish => wish.role is :owner(_)).map(wish => copy wish.phone))
   var total = owners.size.ceil_div(size.phones_per_entry)
@@ -40,7 +40,7 @@ fn is_on(wish: Grant, at: Moment) -> Bool {
   (wish.from else at) <= at and at < (wish.until else at + 1h)
 }
 
-test "the count is the ticket's at every hour from now on, and its layout fits" (seed: u64) {
+test "the count is README.md's at every hour from now on, and its layout fits" (seed: u64) {
   var rng = random.new(seed)
   size = capacity(rng.between(1, 6), rng.between(1, 3), rng.between(1, 3))
   var grants = List.filled_by(rng.between(1, 4), i => owner("owner-{i}"))

@@ -1,15 +1,11 @@
 import ./appliance { Appliance }
-import ./samples { booked, capacity, guest, hour, oven, owner }
+import ./samples { booked, capacity, hour, oven, owner, wish }
 
 // An oven that's given these grants at hour 0.
 fn oven_with(slots: Int, phones_per_entry: Int, grants: [Grant]) -> Appliance {
   var appliance = oven(capacity(slots, phones_per_entry, 3))
   for each in grants { appliance.add_grant(each.as_of(hour(0))) }
   appliance
-}
-
-fn wish(name: Str, functions: Str, from: Int = 0) -> Grant {
-  Grant { ..guest(name, name, functions), from: hour(from) }
 }
 
 // Who has a place at each of these hours in turn, apart from Ann.
@@ -21,8 +17,11 @@ fn places_at(edit appliance: Appliance, hours: [Int]) -> List<Text> {
 }
 
 test "a claim goes before a grant that has started since, even one that has a place" {
-  var appliance =
-    oven_with(2, 4, [wish("di", "service", 2), wish("bo", "bake"), booked("cy", "service", 1, 3)])
+  var appliance = oven_with(2, 4, [
+    wish("di", "service", from: hour(2)),
+    wish("bo", "bake"),
+    booked("cy", "service", 1, 3),
+  ])
 
   expect places_at(edit appliance, [0, 1, 2, 3]) == ["bo", "cy", "cy di", "bo"]
   expect appliance.plan.standing == Standing {}
@@ -30,7 +29,7 @@ test "a claim goes before a grant that has started since, even one that has a pl
 
 test "a claim doesn't go before a grant that kept its place" {
   var appliance = oven_with(3, 4, [
-    wish("di", "service", 2),
+    wish("di", "service", from: hour(2)),
     wish("ed", "grill"),
     wish("bo", "bake"),
     booked("cy", "service", 1, 3),
@@ -41,7 +40,7 @@ test "a claim doesn't go before a grant that kept its place" {
 
 test "a claim lasts through one booking after another, and the earlier of two claims wins" {
   var appliance = oven_with(2, 4, [
-    wish("di", "service", 1),
+    wish("di", "service", from: hour(1)),
     wish("bo", "bake"),
     booked("cy", "service", 1, 2),
     booked("fay", "clean", 2, 3),
@@ -64,7 +63,7 @@ test "a claim goes before one that was already waiting with a claim of its own" 
 
 test "a claim counts only when a booking ends, and lapses with the last" {
   var appliance = oven_with(3, 1, [
-    wish("di", "grill", 1),
+    wish("di", "grill", from: hour(1)),
     wish("al", "timer"),
     wish("bo", "bake"),
     booked("cy", "service", 1, 3),
@@ -83,7 +82,7 @@ test "a claim counts only when a booking ends, and lapses with the last" {
 
 test "a grant that gives way twice keeps its first claim" {
   var appliance = oven_with(4, 1, [
-    wish("di", "grill", 1),
+    wish("di", "grill", from: hour(1)),
     wish("al", "bake grill light timer"),
     wish("bo", "bake"),
     booked("cy", "service", 1, 4),
@@ -112,7 +111,7 @@ test "a claim against a grant dates from giving way while that grant had no plac
 
 test "a booking that a new owner's phone unbooks has ended" {
   var appliance = oven_with(3, 1, [
-    wish("di", "grill", 1),
+    wish("di", "grill", from: hour(1)),
     wish("bo", "bake"),
     booked("cy", "bake grill light timer", 1, 3),
   ])

@@ -178,7 +178,7 @@ fn fewest_slots(grants: [Grant], size: Capacity) -> Int {
   slots
 }
 
-// The rest does the same for households that also schedule and book, by the ticket's words.
+// The rest does the same for households that also schedule and book.
 
 fn in_force(appliance: Appliance) -> List<Grant> {
   appliance.live.filter(wish => appliance.status_of(wish) is not :scheduled)

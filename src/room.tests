@@ -1,7 +1,7 @@
 import random
 import time
 import ./appliance { Appliance, Model }
-import ./samples { booked, capacity, guest, oven, owner }
+import ./samples { booked, capacity, guest, oven, owner, wish }
 
 // An appliance of Ann's, which has just the functions that these grants ask for.
 fn filled(size: Capacity, grants: [Grant]) -> Appliance {
@@ -53,11 +53,6 @@ test "there's no way for a grant that's too large for the table" {
   expect slot_ways(filled(capacity(1, 4, 3), [waiting])).is_empty()
 }
 
-// The grant's id is also its phone's.
-fn wish(name: Str, functions: Str, until: Moment? = none) -> Grant {
-  Grant { ..guest(name, name, functions), until }
-}
-
 fn in_words(advice: [Way]) -> List<Text> {
   advice.map(way => "{way.withdraw.join(" ")} -> {way.lets_in.join(" ")}")
 }
@@ -74,8 +69,8 @@ test "a way ends by itself only when its waiting grants have ended too" {
   dis_end = each(time.parse("2099-01-02T12:00:00Z"), none)
   cy = wish("cy", "service")
   full = filled(capacity(2, 4, 3), [
-    wish("bo", "bake", time.parse("2099-01-01T12:00:00Z")),
-    wish("di", "light", dis_end),
+    wish("bo", "bake", until: time.parse("2099-01-01T12:00:00Z")),
+    wish("di", "light", until: dis_end),
     cy,
   ])
 
@@ -246,7 +241,7 @@ test "on eight slots, the newest waiting grant gets advice that works and spares
 
 test "a scheduled grant is named in no way" {
   cy = wish("cy", "service")
-  di = Grant { ..wish("di", "light"), from: Moment.epoch() + 1h }.as_of(Moment.epoch())
+  di = wish("di", "light", from: Moment.epoch() + 1h).as_of(Moment.epoch())
   full = filled(capacity(2, 4, 3), [di, wish("bo", "bake"), cy])
   expect in_words(grant_ways(full, cy)) == ["bo -> cy"]
     and in_words(slot_ways(full)) == ["bo -> cy"]

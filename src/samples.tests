@@ -25,11 +25,16 @@ pub fn guest(id: Str, phone: Str, functions: Str) -> Grant {
   Grant { id, holder: "Guest", role: :guest, phone, functions: names(functions) }
 }
 
+// A guest's grant whose id is also its phone's.
+pub fn wish(phone: Str, functions: Str, from: Moment? = none, until: Moment? = none) -> Grant {
+  Grant { ..guest(phone, phone, functions), from, until }
+}
+
 pub fn hour(number: Int) -> Moment { Moment.epoch() + 1h * number }
 
-// A booking between two hours, which `as_of` can schedule. Its id is also its phone's.
+// A booking between two hours, which `as_of` can schedule.
 pub fn booked(phone: Str, functions: Str, from: Int, until: Int) -> Grant {
-  Grant { ..guest(phone, phone, functions), from: hour(from), until: hour(until), is_booked: true }
+  Grant { ..wish(phone, functions, hour(from), hour(until)), is_booked: true }
 }
 
 pub fn entry(phones: Str, functions: Str) -> Entry {
