@@ -1,4 +1,5 @@
 // Registering an appliance, and deleting it.
+import json
 import server/scenarios { anonymous }
 import ./helpers { Oven, sign_up, try_register, with_server }
 
@@ -26,6 +27,17 @@ test "an appliance that makes no sense is refused" {
     ] {
       expect ann.post("/appliances", "\{\"name\":\"Oven\",{fields}}").status() == 400
     }
+  })
+}
+
+test "an appliance's name has 1 to 100 bytes" {
+  (letters, status) = each((50, 201), (51, 400), (0, 400))
+  with_server(() => {
+    body = json.object()
+      .put("name", "é".repeat(letters))
+      .put("phone", "ann-phone")
+      .put("functions", ["bake"])
+    expect sign_up("ann").post("/appliances", body.finish()).status() == status
   })
 }
 

@@ -47,8 +47,11 @@ pub fn restart() {
   start([])
 }
 
-pub fn sign_up(name: Str) -> TestClient {
-  as_user(name).with_login(anonymous().post("/join", "name={name}&password={name}+password", :form))
+pub fn sign_up(name: Str) -> TestClient { new_session("/join", name) }
+pub fn log_in(name: Str) -> TestClient { new_session("/login", name) }
+
+fn new_session(route: Str, name: Str) -> TestClient {
+  as_user(name).with_login(anonymous().post(route, "name={name}&password={name}+password", :form))
 }
 
 // Describes a refusal, as in "409 ended".

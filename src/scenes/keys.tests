@@ -1,7 +1,7 @@
 // The key by which an appliance signs in.
 import tasks
 import server/scenarios { checkpoint, count_writes_containing }
-import ./helpers { restart, sign_up, try_register, with_oven, with_server, with_two_owners }
+import ./helpers { log_in, restart, sign_up, try_register, with_oven, with_server, with_two_owners }
 
 with scenarios
 
@@ -91,5 +91,14 @@ test "an appliance's key never reaches the disk or the log" {
     for key in [registered.text_at("key"), replaced.text_at("key")] {
       expect count_writes_containing(key) == 0 and since.places_reached(key).is_empty()
     }
+  })
+}
+
+test "the key outlasts the session in which it was shown" {
+  with_oven(oven => {
+    again = oven.by(log_in("ann"))
+    expect oven.caller.post("/logout", "").status() == 204
+    expect oven.get().status() == 401
+    expect again.get().json_at("needs_key") == "false" and oven.try_sync(0).status() == 200
   })
 }

@@ -1,7 +1,7 @@
 // Inviting owners, and handing an appliance over.
 import tasks
 import server/scenarios { count_writes_containing, day, move_clock }
-import ./helpers { sign_up, with_oven, with_two_owners }
+import ./helpers { refusal_in, sign_up, view_in, with_oven, with_two_owners }
 
 with scenarios
 
@@ -64,5 +64,22 @@ test "when two owners leave at the same time, one has to stay" {
     })
 
     expect (first.status(), second.status()) is (200, 409) | (409, 200)
+  })
+}
+
+test "a code that's refused for too many owners' phones works once one has been removed" {
+  with_oven(oven => {
+    others = List.filled_by(49, i => oven.add_owner("ann-{i + 2}").id)
+    _ = oven.update()
+    expect view_in(oven.get()).grants.count(view => view.status is :active) == 32
+    (bea, code) = (oven.by(sign_up("bea")), oven.invite())
+    expect refusal_in(bea.try_add_owner("bea-phone", code)) == "409 too_many_owners"
+
+    oven.withdraw([others[0]])
+    expect oven.shown(others[0]).status == :removing
+    expect refusal_in(bea.try_add_owner("bea-phone", code)) == "409 too_many_owners"
+
+    expect oven.settled([others[0]]) == "removed"
+    expect bea.try_add_owner("bea-phone", code).status() == 201
   })
 }

@@ -2,7 +2,8 @@
 import tasks
 import server/scenarios { day }
 import ./helpers {
-  grant_in, noon, one_pm, refusal_in, sign_up, statuses_in, view_in, with_oven, with_two_owners,
+  grant_in, noon, one_pm, refusal_in, server_time, sign_up, statuses_in, view_in, with_oven,
+  with_two_owners,
 }
 
 with scenarios
@@ -70,5 +71,34 @@ test "an owner who grants to her own phone while she's being removed is left wit
     expect removed.status() == 200 and granted.status() is 201 | 404
     grants = view_in(oven.get()).grants
     expect grants.all(view => view.phone != "bea-phone" or view.ended_because == :withdrawn)
+  })
+}
+
+test "whoever gave way to a removed owner's booking gets their place back" {
+  with_oven(2, oven => {
+    beas = oven.by(sign_up("bea")).add_owner("bea-phone", oven.invite())
+    al = oven.grant("al", "light")
+    (di, bo) = (oven.grant("di", "grill"), oven.grant("bo", "light"))
+    _ = oven.update()
+    oven.withdraw([al])
+    expect oven.settled([bo, di]) == "active waiting"
+    booking = oven.book("bea-phone", "service", server_time(), server_time() + 1h)
+    expect oven.settled([bo, di]) == "waiting waiting"
+
+    expect oven.try_remove_owner(beas.member).status() == 200
+    expect oven.settled([booking, bo, di]) == "removed active waiting"
+  })
+}
+
+test "a remaining owner shares a phone even if her control of it is waiting" {
+  with_oven(2, phones_per_entry: 1, oven => {
+    bea = oven.by(sign_up("bea"))
+    beas = bea.add_owner("bea-phone", oven.invite())
+    (beas_tablet, anns_tablet) = (bea.add_owner("tablet").id, oven.add_owner("tablet").id)
+    light = oven.grant("tablet", "light")
+    expect oven.settled([beas_tablet, anns_tablet, light]) == "waiting waiting waiting"
+
+    expect oven.try_remove_owner(beas.member).status() == 200
+    expect oven.settled([anns_tablet, light]) == "active active"
   })
 }
