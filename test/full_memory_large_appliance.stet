@@ -1,5 +1,5 @@
 // Takes access away from a large appliance once others have filled memory, with and without a
-// restart. This is the ticket's case 2.
+// restart.
 import io
 import ./built
 import ./crowd

@@ -6,7 +6,7 @@ import json { Json }
 import web
 import ./built
 
-const earlier_data = embed "earlier/"
+const earlier_data = embed "old_data/with_exposed_key/"
 
 // Each oven's id, and the key that Ann was shown.
 const left = ("0664a4674b2cd0d92a370a50cbc6d2c3", "5b69319e0644b6eca60b777cac011aa9")

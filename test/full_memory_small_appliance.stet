@@ -1,5 +1,5 @@
 // Takes access away from a small oven, once others have filled memory and while their appliances
-// keep calling. This is the ticket's case 1.
+// keep calling.
 import ./built
 import ./crowd
 

@@ -1,5 +1,9 @@
-// Fills the built server's memory, which a scene can't do, and then takes access away in each way
-// that there is. It also has a booking start.
+// Takes access away in each way that there is, and has a booking start, with the built server's
+// memory filled up again before each step.
+//
+// It runs at 54MB, where memory fills in a few seconds. That's enough for the small appliances
+// here. README.md only promises it from 128MB, which the largest needs, and the other full_memory
+// scripts test that.
 import json { Json }
 import web
 import ./built

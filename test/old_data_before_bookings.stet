@@ -1,11 +1,11 @@
 // Starts the built server on data from the last release that had no bookings. Ann's oven has a
-// grant of every status there, and unbooked.json is what that release showed of it.
+// grant of every status there, and the .json file is what that release showed of it.
 import io
 import json { Json }
 import ./built
 
-const earlier_data = embed "unbooked/"
-const earlier_view: [u8] = embed "unbooked.json"
+const earlier_data = embed "old_data/before_bookings/"
+const earlier_view: [u8] = embed "old_data/before_bookings.json"
 
 data Grant is Json { booked: Bool }
 data Appliance is Json { grants: List<Grant> }
