@@ -1,16 +1,13 @@
-// What the scripts share. Each runs in an empty folder, with the built program's path in PROGRAM, a
-// free port in PORT, and its address in URL.
+// Starts the built server and signs in to it. Each script runs in an empty folder, with the built
+// program's path in PROGRAM, a free port in PORT, and its address in URL.
 import exec
+import io
 import json { Json }
 import settings
 import web
 
 data Login is Json { name: Text, password: Text }
 data Joined is Json { token: Text }
-data Report is Json { applied: Int }
-data Edit is Json { number: Int }
-data Instruction { next: Edit? }
-Instruction is Json { next as "edit" }
 
 // Starts the server, and waits until it says that it's ready.
 pub fn start(memory: Setting? = none) -> exec.Child {
@@ -23,6 +20,13 @@ pub fn start(memory: Setting? = none) -> exec.Child {
   :started(server) = exec.start(program, options) else panic("the server didn't start")
   if Exec.stream(server, :output)?.next() is none { panic("the server didn't start") }
   server
+}
+
+// `files` are those of a data folder that an earlier release wrote.
+pub fn start_on_old_data(files: [(Str, [u8])]) -> exec.Child {
+  io.make_folders("data")
+  for (name, bytes) in files { io.save("data/{name}", bytes) }
+  start()
 }
 
 pub fn stop(take server: exec.Child) {
@@ -42,12 +46,7 @@ pub fn member(route: Url, name: Str) -> web.Client {
   client(client(none).post_json<Joined>(route, json.encode(login)).token)
 }
 
-// Acknowledges edits until there are no more, and returns the last one's number.
-pub fn update(oven: web.Client, from: Int) -> Int {
-  var applied = from
-  while oven.post_json<Instruction>("/sync", json.encode(Report { applied })).next is some(next) {
-    applied = next.number
-  }
-
-  applied
+// Returns the reply's status, whatever it is.
+pub fn try_post(by: web.Client, path: Url, body: Str) -> u16? {
+  by.send(path, web.Request { method: "POST", body: :bytes("application/json", body) }).status()
 }

@@ -3,13 +3,14 @@
 import io
 import ./built
 import ./crowd
+import ./oven { Oven, large_wish }
 
 fn main() {
   for restarts in [false, true] {
     var server = built.start(memory: "128MB")
-    var oven = crowd.register(built.member("/join", "ann"), :largest)
-    bea = oven.share()
-    guests = List.filled_by(200, i => oven.grant(crowd.large_grant(i)))
+    var oven = Oven(built.member("/join", "ann"), :largest)
+    bea = oven.share_with(built.member("/join", "bea"))
+    guests = List.filled_by(200, i => oven.grant(large_wish(i)))
     oven.update()
     for id in guests[..2] { oven.expect_status(id, "active") }
 
@@ -20,7 +21,7 @@ fn main() {
       server = built.start(memory: "128MB")
     }
 
-    oven.take_access_away(guests[0], guests[1], bea)
+    crowd.take_access_away(edit oven, guests[0], guests[1], bea)
     built.stop(server)
     io.remove_tree("data")
   }

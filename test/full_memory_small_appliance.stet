@@ -2,14 +2,17 @@
 // keep calling.
 import ./built
 import ./crowd
+import ./oven { Oven, Wish, kitchen_functions }
 
 fn main() {
   server = built.start(memory: "128MB")
-  var oven =
-    crowd.register(built.member("/join", "ann"), :default, ["bake", "light", "grill", "service"])
-  bea = oven.share()
+  var oven = Oven(built.member("/join", "ann"), :default, kitchen_functions)
+  bea = oven.share_with(built.member("/join", "bea"))
   guests = List.filled_by(4, i => {
-    oven.grant(crowd.grant_body("123e4567-e89b-12d3-a456-42661417400{i}", ["bake", "light"]))
+    oven.grant(Wish {
+      phone: "123e4567-e89b-12d3-a456-42661417400{i}",
+      functions: ["bake", "light"],
+    })
   })
 
   oven.update()
@@ -17,7 +20,7 @@ fn main() {
   var others = crowd.join(15, :largest)
   others.fill_with_large_grants()
   others.update()
-  others.keep_calling(() => oven.take_access_away(guests[0], guests[1], bea))
+  others.keep_calling(() => crowd.take_access_away(edit oven, guests[0], guests[1], bea))
   for id in guests[2..] { oven.expect_status(id, "active") }
   built.stop(server)
 }

@@ -1,126 +1,77 @@
-// Tries the built server on real sockets and files.
-import exec
-import json { Json }
-import web
-import ./built { start, update }
-
-data Registered is Json { id: Text, key: Text }
-data Grant is Json { id: Text, status: Text }
-data Appliance is Json { grants: List<Grant> }
-data Way is Json { withdraw: List<Text>, lets_in: List<Text> }
-data Shortage is Json { waiting: List<Grant>, ways: List<Way> }
-
-fn longest_phone(number: Int) -> Text { number.zero_pad(64) }
-
 // Takes the largest appliance, with all the owners and grants that it may have, through a shortage,
-// a withdrawal and a crash, and then through the longest forecast and some moved ends.
+// a withdrawal and a crash on the built server, and then through the longest forecast and some
+// moved ends.
+import exec
+import ./built
+import ./oven { Oven, Wish, large_wish, longest_phone }
+
+// The last millisecond of the year 9999.
+const latest_end = Moment.from_ms(253_402_300_799_999)
+
+fn largest_wish(number: Int) -> Wish { Wish { ..large_wish(number), holder: "h".repeat(100) } }
+
 fn main() {
-  var server = start()
-  ann = built.member("/join", "ann")
+  var server = built.start()
+  var oven = Oven(built.member("/join", "ann"), :largest, phone: longest_phone(0))
+  for i in 1..50 { oven.add_phone(longest_phone(i)) }
+  guests = List.filled_by(200, i => oven.grant(Wish { ..largest_wish(50 + i), until: latest_end }))
+  oven.update()
+  ask_for_advice(oven)
 
-  functions = List.filled_by(63, i => i.zero_pad(32))
-  registration = json.object()
-    .put("name", "Oven")
-    .put("phone", longest_phone(0))
-    .put("functions", functions)
-    .put("slots", 32)
-    .put("phones_per_entry", 8)
-    .put("functions_per_entry", 8)
-  registered = ann.post_json<Registered>("/appliances", registration.finish())
-  id = registered.id
-  oven = built.client(registered.key)
-
-  for i in 1..50 {
-    owner = json.object().put("holder", "Ann").put("phone", longest_phone(i))
-    _ = ann.post_json<Grant>("/appliances/{id}/owners", owner.finish())
+  oven.withdraw(guests)
+  _ = exec.stop(server, :kill, 0s)
+  server = built.start()
+  if count(oven, "removing") != 24 { panic("the withdrawal is lost, or is complete too soon") }
+  oven.update()
+  if count(oven, "removed") != 200 or count(oven, "active") != 50 {
+    panic("the update didn't finish by edit {oven.applied}")
   }
 
-  for i in 50..250 {
-    grant = json.object()
-      .put("holder", "h".repeat(100))
-      .put("role", "guest")
-      .put("phone", longest_phone(i))
-      .put("functions", functions)
-      .put("until", "9999-01-01T00:00:00Z")
-    _ = ann.post_json<Grant>("/appliances/{id}/grants", grant.finish())
-  }
+  oven.owner.timeout = 40s
+  look_ahead(oven)
+  move_ends(oven)
+  built.stop(server)
+}
 
+fn ask_for_advice(oven: Oven) {
   // The owners take 7 slots, and each 8 guests take 8 more.
-  var applied = update(oven, 0)
-  shortage = ann.get_json<Shortage>("/appliances/{id}/waiting")
-  if shortage.waiting.size != 200 - 24 { panic("{shortage.waiting.size} grants are waiting") }
-  first = shortage.waiting[0].id
-  way = ann.get_json<Shortage>("/appliances/{id}/waiting?grant={first}").ways[0]
-  if not way.lets_in.has(first) { panic("the advice doesn't help") }
+  waiting = oven.shortage().waiting
+  if waiting.size != 200 - 24 { panic("{waiting.size} grants are waiting") }
+  first = waiting[0].id
+  if not oven.ways_for(first)[0].lets_in.has(first) { panic("the advice doesn't help") }
 
   // The last in line needs a seat, and any of the 175 before it would take that first. This takes
   // about a second, and the limit allows for a slow machine.
-  (last, asked_at) = (shortage.waiting[175].id, Clock.monotonic())
-  longest = ann.get_json<Shortage>("/appliances/{id}/waiting?grant={last}").ways[0]
+  (last, asked_at) = (waiting[175].id, Clock.monotonic())
+  longest = oven.ways_for(last)[0]
   took = Clock.monotonic() - asked_at
   if took > 5s { panic("the advice took {took}") }
   if longest.lets_in != [last] or longest.withdraw.size != 1 + 175 {
     panic("the advice withdraws {longest.withdraw.size} grants, and lets in {longest.lets_in}")
   }
-
-  guests = ann.get_json<Appliance>("/appliances/{id}").grants[50..].map(grant => copy grant.id)
-  _ = ann.post_json<Appliance>(
-    "/appliances/{id}/withdrawals",
-    json.object().put("grants", guests).finish(),
-  )
-
-  _ = exec.stop(server, :kill, 0s)
-  server = start()
-  if count(ann, id, "removing") != 24 { panic("the withdrawal is lost, or is complete too soon") }
-  applied = update(oven, applied)
-  if count(ann, id, "removed") != 200 or count(ann, id, "active") != 50 {
-    panic("the update didn't finish by edit {applied}")
-  }
-
-  patient = web.Client { ..ann, timeout: 40s }
-  look_ahead(patient, id, functions)
-  move_ends(patient, id)
-  built.stop(server)
 }
 
 // 175 guests want the table, and 25 bookings with 50 starts and ends take it in turn.
-fn look_ahead(owner: web.Client, id: Str, functions: [Text]) {
+fn look_ahead(oven: Oven) {
   tomorrow = Clock.now().round_down(1s) + 24h
-  for i in 0..200 {
-    is_booked = i >= 175
-    from: Moment? = if is_booked { tomorrow + 2h * (i - 175) } else { none }
-    grant = json.object()
-      .put("holder", "h".repeat(100))
-      .put("role", "guest")
-      .put("phone", longest_phone(50 + i))
-      .put("functions", functions)
-      .put("from", from)
-      .put("until", from.map(start => start + 1h))
-      .put("booked", is_booked)
-    _ = owner.post_json<Grant>("/appliances/{id}/grants", grant.finish())
+  for i in 0..175 { _ = oven.grant(largest_wish(50 + i)) }
+  for i in 0..25 {
+    from = tomorrow + 2h * i
+    _ = oven.grant(Wish { ..largest_wish(225 + i), from, until: from + 1h, booked: true })
   }
 
   // Everyone who gave way has their place back by then. This takes about three seconds.
-  now = owner.get_json<Shortage>("/appliances/{id}/waiting")
-  later = owner.get_json<Shortage>("/appliances/{id}/waiting?at={tomorrow + 50h}")
-  if later.waiting != now.waiting { panic("{later.waiting.size} grants would be waiting") }
+  (now, later) = (oven.shortage().waiting, oven.waiting_at(tomorrow + 50h))
+  if later != now { panic("{later.size} grants would be waiting") }
 }
 
 // The last booking can run on for as long as it likes, since it has nobody to run into.
-fn move_ends(owner: web.Client, id: Str) {
-  before = owner.get_json<Appliance>("/appliances/{id}")
-  body = `{"until":"9999-12-31T23:59:59.999Z"}`
-  for at in [50, 249] {
-    moved = before.grants[at].id
-    _ = owner.request("/appliances/{id}/grants/{moved}", web.Request {
-      method: "PATCH",
-      body: :bytes("application/json", body),
-    })
-  }
-
-  if owner.get_json<Appliance>("/appliances/{id}") != before { panic("a status has changed") }
+fn move_ends(oven: Oven) {
+  before = oven.view()
+  for at in [50, 249] { oven.move_end(before.grants[at].id, latest_end) }
+  if oven.view() != before { panic("a status has changed") }
 }
 
-fn count(owner: web.Client, id: Str, status: Str) -> Int {
-  owner.get_json<Appliance>("/appliances/{id}").grants.count(grant => grant.status == status)
+fn count(oven: Oven, status: Str) -> Int {
+  oven.view().grants.count(grant => grant.status == status)
 }
