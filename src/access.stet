@@ -30,13 +30,13 @@ pub fn viewed(state: State, member_id: Str, id: Str, now: Moment) -> Appliance {
   claim succeeds == (record(state, id) is some(saved) and saved.is_owned_by(member_id))
   claim if succeeds {
     record(state, id) is some(saved)
-      and result.is_shown_for(saved, now)
+      and result.is_advanced_if_due_from(saved, now)
       and result.link == saved.link
       and result.finished == saved.finished
   }
 
   var appliance = load_owned(state, member_id, id)
-  if appliance.is_due(now) { appliance.move_to(now) }
+  if appliance.is_due(now) { appliance.advance_to(now) }
   appliance
 }
 
@@ -48,9 +48,9 @@ pub fn owned(state: State, tx: Tx, id: Str, as_shown: Bool = false) -> Appliance
   claim if succeeds {
     record(state, id) is some(saved)
       and if as_shown {
-        result.is_shown_for(saved, tx.now)
+        result.is_advanced_if_due_from(saved, tx.now)
       } else {
-        result.is_left_of(saved, tx.now)
+        result.is_advanced_from(saved, tx.now)
       }
   }
 
@@ -235,7 +235,7 @@ pub fn sync(edit state: State, tx: Tx, caller: SignedIn<Text>, applied: Int) -> 
 pub fn catch_up(edit state: State, edit tx: Tx, id: Str) {
   claim tx.now == old tx.now and tx.user_id == old tx.user_id
   claim if record(old state, id) is some(saved) {
-    succeeds and record(state, id) is some(left) and left.is_left_of(saved, tx.now)
+    succeeds and record(state, id) is some(left) and left.is_advanced_from(saved, tx.now)
   }
 
   // It changes nothing else that only an owner may.

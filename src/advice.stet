@@ -141,7 +141,7 @@ pub fn a_change_starts_from_what_was_read(
   }
 
   current = access.owned(state, tx, id, as_shown: true) catch _ { return proof_only(false) }
-  prove current.is_shown_for(saved, tx.now) by {
+  prove current.is_advanced_if_due_from(saved, tx.now) by {
     if job_runs { nothing_is_left_due(saved, stored, tx.now) }
   }
 
@@ -163,7 +163,7 @@ proof fn nothing_comes_between(
   then: Moment,
   now: Moment,
 ) {
-  require a.is_left_of(saved, then) and b.is_left_of(saved, now)
+  require a.is_advanced_from(saved, then) and b.is_advanced_from(saved, now)
   require every grant in saved.live {
     grant.has_expired(then) == grant.has_expired(now)
       and grant.starts_after(then) == grant.starts_after(now)
@@ -181,7 +181,7 @@ proof fn nothing_comes_between(
 }
 
 proof fn nothing_is_left_due(saved: Appliance, left: Appliance, now: Moment) {
-  require left.is_left_of(saved, now)
+  require left.is_advanced_from(saved, now)
   claim not left.is_due(now)
 }
 

@@ -58,12 +58,20 @@ pub type Appliance {
   }
 
   // Only a withdrawal or an expiry ends a grant. `move_end` has claims of its own for these two.
-  claim every method except [move_end, withdraw, remove_owner, catch_up, move_to, sync] {
+  claim every method except [move_end, withdraw, remove_owner, catch_up, advance_to, sync] {
     every grant in old @live { @live.has(grant) or @live.has(grant.unbooked()) }
   }
 
   // Only a new owner's phone unbooks one.
-  claim every method except [add_owner, move_end, withdraw, remove_owner, catch_up, move_to, sync] {
+  claim every method except [
+    add_owner,
+    move_end,
+    withdraw,
+    remove_owner,
+    catch_up,
+    advance_to,
+    sync,
+  ] {
     every grant in old @live { @live.has(grant) }
   }
 
@@ -368,23 +376,8 @@ fn Appliance.is_only_held_by(self, member_id: Text, phone: Phone) -> Bool {
     and not @live.any(own => own.phone == phone and own.role is :owner(id) and id != member_id)
 }
 
-// Whether these are the grants and the plan that `earlier` has once every start and end that's due
-// has been taken, as a single change.
-pub spec fn Appliance.is_left_of(self, earlier: Appliance, now: Moment) -> Bool {
-  @live == grant.left_at(earlier.live, now)
-    and @model == earlier.model
-    and @plan
-      == if earlier.live.any(grant => grant.turns_by(now)) {
-        packing.plan(@live, @model.capacity, earlier.plan)
-      } else {
-        earlier.plan
-      }
-}
-
-// The same, except that they're as they were unless a start or an end is due.
-pub spec fn Appliance.is_shown_for(self, earlier: Appliance, now: Moment) -> Bool {
-  if earlier.is_due(now) { @is_left_of(earlier, now) } else { self == earlier }
-}
+// Time doesn't change a record by itself. `advance_to` brings its grants and its plan up to a time,
+// and `catch_up` does that and then finishes the removals that it can.
 
 // Whether a start or an end has come that the record has yet to take.
 pub fn Appliance.is_due(self, now: Moment) -> Bool {
@@ -396,17 +389,14 @@ pub fn Appliance.is_due(self, now: Moment) -> Bool {
   @live.any(grant => grant.has_expired(now) or (grant.is_scheduled and not grant.starts_after(now)))
 }
 
-pub fn Appliance.catch_up(edit self, now: Moment) {
-  claim @is_left_of(old self, now)
-
-  @move_to(now)
-  @finish_removals()
-}
-
-// Like `catch_up`, for a copy that won't be saved. It leaves expired grants `removing`, since the
-// saved record can still hand them out, in a call that's under way or after the clock is set back.
-pub fn Appliance.move_to(edit self, now: Moment) {
-  claim @is_left_of(old self, now)
+// Takes every start and end that's due, as a single change. If the clock has been set back to
+// before a grant's start, that grant is scheduled again, which `is_due` doesn't count as due.
+//
+// It leaves expired grants `removing`, so a read can use it on a copy. Until their end is saved,
+// the stored record can still hand them out, in a call that's under way or after the clock is set
+// back.
+pub fn Appliance.advance_to(edit self, now: Moment) {
+  claim @is_advanced_from(old self, now)
   claim @link == old @link and @finished == old @finished
 
   // A grant is scheduled until exactly its start.
@@ -447,6 +437,32 @@ pub fn Appliance.move_to(edit self, now: Moment) {
   if needs_plan { @plan = packing.plan(@live, @model.capacity, @plan) }
 }
 
+// This is only for a record that will be saved, since it may finish a grant that has just expired.
+pub fn Appliance.catch_up(edit self, now: Moment) {
+  claim @is_advanced_from(old self, now)
+
+  @advance_to(now)
+  @finish_removals()
+}
+
+// Whether these are the grants and the plan that `earlier` has once it's advanced to `now`.
+pub spec fn Appliance.is_advanced_from(self, earlier: Appliance, now: Moment) -> Bool {
+  @live == grant.left_at(earlier.live, now)
+    and @model == earlier.model
+    and @plan
+      == if earlier.live.any(grant => grant.turns_by(now)) {
+        packing.plan(@live, @model.capacity, earlier.plan)
+      } else {
+        earlier.plan
+      }
+}
+
+// Whether this is `earlier` as a read sees it: advanced to `now` if a start or an end is due, and
+// otherwise untouched. So setting the clock back doesn't by itself change what a read sees.
+pub spec fn Appliance.is_advanced_if_due_from(self, earlier: Appliance, now: Moment) -> Bool {
+  if earlier.is_due(now) { @is_advanced_from(earlier, now) } else { self == earlier }
+}
+
 // The next start or end.
 pub fn Appliance.next_expiry(self) -> Moment? {
   claim every grant in @live {
@@ -473,7 +489,7 @@ pub fn Appliance.forecast(self, at: Moment) -> Appliance {
   )
 
   var later = copy self
-  for moment in moments { later.move_to(moment) }
+  for moment in moments { later.advance_to(moment) }
   later
 }
 
@@ -556,7 +572,7 @@ pub fn Appliance.sync(edit self, applied: Int, now: Moment) {
   @link.judge_report(applied)
   if @link.out_of_step { return }
 
-  @move_to(now)
+  @advance_to(now)
   prove every wish in @live {
     wish.is_scheduled or not (wish.starts_after(now) or wish.has_expired(now))
   }

@@ -165,7 +165,7 @@ pub type Change =
   | withdraw(List<Text>)
   | remove_owner(Text)
   | catch_up
-  | move_to
+  | advance_to
   | replace_key(Text)
   | end_key
 
@@ -180,7 +180,7 @@ pub fn World.change(edit self, change: Change, now: Moment) {
     :withdraw(ids) => service.withdraw(ids, now)
     :remove_owner(member_id) => service.remove_owner(member_id, now)
     :catch_up => service.catch_up(now)
-    :move_to => service.move_to(now)
+    :advance_to => service.advance_to(now)
     :replace_key(key_id) => service.replace_key(key_id)
     :end_key => service.end_key()
   }
