@@ -40,52 +40,49 @@ pub fn viewed(state: State, member_id: Str, id: Str, now: Moment) -> Appliance {
   appliance
 }
 
-// The same for a change, where an expired grant may also be finished. It follows a clock that has
-// been set back, unless it's to start from the appliance `as_shown` to a read.
-pub fn owned(state: State, tx: Tx, id: Str, as_shown: Bool = false) -> Appliance {
+// Returns the appliance for an owner to change and pass to `save_owned`. Someone else's gets 404.
+// It has caught up with the change's time, even if the clock has been set back.
+pub fn owned(state: State, tx: Tx, id: Str) -> Appliance {
   claim if succeeds { result.is_owned_by(tx.user_id) }
   claim succeeds == (record(state, id) is some(saved) and saved.is_owned_by(tx.user_id))
   claim if succeeds {
-    record(state, id) is some(saved)
-      and if as_shown {
-        result.is_advanced_if_due_from(saved, tx.now)
-      } else {
-        result.is_advanced_from(saved, tx.now)
-      }
+    record(state, id) is some(saved) and result.is_advanced_from(saved, tx.now)
   }
 
   var appliance = load_owned(state, tx.user_id, id)
-  if appliance.is_due(tx.now) or not as_shown { appliance.catch_up(tx.now) }
+  appliance.catch_up(tx.now)
+  appliance
+}
+
+// Like `owned`, but it has the grants and the plan that `viewed` shows, so a clock that has been
+// set back doesn't change them. A withdrawal starts from this, so that a way does what it said.
+pub fn owned_as_viewed(state: State, tx: Tx, id: Str) -> Appliance {
+  claim if succeeds { result.is_owned_by(tx.user_id) }
+  claim succeeds == (record(state, id) is some(saved) and saved.is_owned_by(tx.user_id))
+  claim if succeeds {
+    record(state, id) is some(saved) and result.is_advanced_if_due_from(saved, tx.now)
+  }
+
+  var appliance = load_owned(state, tx.user_id, id)
+  if appliance.is_due(tx.now) { appliance.catch_up(tx.now) }
   appliance
 }
 
 // Saves an owner's change, and returns the appliance as it then is.
-pub fn change_owned(
-  edit state: State,
-  edit tx: Tx,
-  id: Str,
-  change: fn(edit Appliance) fails error.Error,
-  as_shown: Bool = false,
-) -> Appliance {
+pub fn save_owned(edit state: State, edit tx: Tx, id: Str, take changed: Appliance) -> Appliance {
   claim if succeeds { record(state, id) == result }
-  claim if succeeds {
-    record(old state, id) is some(saved) and saved.is_owned_by(old tx.user_id)
-  }
-
+  claim succeeds == (record(old state, id) is some(saved) and saved.is_owned_by(old tx.user_id))
   claim state.appliances.differs_only_at(old state.appliances, id)
   claim identical(state.invitations, old state.invitations) and tx.user_id == old tx.user_id
 
-  before = owned(state, tx, id, as_shown)
-  var appliance = copy before
-  change(edit appliance)
-
   // Someone who is no longer an owner mustn't see the appliance by repeating an old request.
-  for grant in before.live {
-    if grant.role is :owner(member_id) and not appliance.is_owned_by(member_id) {
+  for grant in load_owned(state, tx.user_id, id).live {
+    if grant.role is :owner(member_id) and not changed.is_owned_by(member_id) {
       tx.withhold_stored_responses(member_id)
     }
   }
 
+  var appliance = changed
   end_key_if_exposed(edit tx, id, edit appliance)
   save(edit state, id, appliance)
   appliance

@@ -140,7 +140,7 @@ pub fn a_change_starts_from_what_was_read(
     if grant.is_owner() { stored.live.has(grant) }
   }
 
-  current = access.owned(state, tx, id, as_shown: true) catch _ { return proof_only(false) }
+  current = access.owned_as_viewed(state, tx, id) catch _ { return proof_only(false) }
   prove current.is_advanced_if_due_from(saved, tx.now) by {
     if job_runs { nothing_is_left_due(saved, stored, tx.now) }
   }

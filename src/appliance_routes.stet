@@ -92,10 +92,11 @@ fn replace_key(caller: SignedIn<Text>, request: Request, id: Str) -> Response {
   token = auth.new_token()
   database.write(request, memory.gauge().author(caller), (state, tx) => {
     tx.allow_when_full()  // An owner's removal may be waiting for the new key.
-    _ = access.owned(state, tx, id)
+    var appliance = access.owned(state, tx, id)
     api_keys.revoke_team_keys(edit tx, id)
     key = api_keys.add(edit tx, caller, "appliance", token, rights: :team(id))
-    _ = access.change_owned(edit state, edit tx, id, appliance => appliance.replace_key(key.id))
+    appliance.replace_key(key.id)
+    _ = access.save_owned(edit state, edit tx, id, appliance)
     http.empty(201).with_token("key", token)
   })
 }

@@ -89,7 +89,7 @@ fn add_grant(caller: SignedIn<Text>, request: Request, id: Str, new: NewGrant) -
   }
 
   claim before views.of_live_grant(shown, added) {
-    access.change_owned(id: id) returned shown
+    access.save_owned(id: id) returned shown
       and Appliance.add_grant(new: added) returned _
       and shown.live.has(added)
   }
@@ -112,7 +112,9 @@ fn add_grant(caller: SignedIn<Text>, request: Request, id: Str, new: NewGrant) -
     }.as_of(tx.now)
 
     added.check_times(tx.now)
-    changed = access.change_owned(edit state, edit tx, id, appliance => appliance.add_grant(added))
+    var appliance = access.owned(state, tx, id)
+    appliance.add_grant(added)
+    changed = access.save_owned(edit state, edit tx, id, appliance)
     gauge.check_room(state)
     Created(views.of_live_grant(changed, added)).respond()
   })
@@ -139,7 +141,7 @@ fn move_end(
   }
 
   claim before views.of_live_grant(shown, moved) {
-    access.change_owned(id: id) returned shown and shown.live.has(moved) and moved.id == grant_id
+    access.save_owned(id: id) returned shown and shown.live.has(moved) and moved.id == grant_id
   }
 
   until = end_of(new.until)
@@ -153,12 +155,9 @@ fn move_end(
       }
     }
 
-    now = tx.now
-    var old_end: Moment? = none
-    changed = access.change_owned(edit state, edit tx, id, appliance => {
-      old_end = appliance.move_end(grant_id, until, now)
-    })
-
+    var appliance = access.owned(state, tx, id)
+    old_end = appliance.move_end(grant_id, until, tx.now)
+    changed = access.save_owned(edit state, edit tx, id, appliance)
     if not grant.is_later(until, old_end) {
       tx.allow_when_full()
     } else if ignores_its_key {
@@ -176,21 +175,16 @@ data Withdrawal is Json { grants: GrantIds }
 // The reply shows the whole appliance, since other grants may have gained or lost their place.
 fn withdraw(caller: SignedIn<Text>, request: Request, id: Str, withdrawal: Withdrawal) -> Response {
   claim before views.of_appliance(_, shown) {
-    access.change_owned(id: id) returned shown
+    access.save_owned(id: id) returned shown
       and Appliance.withdraw(ids: withdrawal.grants) returned _
       and not shown.live.any(grant => withdrawal.grants.has(grant.id))
   }
 
   database.write(request, memory.gauge().author(caller), (state, tx) => {
     tx.allow_when_full()
-    now = tx.now
-    changed = access.change_owned(
-      edit state,
-      edit tx,
-      id,
-      appliance => appliance.withdraw(withdrawal.grants, now),
-      as_shown: true,  // So that a way does what it said, even if the clock has been set back.
-    )
+    var appliance = access.owned_as_viewed(state, tx, id)
+    appliance.withdraw(withdrawal.grants, tx.now)
+    changed = access.save_owned(edit state, edit tx, id, appliance)
     http.json_of(200, views.of_appliance(id, changed))
   })
 }

@@ -35,6 +35,8 @@ import ./set_back
 claim never uses private_rows.read_as except [
   access.viewed,
   access.owned,
+  access.owned_as_viewed,
+  access.save_owned,
   access.accept_invitation,
   access.sync,
   access.catch_up,
@@ -42,6 +44,11 @@ claim never uses private_rows.read_as except [
   access.end_exposed_key,
   state.State.rules,
 ]
+
+// An owner's change starts from the record, brought up to that change's time.
+claim before access.save_owned(_, _, id, _) inside http.run_route {
+  access.owned(id: id) returned _ or access.owned_as_viewed(id: id) returned _
+}
 
 // Nothing else takes an edit or confirms one.
 claim never uses appliance.Appliance.sync except [access.sync]
@@ -76,13 +83,13 @@ claim before members.sign_up_by_name(_, _) inside http.run_route {
 // forecast from what it read.
 claim before views.of_appliance(id, shown) inside http.run_route {
   access.viewed(id: id) returned shown
-    or access.change_owned(id: id) returned shown
+    or access.save_owned(id: id) returned shown
     or access.register(id: id, appliance: shown) called
 }
 
 claim before views.of_live_grant(shown, _) inside http.run_route {
   access.viewed returned shown
-    or access.change_owned returned shown
+    or access.save_owned returned shown
     or access.accept_invitation returned shown
     or access.register(appliance: shown) called
     or appliance.Appliance.forecast returned shown

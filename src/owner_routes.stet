@@ -41,7 +41,11 @@ fn add_owner(caller: SignedIn<Text>, request: Request, id: Str, new: NewOwner) -
     added = grant.for_owner(tx.new_id(), tx.user_id, new.holder, new.phone)
     changed = match new.code {
       some(code) => access.accept_invitation(edit state, tx, id, code, added)
-      none => access.change_owned(edit state, edit tx, id, appliance => appliance.add_owner(added))
+      none => {
+        var appliance = access.owned(state, tx, id)
+        appliance.add_owner(added)
+        access.save_owned(edit state, edit tx, id, appliance)
+      }
     }
 
     gauge.check_room(state)
@@ -52,7 +56,7 @@ fn add_owner(caller: SignedIn<Text>, request: Request, id: Str, new: NewOwner) -
 // It's all one change, so that they can't stay by adding a phone or a grant meanwhile.
 fn remove_owner(caller: SignedIn<Text>, request: Request, id: Str, member: Text) -> Response {
   claim before views.of_appliance(_, shown) {
-    access.change_owned(id: id) returned shown
+    access.save_owned(id: id) returned shown
       and any Appliance.remove_owner(left, removed, _) returned _ {
         removed == member and left.live == shown.live
       }
@@ -60,10 +64,9 @@ fn remove_owner(caller: SignedIn<Text>, request: Request, id: Str, member: Text)
 
   database.write(request, memory.gauge().author(caller), (state, tx) => {
     tx.allow_when_full()
-    now = tx.now
-    changed =
-      access.change_owned(edit state, edit tx, id, appliance => appliance.remove_owner(member, now))
-
+    var appliance = access.owned(state, tx, id)
+    appliance.remove_owner(member, tx.now)
+    changed = access.save_owned(edit state, edit tx, id, appliance)
     http.json_of(200, views.of_appliance(id, changed))
   })
 }

@@ -1,6 +1,6 @@
 // Proves that someone else's appliance can't be told from one that doesn't exist. Nothing calls
 // this code. It covers the routes that name an appliance, each of which gets it from `viewed`,
-// `owned` or an invitation.
+// `owned`, `owned_as_viewed` or an invitation.
 import error
 import sha256
 import server/private_rows { Private }
@@ -11,13 +11,19 @@ import ./grant { Label }
 import ./state { State }
 import ./table { Phone }
 
-pub type Attempt = read(Moment) | change | join(code: Text, holder: Label, phone: Phone)
+pub type Attempt =
+  | read(Moment)
+  | change
+  | withdrawal
+  | join(code: Text, holder: Label, phone: Phone)
+
 type Outcome = got(Appliance) | refused(error.Error)
 
 fn outcome_of(state: State, tx: Tx, id: Str, attempt: Attempt) -> Outcome {
   found = match attempt {
     :read(now) => access.viewed(state, tx.user_id, id, now)
     :change => access.owned(state, tx, id)
+    :withdrawal => access.owned_as_viewed(state, tx, id)
     :join(code, holder, phone) => {
       var draft = copy state
 
