@@ -70,7 +70,10 @@ pub fn owned_as_viewed(state: State, tx: Tx, id: Str) -> Appliance {
 
 // Saves an owner's change, and returns the appliance as it then is.
 pub fn save_owned(edit state: State, edit tx: Tx, id: Str, take changed: Appliance) -> Appliance {
-  claim if succeeds { record(state, id) == result }
+  claim if succeeds {
+    record(state, id) == result and result.live == (old changed).live
+  }
+
   claim succeeds == (record(old state, id) is some(saved) and saved.is_owned_by(old tx.user_id))
   claim state.appliances.differs_only_at(old state.appliances, id)
   claim identical(state.invitations, old state.invitations) and tx.user_id == old tx.user_id

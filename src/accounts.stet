@@ -17,7 +17,7 @@ pub fn add_routes(edit router: http.Router<Text>) {
 
 // server/members limits the rate of these two itself.
 fn join(_: Anyone<NoLimit>, request: Request) -> Response {
-  memory.gauge().check_room(database.state())
+  memory.refuse_if_full()
   members.sign_up_by_name(request, database)
 }
 

@@ -165,7 +165,7 @@ pub fn Appliance.add_grant(edit self, take new: Grant) {
     fail error.conflict("an appliance can have {max_grants} grants at a time", "too_many_grants")
   }
 
-  if new.is_booked { check_room(@live + [new], @model.capacity) }
+  if new.is_booked { check_bookings_fit(@live + [new], @model.capacity) }
 
   is_in_force = not new.is_scheduled
   @live.push(new)
@@ -173,7 +173,7 @@ pub fn Appliance.add_grant(edit self, take new: Grant) {
   @finish_removals()
 }
 
-fn check_room(grants: [Grant], capacity: Capacity) {
+fn check_bookings_fit(grants: [Grant], capacity: Capacity) {
   if not booking.refused(grants, capacity).is_empty() {
     fail error.conflict("owners and other bookings need the table for some of that time", "no_room")
   }
@@ -221,7 +221,9 @@ pub fn Appliance.move_end(edit self, id: Text, until: Moment?, now: Moment) -> M
   live[at].check_times(now)
 
   // A booking that runs on could take the place that another was promised.
-  if was.is_booked and grant.is_later(until, was.until) { check_room(live, @model.capacity) }
+  if was.is_booked and grant.is_later(until, was.until) {
+    check_bookings_fit(live, @model.capacity)
+  }
 
   @live = live
   was.until

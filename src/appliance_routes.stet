@@ -50,14 +50,12 @@ fn Registration.model(self) -> Model {
 fn register(caller: SignedIn<Text>, request: Request, new: Registration) -> Response {
   model = new.model()
   token = auth.new_token()
-  gauge = memory.gauge()
-  database.write(request, caller, (state, tx) => {
+  memory.write_addition(request, caller, (state, tx) => {
     id = tx.new_id()
     key = api_keys.add(edit tx, caller, "appliance", token, rights: :team(id))
     owner = grant.for_owner(tx.new_id(), tx.user_id, new.holder, new.phone)
     appliance = Appliance(model, key.id, owner)
     access.register(edit state, id, appliance)
-    gauge.check_room(state)
     Created(views.of_appliance(id, appliance)).respond().with_token("key", token)
   })
 }
@@ -87,11 +85,11 @@ fn show(caller: SignedIn<Text>, request: Request, id: Str) -> views.ApplianceVie
   database.read(request, state => views.of_appliance(id, access.viewed(state, caller.id, id, now)))
 }
 
-// The old key stops working at once. The table and its edit numbers carry on.
+// The old key stops working at once. The table and its edit numbers carry on. This counts as
+// taking access away, since an owner's removal may be waiting for the new key.
 fn replace_key(caller: SignedIn<Text>, request: Request, id: Str) -> Response {
   token = auth.new_token()
-  database.write(request, memory.gauge().author(caller), (state, tx) => {
-    tx.allow_when_full()  // An owner's removal may be waiting for the new key.
+  memory.write_taking_away(request, caller, (state, tx) => {
     var appliance = access.owned(state, tx, id)
     api_keys.revoke_team_keys(edit tx, id)
     key = api_keys.add(edit tx, caller, "appliance", token, rights: :team(id))

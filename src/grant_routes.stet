@@ -97,8 +97,7 @@ fn add_grant(caller: SignedIn<Text>, request: Request, id: Str, new: NewGrant) -
   error.check(not new.booked or new.until is some(some(_)), "a booking has to end", "needs_until")
   until = end_of(new.until)
   from = new.from.map(text => start_of(text))
-  gauge = memory.gauge()
-  database.write(request, caller, (state, tx) => {
+  memory.write_addition(request, caller, (state, tx) => {
     NewGrant { holder, role, phone, functions, booked, .. } = new
     added = Grant {
       id: tx.new_id(),
@@ -115,7 +114,6 @@ fn add_grant(caller: SignedIn<Text>, request: Request, id: Str, new: NewGrant) -
     var appliance = access.owned(state, tx, id)
     appliance.add_grant(added)
     changed = access.save_owned(edit state, edit tx, id, appliance)
-    gauge.check_room(state)
     Created(views.of_live_grant(changed, added)).respond()
   })
 }
@@ -145,9 +143,7 @@ fn move_end(
   }
 
   until = end_of(new.until)
-  gauge = memory.gauge()
-  ignores_its_key = not gauge.keeps_keys and request.header("idempotency-key") is not none
-  database.write(request, gauge.author(caller), (state, tx) => {
+  memory.write_move(request, caller, (state, tx, move) => {
     // An end that's sooner is let through when memory is full.
     claim after Appliance.move_end(_, _, recorded, _) returned replaced {
       if recorded is some(end) and (replaced is none or (replaced is some(was) and end < was)) {
@@ -157,13 +153,8 @@ fn move_end(
 
     var appliance = access.owned(state, tx, id)
     old_end = appliance.move_end(grant_id, until, tx.now)
+    move.admit(edit tx, old_end, until)
     changed = access.save_owned(edit state, edit tx, id, appliance)
-    if not grant.is_later(until, old_end) {
-      tx.allow_when_full()
-    } else if ignores_its_key {
-      fail memory.full()  // It may be a late retry, which would undo a sooner end.
-    }
-
     moved = changed.live.first_where(grant => grant.id == grant_id) else panic("it hasn't ended")
     http.json_of(200, views.of_live_grant(changed, moved))
   })
@@ -180,8 +171,7 @@ fn withdraw(caller: SignedIn<Text>, request: Request, id: Str, withdrawal: Withd
       and not shown.live.any(grant => withdrawal.grants.has(grant.id))
   }
 
-  database.write(request, memory.gauge().author(caller), (state, tx) => {
-    tx.allow_when_full()
+  memory.write_taking_away(request, caller, (state, tx) => {
     var appliance = access.owned_as_viewed(state, tx, id)
     appliance.withdraw(withdrawal.grants, tx.now)
     changed = access.save_owned(edit state, edit tx, id, appliance)

@@ -72,11 +72,11 @@ claim before appliance.Appliance.sync(_, _, _) inside http.run_route {
 // So is making an end sooner, as the one route that moves an end claims.
 claim never uses appliance.Appliance.move_end except [grant_routes.move_end]
 
-// In any route, nothing is created unless that leaves room for those steps.
-claim before http.Created.new(_) inside http.run_route { memory.Gauge.check_room returned _ }
+// Nothing is created unless that leaves room for those steps, as `write_addition` claims of itself.
+claim before http.Created.new(_) inside memory.write_addition { memory.Gauge.read returned _ }
 
 claim before members.sign_up_by_name(_, _) inside http.run_route {
-  memory.Gauge.check_room returned _
+  memory.Gauge.refuse_if_full returned _
 }
 
 // Whatever a route shows of an appliance, that request has read as an owner, or is saving, or has

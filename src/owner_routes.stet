@@ -24,10 +24,8 @@ data InvitationView is Json { code: Text, until: Moment }
 
 fn invite(caller: SignedIn<Text>, request: Request, id: Str) -> Response {
   code = codec.hex(Random.bytes(16))
-  gauge = memory.gauge()
-  database.write(request, caller, (state, tx) => {
+  memory.write_addition(request, caller, (state, tx) => {
     until = access.invite(edit state, tx, id, code)
-    gauge.check_room(state)
     Created(InvitationView { code, until }).respond()
   })
 }
@@ -36,8 +34,7 @@ data NewOwner is Json { holder: Label, phone: Phone, code: Text? }
 
 // Puts a phone of the caller's in control. They need an invitation's code unless they're an owner.
 fn add_owner(caller: SignedIn<Text>, request: Request, id: Str, new: NewOwner) -> Response {
-  gauge = memory.gauge()
-  database.write(request, caller, (state, tx) => {
+  memory.write_addition(request, caller, (state, tx) => {
     added = grant.for_owner(tx.new_id(), tx.user_id, new.holder, new.phone)
     changed = match new.code {
       some(code) => access.accept_invitation(edit state, tx, id, code, added)
@@ -48,7 +45,6 @@ fn add_owner(caller: SignedIn<Text>, request: Request, id: Str, new: NewOwner) -
       }
     }
 
-    gauge.check_room(state)
     Created(views.of_live_grant(changed, added)).respond()
   })
 }
@@ -62,8 +58,7 @@ fn remove_owner(caller: SignedIn<Text>, request: Request, id: Str, member: Text)
       }
   }
 
-  database.write(request, memory.gauge().author(caller), (state, tx) => {
-    tx.allow_when_full()
+  memory.write_taking_away(request, caller, (state, tx) => {
     var appliance = access.owned(state, tx, id)
     appliance.remove_owner(member, tx.now)
     changed = access.save_owned(edit state, edit tx, id, appliance)
