@@ -54,11 +54,8 @@ fn for_tables(appliance: Appliance, outlook: Outlook) -> Int {
     return 2 * appliance.model.capacity.slots * size_of(outlook.widest)
   }
 
-  appliance.plan.entries.sum(entry => if appliance.link.slots.has(entry) {
-    0
-  } else {
-    size_of(entry)
-  })
+  confirmed = appliance.link.slots
+  appliance.plan.entries.sum(entry => if confirmed.has(entry) { 0 } else { size_of(entry) })
 }
 
 // What an edit allows is remembered if it's replaced before it's acknowledged. That can happen to
