@@ -18,7 +18,7 @@ pub data Standing {
 }
 
 // Whether the claims count in a plan for these grants, because one of the bookings is over.
-pub fn Standing.is_due(self, in_force: [Grant]) -> Bool {
+pub fn Standing.claims_apply(self, in_force: [Grant]) -> Bool {
   not @claims.is_empty()
     and @bookings.any(id => not in_force.any(grant => grant.id == id and grant.is_booked))
 }

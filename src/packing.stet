@@ -107,13 +107,16 @@ pub proof fn scheduled_grants_dont_matter(
 }
 
 // The usual `max_retries` is enough to go round the longest queue once more, or a short one often.
+//
+// `rivals` has to make the very searches that this makes for each grant's first turn, so change the
+// two together. packing.tests compares them.
 fn propose(grants: [Grant], capacity: Capacity, previous: Plan, max_retries: Size = 250) -> Plan {
-  (settled, waiting) = in_turn(grants, capacity, previous)
-  queue = settled + waiting
-  var packer = Packer(queue, capacity, previous.entries, steps_to_plan(capacity))
-  packer.known = known_layouts(queue, capacity, previous)
-  if not packer.try_all(queue.size) {
-    packer.place_in_turn(min(settled.size, queue.size - 1))
+  Queue { front, contested, back } = Queue(grants, capacity, previous)
+  together = front.size + contested.size
+  queue = front + contested + back
+  var packer = Packer.for_plan(queue, capacity, previous)
+  if not packer.try_everyone() {
+    packer.place_in_turn(min(together, queue.size - 1))
     packer.retry_passed_over(max_retries)
   }
 
@@ -125,73 +128,17 @@ fn propose(grants: [Grant], capacity: Capacity, previous: Plan, max_retries: Siz
   Plan { entries: made.entries, placed: made.placed, standing }
 }
 
-// The search can miss a fit, so there's a table to fall back on for those who were promised a
-// place: the bookings, and the grants that gave way to one.
-fn known_layouts(in_force: [Grant], capacity: Capacity, previous: Plan) -> List<Layout> {
-  var known = List<Layout>()
-  if previous.standing.is_due(in_force) { known += previous.standing.layouts }
-  if in_force.any(grant => grant.is_booked) {
-    promised = in_force.filter(grant => grant.is_owner() or grant.is_booked)
-    placed = promised.map(grant => copy grant.id)
-    known.push(Layout { entries: booking.layout(promised, capacity), placed })
-  }
-
-  known
-}
-
-// Returns the owners' grants, the bookings and those that had a place or have a claim that's due,
-// and then the rest that are in force. If there are more owners' phones than the table has seats,
-// the extra ones go last, or others would give way to them in vain.
-fn in_turn(grants: [Grant], capacity: Capacity, previous: Plan) -> (List<Grant>, List<Grant>) {
-  var queue = grants.filter(grant => not grant.is_scheduled)
-  queue.sort_by(
-    grant => (not grant.is_owner(), not grant.is_booked, not previous.placed.has(grant.id))
-  )
-  owners = Set.of(queue.filter(grant => grant.is_owner()).map(grant => copy grant.phone)).keys()
-  seated = owners.first_items(capacity.slots * capacity.phones_per_entry)
-  queue.sort_by(grant => grant.is_owner() and not seated.has(grant.phone))
-  var settled = queue.count(grant => {
-    if grant.is_owner() {
-      seated.has(grant.phone)
-    } else {
-      grant.is_booked or previous.placed.has(grant.id)
-    }
-  })
-
-  if previous.standing.is_due(queue) {
-    promised = queue[..settled].count(grant => grant.is_owner() or grant.is_booked)
-    others = queue.split_off(promised)
-    queue += previous.standing.in_order(others, previous.placed)
-    last_claim = queue.find_last_where(grant => {
-      previous.placed.has(grant.id) or previous.standing.has_claim(grant.id)
-    })
-
-    if last_claim is some(at) { settled = max(settled, at + 1) }
-  }
-
-  rest = queue.split_off(settled)
-  (queue, rest)
-}
-
 // Returns the ids of the waiting grants that would keep `asked` out on its first turn, by going
 // before it. This goes down the queue once, with the very searches that `propose` would make if
 // they were withdrawn. It doesn't count on a retry, since later grants go before that.
 pub fn rivals(asked: Grant, grants: [Grant], capacity: Capacity, previous: Plan) -> List<Text> {
-  var (settled, waiting) = in_turn(grants, capacity, previous)
+  Queue { front, contested, back } = Queue(grants, capacity, previous)
+  var packer = Packer.for_plan(front, capacity, previous)
+  packer.place_in_turn(front.size)
 
   // A waiting grant that has a claim may be a rival too, or be the one that's asked about.
-  claimant = settled.find_where(
-    grant => grant.is_movable() and not grant.is_booked and not previous.placed.has(grant.id)
-  )
-  if claimant is some(at) { waiting = settled.split_off(at) + waiting }
-
-  var packer = Packer(settled, capacity, previous.entries, steps_to_plan(capacity))
-  packer.known = known_layouts(settled, capacity, previous)
-  packer.searches += 1  // For the one that tries everyone at once.
-  packer.place_in_turn(settled.size)
-
   var found = List<Text>()
-  for ahead in waiting {
+  for ahead in contested + back {
     if ahead.id == asked.id { break }
     var if_spared = copy packer
     _ = if_spared.offer_place(ahead)
@@ -202,11 +149,66 @@ pub fn rivals(asked: Grant, grants: [Grant], capacity: Capacity, previous: Plan)
   found
 }
 
+// The grants that are in force, in the order in which they're offered a place:
+// 1. The owners' phones that the table has seats for.
+// 2. The bookings.
+// 3. The other grants that have a place.
+// 4. The other grants that are waiting.
+// 5. The owners' phones that it has no seat for, since others would give way to them in vain.
+//
+// Within each, those that have a place go first, and then the oldest. When claims apply, they
+// reorder the last three. A plan tries `front` and `contested` together, and the rest one by one.
+data Queue {
+  front: List<Grant>,           // All that come before the first ordinary grant that's waiting.
+  contested: List<Grant> = [],  // From there to the last that has a place or a claim that applies.
+  back: List<Grant>,
+}
+
+fn Queue.new(grants: [Grant], capacity: Capacity, previous: Plan) -> Queue {
+  var in_force = grants.filter(grant => not grant.is_scheduled)
+  in_force.sort_by(grant => not previous.placed.has(grant.id))
+  claims_apply = previous.standing.claims_apply(in_force)
+  owners = Set.of(in_force.filter(grant => grant.is_owner()).map(grant => copy grant.phone)).keys()
+  with_seats = owners.first_items(capacity.slots * capacity.phones_per_entry)
+
+  var seated = List<Grant>(), bookings = List<Grant>(), placed = List<Grant>()
+  var waiting = List<Grant>(), unseated = List<Grant>()
+  for grant in take in_force {
+    if grant.is_owner() {
+      if with_seats.has(grant.phone) { seated.push(grant) } else { unseated.push(grant) }
+    } else if grant.is_booked {
+      bookings.push(grant)
+    } else if previous.placed.has(grant.id) {
+      placed.push(grant)
+    } else {
+      waiting.push(grant)
+    }
+  }
+
+  if claims_apply {
+    return Queue.by_claims(seated + bookings, placed + waiting + unseated, previous)
+  }
+
+  Queue { front: seated + bookings + placed, back: waiting + unseated }
+}
+
+// No claim goes before those who were `promised` a place.
+fn Queue.by_claims(take promised: List<Grant>, others: [Grant], previous: Plan) -> Queue {
+  var ordered = previous.standing.in_order(others, previous.placed)
+  last = ordered.find_last_where(
+    grant => previous.placed.has(grant.id) or previous.standing.has_claim(grant.id)
+  )
+  back = ordered.split_off(last.map(at => at + 1) else 0)
+  first = ordered.find_where(grant => not grant.is_owner() and not previous.placed.has(grant.id))
+  contested = ordered.split_off(first else ordered.size)
+  Queue { front: promised + ordered, contested, back }
+}
+
 // Searches for entries that serve all of these grants. They're unchecked, so they're only for
 // advice.
 pub fn fit(grants: [Grant], capacity: Capacity, start: [Entry], max_steps: Size) -> List<Entry>? {
   var packer = Packer(grants, capacity, start, max_steps)
-  if packer.try_all(grants.size) { packer.layout().entries } else { none }
+  if packer.try_everyone() { packer.layout().entries } else { none }
 }
 
 // Holds the grants as cover.stet's numbers, and the last blocks that were found.
@@ -219,7 +221,7 @@ type Packer {
   blocks: List<Block> = [],
   known: List<Layout> = [],
   max_steps: Size,
-  searches: Int = 0,
+  turns: Int = 0,  // The searches that have been made for part of the queue.
 }
 
 data Wish { id: Text, phone: Int, functions: u64 }
@@ -229,6 +231,26 @@ fn Packer.new(grants: [Grant], capacity: Capacity, start: [Entry], max_steps: Si
   for grant in grants { packer.enqueue(grant) }
   packer.blocks = packer.as_blocks(start)
   packer
+}
+
+fn Packer.for_plan(in_force: [Grant], capacity: Capacity, previous: Plan) -> Packer {
+  var packer = Packer(in_force, capacity, previous.entries, steps_to_plan(capacity))
+  packer.known = known_layouts(in_force, capacity, previous)
+  packer
+}
+
+// The search can miss a fit, so there's a table to fall back on for those who were promised a
+// place: the bookings, and the grants that gave way to one.
+fn known_layouts(in_force: [Grant], capacity: Capacity, previous: Plan) -> List<Layout> {
+  var known = List<Layout>()
+  if previous.standing.claims_apply(in_force) { known += previous.standing.layouts }
+  if in_force.any(grant => grant.is_booked) {
+    promised = in_force.filter(grant => grant.is_owner() or grant.is_booked)
+    placed = promised.map(grant => copy grant.id)
+    known.push(Layout { entries: booking.layout(promised, capacity), placed })
+  }
+
+  known
 }
 
 fn Packer.as_blocks(self, entries: [Entry]) -> List<Block> {
@@ -258,9 +280,18 @@ fn as_bits(functions: [Function], granted: Set<Function>) -> u64 {
   bits
 }
 
-fn Packer.try_all(edit self, count: Int) -> Bool {
+// This gets all of the steps. If it fails it changes nothing, so `rivals` can do without it.
+fn Packer.try_everyone(edit self) -> Bool { @try_first(@wishes.size, copy @max_steps) }
+
+// Each later search gets fewer steps than the last, so that a long queue doesn't take much longer.
+fn Packer.start_turn(edit self) -> Size {
+  @turns += 1
+  @max_steps / (@turns + 1)
+}
+
+fn Packer.try_first(edit self, count: Int, steps: Size) -> Bool {
   chosen = List.filled_by(count, i => i)
-  if @try_placing(chosen) { return true }
+  if @try_placing(chosen, steps) { return true }
   for known in @known {
     if not @wishes[..count].all(wish => known.placed.has(wish.id)) { continue }
     @blocks = cover.find(@wanted_by(chosen), @capacity, @as_blocks(known.entries), 0) else continue
@@ -271,13 +302,13 @@ fn Packer.try_all(edit self, count: Int) -> Bool {
   false
 }
 
-fn Packer.try_adding(edit self, next: Int) -> Bool { @try_placing(@placed + [next]) }
+fn Packer.try_adding(edit self, next: Int) -> Bool { @try_placing(@placed + [next], @start_turn()) }
 
 // A new owner, a booking, or a withdrawal that splits a shared entry, can leave too little room for
 // those who had a place. The newest of them then go back to the front of the queue.
-fn Packer.place_in_turn(edit self, settled: Int) {
-  var kept = settled
-  while not @try_all(kept) { kept -= 1 }
+fn Packer.place_in_turn(edit self, together: Int) {
+  var kept = together
+  while not @try_first(kept, @start_turn()) { kept -= 1 }
   for next in kept..@wishes.size { _ = @try_adding(next) }
 }
 
@@ -300,10 +331,7 @@ fn Packer.offer_place(edit self, grant: Grant) -> Bool {
   @try_adding(@wishes.size - 1)
 }
 
-// Each search gets fewer steps than the last, so that a long queue doesn't take much longer.
-fn Packer.try_placing(edit self, take chosen: List<Int>) -> Bool {
-  @searches += 1
-  steps = @max_steps / @searches
+fn Packer.try_placing(edit self, take chosen: List<Int>, steps: Size) -> Bool {
   @blocks = cover.find(@wanted_by(chosen), @capacity, @blocks, steps) else return false
   @placed = chosen
   true
