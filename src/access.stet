@@ -1,20 +1,14 @@
-// Who may do what. Handlers reach an appliance's row only through these functions.
+// Who may do what with an appliance: its owners, and the appliance itself. invitations.stet has the
+// one thing that anyone else may do.
 import error
-import sha256
 import server/api_keys
 import server/http { SignedIn }
-import server/members { Members }
 import server/private_rows { Private }
 import server/saved_state { Tx }
 import ./appliance { Appliance }
-import ./grant { Grant }
-import ./state { Invitation, State }
-
-// The appliance that's stored under this id.
-pub spec fn record(state: State, id: Str) -> Appliance? {
-  stored = try state.appliances.row(id)
-  stored.read(private_rows.read_as(id))
-}
+import ./exposed_keys
+import ./rows { record }
+import ./state { State }
 
 pub fn register(edit state: State, id: Str, take appliance: Appliance) {
   claim if succeeds { record(state, id) == old appliance }
@@ -86,20 +80,9 @@ pub fn save_owned(edit state: State, edit tx: Tx, id: Str, take changed: Applian
   }
 
   var appliance = changed
-  end_key_if_exposed(edit tx, id, edit appliance)
-  save(edit state, id, appliance)
+  exposed_keys.end_if_any(edit tx, id, edit appliance)
+  rows.save(edit state, id, appliance)
   appliance
-}
-
-fn end_key_if_exposed(edit tx: Tx, id: Str, edit appliance: Appliance) {
-  if not has_exposed_key(tx.members, id, appliance) { return }
-  api_keys.revoke_team_keys(edit tx, id)
-  appliance.end_key()
-}
-
-// A key is shown once, to its creator.
-fn has_exposed_key(all: Members, id: Str, appliance: Appliance) -> Bool {
-  api_keys.list(all, :team(id)).any(key => appliance.is_key_exposed(key.creator))
 }
 
 pub fn delete_owned(edit state: State, edit tx: Tx, id: Str) {
@@ -107,104 +90,6 @@ pub fn delete_owned(edit state: State, edit tx: Tx, id: Str) {
   state.appliances.remove(id)
   state.invitations.remove(id)
   api_keys.revoke_team_keys(edit tx, id)
-}
-
-const invitation_lifetime = 24h
-
-// Replaces any earlier invitation, and returns when this one ends.
-pub fn invite(edit state: State, tx: Tx, id: Str, code: Str) -> Moment {
-  _ = owned(state, tx, id)
-  until = tx.now + invitation_lifetime
-  state.invitations.put(id, Invitation {
-    code_hash: sha256.sha256(code),
-    inviter: tx.user_id,
-    until,
-  })
-
-  until
-}
-
-// Uses up the appliance's invitation, and returns the appliance with its new owner.
-pub fn accept_invitation(edit state: State, tx: Tx, id: Str, code: Str, owner: Grant) -> Appliance {
-  proved require owner.role == :owner(tx.user_id)
-  claim if succeeds {
-    record(state, id) == result and state.invitations.row(id) is none
-  }
-
-  claim state.appliances.differs_only_at(old state.appliances, id)
-  claim state.invitations.differs_only_at(old state.invitations, id)
-
-  // It takes the right code, in time, and from someone who is still an owner.
-  claim if succeeds {
-    (old state).invitations.row(id) is some(used)
-      and record(old state, id) is some(saved)
-      and used.code_hash == sha256.sha256(code)
-      and tx.now < used.until
-      and saved.is_owned_by(used.inviter)
-  }
-
-  // The invitee adds only themselves, though that can unbook some grants.
-  claim if succeeds {
-    record(old state, id) is some(saved)
-      and result.model == saved.model
-      and result.key_id == saved.key_id
-      and (saved.is_owned_by(tx.user_id)
-        or grant.are_same_or_unbooked(
-          result.live.filter(grant => grant.role != :owner(tx.user_id)),
-          grant.left_at(saved.live, tx.now),
-        ))
-  }
-
-  invitation = error.found(state.invitations.get(id))
-  var appliance = load(state, id)
-  if invitation.code_hash != sha256.sha256(code) or not invitation.is_open(appliance, tx.now) {
-    fail error.not_found()
-  }
-
-  state.invitations.remove(id)
-  appliance = with_invitee(appliance, owner, tx.user_id, tx.now)
-  save(edit state, id, appliance)
-  appliance
-}
-
-fn with_invitee(saved: Appliance, owner: Grant, member_id: Text, now: Moment) -> Appliance {
-  proved require owner.role == :owner(member_id)
-  claim if succeeds {
-    result.model == saved.model and result.key_id == saved.key_id and result.link == saved.link
-  }
-
-  claim if succeeds and not saved.is_owned_by(member_id) {
-    grant.are_same_or_unbooked(
-      result.live.filter(grant => grant.role != :owner(member_id)),
-      grant.left_at(saved.live, now),
-    )
-  }
-
-  var appliance = copy saved
-  appliance.catch_up(now)
-  spec before = appliance
-  prove before.live == grant.left_at(saved.live, now)
-  prove if before.is_owned_by(member_id) { saved.is_owned_by(member_id) }
-  appliance.add_owner(owner)
-  prove if not before.is_owned_by(member_id) {
-    grant.are_same_or_unbooked(
-      appliance.live.filter(grant => grant.role != :owner(member_id)),
-      before.live,
-    )
-  } by {
-    only_the_last_is_theirs(before.live, appliance.live, member_id)
-  }
-
-  appliance
-}
-
-proof fn only_the_last_is_theirs(earlier: [Grant], later: [Grant], member_id: Text) {
-  require later.size == earlier.size + 1 and later[earlier.size].role == :owner(member_id)
-  require every at, grant in earlier {
-    grant.role != :owner(member_id) and (later[at] == grant or later[at] == grant.unbooked())
-  }
-
-  claim later.filter(grant => grant.role != :owner(member_id)) == later[..earlier.size]
 }
 
 // Takes a report by the appliance whose key the caller signed in with, and returns its new record.
@@ -225,71 +110,14 @@ pub fn sync(edit state: State, tx: Tx, caller: SignedIn<Text>, applied: Int) -> 
   }
 
   id = api_keys.team_of(tx.members, caller) else fail error.new(401, code: "key_revoked")
-  var appliance = load(state, id)
+  var appliance = rows.load(state, id)
   appliance.sync(applied, tx.now)
-  save(edit state, id, appliance)
+  rows.save(edit state, id, appliance)
   appliance
-}
-
-// This is for a job, so it has no caller, and shows nothing.
-pub fn catch_up(edit state: State, edit tx: Tx, id: Str) {
-  claim tx.now == old tx.now and tx.user_id == old tx.user_id
-  claim if record(old state, id) is some(saved) {
-    succeeds and record(state, id) is some(left) and left.is_advanced_from(saved, tx.now)
-  }
-
-  // It changes nothing else that only an owner may.
-  claim if succeeds {
-    record(old state, id) is some(saved)
-      and record(state, id) is some(left)
-      and left.key_id == saved.key_id
-  }
-
-  claim state.appliances.differs_only_at(old state.appliances, id)
-  claim identical(state.invitations, old state.invitations)
-
-  claim Tx.allow_when_full called
-
-  tx.allow_when_full()
-  var appliance = load(state, id)
-  appliance.catch_up(tx.now)
-  save(edit state, id, appliance)
-}
-
-// The appliances whose keys outlasted the owners who were shown them, under an earlier release.
-pub fn with_exposed_keys(state: State, all: Members) -> List<Text> {
-  state.appliances.all().keys().filter(id => has_exposed_key(all, id, load(state, id)))
-}
-
-// This is for the server's start, so it has no caller, and shows nothing.
-pub fn end_exposed_key(edit state: State, edit tx: Tx, id: Str) {
-  claim Tx.allow_when_full called
-
-  tx.allow_when_full()
-  var appliance = load(state, id)
-  appliance.catch_up(tx.now)
-  end_key_if_exposed(edit tx, id, edit appliance)
-  save(edit state, id, appliance)
 }
 
 fn load_owned(state: State, member_id: Str, id: Str) -> Appliance {
-  appliance = load(state, id)
+  appliance = rows.load(state, id)
   if not appliance.is_owned_by(member_id) { fail error.not_found() }
   appliance
-}
-
-fn load(state: State, id: Str) -> Appliance {
-  claim if succeeds { record(state, id) == result } else { record(state, id) is none }
-
-  stored = error.found(state.appliances.get(id))
-  stored.read(private_rows.read_as(id)) else panic("a row is private to its id")
-}
-
-// Most of an appliance's calls change nothing, and those needn't write to the disk.
-fn save(edit state: State, id: Str, appliance: Appliance) {
-  claim record(state, id) == appliance
-  claim state.appliances.differs_only_at(old state.appliances, id)
-
-  changed = Private(id, copy appliance)
-  if state.appliances.get(id) != changed { state.appliances.put(id, changed) }
 }

@@ -4,10 +4,12 @@ import json { Json }
 import server/saved_state { Tx }
 import ./access
 import ./appliance { Appliance }
+import ./due_job
+import ./packing
 import ./room { Way }
+import ./rows
 import ./state { State }
 import ./views { GrantView }
-import ./packing
 
 pub data WayView is Json {
   withdraw: List<Text>,
@@ -121,21 +123,21 @@ pub fn a_change_starts_from_what_was_read(
   job_runs: Bool,
 ) -> ProofOnly<Bool> fails nothing {
   // The job only takes an appliance whose time has come.
-  proved require if job_runs { access.record(state, id) is some(due) and due.is_due(tx.now) }
+  proved require if job_runs { rows.record(state, id) is some(due) and due.is_due(tx.now) }
   claim result
 
   seen = access.viewed(state, tx.user_id, id, read_at) catch _ { return proof_only(true) }
-  spec saved = access.record(state, id) else seen
+  spec saved = rows.record(state, id) else seen
   spec is_unchanged = every grant in saved.live {
     grant.has_expired(read_at) == grant.has_expired(tx.now)
       and grant.starts_after(read_at) == grant.starts_after(tx.now)
   }
 
   if job_runs {
-    access.catch_up(edit state, edit tx, id) catch _ { return proof_only(false) }
+    due_job.catch_up(edit state, edit tx, id) catch _ { return proof_only(false) }
   }
 
-  spec stored = access.record(state, id) else seen
+  spec stored = rows.record(state, id) else seen
   prove every grant in saved.live {
     if grant.is_owner() { stored.live.has(grant) }
   }

@@ -8,21 +8,24 @@ import system
 import server/auth
 import server/config
 import server/http
-import server/jobs
 import server/members
 import server/private_rows
-import server/rules
 import server/saved_state
 import ./access
 import ./accounts
 import ./appliance
 import ./appliance_routes
+import ./due_job
+import ./exposed_keys
 import ./grant_routes
+import ./invitations
 import ./memory
 import ./owner_routes
 import ./privacy
+import ./rows
 import ./state { database }
 import ./sync_route
+import ./upgrade
 import ./views
 
 // allow(unread): so that a release proves it.
@@ -37,12 +40,21 @@ claim never uses private_rows.read_as except [
   access.owned,
   access.owned_as_viewed,
   access.save_owned,
-  access.accept_invitation,
+  invitations.accept,
   access.sync,
-  access.catch_up,
-  access.with_exposed_keys,
-  access.end_exposed_key,
+  due_job.catch_up,
+  upgrade.with_exposed_keys,
+  upgrade.end_exposed_key,
   state.State.rules,
+]
+
+// Nothing else replaces one.
+claim never uses rows.save except [
+  access.save_owned,
+  invitations.accept,
+  access.sync,
+  due_job.catch_up,
+  upgrade.end_exposed_key,
 ]
 
 // An owner's change starts from the record, brought up to that change's time.
@@ -54,7 +66,7 @@ claim before access.save_owned(_, _, id, _) inside http.run_route {
 claim never uses appliance.Appliance.sync except [access.sync]
 
 // Nothing else leaves an appliance in need of a key.
-claim never uses appliance.Appliance.end_key except [access.end_key_if_exposed]
+claim never uses appliance.Appliance.end_key except [exposed_keys.end_if_any]
 
 // In any route, each step of taking access away is let through when memory is full.
 claim before appliance.Appliance.withdraw(_, _, _) inside http.run_route {
@@ -90,7 +102,7 @@ claim before views.of_appliance(id, shown) inside http.run_route {
 claim before views.of_live_grant(shown, _) inside http.run_route {
   access.viewed returned shown
     or access.save_owned returned shown
-    or access.accept_invitation returned shown
+    or invitations.accept returned shown
     or access.register(appliance: shown) called
     or appliance.Appliance.forecast returned shown
 }
@@ -106,22 +118,11 @@ fn add_routes(edit router: http.Router<Text>) {
   owner_routes.add_routes(edit router)
   sync_route.add_routes(edit router)
   router.health("/healthz", () => true)
-  router.background(() => {
-    jobs.when_due(database, state => state.appliances.times(it => it.expiry), access.catch_up)
-  })
+  router.background(() => due_job.run())
 }
 
 fn sign_in(request: http.SignInRequest) -> auth.SignIn<Text> {
   members.identify_caller(request, database.members())
-}
-
-fn end_exposed_keys() {
-  for id in access.with_exposed_keys(database.state(), database.members()) {
-    database.change(
-      rules.no_caller(),
-      (state, tx) => access.end_exposed_key(edit state, edit tx, id),
-    )
-  }
 }
 
 // HOSTS lists the names that the server answers to, and DATA is the folder for its data.
@@ -140,7 +141,7 @@ fn main() {
   // Check the settings first, since opening the data may upgrade it, and that can't be undone.
   http_config.validate(host)
   with saved_state.Store = database.open() {
-    end_exposed_keys()
+    upgrade.end_exposed_keys()
     cores.each(config.core_count(port), _ => {
       http.serve(
         host,

@@ -6,6 +6,7 @@ import server/verbs { Verbs }
 import ./access
 import ./appliance { Appliance }
 import ./grant { Label }
+import ./invitations
 import ./memory
 import ./state { database }
 import ./table { Phone }
@@ -25,7 +26,7 @@ data InvitationView is Json { code: Text, until: Moment }
 fn invite(caller: SignedIn<Text>, request: Request, id: Str) -> Response {
   code = codec.hex(Random.bytes(16))
   memory.write_addition(request, caller, (state, tx) => {
-    until = access.invite(edit state, tx, id, code)
+    until = invitations.invite(edit state, tx, id, code)
     Created(InvitationView { code, until }).respond()
   })
 }
@@ -37,7 +38,7 @@ fn add_owner(caller: SignedIn<Text>, request: Request, id: Str, new: NewOwner) -
   memory.write_addition(request, caller, (state, tx) => {
     added = grant.for_owner(tx.new_id(), tx.user_id, new.holder, new.phone)
     changed = match new.code {
-      some(code) => access.accept_invitation(edit state, tx, id, code, added)
+      some(code) => invitations.accept(edit state, tx, id, code, added)
       none => {
         var appliance = access.owned(state, tx, id)
         appliance.add_owner(added)

@@ -8,6 +8,8 @@ import server/saved_state { Tx }
 import ./access
 import ./appliance { Appliance }
 import ./grant { Label }
+import ./invitations
+import ./rows
 import ./state { State }
 import ./table { Phone }
 
@@ -28,13 +30,7 @@ fn outcome_of(state: State, tx: Tx, id: Str, attempt: Attempt) -> Outcome {
       var draft = copy state
 
       // allow(lost-edit): each try starts from the same state.
-      access.accept_invitation(
-        edit draft,
-        tx,
-        id,
-        code,
-        grant.for_owner("", tx.user_id, holder, phone),
-      )
+      invitations.accept(edit draft, tx, id, code, grant.for_owner("", tx.user_id, holder, phone))
     }
   } catch refusal {
     return :refused(refusal)
@@ -56,7 +52,7 @@ pub fn a_stranger_learns_nothing(
   claim result
 
   spec is_stranger =
-    is_closed_to(access.record(state, hidden_id), tx.user_id) and is_closed_to(other, tx.user_id)
+    is_closed_to(rows.record(state, hidden_id), tx.user_id) and is_closed_to(other, tx.user_id)
   if attempt is :join(code, _, _)
       and state.invitations.get(hidden_id)?.code_hash == sha256.sha256(code) {
     return proof_only(true)

@@ -4,6 +4,7 @@
 import server/http { SignedIn }
 import server/saved_state { Tx }
 import ./access
+import ./rows
 import ./state { State }
 
 // Once the appliance has been told that there's no edit, a read at any time before the next start
@@ -26,7 +27,7 @@ pub fn the_plan_shown_is_the_table(
   next = told.next_expiry()
   spec is_in_time = read_at <= tx.now or if next is some(due) { read_at < due }
   proof_only(
-    if access.record(state, id) == told and is_in_time {
+    if rows.record(state, id) == told and is_in_time {
       seen.live == told.live
         and seen.plan.entries.all(entry => told.link.slots.has(entry))
         and told.link.slots.all(entry => entry.is_blank() or seen.plan.entries.has(entry))
