@@ -29,6 +29,9 @@ import ./upgrade
 import ./views
 
 // allow(unread): so that a release proves it.
+import ./following_a_way
+
+// allow(unread): the same.
 import ./real_table
 
 // allow(unread): the same.

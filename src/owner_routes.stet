@@ -8,7 +8,6 @@ import ./appliance { Appliance }
 import ./grant { Label }
 import ./invitations
 import ./memory
-import ./state { database }
 import ./table { Phone }
 import ./views
 
