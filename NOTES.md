@@ -35,8 +35,8 @@ None.
 - An edit that was handed out before a withdrawal may still reach the appliance after it, so the grant stays `removing` until the edit that overwrites it is acknowledged. A grant that never reached an edit is `removed` as soon as its withdrawal or expiry is saved, unless the appliance is out of step.
 
 ### Time
-- A grant begins at `from` exactly, or when it's made if that's later. `from` is rounded up to the millisecond and `until` down, before they're compared. A grant shows its rounded `from`, even a past one. A `from` that isn't a time gets `bad_from`, and so does one before the year 0 in UTC, which a reply couldn't show.
-- Starts and ends at one moment are a single change, and so are all those that the server missed while it was down or busy.
+- A grant's `from` is rounded up to the millisecond and `until` down, before they're compared. A grant shows its rounded `from`, even a past one. A `from` that isn't a time gets `bad_from`, and so does one before the year 0 in UTC, which a reply couldn't show.
+- Starts and ends at one moment are a single change, and so are all those that the server missed while it was busy.
 - A read doesn't wait for a change that's being saved, which can show in two ways:
   - If a start or an end comes while another is being saved, a read takes both at once, while the store takes them in turn, and the two plans can differ. Who is shown as waiting can then change a moment later, and a way from that read may not do what it says. In rule 8, that counts as something else having changed.
   - A move counts from when the server takes it. If the old end comes before that's saved, a read shows the grant as `removing`, though it hasn't ended and the appliance is sent nothing for that.
@@ -49,14 +49,5 @@ None.
 - In rule 14, a remaining owner shares a phone if they've put it in control and that hasn't been withdrawn, even if it's `waiting`.
 - The service knows who was shown each key, even one from an earlier release. If it ever didn't, any owner's leaving would end that key. A key whose member left under an earlier release ends when the server starts. If they also came back under that release, it works until they next leave.
 
-### Limits
+### Full memory
 - When memory is full, sending a grant's end again unchanged works as a sooner end does, and an appliance can still be deleted. A sign-up gets its 507 before its name and password are checked.
-- An entry can't expire by itself. An appliance that's offline keeps allowing an expired or withdrawn grant, and the service shows that grant as `removing` until the appliance confirms.
-- A new grant's `until` has to be in the future, and before the year 10000 in UTC. To change anything but its end, add its replacement and then withdraw it.
-- In the count for bookings, a phone that's in several owners' grants counts once, and a booking that's `removing` doesn't count.
-- An appliance that was reset, or is out of step with a server restored from a backup, has to be abandoned and registered again.
-- The service takes an owner's word that a phone is paired. A phone's id has up to 64 letters, digits and `-_.:`, a function's name has up to 32, and case matters.
-- An appliance has up to 32 slots, 8 phones and 8 functions in an entry, and 63 functions besides `manage`. Those are fixed when it's registered.
-- An appliance has up to 200 grants and 50 owners' phones at a time, counting those that are `scheduled` or `removing`. It also shows the latest 250 finished grants, and any older one is unknown.
-- A member owns up to 100 appliances, and has up to 8 requests open at once. An account can't be deleted.
-- Anyone may join, and one member can fill a small server's memory, with appliances or with idempotency keys. Their 100 appliances can take about 200 MB, and up to about 600 MB more may be set aside for them. Other households' new grants and new owners' phones then get 507, so a sole owner can't replace a lost phone.
